@@ -1,0 +1,118 @@
+// The days that Sweden really had, and the modern date of each.
+//
+// A day is identified by its `time.DayNumber`, which runs on unbroken through every calendar
+// change. So all counting is done in day numbers, and a date is only a day's label.
+import csv
+import time { DayNumber }
+import ./written { Date, DayOfMonth, Month }
+
+pub type LeapRule = julian | gregorian
+
+// The time between two calendar changes. Its last month ends on `last_day`, which can cut that
+// month short, or add a leap day to it.
+pub data Period {
+  first_day: Date,
+  last_day: Date,
+  leap_years: LeapRule,
+  modern_first_day: time.Date,
+}
+
+pub Period is csv.Csv
+
+// `dates` has the date of every day in turn, from `first_day` on.
+pub type Calendar { first_day: DayNumber, dates: List<Date> }
+
+pub type Error =
+  | empty
+  | impossible_period(Date)
+  | out_of_order(Date)
+  | not_adjoining(Date)
+  | too_long
+
+pub Error is Shown {
+  fn text(self) -> Text {
+    match self {
+      :empty => "there are no periods"
+      :impossible_period(start) => "the period from {start} has an impossible first or last day"
+      :out_of_order(start) => "the period from {start} doesn't come after the one before it"
+      :not_adjoining(start) =>
+        "by its modern date, {start} isn't the day after the period before it"
+      :too_long => "the periods run past the modern year 9999"
+    }
+  }
+}
+
+fn LeapRule.month_length(self, year: time.Year, month: Month) -> DayOfMonth {
+  is_leap_year = year % 4 == 0 and (self is :julian or year % 100 != 0 or year % 400 == 0)
+  match month {
+    2 => if is_leap_year { 29 } else { 28 }
+    4 | 6 | 9 | 11 => 30
+    else => 31
+  }
+}
+
+fn Period.month_length(self, year: time.Year, month: Month) -> DayOfMonth {
+  is_last_month = year == @last_day.year and month == @last_day.month
+  if is_last_month { @last_day.day } else { @leap_years.month_length(year, month) }
+}
+
+// Only February can be given an extra day.
+fn Period.is_possible(self) -> Bool {
+  Date { year, month, day } = @last_day
+  @first_day <= @last_day
+    and @first_day.day <= @month_length(@first_day.year, @first_day.month)
+    and day <= if month == 2 { 30 } else { @leap_years.month_length(year, month) }
+}
+
+fn Period.date_after(self, date: Date) -> Date {
+  require date < @last_day
+
+  if date.day < @month_length(date.year, date.month) { return Date { ..date, day: date.day + 1 } }
+  if date.month < 12 {
+    return Date { year: date.year, month: date.month + 1, day: 1 }
+  }
+
+  Date { year: date.year + 1, month: 1, day: 1 }
+}
+
+fn Period.add_dates(self, edit dates: List<Date>) {
+  var date = @first_day
+  dates.push(date)
+  while date < @last_day {
+    date = @date_after(date)
+    dates.push(date)
+  }
+}
+
+// Every period gives its own modern date, so a slip in the table shows up as a gap or an overlap.
+pub fn Calendar.new(periods: [Period]) -> Calendar fails Error {
+  first_day = (periods.first() else fail :empty).modern_first_day.day_number()
+  var dates = List<Date>()
+  for period in periods {
+    start = period.first_day
+    if not period.is_possible() { fail :impossible_period(start) }
+    if dates.last() is some(previous) and previous >= start { fail :out_of_order(start) }
+    if period.modern_first_day.day_number() != first_day + dates.size { fail :not_adjoining(start) }
+    period.add_dates(edit dates)
+  }
+
+  if DayNumber.of(first_day + dates.size - 1) is none { fail :too_long }
+  Calendar { first_day, dates }
+}
+
+pub fn Calendar.first_date(self) -> Date { @dates[0] }
+
+pub fn Calendar.last_date(self) -> Date { @dates[@dates.size - 1] }
+
+// Returns whether the table says anything about this date, if only that there was no such day.
+pub fn Calendar.covers(self, date: Date) -> Bool { @first_date() <= date <= @last_date() }
+
+// Returns none if there was no such day, or if it's outside the table.
+pub fn Calendar.day_of(self, date: Date) -> DayNumber? {
+  at = @dates.partition_point(each => each < date)
+  if @dates.get(at) == date { @first_day + at } else { none }
+}
+
+pub fn Calendar.to_modern(self, date: Date) -> time.Date? {
+  time.Date.from_day_number(try @day_of(date))
+}

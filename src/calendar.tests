@@ -1,0 +1,53 @@
+import ./shipped { date }
+
+fn modern(text: Str) -> time.Date {
+  time.Date.read(text) else panic("{text} isn't a modern date")
+}
+
+fn period(first_day: Str, last_day: Str, modern_first_day: Str) -> Period {
+  Period {
+    first_day: date(first_day),
+    last_day: date(last_day),
+    leap_years: :julian,
+    modern_first_day: modern(modern_first_day),
+  }
+}
+
+test "well-known days have their well-known modern dates" {
+  sweden = shipped.loaded().calendar
+  expect sweden.to_modern(date("1632-11-06")) == modern("1632-11-16")  // Lützen
+  expect sweden.to_modern(date("1700-11-20")) == modern("1700-11-30")  // Narva
+  expect sweden.to_modern(date("1709-06-28")) == modern("1709-07-08")  // Poltava
+  expect sweden.to_modern(date("1712-02-30")) == modern("1712-03-11")
+  expect sweden.to_modern(date("1718-11-30")) == modern("1718-12-11")  // Fredriksten
+  expect sweden.to_modern(date("1753-02-17")) == modern("1753-02-28")
+  expect sweden.to_modern(date("1753-03-01")) == modern("1753-03-01")
+}
+
+test "the days that Sweden never had have no modern date" {
+  missing = each("1700-02-29", "1708-02-30", "1712-02-31", "1753-02-18", "1753-02-28", "1800-02-29")
+  expect shipped.loaded().calendar.to_modern(date(missing)) is none
+}
+
+test "a table that can't be right is refused" {
+  first = period("1699-01-01", "1700-02-28", "1699-01-11")
+  expect Calendar.new([]) fails :empty
+  expect Calendar.new([period("1699-02-29", "1700-02-28", "1699-03-11")]) fails :impossible_period(
+    _
+  )
+  expect Calendar.new([period("1699-01-01", "1699-04-31", "1699-01-11")]) fails :impossible_period(
+    _
+  )
+  expect Calendar.new([period("1699-01-02", "1699-01-01", "1699-01-12")]) fails :impossible_period(
+    _
+  )
+  expect Calendar.new([
+    first,
+    period("1700-02-28", "1701-01-01", "1700-03-11"),
+  ]) fails :out_of_order(_)
+  expect Calendar.new([
+    first,
+    period("1700-03-01", "1701-01-01", "1700-03-12"),
+  ]) fails :not_adjoining(_)
+  expect Calendar.new([period("9999-01-01", "9999-12-31", "9999-03-15")]) fails :too_long
+}

@@ -1,0 +1,51 @@
+// These tests run the real main on a simulated network and clock.
+import server/scenarios { checkpoint, send_sigterm, udp_connect_to, write_bytes }
+import ./shipped
+
+with scenarios
+
+fn with_server(scenario: fn()) {
+  sources = shipped.sources()
+  scenarios.run(
+    main,
+    settings: ["--listen", "127.0.0.1:8090", "--tables", "tables"],
+    files: [("tables/calendar.csv", sources.calendar)],
+    scenario,
+  )
+}
+
+// Sends a datagram, and returns the next one that arrives within a second, or else an empty text.
+fn send(form: Str, request: Str) -> Text {
+  udp_connect_to(form, 8090)
+  write_bytes(form, request, 1s).bytes().utf8_lossy()
+}
+
+const leap_day_reply = "ok\ndate\t1712-02-30\tFriday\t1712-03-11\n"
+
+test "a request is answered, even after datagrams that aren't" {
+  with_server(() => {
+    expect send("form", "hello") == ""
+    expect send("form", "1 swedish 1712-02-30".pad_end(1025)) == ""
+    expect send("form", "2 swedish 1712-02-30".pad_end(1024)) == "2 {leap_day_reply}"
+  })
+}
+
+test "forms that ask at once each get their own answer" {
+  with_server(() => {
+    replies = simulate(
+      only: [],
+      () => tasks.map_index(3, i => send("form-{i}", "{i} swedish 1800-04-0{i + 1}")),
+    )
+    for i, weekday in ["Tuesday", "Wednesday", "Thursday"] {
+      expect replies[i] == "{i} ok\ndate\t1800-04-0{i + 1}\t{weekday}\t1800-04-0{i + 1}\n"
+    }
+  })
+}
+
+test "the server stops at once when it's told to" {
+  with_server(() => {
+    since = checkpoint()
+    send_sigterm()
+    expect since.exit_codes() == [0] and checkpoint().at - since.at < 1000
+  })
+}

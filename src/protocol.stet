@@ -1,0 +1,77 @@
+// Turns a request's datagram into its reply. README.md describes both.
+import time
+import ./tables { Tables }
+import ./written { Date }
+
+pub const max_request_size = 1024
+const max_tag_size = 64
+
+type Command = swedish
+
+// The client chooses the tag, and uses it to tell which request a reply belongs to.
+type Request { tag: Str, command: Command, argument: [u8] }
+
+table Reason     | code: Str {
+  bad_request    | "bad-request"
+  no_such_date   | "no-such-date"
+  outside_tables | "outside-tables"
+}
+
+type Refusal { reason: Reason, message: Text }
+
+const weekdays: [Str; 7] = [
+  "Monday", "Tuesday", "Wednesday", "Thursday", "Friday", "Saturday", "Sunday",
+]
+
+// Returns none for anything but a tag and a known command, which includes every reply. Two servers
+// that replied to each other's refusals would never stop.
+pub fn reply_to(tables: Tables, datagram: [u8]) -> Text? {
+  request = try parse_request(datagram)
+  lines = answer(tables, request) catch refusal {
+    return "{request.tag} refused {refusal.reason.code}\n{refusal.message}\n"
+  }
+
+  "{request.tag} ok\n{lines.join("\n")}\n"
+}
+
+fn parse_request(datagram: [u8]) -> Request? {
+  (tag, rest) = split_first_word(datagram)
+  (command, argument) = split_first_word(rest)
+  if tag.size > max_tag_size or not tag.all(byte => byte is '!'..='~') { return none }
+  Request { tag: try tag.utf8(), command: try Command.from_name(try command.utf8()), argument }
+}
+
+fn split_first_word(bytes: [u8]) -> ([u8], [u8]) {
+  trimmed = bytes.trim()
+  end = trimmed.find_where(byte => byte.is_space()) else trimmed.size
+  (trimmed[..end], trimmed[end..].trim())
+}
+
+fn answer(tables: Tables, request: Request) -> List<Text> fails Refusal {
+  argument = request.argument.utf8() else fail bad_request("the request isn't UTF-8")
+  match request.command {
+    :swedish => answer_swedish(tables, argument)
+  }
+}
+
+fn answer_swedish(tables: Tables, argument: Str) -> List<Text> fails Refusal {
+  date = Date.read(argument) else fail bad_request("expected a date, such as 1712-02-30")
+  if not tables.calendar.covers(date) { fail outside_calendar(tables) }
+  modern = tables.calendar.to_modern(date)
+    else fail Refusal { reason: :no_such_date, message: "Sweden had no {date}" }
+  [date_line(date, modern)]
+}
+
+fn date_line(date: Date, modern: time.Date) -> Text {
+  "date\t{date}\t{weekdays[modern.weekday() - 1]}\t{modern}"
+}
+
+fn bad_request(message: Str) -> Refusal { Refusal { reason: :bad_request, message } }
+
+fn outside_calendar(tables: Tables) -> Refusal {
+  range = "{tables.calendar.first_date()} to {tables.calendar.last_date()}"
+  Refusal {
+    reason: :outside_tables,
+    message: "the calendar table covers Swedish dates from {range}",
+  }
+}

@@ -1,0 +1,38 @@
+import ./shipped
+
+// Returns the reply to a request, without its tag.
+fn ask(request: Str) -> Text {
+  reply = reply_to(shipped.loaded(), "7 {request}") else panic("there was no reply")
+  reply.strip_prefix("7 ") else panic("the reply has another tag")
+}
+
+test "a Swedish date is given its weekday and its modern date" {
+  expect ask("swedish 1712-02-30") == "ok\ndate\t1712-02-30\tFriday\t1712-03-11\n"
+  expect ask(" swedish\t1718-11-29 \r\n") == "ok\ndate\t1718-11-29\tSaturday\t1718-12-10\n"
+}
+
+test "a date that can't be converted is refused, with the reason" {
+  expect ask("swedish 1753-02-18") == "refused no-such-date\nSweden had no 1753-02-18\n"
+  expect ask("swedish {each("1499-12-31", "2100-01-01")}")
+    == "refused outside-tables\nthe calendar table covers Swedish dates from 1500-01-01 to 2099-12-31\n"
+  expect ask("swedish {each("", "30 Feb 1712")}")
+    == "refused bad-request\nexpected a date, such as 1712-02-30\n"
+}
+
+test "a request that isn't UTF-8 is refused" {
+  expect reply_to(shipped.loaded(), concat(["7 swedish ", [0xe5]]))
+    == "7 refused bad-request\nthe request isn't UTF-8\n"
+}
+
+test "only a tag and a known command get a reply" {
+  stray = each(
+    "",
+    "7",
+    "swedish 1712-02-30",
+    "7 ok\n",
+    "7 refused bad-request\n",
+    "å swedish 1712-02-30",
+    "{"7".repeat(65)} swedish 1712-02-30",
+  )
+  expect reply_to(shipped.loaded(), stray) is none
+}
