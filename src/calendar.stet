@@ -116,3 +116,8 @@ pub fn Calendar.day_of(self, date: Date) -> DayNumber? {
 pub fn Calendar.to_modern(self, date: Date) -> time.Date? {
   time.Date.from_day_number(try @day_of(date))
 }
+
+// Returns none if the day is outside the table.
+pub fn Calendar.date_of(self, day: DayNumber) -> Date? { @dates.get(day - @first_day) }
+
+pub fn Calendar.from_modern(self, modern: time.Date) -> Date? { @date_of(modern.day_number()) }

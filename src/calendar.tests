@@ -29,6 +29,38 @@ test "the days that Sweden never had have no modern date" {
   expect shipped.loaded().calendar.to_modern(date(missing)) is none
 }
 
+// The textbook formula for a Julian date, in a year that begins in March.
+fn julian_date(day: DayNumber) -> Date {
+  since_year_zero = day + 719_470
+  year = (4 * since_year_zero + 3) / 1461
+  in_year = since_year_zero - 1461 * year / 4
+  month = (5 * in_year + 2) / 153
+  Date {
+    year: year + month / 10,
+    month: (month + 2) % 12 + 1,
+    day: in_year - (153 * month + 2) / 5 + 1,
+  }
+}
+
+// Sweden's history, without the table. It was a day ahead of the Julian calendar from 1700 to 1712.
+fn date_by_history(day: time.Date) -> Date {
+  match "{day}" {
+    text if text >= "1753-03-01" => date(text)
+    "1712-03-11" => date("1712-02-30")
+    text if "1700-03-11" <= text < "1712-03-11" => julian_date(day.day_number() + 1)
+    else => julian_date(day.day_number())
+  }
+}
+
+test "every day of the table has its historical date, and converts both ways" {
+  sweden = shipped.loaded().calendar
+  for day in modern("1500-01-10").through(modern("2099-12-31")) {
+    expected = date_by_history(day)
+    expect sweden.from_modern(day) == expected
+    expect sweden.to_modern(expected) == day
+  }
+}
+
 test "a table that can't be right is refused" {
   first = period("1699-01-01", "1700-02-28", "1699-01-11")
   expect Calendar.new([]) fails :empty

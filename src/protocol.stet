@@ -6,7 +6,7 @@ import ./written { Date }
 pub const max_request_size = 1024
 const max_tag_size = 64
 
-type Command = swedish
+type Command = swedish | modern
 
 // The client chooses the tag, and uses it to tell which request a reply belongs to.
 type Request { tag: Str, command: Command, argument: [u8] }
@@ -51,15 +51,28 @@ fn answer(tables: Tables, request: Request) -> List<Text> fails Refusal {
   argument = request.argument.utf8() else fail bad_request("the request isn't UTF-8")
   match request.command {
     :swedish => answer_swedish(tables, argument)
+    :modern => answer_modern(tables, argument)
   }
 }
 
 fn answer_swedish(tables: Tables, argument: Str) -> List<Text> fails Refusal {
-  date = Date.read(argument) else fail bad_request("expected a date, such as 1712-02-30")
+  date = read_date(argument)
   if not tables.calendar.covers(date) { fail outside_calendar(tables) }
   modern = tables.calendar.to_modern(date)
     else fail Refusal { reason: :no_such_date, message: "Sweden had no {date}" }
   [date_line(date, modern)]
+}
+
+fn answer_modern(tables: Tables, argument: Str) -> List<Text> fails Refusal {
+  Date { year, month, day } = read_date(argument)
+  modern = time.Date.of(year, month, day)
+    else fail Refusal { reason: :no_such_date, message: "the modern calendar has no {argument}" }
+  date = tables.calendar.from_modern(modern) else fail outside_calendar(tables)
+  [date_line(date, modern)]
+}
+
+fn read_date(text: Str) -> Date fails Refusal {
+  Date.read(text) else fail bad_request("expected a date, such as 1712-02-30")
 }
 
 fn date_line(date: Date, modern: time.Date) -> Text {

@@ -19,6 +19,13 @@ test "a date that can't be converted is refused, with the reason" {
     == "refused bad-request\nexpected a date, such as 1712-02-30\n"
 }
 
+test "a modern date is given its Swedish date" {
+  expect ask("modern 1712-03-11") == "ok\ndate\t1712-02-30\tFriday\t1712-03-11\n"
+  expect ask("modern 1753-02-28") == "ok\ndate\t1753-02-17\tWednesday\t1753-02-28\n"
+  expect ask("modern 1712-02-30") == "refused no-such-date\nthe modern calendar has no 1712-02-30\n"
+  expect ask("modern {each("1500-01-09", "2100-01-01")}").starts_with("refused outside-tables\n")
+}
+
 test "a request that isn't UTF-8 is refused" {
   expect reply_to(shipped.loaded(), concat(["7 swedish ", [0xe5]]))
     == "7 refused bad-request\nthe request isn't UTF-8\n"
