@@ -6,6 +6,8 @@ import csv
 import time { DayNumber }
 import ./written { Date, DayOfMonth, Month }
 
+const last_day_number = time.Date { year: 9999, month: 12, day: 31 }.day_number()
+
 pub type LeapRule = julian | gregorian
 
 // The time between two calendar changes. Its last month ends on `last_day`, which can cut that
@@ -21,6 +23,12 @@ pub Period is csv.Csv
 
 // `dates` has the date of every day in turn, from `first_day` on.
 pub type Calendar { first_day: DayNumber, dates: List<Date> }
+  claim @dates.size > 0 and @first_day + @dates.size - 1 <= last_day_number
+  claim is_rising(@dates)
+
+spec fn is_rising(dates: [Date]) -> Bool {
+  every i in 0..dates.size, j in i + 1..dates.size { dates[i] < dates[j] }
+}
 
 pub type Error =
   | empty
@@ -56,6 +64,22 @@ fn Period.month_length(self, year: time.Year, month: Month) -> DayOfMonth {
   if is_last_month { @last_day.day } else { @leap_years.month_length(year, month) }
 }
 
+// The dates that a period should have, said without reference to the code that lists them.
+spec fn Period.includes(self, date: Date) -> Bool {
+  Date { year, month, day } = date
+  has_leap_day = match @leap_years {
+    :julian => year % 4 == 0
+    :gregorian => year % 400 == 0 or (year % 4 == 0 and year % 100 != 0)
+  }
+
+  is_usual = day <= 28
+    or (month == 2 and day == 29 and has_leap_day)
+    or (month != 2 and day <= 30)
+    or month is 1 | 3 | 5 | 7 | 8 | 10 | 12
+  is_added = month == 2 and @last_day.month == 2 and year == @last_day.year
+  @first_day <= date <= @last_day and (is_usual or is_added)
+}
+
 // Only February can be given an extra day.
 fn Period.is_possible(self) -> Bool {
   Date { year, month, day } = @last_day
@@ -76,9 +100,21 @@ fn Period.date_after(self, date: Date) -> Date {
 }
 
 fn Period.add_dates(self, edit dates: List<Date>) {
+  proved require @is_possible() and is_rising(dates)
+  proved require every date in dates { date < @first_day }
+  claim is_rising(dates) and dates.size > 0
+  claim every date: Date {
+    dates.has(date) == ((old dates).has(date) or @includes(date))
+  }
+
   var date = @first_day
   dates.push(date)
   while date < @last_day {
+    invariant is_rising(dates) and dates.last() == date and @includes(date)
+    invariant every each: Date {
+      dates.has(each) == ((old dates).has(each) or (@includes(each) and each <= date))
+    }
+
     date = @date_after(date)
     dates.push(date)
   }
@@ -86,9 +122,20 @@ fn Period.add_dates(self, edit dates: List<Date>) {
 
 // Every period gives its own modern date, so a slip in the table shows up as a gap or an overlap.
 pub fn Calendar.new(periods: [Period]) -> Calendar fails Error {
+  claim if succeeds {
+    every date: Date {
+      result.has(date) == any period in periods { period.includes(date) }
+    }
+  }
+
   first_day = (periods.first() else fail :empty).modern_first_day.day_number()
   var dates = List<Date>()
-  for period in periods {
+  for at, period in periods {
+    invariant is_rising(dates) and (at == 0 or dates.size > 0)
+    invariant every date: Date {
+      dates.has(date) == any i in 0..at { periods[i].includes(date) }
+    }
+
     start = period.first_day
     if not period.is_possible() { fail :impossible_period(start) }
     if dates.last() is some(previous) and previous >= start { fail :out_of_order(start) }
@@ -96,9 +143,11 @@ pub fn Calendar.new(periods: [Period]) -> Calendar fails Error {
     period.add_dates(edit dates)
   }
 
-  if DayNumber.of(first_day + dates.size - 1) is none { fail :too_long }
+  if first_day + dates.size - 1 > last_day_number { fail :too_long }
   Calendar { first_day, dates }
 }
+
+pub spec fn Calendar.has(self, date: Date) -> Bool { @dates.has(date) }
 
 pub fn Calendar.first_date(self) -> Date { @dates[0] }
 
@@ -109,6 +158,9 @@ pub fn Calendar.covers(self, date: Date) -> Bool { @first_date() <= date <= @las
 
 // Returns none if there was no such day, or if it's outside the table.
 pub fn Calendar.day_of(self, date: Date) -> DayNumber? {
+  claim (result is not none) == @has(date)
+  claim if result is some(day) { @date_of(day) == date }
+
   at = @dates.partition_point(each => each < date)
   if @dates.get(at) == date { @first_day + at } else { none }
 }
@@ -121,3 +173,22 @@ pub fn Calendar.to_modern(self, date: Date) -> time.Date? {
 pub fn Calendar.date_of(self, day: DayNumber) -> Date? { @dates.get(day - @first_day) }
 
 pub fn Calendar.from_modern(self, modern: time.Date) -> Date? { @date_of(modern.day_number()) }
+
+// Every date that Sweden had, and no other, has a modern date, which converts back to it.
+pub proof fn converts_there_and_back(calendar: Calendar, date: Date) {
+  claim (calendar.to_modern(date) is not none) == calendar.has(date)
+  claim if calendar.to_modern(date) is some(modern) { calendar.from_modern(modern) == date }
+}
+
+pub proof fn converts_back_and_there(calendar: Calendar, modern: time.Date) {
+  claim if calendar.from_modern(modern) is some(date) { calendar.to_modern(date) == modern }
+}
+
+// Conversion never puts a burial before the baptism, or both on one day.
+pub proof fn keeps_order(calendar: Calendar, earlier: Date, later: Date) {
+  require earlier < later
+
+  claim if calendar.to_modern(earlier) is some(a) and calendar.to_modern(later) is some(b) {
+    a.day_number() < b.day_number()
+  }
+}
