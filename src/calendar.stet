@@ -156,6 +156,15 @@ pub fn Calendar.last_date(self) -> Date { @dates[@dates.size - 1] }
 // Returns whether the table says anything about this date, if only that there was no such day.
 pub fn Calendar.covers(self, date: Date) -> Bool { @first_date() <= date <= @last_date() }
 
+pub fn Calendar.covers_year(self, year: time.Year) -> Bool {
+  @covers(Date { year, month: 1, day: 1 }) and @covers(Date { year, month: 12, day: 31 })
+}
+
+// Returns the day with this date or, if there was none, the first day with a later one.
+pub fn Calendar.day_from(self, date: Date) -> Int {
+  @first_day + @dates.partition_point(each => each < date)
+}
+
 // Returns none if there was no such day, or if it's outside the table.
 pub fn Calendar.day_of(self, date: Date) -> DayNumber? {
   claim (result is not none) == @has(date)

@@ -14,7 +14,7 @@ fn period(first_day: Str, last_day: Str, modern_first_day: Str) -> Period {
 }
 
 test "well-known days have their well-known modern dates" {
-  sweden = shipped.loaded().calendar
+  sweden = shipped.loaded().almanac.calendar
   expect sweden.to_modern(date("1632-11-06")) == modern("1632-11-16")  // Lützen
   expect sweden.to_modern(date("1700-11-20")) == modern("1700-11-30")  // Narva
   expect sweden.to_modern(date("1709-06-28")) == modern("1709-07-08")  // Poltava
@@ -26,7 +26,7 @@ test "well-known days have their well-known modern dates" {
 
 test "the days that Sweden never had have no modern date" {
   missing = each("1700-02-29", "1708-02-30", "1712-02-31", "1753-02-18", "1753-02-28", "1800-02-29")
-  expect shipped.loaded().calendar.to_modern(date(missing)) is none
+  expect shipped.loaded().almanac.calendar.to_modern(date(missing)) is none
 }
 
 // The textbook formula for a Julian date, in a year that begins in March.
@@ -53,7 +53,7 @@ fn date_by_history(day: time.Date) -> Date {
 }
 
 test "every day of the table has its historical date, and converts both ways" {
-  sweden = shipped.loaded().calendar
+  sweden = shipped.loaded().almanac.calendar
   for day in modern("1500-01-10").through(modern("2099-12-31")) {
     expected = date_by_history(day)
     expect sweden.from_modern(day) == expected

@@ -9,7 +9,11 @@ fn with_server(scenario: fn()) {
   scenarios.run(
     main,
     settings: ["--listen", "127.0.0.1:8090", "--tables", "tables"],
-    files: [("tables/calendar.csv", sources.calendar)],
+    files: [
+      ("tables/calendar.csv", sources.calendar),
+      ("tables/easter.csv", sources.easter),
+      ("tables/feasts.csv", sources.feasts),
+    ],
     scenario,
   )
 }

@@ -57,19 +57,32 @@ fn answer(tables: Tables, request: Request) -> List<Text> fails Refusal {
 
 fn answer_swedish(tables: Tables, argument: Str) -> List<Text> fails Refusal {
   date = read_date(argument)
-  if not tables.calendar.covers(date) { fail outside_calendar(tables) }
-  modern = tables.calendar.to_modern(date)
+  if not tables.almanac.calendar.covers(date) { fail outside_calendar(tables) }
+  modern = tables.almanac.calendar.to_modern(date)
     else fail Refusal { reason: :no_such_date, message: "Sweden had no {date}" }
-  [date_line(date, modern)]
+  describe_day(tables, date, modern)
 }
 
 fn answer_modern(tables: Tables, argument: Str) -> List<Text> fails Refusal {
   Date { year, month, day } = read_date(argument)
   modern = time.Date.of(year, month, day)
     else fail Refusal { reason: :no_such_date, message: "the modern calendar has no {argument}" }
-  date = tables.calendar.from_modern(modern) else fail outside_calendar(tables)
-  [date_line(date, modern)]
+  date = tables.almanac.calendar.from_modern(modern) else fail outside_calendar(tables)
+  describe_day(tables, date, modern)
 }
+
+// The reverse lookup: a day's dates, and then each name that a parish book could give it.
+fn describe_day(tables: Tables, date: Date, modern: time.Date) -> List<Text> {
+  var lines: List<Text> = [date_line(date, modern)]
+  year = tables.almanac.year(date.year) else return lines + ["unknown\t{no_easter(date.year)}"]
+  for occasion in year.occasions_on(modern.day_number(), tables.feasts) {
+    lines.push("name\t{occasion.name()}")
+  }
+
+  lines
+}
+
+fn no_easter(year: time.Year) -> Text { "the Easter table doesn't have {year}" }
 
 fn read_date(text: Str) -> Date fails Refusal {
   Date.read(text) else fail bad_request("expected a date, such as 1712-02-30")
@@ -82,7 +95,7 @@ fn date_line(date: Date, modern: time.Date) -> Text {
 fn bad_request(message: Str) -> Refusal { Refusal { reason: :bad_request, message } }
 
 fn outside_calendar(tables: Tables) -> Refusal {
-  range = "{tables.calendar.first_date()} to {tables.calendar.last_date()}"
+  range = "{tables.almanac.calendar.first_date()} to {tables.almanac.calendar.last_date()}"
   Refusal {
     reason: :outside_tables,
     message: "the calendar table covers Swedish dates from {range}",

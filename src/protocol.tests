@@ -26,6 +26,17 @@ test "a modern date is given its Swedish date" {
   expect ask("modern {each("1500-01-09", "2100-01-01")}").starts_with("refused outside-tables\n")
 }
 
+test "a day is given the names of its feasts" {
+  expect ask("swedish 1720-12-26")
+    == "ok\ndate\t1720-12-26\tMonday\t1721-01-06\nname\t2nd day of Christmas\nname\tSt Stephen\n"
+  expect ask("modern 1721-01-06") == ask("swedish 1720-12-26")
+}
+
+test "a day in a year with no Easter is converted, and its names are said to be unknown" {
+  expect ask("swedish 2000-02-29")
+    == "ok\ndate\t2000-02-29\tTuesday\t2000-02-29\nunknown\tthe Easter table doesn't have 2000\n"
+}
+
 test "a request that isn't UTF-8 is refused" {
   expect reply_to(shipped.loaded(), concat(["7 swedish ", [0xe5]]))
     == "7 refused bad-request\nthe request isn't UTF-8\n"

@@ -3,8 +3,12 @@ import ./tables { Sources, Tables }
 import ./written { Date }
 
 const calendar_csv: Str = embed "../tables/calendar.csv"
+const easter_csv: Str = embed "../tables/easter.csv"
+const feasts_csv: Str = embed "../tables/feasts.csv"
 
-pub fn sources() -> Sources { Sources { calendar: calendar_csv } }
+pub fn sources() -> Sources {
+  Sources { calendar: calendar_csv, easter: easter_csv, feasts: feasts_csv }
+}
 
 pub fn loaded() -> Tables {
   tables.parse(sources()) catch e { panic("{e}") }

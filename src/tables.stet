@@ -3,12 +3,18 @@
 import csv
 import io
 import system
+import ./almanac { Almanac }
 import ./calendar { Calendar, Period }
+import ./feasts { Feast, Name, Number, Rule }
+import ./written { Date }
 
-pub data Tables { calendar: Calendar }
+pub data Tables { almanac: Almanac, feasts: List<Feast> }
 
 // The text of each table's file.
-pub data Sources { calendar: Text }
+pub data Sources { calendar: Text, easter: Text, feasts: Text }
+
+data EasterRow is csv.Csv { easter: Date }
+data FeastRow is csv.Csv { name: Name, falls_on: Text, days: Number }
 
 pub data Error { file: Text, problem: Text }
 
@@ -16,18 +22,51 @@ pub Error is Shown {
   fn text(self) -> LogLine { system.unquoted_line("{@file}: {@problem}") }
 }
 
+// A fault in the row that begins with `row`.
+data BadRow { row: Text, problem: Text }
+
+BadRow is Shown {
+  fn text(self) -> Text { "{@row}: {@problem}" }
+}
+
 pub fn load(folder: Path) -> Tables {
-  parse(Sources { calendar: io.read_text("{folder}/calendar.csv") })
+  parse(Sources {
+    calendar: io.read_text("{folder}/calendar.csv"),
+    easter: io.read_text("{folder}/easter.csv"),
+    feasts: io.read_text("{folder}/feasts.csv"),
+  })
 }
 
 pub fn parse(sources: Sources) -> Tables fails Error {
-  calendar = Calendar.new(rows<Period>(sources.calendar)) catch e {
+  sweden = Calendar.new(rows<Period>(sources.calendar)) catch e {
     fail Error { file: "calendar.csv", problem: "{e}" }
   }
 
-  Tables { calendar }
+  years = Almanac.new(sweden, rows<EasterRow>(sources.easter).map(row => row.easter)) catch e {
+    fail Error { file: "easter.csv", problem: "{e}" }
+  }
+
+  all_feasts = parse_feasts(rows<FeastRow>(sources.feasts)) catch e {
+    fail Error { file: "feasts.csv", problem: "{e}" }
+  }
+
+  Tables { almanac: years, feasts: all_feasts }
 }
 
 fn rows<T: csv.Csv + Owned>(text: Str) -> List<T> {
   csv.decode<T>(text, ',', csv.RecordOptions { trim_cells: true })
 }
+
+fn parse_feasts(all: [FeastRow]) -> List<Feast> {
+  all.map(row => {
+    if all.count(other => other.name == row.name) > 1 { fail row.fault("it's listed twice") }
+    if row.days == 0 { fail row.fault("it must last at least a day") }
+    Feast { name: row.name, falls_on: row.rule(), days: row.days }
+  })
+}
+
+fn FeastRow.rule(self) -> Rule {
+  Rule.read(@falls_on) else fail @fault("`{@falls_on}` isn't a rule")
+}
+
+fn FeastRow.fault(self, problem: Str) -> BadRow { BadRow { row: @name, problem } }

@@ -1,0 +1,83 @@
+// The feasts, and the rule that places each one in a year.
+import unicode
+import ./written { Date, DayOfMonth, Month }
+
+pub data MonthDay { month: Month, day: DayOfMonth }
+
+pub type Offset = Int where -366 <= it <= 366
+
+pub type Rule =
+  | fixed(usual: MonthDay, in_leap_years: MonthDay)
+  | sunday_from(MonthDay)  // the first Sunday on or after that date
+  | from_easter(Offset)
+
+// Which day or Sunday is meant, or how many days there are.
+pub type Number = Int where 0 <= it <= 999
+
+pub type Name = Text
+  where is_name(it), "must begin with a capital letter, and have no tab or line break"
+
+// The great feasts went on for several `days`.
+pub data Feast { name: Name, falls_on: Rule, days: Number } where days >= 1
+
+pub type Part = day(Number)
+
+// Something that a parish book can name in place of a date.
+pub data Occasion { feast: Feast, part: Part }
+
+fn is_name(text: Str) -> Bool {
+  text.chars.first() is some(first)
+    and unicode.is_upper(first)
+    and not text.chars.any(c => c.is_unsafe_to_print())
+}
+
+fn MonthDay.read(text: Str) -> MonthDay? {
+  date = try Date.read("0000-{text}")
+  MonthDay { month: date.month, day: date.day }
+}
+
+pub fn Rule.read(text: Str) -> Rule? {
+  match text.words().list() {
+    ["easter"] => :from_easter(0)
+    [word] if word.starts_with("easter+") or word.starts_with("easter-") =>
+      :from_easter(try Offset.of(try word.trim_prefix("easter").to_int()))
+    [date] => :fixed(try MonthDay.read(date), try MonthDay.read(date))
+    [usual, "or", leap, "in", "leap", "years"] =>
+      :fixed(try MonthDay.read(usual), try MonthDay.read(leap))
+    ["sunday", "from", date] => :sunday_from(try MonthDay.read(date))
+    else => none
+  }
+}
+
+// Lists all that can be named by this feast, whether or not it occurs in a given year.
+pub fn Feast.occasions(self) -> List<Occasion> {
+  List.filled_by(@days, i => Occasion { feast: self, part: :day(i + 1) })
+}
+
+pub fn Occasion.name(self) -> Text {
+  match @part {
+    :day(1) => @feast.name
+    :day(number) => "{ordinal(number)} day of {@feast.name}"
+  }
+}
+
+fn ordinal(number: Number) -> Text {
+  ending = match number % 10 {
+    _ if number % 100 is 11..=13 => "th"
+    1 => "st"
+    2 => "nd"
+    3 => "rd"
+    else => "th"
+  }
+
+  "{number}{ending}"
+}
+
+expect [1, 2, 3, 4, 11, 13, 21, 22, 23].map(n => ordinal(n)).join(" ")
+  == "1st 2nd 3rd 4th 11th 13th 21st 22nd 23rd"
+
+test "a rule that's misspelled is refused" {
+  expect Rule.read(
+    each("", "easter7", "easter+", "easter+400", "13-01", "6-24", "monday from 11-27")
+  ) is none
+}

@@ -1,0 +1,20 @@
+import ./shipped
+
+fn problem_with(sources: Sources) -> Text {
+  _ = parse(sources) catch e { return "{e.file}: {e.problem}" }
+  "none"
+}
+
+fn problem_with_feast(row: Str) -> Text {
+  sources = shipped.sources()
+  problem_with(Sources { ..sources, feasts: "{sources.feasts}{row}\n" })
+}
+
+test "a fault in a table is reported with its file and its row" {
+  expect problem_with(Sources { ..shipped.sources(), easter: "easter\n1705-04-08\n" })
+    == "easter.csv: 1705-04-08 wasn't a Sunday in Sweden"
+  expect problem_with_feast("Easter,easter,1") == "feasts.csv: Easter: it's listed twice"
+  expect problem_with_feast("Lucia,13 Dec,1") == "feasts.csv: Lucia: `13 Dec` isn't a rule"
+  expect problem_with_feast("Lucia,12-13,0") == "feasts.csv: Lucia: it must last at least a day"
+  expect problem_with_feast("lucia,12-13,1").contains("capital letter")
+}
