@@ -1,7 +1,7 @@
 // Finds the day of a feast in a given year, and the feasts of a given day.
 import time { DayNumber }
 import ./calendar { Calendar }
-import ./feasts { Feast, MonthDay, Occasion, Rule }
+import ./feasts { Feast, MonthDay, Number, Occasion, Rule, Series }
 import ./written { Date }
 
 // Easter is looked up and never computed, since Sweden kept it by rules of its own until 1844.
@@ -10,7 +10,7 @@ pub type Almanac { pub readonly calendar: Calendar, easters: Map<time.Year, DayN
 pub type Year { calendar: read Calendar, pub readonly number: time.Year, easter: DayNumber }
 
 // Why an occasion didn't occur in a year.
-pub type Absence = no_such_day
+pub type Absence = no_such_day | no_such_sunday(sunday_count: Int)
 
 pub type Outcome = on(DayNumber) | absent(Absence)
 
@@ -55,26 +55,56 @@ fn Year.is_leap(self) -> Bool {
   @calendar.day_of(Date { year: @number, month: 2, day: 29 }) is not none
 }
 
+// Returns the first day of the next year.
+fn Year.end(self) -> Int {
+  @calendar.day_after(Date { year: @number, month: 12, day: 31 })
+}
+
 // Returns none unless the day is in this year.
 fn Year.own_day(self, day: Int) -> DayNumber? {
   number = try DayNumber.of(day)
   if @calendar.date_of(number)?.year == @number { number } else { none }
 }
 
-// Returns none if a calendar change dropped the feast's date.
-fn Year.feast_day(self, rule: Rule) -> DayNumber? {
+fn Year.fixed_date(self, usual: MonthDay, in_leap_years: MonthDay) -> Date {
+  @date(if @is_leap() { in_leap_years } else { usual })
+}
+
+// Returns where a rule leads. For a date that a calendar change dropped, that's the next day.
+fn Year.position(self, rule: Rule) -> Int {
   match rule {
-    :fixed(usual, in_leap_years) =>
-      @calendar.day_of(@date(if @is_leap() { in_leap_years } else { usual }))
-    :sunday_from(earliest) => @own_day(sunday_from(@calendar.day_from(@date(earliest))))
-    :from_easter(offset) => @own_day(@easter + offset)
+    :fixed(usual, in_leap_years) => @calendar.day_from(@fixed_date(usual, in_leap_years))
+    :sunday_from(earliest) => sunday_from(@calendar.day_from(@date(earliest)))
+    :from_easter(offset) => @easter + offset
   }
 }
 
+// Returns none if the feast's date was dropped, or if its rule leads out of the year.
+fn Year.feast_day(self, rule: Rule) -> DayNumber? {
+  if rule is :fixed(usual, in_leap_years) {
+    return @calendar.day_of(@fixed_date(usual, in_leap_years))
+  }
+
+  @own_day(@position(rule))
+}
+
+fn Year.find_sunday(self, feast_day: DayNumber, series: Series, number: Number) -> Outcome {
+  first = sunday_from(if series.counting is :of { feast_day } else { feast_day + 1 })
+  end = if series.until is some(rule) { min(@position(rule), @end()) } else { @end() }
+  count = if first < end { (end - first).ceil_div(7) } else { 0 }
+  if 1 <= number <= count { :on(first + 7 * (number - 1)) } else { :absent(:no_such_sunday(count)) }
+}
+
 pub fn Year.find(self, occasion: Occasion) -> Outcome {
-  feast_day = @feast_day(occasion.feast.falls_on) else return :absent(:no_such_day)
-  match occasion.part {
+  Occasion { feast, part } = occasion
+  feast_day = @feast_day(feast.falls_on) else return :absent(:no_such_day)
+  match part {
     :day(number) => :on(@own_day(feast_day + number - 1) else return :absent(:no_such_day))
+    :sunday(number) => @find_sunday(
+      feast_day,
+      feast.sundays else panic("an Occasion's Sunday is in a series"),
+      number,
+    )
   }
 }
 

@@ -39,6 +39,57 @@ test "Advent is the Sunday from 27 November to 3 December" {
   expect when(1721, "Advent") == "1721-12-03"
 }
 
+test "the Sundays after Trinity stop at Advent" {
+  expect when(1720, "Trinity", :sunday(3)) == "1720-07-03"
+  expect when(1720, "Trinity", :sunday(23)) == "1720-11-20"
+  expect when(1720, "Trinity", :sunday(each(0, 24, 999))) == "no_such_sunday(23)"
+}
+
+test "the early Easter of 1742 left no Sundays after Epiphany, and 28 after Trinity" {
+  expect when(1742, "Epiphany", :sunday(1)) == "no_such_sunday(0)"
+  expect when(1742, "Trinity", :sunday(28)) == "1742-11-21"
+}
+
+test "a feast on a Sunday is the first Sunday of its season, but not the first after itself" {
+  expect when(1720, "Advent", :sunday(1)) == "1720-11-27"
+  expect when(1721, "Advent", :sunday(4)) == "1721-12-24"
+  expect when(1720, "Advent", :sunday(5)) == "no_such_sunday(4)"
+  expect when(1723, "Epiphany", :sunday(1)) == "1723-01-13"
+}
+
+test "the Sundays after Christmas and New Year are missing in some years" {
+  expect when(1721, "Christmas", :sunday(1)) == "1721-12-31"
+  expect when(1720, "Christmas", :sunday(1)) == "no_such_sunday(0)"
+  expect when(1723, "New Year", :sunday(1)) == "no_such_sunday(0)"
+}
+
+// Takes the Sundays of a year one at a time, as a parish did, and numbers them as they come.
+test "in every year, the Sundays are numbered as they would be by crossing them off" {
+  loaded = shipped.loaded()
+  for number in 1600..=1900 {
+    year = loaded.almanac.year(number) else panic("{number} has no Easter")
+    for (name, until) in [
+      ("Epiphany", "Septuagesima"),
+      ("Easter", "Pentecost"),
+      ("Trinity", "Advent"),
+    ] {
+      start = feast(loaded, name)
+      :on(first) = year.find(Occasion { feast: start, part: :day(1) }) else panic("no {name}")
+      :on(end) =
+        year.find(Occasion { feast: feast(loaded, until), part: :day(1) }) else panic("no {until}")
+      var count = 0
+      for day in first + 1..end {
+        if time.Date.from_day_number(day).weekday() != 7 { continue }
+        count += 1
+        expect year.find(Occasion { feast: start, part: :sunday(count) }) == :on(day)
+      }
+
+      expect year.find(Occasion { feast: start, part: :sunday(count + 1) })
+        == :absent(:no_such_sunday(count))
+    }
+  }
+}
+
 test "an Easter table that can't be right is refused" {
   sweden = shipped.loaded().almanac.calendar
   expect Almanac.new(sweden, [date("1705-04-08")]) fails :not_a_sunday(_)

@@ -165,6 +165,10 @@ pub fn Calendar.day_from(self, date: Date) -> Int {
   @first_day + @dates.partition_point(each => each < date)
 }
 
+pub fn Calendar.day_after(self, date: Date) -> Int {
+  @first_day + @dates.partition_point(each => each <= date)
+}
+
 // Returns none if there was no such day, or if it's outside the table.
 pub fn Calendar.day_of(self, date: Date) -> DayNumber? {
   claim (result is not none) == @has(date)

@@ -2,6 +2,8 @@
 import unicode
 import ./written { Date, DayOfMonth, Month }
 
+const max_sundays_in_year = 53
+
 pub data MonthDay { month: Month, day: DayOfMonth }
 
 pub type Offset = Int where -366 <= it <= 366
@@ -17,13 +19,27 @@ pub type Number = Int where 0 <= it <= 999
 pub type Name = Text
   where is_name(it), "must begin with a capital letter, and have no tab or line break"
 
-// The great feasts went on for several `days`.
-pub data Feast { name: Name, falls_on: Rule, days: Number } where days >= 1
+// The 1st Sunday *after* Trinity is a week after it, but the 1st Sunday *of* Advent is Advent
+// itself.
+pub type Counting = after | of
 
-pub type Part = day(Number)
+// Sundays that are numbered from a feast. They stop before `until`, or else when the year ends.
+pub data Series { counting: Counting, until: Rule? }
+
+// The great feasts went on for several `days`.
+pub data Feast { name: Name, falls_on: Rule, days: Number, sundays: Series? } where days >= 1
+
+pub type Part = day(Number) | sunday(Number)
 
 // Something that a parish book can name in place of a date.
-pub data Occasion { feast: Feast, part: Part }
+pub data Occasion { feast: Feast, part: Part } where feast.has(part)
+
+pub fn Feast.has(self, part: Part) -> Bool {
+  match part {
+    :day(number) => 1 <= number <= @days
+    :sunday(_) => @sundays is not none
+  }
+}
 
 fn is_name(text: Str) -> Bool {
   text.chars.first() is some(first)
@@ -51,13 +67,26 @@ pub fn Rule.read(text: Str) -> Rule? {
 
 // Lists all that can be named by this feast, whether or not it occurs in a given year.
 pub fn Feast.occasions(self) -> List<Occasion> {
-  List.filled_by(@days, i => Occasion { feast: self, part: :day(i + 1) })
+  var all = List<Occasion>()
+  for number in 1..=@days { all.push(Occasion { feast: self, part: :day(number) }) }
+  if @sundays is none { return all }
+  for number in 1..=max_sundays_in_year {
+    all.push(Occasion { feast: self, part: :sunday(number) })
+  }
+
+  all
+}
+
+// Returns the end of a phrase such as "3rd Sunday after Trinity".
+pub fn Feast.series_name(self) -> Text {
+  if @sundays?.counting == :of { "of {@name}" } else { "after {@name}" }
 }
 
 pub fn Occasion.name(self) -> Text {
   match @part {
     :day(1) => @feast.name
     :day(number) => "{ordinal(number)} day of {@feast.name}"
+    :sunday(number) => "{ordinal(number)} Sunday {@feast.series_name()}"
   }
 }
 

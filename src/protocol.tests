@@ -32,6 +32,11 @@ test "a day is given the names of its feasts" {
   expect ask("modern 1721-01-06") == ask("swedish 1720-12-26")
 }
 
+test "a Sunday is given its number in each series that it's in" {
+  expect ask("swedish 1720-07-03").lines()[2..]
+    == ["name\t4th Sunday after Pentecost", "name\t3rd Sunday after Trinity"]
+}
+
 test "a day in a year with no Easter is converted, and its names are said to be unknown" {
   expect ask("swedish 2000-02-29")
     == "ok\ndate\t2000-02-29\tTuesday\t2000-02-29\nunknown\tthe Easter table doesn't have 2000\n"

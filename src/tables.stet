@@ -5,7 +5,7 @@ import io
 import system
 import ./almanac { Almanac }
 import ./calendar { Calendar, Period }
-import ./feasts { Feast, Name, Number, Rule }
+import ./feasts { Counting, Feast, Name, Number, Rule, Series }
 import ./written { Date }
 
 pub data Tables { almanac: Almanac, feasts: List<Feast> }
@@ -14,7 +14,14 @@ pub data Tables { almanac: Almanac, feasts: List<Feast> }
 pub data Sources { calendar: Text, easter: Text, feasts: Text }
 
 data EasterRow is csv.Csv { easter: Date }
-data FeastRow is csv.Csv { name: Name, falls_on: Text, days: Number }
+
+data FeastRow is csv.Csv {
+  name: Name,
+  falls_on: Text,
+  days: Number,
+  sundays: Counting?,
+  until: Text?,
+}
 
 pub data Error { file: Text, problem: Text }
 
@@ -61,12 +68,22 @@ fn parse_feasts(all: [FeastRow]) -> List<Feast> {
   all.map(row => {
     if all.count(other => other.name == row.name) > 1 { fail row.fault("it's listed twice") }
     if row.days == 0 { fail row.fault("it must last at least a day") }
-    Feast { name: row.name, falls_on: row.rule(), days: row.days }
+    Feast { name: row.name, falls_on: row.rule(), days: row.days, sundays: row.series(all) }
   })
 }
 
 fn FeastRow.rule(self) -> Rule {
   Rule.read(@falls_on) else fail @fault("`{@falls_on}` isn't a rule")
+}
+
+fn FeastRow.series(self, all: [FeastRow]) -> Series? {
+  if @sundays is none and @until is none { return none }
+  counting = @sundays else fail @fault("it has `until`, but not `sundays`")
+  until = @until else fail @fault("it has `sundays`, but not `until`")
+  if until == "end of year" { return Series { counting, until: none } }
+  ending_feast =
+    all.first_where(row => row.name == until) else fail @fault("`{until}` isn't a feast")
+  Series { counting, until: ending_feast.rule() }
 }
 
 fn FeastRow.fault(self, problem: Str) -> BadRow { BadRow { row: @name, problem } }

@@ -13,8 +13,16 @@ fn problem_with_feast(row: Str) -> Text {
 test "a fault in a table is reported with its file and its row" {
   expect problem_with(Sources { ..shipped.sources(), easter: "easter\n1705-04-08\n" })
     == "easter.csv: 1705-04-08 wasn't a Sunday in Sweden"
-  expect problem_with_feast("Easter,easter,1") == "feasts.csv: Easter: it's listed twice"
-  expect problem_with_feast("Lucia,13 Dec,1") == "feasts.csv: Lucia: `13 Dec` isn't a rule"
-  expect problem_with_feast("Lucia,12-13,0") == "feasts.csv: Lucia: it must last at least a day"
-  expect problem_with_feast("lucia,12-13,1").contains("capital letter")
+  expect problem_with_feast("Easter,easter,1,,") == "feasts.csv: Easter: it's listed twice"
+  expect problem_with_feast("Lucia,13 Dec,1,,") == "feasts.csv: Lucia: `13 Dec` isn't a rule"
+  expect problem_with_feast("Lucia,12-13,0,,") == "feasts.csv: Lucia: it must last at least a day"
+  expect problem_with_feast("lucia,12-13,1,,").contains("capital letter")
+}
+
+test "a series of Sundays must say where it ends" {
+  expect problem_with_feast("Lucia,12-13,1,after,")
+    == "feasts.csv: Lucia: it has `sundays`, but not `until`"
+  expect problem_with_feast("Lucia,12-13,1,,Christmas")
+    == "feasts.csv: Lucia: it has `until`, but not `sundays`"
+  expect problem_with_feast("Lucia,12-13,1,after,Jul") == "feasts.csv: Lucia: `Jul` isn't a feast"
 }
