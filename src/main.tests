@@ -13,6 +13,7 @@ fn with_server(scenario: fn()) {
       ("tables/calendar.csv", sources.calendar),
       ("tables/easter.csv", sources.easter),
       ("tables/feasts.csv", sources.feasts),
+      ("tables/glossary.csv", sources.glossary),
     ],
     scenario,
   )

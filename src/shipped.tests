@@ -5,9 +5,10 @@ import ./written { Date }
 const calendar_csv: Str = embed "../tables/calendar.csv"
 const easter_csv: Str = embed "../tables/easter.csv"
 const feasts_csv: Str = embed "../tables/feasts.csv"
+const glossary_csv: Str = embed "../tables/glossary.csv"
 
 pub fn sources() -> Sources {
-  Sources { calendar: calendar_csv, easter: easter_csv, feasts: feasts_csv }
+  Sources { calendar: calendar_csv, easter: easter_csv, feasts: feasts_csv, glossary: glossary_csv }
 }
 
 pub fn loaded() -> Tables {

@@ -6,12 +6,13 @@ import system
 import ./almanac { Almanac }
 import ./calendar { Calendar, Period }
 import ./feasts { Counting, Feast, Name, Number, Rule, Series }
+import ./glossary { Entry, Glossary, Term }
 import ./written { Date }
 
-pub data Tables { almanac: Almanac, feasts: List<Feast> }
+pub data Tables { almanac: Almanac, feasts: List<Feast>, glossary: Glossary }
 
 // The text of each table's file.
-pub data Sources { calendar: Text, easter: Text, feasts: Text }
+pub data Sources { calendar: Text, easter: Text, feasts: Text, glossary: Text }
 
 data EasterRow is csv.Csv { easter: Date }
 
@@ -22,6 +23,8 @@ data FeastRow is csv.Csv {
   sundays: Counting?,
   until: Text?,
 }
+
+data GlossaryRow is csv.Csv { meaning: Text, spellings: Text }
 
 pub data Error { file: Text, problem: Text }
 
@@ -41,6 +44,7 @@ pub fn load(folder: Path) -> Tables {
     calendar: io.read_text("{folder}/calendar.csv"),
     easter: io.read_text("{folder}/easter.csv"),
     feasts: io.read_text("{folder}/feasts.csv"),
+    glossary: io.read_text("{folder}/glossary.csv"),
   })
 }
 
@@ -57,7 +61,11 @@ pub fn parse(sources: Sources) -> Tables fails Error {
     fail Error { file: "feasts.csv", problem: "{e}" }
   }
 
-  Tables { almanac: years, feasts: all_feasts }
+  words = parse_glossary(rows<GlossaryRow>(sources.glossary), all_feasts) catch e {
+    fail Error { file: "glossary.csv", problem: "{e}" }
+  }
+
+  Tables { almanac: years, feasts: all_feasts, glossary: words }
 }
 
 fn rows<T: csv.Csv + Owned>(text: Str) -> List<T> {
@@ -87,3 +95,34 @@ fn FeastRow.series(self, all: [FeastRow]) -> Series? {
 }
 
 fn FeastRow.fault(self, problem: Str) -> BadRow { BadRow { row: @name, problem } }
+
+fn parse_glossary(all: [GlossaryRow], known: [Feast]) -> Glossary {
+  var result = Glossary.new()
+  for row in all {
+    terms = row.terms(known)
+    for written_form in row.spellings.split(';') {
+      spelling = glossary.split(written_form).map(word => word.text)
+      if spelling.is_empty() { fail row.fault("one of its spellings is empty") }
+      result.add(Entry { spelling, terms, is_ending: row.meaning == "ending" })
+    }
+  }
+
+  result
+}
+
+// A feast's name begins with a capital, so it can't be mistaken for one of these words.
+fn GlossaryRow.terms(self, known: [Feast]) -> List<Term> {
+  if @meaning is "filler" | "ending" { return [] }
+  @meaning.split('+').map(part => match part.trim() {
+    "sunday" => :unit(:sunday)
+    "day" => :unit(:day)
+    "after" => :after
+    digits if digits.parse_digits(10) is some(number) =>
+      :number(Number.of(number) else fail @fault("that number is too large"))
+    name => :feast(
+      known.first_where(feast => feast.name == name) else fail @fault("`{name}` isn't a feast")
+    )
+  })
+}
+
+fn GlossaryRow.fault(self, problem: Str) -> BadRow { BadRow { row: @meaning, problem } }

@@ -26,3 +26,15 @@ test "a series of Sundays must say where it ends" {
     == "feasts.csv: Lucia: it has `until`, but not `sundays`"
   expect problem_with_feast("Lucia,12-13,1,after,Jul") == "feasts.csv: Lucia: `Jul` isn't a feast"
 }
+
+fn problem_with_entry(row: Str) -> Text {
+  problem_with(Sources { ..shipped.sources(), glossary: "meaning,spellings\n{row}\n" })
+}
+
+test "a glossary's row needs a known meaning, and no empty spelling" {
+  expect problem_with_entry("2 + day + Easter,Påskmåndag; Fer. II Pasch.") == "none"
+  expect problem_with_entry("Trinty,Trin.") == "glossary.csv: Trinty: `Trinty` isn't a feast"
+  expect problem_with_entry("1000,M") == "glossary.csv: 1000: that number is too large"
+  expect problem_with_entry("Trinity,Trin.; .")
+    == "glossary.csv: Trinity: one of its spellings is empty"
+}

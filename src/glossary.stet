@@ -1,0 +1,103 @@
+// Splits a phrase into words, and says what the indexers' glossary allows each word to mean.
+import unicode
+import ./feasts { Feast, Number }
+
+pub type Unit = sunday | day
+
+pub type Term = unit(Unit) | after | number(Number) | feast(Feast)
+
+// `is_on_digits` is true of the "dje" in "3dje" or "3:dje".
+pub data Word { text: Text, is_on_digits: Bool }
+
+// One meaning of one spelling. A filler has no terms. Nor does an ordinal's ending, which only
+// counts on digits, so that the "a." (ante) in "3 a. Pasch." isn't passed over.
+pub data Entry { spelling: List<Text>, terms: List<Term>, is_ending: Bool } where spelling.size > 0
+
+// What a run of `length` words may mean.
+pub data Sense { length: Size, terms: List<Term> } where length > 0
+
+pub type Glossary { by_last_word: Map<Text, List<Entry>> = Map() }
+
+pub fn Glossary.new() -> Glossary { Glossary {} }
+
+pub fn Glossary.add(edit self, take entry: Entry) {
+  last_word = entry.spelling[entry.spelling.size - 1]
+  @by_last_word.get_or_insert(last_word, []).push(entry)
+}
+
+// Scribes end an abbreviation with a period or a colon, and often leave out the space. Any other
+// sign stays in its word, so that a doubtful "2?" or "2-3" isn't taken for a plain number.
+pub fn split(phrase: Str) -> List<Word> {
+  var words = List<Word>(), previous: Char = ' ', before_previous: Char = ' '
+  for c in unicode.name_key(phrase).chars {
+    if not is_separator(c) {
+      if is_separator(previous) or c.is_digit() != previous.is_digit() {
+        is_on_digits = previous.is_digit() or (previous == ':' and before_previous.is_digit())
+        words.push(Word { text: "", is_on_digits })
+      }
+
+      words[words.size - 1].text.push_char(c)
+    }
+
+    before_previous = previous
+    previous = c
+  }
+
+  words
+}
+
+fn is_separator(c: Char) -> Bool { c.is_space() or c is '.' | ':' | ',' | ';' }
+
+// Returns every meaning of the last word, whether alone or with some of those before it.
+pub fn Glossary.senses_of_last(self, words: [Word]) -> List<Sense> {
+  var senses = List<Sense>()
+  last = words.last() else return senses
+  if read_number(last.text) is some(number) {
+    senses.push(Sense { length: 1, terms: [:number(number)] })
+  }
+
+  entries = @by_last_word.get(last.text) else return senses
+  for entry in entries {
+    if entry.ends(words) {
+      senses.push(Sense { length: entry.spelling.size, terms: entry.terms })
+    }
+  }
+
+  senses
+}
+
+fn Entry.ends(self, words: [Word]) -> Bool {
+  start = words.size - @spelling.size
+  if start < 0 or (@is_ending and not words[start].is_on_digits) { return false }
+  for i, text in @spelling {
+    if words[start + i].text != text { return false }
+  }
+
+  true
+}
+
+fn read_number(word: Str) -> Number? {
+  Number.of(try (word.parse_digits(10) else read_roman(word)))
+}
+
+// Scribes write the last i as j, and a four as iiii. No Sunday needs an L.
+fn read_roman(word: Str) -> Int? {
+  tens = word.skip(0, "x")
+  if tens > 3 { return none }
+  ones = try roman_ones(word[tens..].replace("j", "i"))
+  10 * tens + ones
+}
+
+table roman_ones(numeral: Str) -> Int? {
+  ""              => 0
+  "i"             => 1
+  "ii"            => 2
+  "iii"           => 3
+  "iv" or "iiii"  => 4
+  "v"             => 5
+  "vi"            => 6
+  "vii"           => 7
+  "viii"          => 8
+  "ix" or "viiii" => 9
+  else            => none
+}

@@ -1,0 +1,70 @@
+meaning,spellings
+sunday,Dominica; Dominicae; Dominic.; Domin.; Dom.; Dnica; Dnca; Dca; D:ca; D.; Die Dom.; Die Dominica
+sunday,Söndag; Söndagen; Sönd.; Sunday
+day,Die; Dies; D.; Feria; Fer.; dag; dagen; day
+after,post; p.; efter; eft.; e.; after
+filler,Festum; Festo; Fest.; in; Sancti; Sanctae; S.; St; S:t; SS.; Apostoli; Apost.; Christi; Chr.; Domini; på; of
+ending,a; e; sta; dra; dje; die; de; te; nde; ma; da; tia; ta; va; na; st; nd; rd; th
+1,prima; första
+2,secunda; altera; andra
+3,tertia; tredje; tredie
+4,quarta; fjärde; fierde
+5,quinta; femte
+6,sexta; sjätte
+7,septima; sjunde
+8,octava; åttonde
+9,nona; nionde
+10,decima; tionde
+2 + day,annandag
+3 + day,tredjedag
+4 + day,fjärdedag
+New Year,New Year; Circumcisionis; Circumcis.; Circumc.; Circ.; Novi Anni; Nov. Ann.; Nyår; Nyårsdagen
+Epiphany,Epiphany; Epiphaniae; Epiphanias; Epiphan.; Epiph.; Ep.; Trium Regum; Trettondedagen; Trettondagen; Trett.; Tr.
+Conversion of St Paul,Conversion of St Paul; Conversionis Pauli; Conv. Pauli; Pauli; Pålsmässa
+Candlemas,Candlemas; Purificationis; Purif.; Purif. Mariae; Purif. Mar.; Mariae; Mar.; Kyndelsmässa; Kyndelsm.
+St Matthias,St Matthias; Matthiae; Matth.; Matt.
+Annunciation,Annunciation; Annunciationis; Annunc.; Annunt.; Annunc. Mariae; Annunc. Mar.; Mariae; Mar.; Marie Bebådelsedag; Vårfrudagen
+Septuagesima,Septuagesima; Septuagesimae; Septuag.; Sept.
+Sexagesima,Sexagesima; Sexagesimae; Sexag.; Sex.
+Quinquagesima,Quinquagesima; Quinquagesimae; Quinquag.; Quinq.; Qu.; Esto mihi; Fastlagssöndagen
+Ash Wednesday,Ash Wednesday; Cinerum; Askonsdagen
+Quadragesima,Quadragesima; Quadragesimae; Quadrag.; Quadr.; Qua.; Qu.; Invocavit; Invoc.; i Fastan
+Reminiscere,Reminiscere; Reminisc.; Remin.; Rem.
+Oculi,Oculi; Ocul.
+Laetare,Laetare; Lætare; Laet.; Læt.; Midfastosöndagen
+Judica,Judica; Iudica; Jud.; Ju.
+Palm Sunday,Palm Sunday; Palmarum; Palm.; Palmsöndagen
+Maundy Thursday,Maundy Thursday; Viridium; Virid.; Coena Domini; Skärtorsdagen
+Good Friday,Good Friday; Parasceves; Parasc.; Långfredagen; Långfr.
+Easter,Easter; Pascha; Paschae; Paschatos; Pasch.; Pasc.; P.; Resurrectionis; Resurr.; Påsk
+Easter + day,Påskdagen
+Quasimodogeniti,Quasimodogeniti; Quasimodo geniti; Quasimodo; Quasim.; Quas.; Qua.; Qu.; in Albis
+Misericordia,Misericordia; Misericordias; Misericord.; Miseric.; Miser.
+Jubilate,Jubilate; Iubilate; Jubil.; Jub.; Ju.
+Cantate,Cantate; Cant.
+Rogate,Rogate; Rog.; Vocem jucunditatis; Bönsöndagen
+Ascension,Ascension; Ascensionis; Ascensionem; Ascens.; Asc.; Kristi Himmelsfärdsdag; Himmelsf.
+Exaudi,Exaudi; Exaud.
+Pentecost,Pentecost; Pentecostes; Pentecosten; Pentec.; Pent.; P.; Pingst
+Pentecost + day,Pingstdagen
+Trinity,Trinity; Trinitatis; Trinitat.; Trinit.; Trin.; Tr.; Trefaldighet; Trefald.; Tref.
+St Philip and St James,St Philip and St James; Philippi et Jacobi; Phil. et Jac.; Phil. Jac.
+St John the Baptist,St John the Baptist; Johannis Baptistae; Johannis Bapt.; Joh. Bapt.; Johannis; Joh.; Midsommardagen; Midsommar
+St Peter and St Paul,St Peter and St Paul; Petri et Pauli; Petr. et Paul.; Petri; Pauli; Persmässa
+Visitation,Visitation; Visitationis; Visit.; Visit. Mariae; Visit. Mar.; Mariae; Mar.; Marie Besökelsedag
+St James,St James; Jacobi; Jac.
+St Lawrence,St Lawrence; Laurentii; Laur.; Larsmässa
+St Bartholomew,St Bartholomew; Bartholomaei; Barthol.; Barth.
+St Matthew,St Matthew; Matthaei; Matth.; Matt.
+Michaelmas,Michaelmas; Michaelis; Michael.; Mich.; Mikaeli; Mickelsmässa
+St Simon and St Jude,St Simon and St Jude; Simonis et Judae; Sim. et Jud.; Sim. Jud.
+All Saints,All Saints; Omnium Sanctorum; Omn. Sanct.; Omn. SS.; Allhelgona
+Martinmas,Martinmas; Martini; Mart.; Mar.; Mårtensmässa
+Advent,Advent; Adventus; Adv.; i Advent; i Adv.
+St Andrew,St Andrew; Andreae; Andr.; Andersmässa
+St Thomas,St Thomas; Thomae; Thom.; Tomasmässa
+Christmas,Christmas; Nativitatis; Nativitatem; Nativit.; Nativ.; Nat.; Jul
+Christmas + day,Juldagen
+St Stephen,St Stephen; Stephani; Steph.
+St John the Evangelist,St John the Evangelist; Johannis Evangelistae; Johannis Evang.; Joh. Evang.; Joh. Ev.; Johannis; Joh.
+Holy Innocents,Holy Innocents; Innocentium; Innoc.; Menlösa barns dag
