@@ -10,7 +10,7 @@ pub type Almanac { pub readonly calendar: Calendar, easters: Map<time.Year, DayN
 pub type Year { calendar: read Calendar, pub readonly number: time.Year, easter: DayNumber }
 
 // Why an occasion didn't occur in a year.
-pub type Absence = no_such_day | no_such_sunday(sunday_count: Int)
+pub type Absence = no_such_day | no_such_sunday(sunday_count: Int) | not_on_sunday
 
 pub type Outcome = on(DayNumber) | absent(Absence)
 
@@ -100,6 +100,7 @@ pub fn Year.find(self, occasion: Occasion) -> Outcome {
   feast_day = @feast_day(feast.falls_on) else return :absent(:no_such_day)
   match part {
     :day(number) => :on(@own_day(feast_day + number - 1) else return :absent(:no_such_day))
+    :on_sunday => if is_sunday(feast_day) { :on(feast_day) } else { :absent(:not_on_sunday) }
     :sunday(number) => @find_sunday(
       feast_day,
       feast.sundays else panic("an Occasion's Sunday is in a series"),

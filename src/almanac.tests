@@ -34,6 +34,11 @@ test "St Matthias moves in a leap year, and was dropped in 1753" {
   expect when(1753, "St Matthias") == "no_such_day"
 }
 
+test "a feast that the book calls a Sunday has to have been one" {
+  expect when(1723, "Epiphany", :on_sunday) == "1723-01-06"
+  expect when(1720, "Epiphany", :on_sunday) == "not_on_sunday"
+}
+
 test "Advent is the Sunday from 27 November to 3 December" {
   expect when(1720, "Advent") == "1720-11-27"
   expect when(1721, "Advent") == "1721-12-03"

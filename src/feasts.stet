@@ -29,7 +29,10 @@ pub data Series { counting: Counting, until: Rule? }
 // The great feasts went on for several `days`.
 pub data Feast { name: Name, falls_on: Rule, days: Number, sundays: Series? } where days >= 1
 
-pub type Part = day(Number) | sunday(Number)
+pub type Part =
+  | day(Number)     // The 1st is the feast itself.
+  | sunday(Number)  // in the feast's series
+  | on_sunday       // the feast itself, which the book says was a Sunday
 
 // Something that a parish book can name in place of a date.
 pub data Occasion { feast: Feast, part: Part } where feast.has(part)
@@ -38,6 +41,7 @@ pub fn Feast.has(self, part: Part) -> Bool {
   match part {
     :day(number) => 1 <= number <= @days
     :sunday(_) => @sundays is not none
+    :on_sunday => true
   }
 }
 
@@ -65,7 +69,15 @@ pub fn Rule.read(text: Str) -> Rule? {
   }
 }
 
-// Lists all that can be named by this feast, whether or not it occurs in a given year.
+pub fn Rule.is_always_sunday(self) -> Bool {
+  match self {
+    :fixed(_, _) => false
+    :sunday_from(_) => true
+    :from_easter(offset) => offset % 7 == 0
+  }
+}
+
+// Lists the feast's days and numbered Sundays, whether or not they occur in a given year.
 pub fn Feast.occasions(self) -> List<Occasion> {
   var all = List<Occasion>()
   for number in 1..=@days { all.push(Occasion { feast: self, part: :day(number) }) }
@@ -87,6 +99,7 @@ pub fn Occasion.name(self) -> Text {
     :day(1) => @feast.name
     :day(number) => "{ordinal(number)} day of {@feast.name}"
     :sunday(number) => "{ordinal(number)} Sunday {@feast.series_name()}"
+    :on_sunday => "{@feast.name} on a Sunday"
   }
 }
 

@@ -1,0 +1,121 @@
+import ./shipped
+import ./tables { Sources }
+
+fn names(known: Glossary, text: Str) -> List<Text> {
+  read(known, text).map(occasion => occasion.name()).sorted()
+}
+
+fn readings(text: Str) -> Text { names(shipped.loaded().glossary, text).join("; ") }
+
+test "the usual ways to write a numbered Sunday all mean that Sunday" {
+  known = shipped.loaded().glossary
+  for text in [
+    "Dom. 3 p. Trin.",
+    "D:ca 3tia post Festum Trinit.",
+    "Dom. iij Trin.",
+    "3 Trin",
+    "Dom. p. Trin. III",
+    "Dominica tertia Trinitatis",
+    "3:dje sönd. e. Tref.",
+  ] {
+    expect names(known, text) == ["3rd Sunday after Trinity"]
+  }
+}
+
+test "a feast is read alone, as a Sunday, or as one of its days" {
+  expect readings("Festo Mich.") == "Michaelmas"
+  expect readings("Dom. Palm.") == "Palm Sunday"
+  expect readings("Dom. Epiph.") == "Epiphany on a Sunday"
+  expect readings("Dom. p. Nativ. Chr.") == "1st Sunday after Christmas"
+  expect readings(each("Fer. 2 Pent.", "Annandag Pingst", "2 Pingstdagen"))
+    == "2nd day of Pentecost"
+}
+
+test "an ambiguous phrase has every reading" {
+  expect readings("Matth.") == "St Matthew; St Matthias"
+  expect readings("Dom. Qu.") == "Quadragesima; Quasimodogeniti; Quinquagesima"
+  expect readings("Dom. 2 p. P.") == "2nd Sunday after Easter; 2nd Sunday after Pentecost"
+  expect readings(each("2 Pasch.", "D. 2 Pasch.")) == "2nd Sunday after Easter; 2nd day of Easter"
+  expect readings("Dom. 2 p. Adv.") == "2nd Sunday of Advent; 3rd Sunday of Advent"
+}
+
+test "a longer spelling leaves no doubt" {
+  expect readings("Joh. Bapt.") == "St John the Baptist"
+  expect readings("Purif. Mar.") == "Candlemas"
+}
+
+test "a word that the glossary lacks is named, and never skipped" {
+  expect readings("Dom. 3 a. Pasch.") fails :unknown_word("a")
+  expect readings("Dom. 2? Trin.") fails :unknown_word("?")
+  expect readings("Joh. Bapt. foo bar") fails :unknown_word("foo")
+}
+
+test "known words that name no day are refused" {
+  text = each(
+    "",
+    "Dom. 3",
+    "Dom. 2 3 Trin.",
+    "Trin. Adv.",
+    "Dom. p. 3 Trin.",
+    "post Trin.",
+    "Fer. 5 Pasch.",
+    "Fer. 2 p. Nativ.",
+    "Dom. 2 p. Mich.",
+  )
+  expect readings(text) fails :unreadable
+}
+
+// With so few words, generated spellings often overlap.
+type Token = a | b | c
+type Spelling = List<Token> where 1 <= it.size <= 2
+type Meaning = sunday | day | after | filler | two | easter | advent | trinity
+type Row { spelling: Spelling, meaning: Meaning }
+type Tokens = List<Token> where it.size <= 5
+type Rows = List<Row> where it.size <= 12
+
+table cell(meaning: Meaning) -> Str {
+  :sunday  => "sunday"
+  :day     => "day"
+  :after   => "after"
+  :filler  => "filler"
+  :two     => "2"
+  :easter  => "Easter"
+  :advent  => "Advent"
+  :trinity => "Trinity"
+}
+
+fn text_of(tokens: [Token]) -> Text { tokens.map(token => token.name).join(" ") }
+
+// Spells the phrase out in every way, one row at a time, in words that have a single meaning.
+fn spell_out(rows: [Row], tokens: [Token]) -> Set<Text> {
+  if tokens.is_empty() { return Set<Text>.of([""]) }
+  var all = Set<Text>()
+  for row in rows {
+    if tokens.first_items(row.spelling.size) != row.spelling[..] { continue }
+    for rest in spell_out(rows, tokens[row.spelling.size..]) {
+      all.add("{row.meaning.name} {rest}")
+    }
+  }
+
+  all
+}
+
+fn glossary_of(lines: [Text]) -> Glossary {
+  tables.parse(Sources {
+    ..shipped.sources(),
+    calendar: "first_day,last_day,leap_years,modern_first_day\n1800-01-01,1800-01-01,gregorian,1800-01-01",
+    easter: "easter",
+    glossary: "meaning,spellings\n{lines.join("\n")}",
+  }).glossary
+}
+
+test "a phrase's readings are those of all the ways to spell it out" (rows: Rows, tokens: Tokens) {
+  plain = glossary_of(Meaning.all.map(meaning => "{cell(meaning)},{meaning.name}"))
+  var expected = Set<Text>()
+  for text in spell_out(rows, tokens) {
+    expected.extend(names(plain, text) catch _ { [] })
+  }
+
+  ambiguous = glossary_of(rows.map(row => "{cell(row.meaning)},{text_of(row.spelling)}"))
+  expect (names(ambiguous, text_of(tokens)) catch _ { [] }) == expected.keys().sorted()
+}
