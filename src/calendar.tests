@@ -1,8 +1,4 @@
-import ./shipped { date }
-
-fn modern(text: Str) -> time.Date {
-  time.Date.read(text) else panic("{text} isn't a modern date")
-}
+import ./shipped { date, modern }
 
 fn period(first_day: Str, last_day: Str, modern_first_day: Str) -> Period {
   Period {

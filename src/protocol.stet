@@ -1,12 +1,16 @@
 // Turns a request's datagram into its reply. README.md describes both.
 import time
+import ./almanac { Absence }
+import ./feasts { Occasion }
+import ./phrase
 import ./tables { Tables }
 import ./written { Date }
 
 pub const max_request_size = 1024
+const max_reply_size = 65_507  // the most that a datagram can hold
 const max_tag_size = 64
 
-type Command = swedish | modern
+type Command = feast | swedish | modern
 
 // The client chooses the tag, and uses it to tell which request a reply belongs to.
 type Request { tag: Str, command: Command, argument: [u8] }
@@ -15,6 +19,10 @@ table Reason     | code: Str {
   bad_request    | "bad-request"
   no_such_date   | "no-such-date"
   outside_tables | "outside-tables"
+  unknown_word   | "unknown-word"
+  unreadable     | "unreadable"
+  did_not_occur  | "did-not-occur"
+  too_long       | "too-long"
 }
 
 type Refusal { reason: Reason, message: Text }
@@ -27,12 +35,19 @@ const weekdays: [Str; 7] = [
 // that replied to each other's refusals would never stop.
 pub fn reply_to(tables: Tables, datagram: [u8]) -> Text? {
   request = try parse_request(datagram)
-  lines = answer(tables, request) catch refusal {
-    return "{request.tag} refused {refusal.reason.code}\n{refusal.message}\n"
+  reply = ok_reply(request.tag, answer(tables, request)) catch refusal {
+    refusal.reply(request.tag)
   }
 
-  "{request.tag} ok\n{lines.join("\n")}\n"
+  if reply.size <= max_reply_size { return reply }
+
+  // A reply that was cut short would hide some of the readings.
+  Refusal { reason: :too_long, message: "the answer doesn't fit in a datagram" }.reply(request.tag)
 }
+
+fn ok_reply(tag: Str, lines: [Text]) -> Text { "{tag} ok\n{lines.join("\n")}\n" }
+
+fn Refusal.reply(self, tag: Str) -> Text { "{tag} refused {@reason.code}\n{@message}\n" }
 
 fn parse_request(datagram: [u8]) -> Request? {
   (tag, rest) = split_first_word(datagram)
@@ -50,8 +65,71 @@ fn split_first_word(bytes: [u8]) -> ([u8], [u8]) {
 fn answer(tables: Tables, request: Request) -> List<Text> fails Refusal {
   argument = request.argument.utf8() else fail bad_request("the request isn't UTF-8")
   match request.command {
+    :feast => answer_feast(tables, argument)
     :swedish => answer_swedish(tables, argument)
     :modern => answer_modern(tables, argument)
+  }
+}
+
+// Gives each reading a line: first those that occurred, by date, and then those that didn't.
+fn answer_feast(tables: Tables, argument: Str) -> List<Text> fails Refusal {
+  end = argument.bytes.find_where(byte => byte.is_space()) else argument.size
+  number = read_year(argument[..end])
+    else fail bad_request("expected a year and a phrase, such as 1720 Dom. 3 p. Trin.")
+  year = tables.almanac.year(number)
+    else fail Refusal { reason: :outside_tables, message: no_easter(number) }
+  var dated = List<Text>(), absent = List<Text>()
+  for occasion in read_phrase(tables, argument[end..]) {
+    match year.find(occasion) {
+      :on(day) => {
+        date = tables.almanac.calendar.date_of(day) else panic("a year's days are in the calendar")
+        dated.push("{date_line(date, time.Date.from_day_number(day))}\t{occasion.name()}")
+      }
+      :absent(absence) =>
+        absent.push("absent\t{occasion.name()}\t{explain(absence, occasion, number)}")
+    }
+  }
+
+  absent.sort()
+  if dated.is_empty() {
+    fail Refusal {
+      reason: :did_not_occur,
+      message: "that didn't occur in {number}\n{absent.join("\n")}",
+    }
+  }
+
+  dated.sorted() + absent
+}
+
+fn read_year(digits: Str) -> time.Year? { time.Year.of(try digits.parse_digits(10)) }
+
+fn read_phrase(tables: Tables, text: Str) -> List<Occasion> fails Refusal {
+  phrase.read(tables.glossary, text) catch e {
+    fail match e {
+      :unknown_word(word) => Refusal {
+        reason: :unknown_word,
+        message: "the glossary doesn't have `{printable(word)}`",
+      }
+      :unreadable => Refusal { reason: :unreadable, message: "those words don't name a day" }
+    }
+  }
+}
+
+fn printable(word: Str) -> Text {
+  var shown = ""
+  for c in word.chars {
+    shown.push_char(if c.is_unsafe_to_print() { '\u{fffd}' } else { c })
+  }
+
+  shown
+}
+
+fn explain(absence: Absence, occasion: Occasion, year: time.Year) -> Text {
+  match absence {
+    :no_such_day => "{year} had no such day"
+    :no_such_sunday(count) =>
+      "{year} had {count.with_noun("Sunday", "Sundays")} {occasion.feast.series_name()}"
+    :not_on_sunday => "{occasion.feast.name} wasn't on a Sunday in {year}"
   }
 }
 

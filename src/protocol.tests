@@ -1,9 +1,87 @@
 import ./shipped
+import ./tables { Sources }
 
 // Returns the reply to a request, without its tag.
 fn ask(request: Str) -> Text {
   reply = reply_to(shipped.loaded(), "7 {request}") else panic("there was no reply")
   reply.strip_prefix("7 ") else panic("the reply has another tag")
+}
+
+test "a phrase is given its date, its weekday, its modern date and its name in full" {
+  expect ask("feast 1720 Dom. 3 p. Trin.")
+    == "ok\ndate\t1720-07-03\tSunday\t1720-07-14\t3rd Sunday after Trinity\n"
+  expect ask("feast 1705 Annandag Påsk")
+    == "ok\ndate\t1705-04-03\tMonday\t1705-04-13\t2nd day of Easter\n"
+}
+
+test "an ambiguous phrase is given every date, in order" {
+  expect ask("feast 1712 Matth.").lines() == [
+    "ok",
+    "date\t1712-02-25\tSunday\t1712-03-06\tSt Matthias",
+    "date\t1712-09-21\tSunday\t1712-10-02\tSt Matthew",
+  ]
+}
+
+test "a reading that didn't occur is shown after those that did" {
+  expect ask("feast 1753 Matth.").lines() == [
+    "ok",
+    "date\t1753-09-21\tFriday\t1753-09-21\tSt Matthew",
+    "absent\tSt Matthias\t1753 had no such day",
+  ]
+}
+
+test "a Sunday that didn't occur is refused" {
+  expect ask("feast 1720 Dom. 24 p. Trin.").lines() == [
+    "refused did-not-occur",
+    "that didn't occur in 1720",
+    "absent\t24th Sunday after Trinity\t1720 had 23 Sundays after Trinity",
+  ]
+  expect ask("feast 1720 Dom. Epiph.").ends_with("\tEpiphany wasn't on a Sunday in 1720\n")
+}
+
+test "a phrase that can't be resolved is refused, with the reason" {
+  expect ask("feast 1599 Trin.") == "refused outside-tables\nthe Easter table doesn't have 1599\n"
+  expect ask("feast 1720 Dom. Trxn.") == "refused unknown-word\nthe glossary doesn't have `trxn`\n"
+  expect ask("feast 1720 \u{1b}") == "refused unknown-word\nthe glossary doesn't have `\u{fffd}`\n"
+  expect ask("feast 1720 {each("", "Dom. 3")}")
+    == "refused unreadable\nthose words don't name a day\n"
+  expect ask("feast {each("", "Trin.", "-1 Trin.", "17200 Trin.")}")
+    .starts_with("refused bad-request\n")
+}
+
+test "an answer that's too long for a datagram is refused whole" {
+  var sources = Sources { ..shipped.sources(), glossary: "meaning,spellings\n" }
+  for i in 0..100 {
+    name = "Feast {i} {"x".repeat(700)}"
+    sources.feasts.add("{name},01-01,1,,\n")
+    sources.glossary.add("{name},F.\n")
+  }
+
+  expect reply_to(tables.parse(sources), "7 feast 1720 F.")
+    == "7 refused too-long\nthe answer doesn't fit in a datagram\n"
+}
+
+test "each name that a day is given leads back to that day" {
+  loaded = shipped.loaded()
+  year = each(1700, 1712, 1742, 1753)
+  for day in shipped.modern("{year}-01-12").through(shipped.modern("{year}-12-31")) {
+    reply = reply_to(loaded, "7 modern {day}") else panic("there was no reply")
+    [_, day_line, ..] = reply.lines()[..] else panic("there's no date")
+    for name in reply.lines().filter_map(line => line.strip_prefix("name\t")) {
+      expect reply_to(loaded, "7 feast {year} {name}") == "7 ok\n{day_line}\t{name}\n"
+    }
+  }
+}
+
+test "whatever follows a command, the reply has its tag" (
+  command: Command,
+  year: Bool,
+  rest: List<u8>,
+) {
+  request = concat(["7 {command.name} ", if year { "1720 " } else { "" }, rest])
+  reply = reply_to(shipped.loaded(), request) else panic("there was no reply")
+  expect reply.starts_with("7 ok\n") or reply.starts_with("7 refused ")
+  expect reply_to(shipped.loaded(), reply) is none
 }
 
 test "a Swedish date is given its weekday and its modern date" {

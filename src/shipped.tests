@@ -1,4 +1,5 @@
 // The tables in tables/, and other helpers that several files of tests share.
+import time
 import ./tables { Sources, Tables }
 import ./written { Date }
 
@@ -16,3 +17,7 @@ pub fn loaded() -> Tables {
 }
 
 pub fn date(text: Str) -> Date { Date.read(text) else panic("{text} isn't a date") }
+
+pub fn modern(text: Str) -> time.Date {
+  time.Date.read(text) else panic("{text} isn't a modern date")
+}
