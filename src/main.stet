@@ -1,4 +1,4 @@
-// churchdates --listen HOST:PORT --tables FOLDER
+// churchdates --listen HOST:PORT --tables FOLDER [--quota KIB]
 //
 // A UDP server that turns the feast days in old Swedish parish books into calendar dates.
 import cli
@@ -6,11 +6,13 @@ import net
 import serving
 import tasks
 import ./protocol
+import ./quota { Quota }
 import ./tables { Tables }
 
 data Options is cli.Cli {
   listen: net.Address,  // where the entry forms send their requests
   tables: cli.File,     // the folder that has the tables
+  quota: Quota = 256,   // KiB a second that one address may send and be sent
 }
 
 data Datagram { sender: net.Peer, bytes: List<u8> }
@@ -24,8 +26,12 @@ fn next_datagram(socket: net.Socket) -> tasks.Next<Datagram> {
   }
 }
 
-fn handle_datagram(socket: net.Socket, loaded: Tables, datagram: Datagram) {
+// An address that's over its quota gets no reply, since even a refusal would add to a flood.
+fn handle_datagram(socket: net.Socket, loaded: Tables, limit: Quota, datagram: Datagram) {
+  sender = datagram.sender.endpoint() else panic("a UDP sender has an address")
+  if not quota.spend(limit, sender.address, datagram.bytes.size) { return }
   reply = protocol.reply_to(loaded, datagram.bytes) else return
+  if not quota.spend(limit, sender.address, reply.size) { return }
 
   // A reply that can't be sent is like one that's lost on the way: the form asks again.
   _ = Udp.reply(socket, datagram.sender, reply)
@@ -33,11 +39,11 @@ fn handle_datagram(socket: net.Socket, loaded: Tables, datagram: Datagram) {
 
 // Each datagram has a task of its own, so a panic would lose only that request. Returns true if it
 // was canceled, and false if the socket failed.
-fn serve(socket: net.Socket, loaded: Tables) -> Bool {
+fn serve(socket: net.Socket, loaded: Tables, limit: Quota) -> Bool {
   tasks.workers<Datagram>(
     limits: tasks.request_limits,
     () => next_datagram(socket),
-    datagram => handle_datagram(socket, loaded, datagram),
+    datagram => handle_datagram(socket, loaded, limit, datagram),
   )
   tasks.is_canceled()
 }
@@ -50,8 +56,10 @@ fn main() {
   socket = net.listen_udp(options.listen.host, options.listen.port)
   port = net.LocalPort.of_socket(socket) else panic("a listening UDP socket has a port")
   Console.line("listening on {options.listen.line_with_port(port)}")
-  was_told_to_stop =
-    tasks.cancel_when(() => serve(socket, loaded), () => { _ = Signal.wait_for_term() })
+  was_told_to_stop = tasks.cancel_when(
+    () => serve(socket, loaded, options.quota),
+    () => { _ = Signal.wait_for_term() },
+  )
   if not was_told_to_stop {
     Log.line("the socket failed")
     tasks.quit(1)

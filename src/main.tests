@@ -1,5 +1,5 @@
 // These tests run the real main on a simulated network and clock.
-import server/scenarios { checkpoint, send_sigterm, udp_connect_to, write_bytes }
+import server/scenarios { checkpoint, send_sigterm, udp_connect_to, wait, write_bytes }
 import ./shipped
 
 with scenarios
@@ -8,7 +8,7 @@ fn with_server(scenario: fn()) {
   sources = shipped.sources()
   scenarios.run(
     main,
-    settings: ["--listen", "127.0.0.1:8090", "--tables", "tables"],
+    settings: ["--listen", "127.0.0.1:8090", "--tables", "tables", "--quota", "64"],
     files: [
       ("tables/calendar.csv", sources.calendar),
       ("tables/easter.csv", sources.easter),
@@ -44,6 +44,17 @@ test "forms that ask at once each get their own answer" {
     for i, weekday in ["Tuesday", "Wednesday", "Thursday"] {
       expect replies[i] == "{i} ok\ndate\t1800-04-0{i + 1}\t{weekday}\t1800-04-0{i + 1}\n"
     }
+  })
+}
+
+test "forms at one address share its quota, which fills up again" {
+  request = "1 swedish 1712-02-30".pad_end(1024 - "1 {leap_day_reply}".size)
+  with_server(() => {
+    replies = tasks.map_index(150, i => send("form-{i}", request))
+    expect replies.count(reply => reply == "1 {leap_day_reply}") == 128
+    expect replies.count(reply => reply == "") == 22
+    wait(1s)
+    expect send("form-0", request) == "1 {leap_day_reply}"
   })
 }
 
