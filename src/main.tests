@@ -1,6 +1,7 @@
 // These tests run the real main on a simulated network and clock.
-import server/scenarios { checkpoint, send_sigterm, udp_connect_to, wait, write_bytes }
+import server/scenarios { checkpoint, run_command, send_sigterm, udp_connect_to, wait, write_bytes }
 import ./shipped
+import ./tables { Sources }
 
 with scenarios
 
@@ -9,14 +10,18 @@ fn with_server(scenario: fn()) {
   scenarios.run(
     main,
     settings: ["--listen", "127.0.0.1:8090", "--tables", "tables", "--quota", "64"],
-    files: [
-      ("tables/calendar.csv", sources.calendar),
-      ("tables/easter.csv", sources.easter),
-      ("tables/feasts.csv", sources.feasts),
-      ("tables/glossary.csv", sources.glossary),
-    ],
+    files: files(sources),
     scenario,
   )
+}
+
+fn files(sources: Sources) -> List<(Str, [u8])> {
+  [
+    ("tables/calendar.csv", sources.calendar),
+    ("tables/easter.csv", sources.easter),
+    ("tables/feasts.csv", sources.feasts),
+    ("tables/glossary.csv", sources.glossary),
+  ]
 }
 
 // Sends a datagram, and returns the next one that arrives within a second, or else an empty text.
@@ -63,5 +68,14 @@ test "the server stops at once when it's told to" {
     since = checkpoint()
     send_sigterm()
     expect since.exit_codes() == [0] and checkpoint().at - since.at < 1000
+  })
+}
+
+test "a fault in a table stops the server from starting" {
+  sources = Sources { ..shipped.sources(), easter: "easter\n1705-04-08\n" }
+  scenarios.run(main, autostart: false, files: files(sources), () => {
+    outcome = run_command("--listen 127.0.0.1:8090 --tables tables")
+    expect outcome.exit_code == 1
+    expect outcome.stderr.contains("easter.csv: 1705-04-08 wasn't a Sunday in Sweden")
   })
 }
