@@ -1,7 +1,7 @@
 // Finds the day of a feast in a given year, and the feasts of a given day.
 import time { DayNumber }
 import ./calendar { Calendar }
-import ./feasts { Feast, MonthDay, Number, Occasion, Rule, Series }
+import ./feasts { Feast, MonthDay, Number, Occasion, Part, Rule, Series }
 import ./written { Date }
 
 // Easter is looked up and never computed, since Sweden kept it by rules of its own until 1844.
@@ -29,7 +29,29 @@ pub Error is Shown {
 // Day 3, which is 4 January 1970, was a Sunday.
 fn sunday_from(day: Int) -> Int { day + (3 - day).floor_mod(7) }
 
-fn is_sunday(day: Int) -> Bool { sunday_from(day) == day }
+fn is_sunday(day: DayNumber) -> Bool {
+  claim result == (time.Date.from_day_number(day).weekday() == 7)
+  claim result == falls_on_sunday(day)
+
+  sunday_from(day) == day
+}
+
+spec fn falls_on_sunday(day: Int) -> Bool { day.floor_mod(7) == 3 }
+
+// Counts the Sundays one by one, from `start` up to the day before `end`.
+spec fn sundays_between(start: Int, end: Int) -> Int {
+  decreases end - start
+
+  if end <= start { return 0 }
+  sundays_between(start, end - 1) + if falls_on_sunday(end - 1) { 1 } else { 0 }
+}
+
+proof fn sundays_by_weeks(start: Int, end: Int) {
+  decreases end - start
+  claim sundays_between(start, end) == max((end + 3).floor_div(7) - (start + 3).floor_div(7), 0)
+
+  if start < end { sundays_by_weeks(start, end - 1) }
+}
 
 pub fn Almanac.new(take calendar: Calendar, easter_dates: [Date]) -> Almanac fails Error {
   var easters = Map<time.Year, DayNumber>()
@@ -81,6 +103,31 @@ fn Year.position(self, rule: Rule) -> Int {
 
 // Returns none if the feast's date was dropped, or if its rule leads out of the year.
 fn Year.feast_day(self, rule: Rule) -> DayNumber? {
+  claim if result is some(day) { @calendar.date_of(day)?.year == @number }
+  claim if result is some(day) { day == @position(rule) }
+  claim match rule {
+    :fixed(usual, in_leap_years) => {
+      at = if @calendar.has(Date { year: @number, month: 2, day: 29 }) {
+        in_leap_years
+      } else {
+        usual
+      }
+
+      date = Date { year: @number, month: at.month, day: at.day }
+      if result is some(day) { @calendar.date_of(day) == date } else { not @calendar.has(date) }
+    }
+    :sunday_from(earliest) => if result is some(day) {
+      falls_on_sunday(day) and day - 7 < @calendar.day_from(@date(earliest)) <= day
+    } else {
+      @own_day(@position(rule)) is none
+    }
+    :from_easter(offset) => if result is some(day) {
+      day == @easter + offset
+    } else {
+      @own_day(@easter + offset) is none
+    }
+  }
+
   if rule is :fixed(usual, in_leap_years) {
     return @calendar.day_of(@fixed_date(usual, in_leap_years))
   }
@@ -88,28 +135,114 @@ fn Year.feast_day(self, rule: Rule) -> DayNumber? {
   @own_day(@position(rule))
 }
 
-fn Year.find_sunday(self, feast_day: DayNumber, series: Series, number: Number) -> Outcome {
-  first = sunday_from(if series.counting is :of { feast_day } else { feast_day + 1 })
-  end = if series.until is some(rule) { min(@position(rule), @end()) } else { @end() }
-  count = if first < end { (end - first).ceil_div(7) } else { 0 }
-  if 1 <= number <= count { :on(first + 7 * (number - 1)) } else { :absent(:no_such_sunday(count)) }
+// Returns the days in which a series' Sundays are counted. The second is the first day after them.
+fn Year.season(self, feast_day: DayNumber, series: Series) -> (Int, Int) {
+  start = if series.counting is :of { feast_day } else { feast_day + 1 }
+  (start, if series.until is some(rule) { min(@position(rule), @end()) } else { @end() })
+}
+
+fn count_sundays(start: Int, end: Int) -> Int {
+  claim result == sundays_between(start, end)
+
+  proof sundays_by_weeks(start, end)
+  first = sunday_from(start)
+  if first < end { (end - first).ceil_div(7) } else { 0 }
+}
+
+fn find_sunday(start: Int, end: Int, number: Number) -> Outcome {
+  claim match result {
+    :on(day) =>
+      start <= day < end and falls_on_sunday(day) and sundays_between(start, day + 1) == number
+    :absent(:no_such_sunday(count)) =>
+      count == sundays_between(start, end) and not (1 <= number <= count)
+    :absent(_) => false
+  }
+
+  count = count_sundays(start, end)
+  if not (1 <= number <= count) { return :absent(:no_such_sunday(count)) }
+  day = sunday_from(start) + 7 * (number - 1)
+  proof sundays_by_weeks(start, day + 1)
+  :on(day)
 }
 
 pub fn Year.find(self, occasion: Occasion) -> Outcome {
+  claim if result is :on(day) { @calendar.date_of(day)?.year == @number }
+  claim if occasion.part is :day(number) and result is :on(day) {
+    @feast_day(occasion.feast.falls_on) == day - (number - 1)
+  }
+
   Occasion { feast, part } = occasion
   feast_day = @feast_day(feast.falls_on) else return :absent(:no_such_day)
   match part {
     :day(number) => :on(@own_day(feast_day + number - 1) else return :absent(:no_such_day))
     :on_sunday => if is_sunday(feast_day) { :on(feast_day) } else { :absent(:not_on_sunday) }
-    :sunday(number) => @find_sunday(
-      feast_day,
-      feast.sundays else panic("an Occasion's Sunday is in a series"),
-      number,
-    )
+    :sunday(number) => {
+      (start, end) =
+        @season(feast_day, feast.sundays else panic("an Occasion's Sunday is in a series"))
+      find_sunday(start, end, number)
+    }
   }
 }
 
-// The reverse lookup tries every occasion, so it can't disagree with `find`.
+// Says in full when the Sunday with this number is found, for any tables at all.
+pub proof fn numbered_sundays_are_counted(
+  year: Year,
+  occasion: Occasion,
+  number: Number,
+  series: Series,
+  feast_day: DayNumber,
+) {
+  require occasion.part == :sunday(number) and occasion.feast.sundays == series
+  require year.feast_day(occasion.feast.falls_on) == feast_day
+
+  spec start = if series.counting is :of { feast_day } else { feast_day + 1 }
+  spec end = if series.until is some(rule) {
+    min(year.position(rule), year.end())
+  } else {
+    year.end()
+  }
+
+  claim (year.find(occasion) is :on(_)) == (1 <= number <= sundays_between(start, end))
+  claim if year.find(occasion) is :on(day) {
+    time.Date.from_day_number(day).weekday() == 7 and sundays_between(start, day + 1) == number
+  }
+
+  // The harm: a Sunday of the next season, such as Advent, is given as a late Sunday of this one.
+  claim if year.find(occasion) is :on(day)
+      and series.until is some(rule)
+      and year.feast_day(rule) is some(next_feast) {
+    feast_day <= day < next_feast
+  }
+}
+
+// Returns the part of a feast that `day` would be, if the feast and its season went on that long.
+fn Year.candidates(self, day: DayNumber, feast: Feast) -> List<Part> {
+  var parts = List<Part>()
+  feast_day = @feast_day(feast.falls_on) else return parts
+  if Number.of(day - feast_day + 1) is some(number) { parts.push(:day(number)) }
+  series = feast.sundays else return parts
+  (start, _) = @season(feast_day, series)
+  if Number.of(count_sundays(start, day + 1)) is some(number) { parts.push(:sunday(number)) }
+  parts
+}
+
+// The reverse lookup. It leaves out `:on_sunday`, which would only repeat the feast.
 pub fn Year.occasions_on(self, day: DayNumber, all: [Feast]) -> List<Occasion> {
-  all.flat_map(feast => feast.occasions()).filter(occasion => @find(occasion) == :on(day))
+  claim every occasion: Occasion {
+    result.has(occasion)
+      == (all.has(occasion.feast)
+        and occasion.part is not :on_sunday
+        and @find(occasion) == :on(day))
+  }
+
+  var found = List<Occasion>()
+  for feast in all {
+    for part in @candidates(day, feast) {
+      if feast.has(part) and @find(Occasion { feast, part }) == :on(day) {
+        found.push(Occasion { feast, part })
+      }
+    }
+  }
+
+  found
 }

@@ -162,10 +162,19 @@ pub fn Calendar.covers_year(self, year: time.Year) -> Bool {
 
 // Returns the day with this date or, if there was none, the first day with a later one.
 pub fn Calendar.day_from(self, date: Date) -> Int {
+  claim every day: DayNumber {
+    if @date_of(day) is some(each) { (day < result) == (each < date) }
+  }
+
   @first_day + @dates.partition_point(each => each < date)
 }
 
+// Returns the first day with a later date.
 pub fn Calendar.day_after(self, date: Date) -> Int {
+  claim every day: DayNumber {
+    if @date_of(day) is some(each) { (day < result) == (each <= date) }
+  }
+
   @first_day + @dates.partition_point(each => each <= date)
 }
 

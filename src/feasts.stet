@@ -2,8 +2,6 @@
 import unicode
 import ./written { Date, DayOfMonth, Month }
 
-const max_sundays_in_year = 53
-
 pub data MonthDay { month: Month, day: DayOfMonth }
 
 pub type Offset = Int where -366 <= it <= 366
@@ -75,18 +73,6 @@ pub fn Rule.is_always_sunday(self) -> Bool {
     :sunday_from(_) => true
     :from_easter(offset) => offset % 7 == 0
   }
-}
-
-// Lists the feast's days and numbered Sundays, whether or not they occur in a given year.
-pub fn Feast.occasions(self) -> List<Occasion> {
-  var all = List<Occasion>()
-  for number in 1..=@days { all.push(Occasion { feast: self, part: :day(number) }) }
-  if @sundays is none { return all }
-  for number in 1..=max_sundays_in_year {
-    all.push(Occasion { feast: self, part: :sunday(number) })
-  }
-
-  all
 }
 
 // Returns the end of a phrase such as "3rd Sunday after Trinity".
