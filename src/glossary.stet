@@ -21,6 +21,10 @@ pub type Glossary { by_last_word: Map<Text, List<Entry>> = Map() }
 pub fn Glossary.new() -> Glossary { Glossary {} }
 
 pub fn Glossary.add(edit self, take entry: Entry) {
+  claim every words: List<Word>, sense: Sense {
+    @allows(words, sense) == ((old self).allows(words, sense) or entry.gives(words, sense))
+  }
+
   last_word = entry.spelling[entry.spelling.size - 1]
   @by_last_word.get_or_insert(last_word, []).push(entry)
 }
@@ -48,8 +52,33 @@ pub fn split(phrase: Str) -> List<Word> {
 
 fn is_separator(c: Char) -> Bool { c.is_space() or c is '.' | ':' | ',' | ';' }
 
+// Whether the last of these words spell the entry.
+spec fn spells(words: [Word], entry: Entry) -> Bool {
+  start = words.size - entry.spelling.size
+  start >= 0
+    and (words[start].is_on_digits or not entry.is_ending)
+    and every i in 0..entry.spelling.size { words[start + i].text == entry.spelling[i] }
+}
+
+spec fn Entry.gives(self, words: [Word], sense: Sense) -> Bool {
+  spells(words, self) and sense.length == @spelling.size and sense.terms == @terms
+}
+
+// Whether the glossary lets the last of these words have this sense.
+pub spec fn Glossary.allows(self, words: [Word], sense: Sense) -> Bool {
+  last = words.last() else return false
+  is_numeral = read_number(last.text) is some(number)
+    and sense == Sense { length: 1, terms: [:number(number)] }
+  is_numeral
+    or (@by_last_word.get(last.text) is some(entries)
+      and any entry in entries { entry.gives(words, sense) })
+}
+
 // Returns every meaning of the last word, whether alone or with some of those before it.
 pub fn Glossary.senses_of_last(self, words: [Word]) -> List<Sense> {
+  claim every sense: Sense { result.has(sense) == @allows(words, sense) }
+  claim every sense in result { sense.length <= words.size }
+
   var senses = List<Sense>()
   last = words.last() else return senses
   if read_number(last.text) is some(number) {
@@ -57,7 +86,13 @@ pub fn Glossary.senses_of_last(self, words: [Word]) -> List<Sense> {
   }
 
   entries = @by_last_word.get(last.text) else return senses
-  for entry in entries {
+  spec numerals = senses
+  for at, entry in entries {
+    invariant every sense: Sense {
+      senses.has(sense)
+        == (numerals.has(sense) or any i in 0..at { entries[i].gives(words, sense) })
+    }
+
     if entry.ends(words) {
       senses.push(Sense { length: entry.spelling.size, terms: entry.terms })
     }
@@ -67,6 +102,8 @@ pub fn Glossary.senses_of_last(self, words: [Word]) -> List<Sense> {
 }
 
 fn Entry.ends(self, words: [Word]) -> Bool {
+  claim result == spells(words, self)
+
   start = words.size - @spelling.size
   if start < 0 or (@is_ending and not words[start].is_on_digits) { return false }
   for i, text in @spelling {

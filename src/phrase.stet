@@ -66,32 +66,98 @@ fn Draft.occasions(self) -> List<Occasion> {
   @parts(feast).filter(part => feast.has(part)).map(part => Occasion { feast, part })
 }
 
-// `senses[i]` has the senses that end at word i. Choices that say the same are merged at each word,
-// so the work doesn't multiply with each ambiguous one.
-fn drafts_of(senses: [List<Sense>]) -> Set<Draft> {
+// Whether the first `length` words can be cut into runs, and each run given a sense that the
+// glossary allows, so that together they say `draft`.
+spec fn can_say(known: Glossary, words: [Word], length: Int, draft: Draft) -> Bool {
+  decreases length
+
+  if length <= 0 or length > words.size { return length == 0 and draft == Draft {} }
+  any sense: Sense, earlier: Draft {
+    known.allows(words[..length], sense)
+      and can_say(known, words, length - sense.length, earlier)
+      and earlier.with_terms(sense.terms) == draft
+  }
+}
+
+// Choices that say the same are merged at each word, so the work doesn't multiply with each
+// ambiguous one.
+fn drafts_of(known: Glossary, words: [Word]) -> Set<Draft> {
+  claim every draft: Draft {
+    result.has(draft) == can_say(known, words, words.size, draft)
+  }
+
   var by_length: List<Set<Draft>> = [Set.of([Draft {}])]
-  for ending_here in senses { by_length.push(next_drafts(by_length, ending_here)) }
-  by_length[senses.size]
+  for at in 0..words.size {
+    invariant by_length.size == at + 1
+    invariant every length in 0..=at, draft: Draft {
+      by_length[length].has(draft) == can_say(known, words, length, draft)
+    }
+
+    by_length.push(next_drafts(by_length, known.senses_of_last(words[..at + 1])))
+  }
+
+  by_length[words.size]
+}
+
+spec fn follows(by_length: [Set<Draft>], sense: Sense, draft: Draft) -> Bool {
+  sense.length <= by_length.size and any earlier in by_length[by_length.size - sense.length] {
+    earlier.with_terms(sense.terms) == draft
+  }
 }
 
 // `by_length[n]` has the drafts of the first n words. Returns those for one more word.
 fn next_drafts(by_length: [Set<Draft>], senses: [Sense]) -> Set<Draft> {
+  claim every draft: Draft {
+    result.has(draft) == any sense in senses { follows(by_length, sense, draft) }
+  }
+
   var drafts = Set<Draft>()
-  for sense in senses {
-    for earlier in by_length[by_length.size - sense.length] {
-      if earlier.with_terms(sense.terms) is some(draft) { drafts.add(draft) }
+  for at, sense in senses {
+    invariant every draft: Draft {
+      drafts.has(draft) == any i in 0..at { follows(by_length, senses[i], draft) }
     }
+
+    drafts.add_all(continued(by_length[by_length.size - sense.length], sense.terms))
   }
 
   drafts
 }
 
-// Returns the position of the first word that isn't part of any spelling.
-fn find_unknown(senses: [List<Sense>]) -> Int? {
-  var unknown: Int? = none, known_from = senses.size
-  for at, ending_here in reverse senses {
-    for sense in ending_here { known_from = min(known_from, at + 1 - sense.length) }
-    if at < known_from { unknown = at }
+fn continued(drafts: Set<Draft>, terms: [Term]) -> Set<Draft> {
+  claim every draft: Draft {
+    result.has(draft) == any earlier in drafts { earlier.with_terms(terms) == draft }
+  }
+
+  var longer = Set<Draft>()
+  for earlier in drafts {
+    if earlier.with_terms(terms) is some(draft) { longer.add(draft) }
+  }
+
+  longer
+}
+
+// Every reading that the glossary allows is found, and no other.
+fn readings_of(known: Glossary, words: [Word]) -> Set<Occasion> {
+  claim every occasion: Occasion {
+    result.has(occasion) == any draft: Draft {
+      can_say(known, words, words.size, draft) and draft.occasions().has(occasion)
+    }
+  }
+
+  var readings = Set<Occasion>()
+  for draft in drafts_of(known, words) { readings.extend(draft.occasions()) }
+  readings
+}
+
+// Returns the first word that isn't part of any spelling.
+fn find_unknown(known: Glossary, words: [Word]) -> Text? {
+  var unknown: Text? = none, known_from = words.size
+  for at, word in reverse words {
+    for sense in known.senses_of_last(words[..at + 1]) {
+      known_from = min(known_from, at + 1 - sense.length)
+    }
+
+    if at < known_from { unknown = word.text }
   }
 
   unknown
@@ -100,10 +166,7 @@ fn find_unknown(senses: [List<Sense>]) -> Int? {
 // Returns each reading once.
 pub fn read(known: Glossary, text: Str) -> List<Occasion> fails Error {
   words = glossary.split(text)
-  senses = List.filled_by(words.size, at => known.senses_of_last(words[..at + 1]))
-  var readings = Set<Occasion>()
-  for draft in drafts_of(senses) { readings.extend(draft.occasions()) }
+  readings = readings_of(known, words)
   if not readings.is_empty() { return readings.keys() }
-  if find_unknown(senses) is some(at) { fail :unknown_word(words[at].text) }
-  fail :unreadable
+  fail :unknown_word(find_unknown(known, words) else fail :unreadable)
 }
