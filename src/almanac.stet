@@ -71,6 +71,18 @@ pub fn Almanac.year(self, number: time.Year) -> Year? {
   Year { calendar: @calendar, number, easter: try @easters.get(number) }
 }
 
+// Returns a year in which the feast's Sundays would end before the feast. A season never runs into
+// the next year, so one from Christmas until Epiphany would have every Sunday refused.
+pub fn Almanac.year_with_backward_season(self, feast: Feast) -> time.Year? {
+  until = try feast.sundays?.until
+  for number, easter in @easters {
+    year = Year { calendar: @calendar, number, easter }
+    if year.position(until) < year.position(feast.falls_on) { return number }
+  }
+
+  none
+}
+
 fn Year.date(self, at: MonthDay) -> Date { Date { year: @number, month: at.month, day: at.day } }
 
 fn Year.is_leap(self) -> Bool {

@@ -57,7 +57,7 @@ pub fn parse(sources: Sources) -> Tables fails Error {
     fail Error { file: "easter.csv", problem: "{e}" }
   }
 
-  all_feasts = parse_feasts(rows<FeastRow>(sources.feasts)) catch e {
+  all_feasts = parse_feasts(rows<FeastRow>(sources.feasts), years) catch e {
     fail Error { file: "feasts.csv", problem: "{e}" }
   }
 
@@ -72,11 +72,16 @@ fn rows<T: csv.Csv + Owned>(text: Str) -> List<T> {
   csv.decode<T>(text, ',', csv.RecordOptions { trim_cells: true })
 }
 
-fn parse_feasts(all: [FeastRow]) -> List<Feast> {
+fn parse_feasts(all: [FeastRow], years: Almanac) -> List<Feast> {
   all.map(row => {
     if all.count(other => other.name == row.name) > 1 { fail row.fault("it's listed twice") }
     if row.days == 0 { fail row.fault("it must last at least a day") }
-    Feast { name: row.name, falls_on: row.rule(), days: row.days, sundays: row.series(all) }
+    feast = Feast { name: row.name, falls_on: row.rule(), days: row.days, sundays: row.series(all) }
+    if years.year_with_backward_season(feast) is some(year) {
+      fail row.fault("in {year}, its Sundays would end before it")
+    }
+
+    feast
   })
 }
 

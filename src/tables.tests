@@ -25,6 +25,8 @@ test "a series of Sundays must say where it ends" {
   expect problem_with_feast("Lucia,12-13,1,,Christmas")
     == "feasts.csv: Lucia: it has `until`, but not `sundays`"
   expect problem_with_feast("Lucia,12-13,1,after,Jul") == "feasts.csv: Lucia: `Jul` isn't a feast"
+  expect problem_with_feast("Lucia,12-13,1,after,Epiphany")
+    == "feasts.csv: Lucia: in 1600, its Sundays would end before it"
 }
 
 fn problem_with_entry(row: Str) -> Text {
