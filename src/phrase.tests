@@ -22,11 +22,16 @@ test "the usual ways to write a numbered Sunday all mean that Sunday" {
   }
 }
 
+test "a number can be spelled out in more than one word" {
+  expect readings(each("Dom. vicesima tertia p. Trin.", "Tjugotredje sönd. e. Tref."))
+    == "23rd Sunday after Trinity"
+}
+
 test "a feast is read alone, as a Sunday, or as one of its days" {
   expect readings("Festo Mich.") == "Michaelmas"
   expect readings("Dom. Palm.") == "Palm Sunday"
   expect readings("Dom. Epiph.") == "Epiphany on a Sunday"
-  expect readings("Dom. p. Nativ. Chr.") == "1st Sunday after Christmas"
+  expect readings(each("Dom. p. Nativ. Chr.", "Sönd. e. Juldagen")) == "1st Sunday after Christmas"
   expect readings(each("Fer. 2 Pent.", "Annandag Pingst", "2 Pingstdagen"))
     == "2nd day of Pentecost"
 }

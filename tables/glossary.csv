@@ -15,20 +15,38 @@ ending,a; e; sta; dra; dje; die; de; te; nde; ma; da; tia; ta; va; na; st; nd; r
 8,octava; åttonde
 9,nona; nionde
 10,decima; tionde
+11,undecima; elfte
+12,duodecima; tolfte
+13,decima tertia; trettonde
+14,decima quarta; fjortonde
+15,decima quinta; femtonde
+16,decima sexta; sextonde
+17,decima septima; sjuttonde
+18,decima octava; artonde
+19,decima nona; nittonde
+20,vicesima; vigesima; tjugonde
+21,vicesima prima; vigesima prima; tjugoförsta
+22,vicesima secunda; vigesima secunda; tjugoandra
+23,vicesima tertia; vigesima tertia; tjugotredje
+24,vicesima quarta; vigesima quarta; tjugofjärde
+25,vicesima quinta; vigesima quinta; tjugofemte
+26,vicesima sexta; vigesima sexta; tjugosjätte
+27,vicesima septima; vigesima septima; tjugosjunde
+28,vicesima octava; vigesima octava; tjugoåttonde
 2 + day,annandag
 3 + day,tredjedag
 4 + day,fjärdedag
-New Year,New Year; Circumcisionis; Circumcis.; Circumc.; Circ.; Novi Anni; Nov. Ann.; Nyår; Nyårsdagen
+New Year,New Year; Circumcisionis; Circumcis.; Circumc.; Circ.; Novi Anni; Nov. Anni; Nov. Ann.; Nyår; Nyårsdagen
 Epiphany,Epiphany; Epiphaniae; Epiphanias; Epiphan.; Epiph.; Ep.; Trium Regum; Trettondedagen; Trettondagen; Trett.; Tr.
 Conversion of St Paul,Conversion of St Paul; Conversionis Pauli; Conv. Pauli; Pauli; Pålsmässa
 Candlemas,Candlemas; Purificationis; Purif.; Purif. Mariae; Purif. Mar.; Mariae; Mar.; Kyndelsmässa; Kyndelsm.
 St Matthias,St Matthias; Matthiae; Matth.; Matt.
 Annunciation,Annunciation; Annunciationis; Annunc.; Annunt.; Annunc. Mariae; Annunc. Mar.; Mariae; Mar.; Marie Bebådelsedag; Vårfrudagen
-Septuagesima,Septuagesima; Septuagesimae; Septuag.; Sept.
-Sexagesima,Sexagesima; Sexagesimae; Sexag.; Sex.
-Quinquagesima,Quinquagesima; Quinquagesimae; Quinquag.; Quinq.; Qu.; Esto mihi; Fastlagssöndagen
+Septuagesima,Septuagesima; Septuagesimae; Septuages.; Septuag.; Sept.
+Sexagesima,Sexagesima; Sexagesimae; Sexages.; Sexag.; Sex.
+Quinquagesima,Quinquagesima; Quinquagesimae; Quinquages.; Quinquag.; Quinq.; Qu.; Esto mihi; Fastlagssöndagen
 Ash Wednesday,Ash Wednesday; Cinerum; Askonsdagen
-Quadragesima,Quadragesima; Quadragesimae; Quadrag.; Quadr.; Qua.; Qu.; Invocavit; Invoc.; i Fastan
+Quadragesima,Quadragesima; Quadragesimae; Quadrages.; Quadrag.; Quadr.; Qua.; Qu.; Invocavit; Invoc.; i Fastan
 Reminiscere,Reminiscere; Reminisc.; Remin.; Rem.
 Oculi,Oculi; Ocul.
 Laetare,Laetare; Lætare; Laet.; Læt.; Midfastosöndagen
@@ -38,6 +56,7 @@ Maundy Thursday,Maundy Thursday; Viridium; Virid.; Coena Domini; Skärtorsdagen
 Good Friday,Good Friday; Parasceves; Parasc.; Långfredagen; Långfr.
 Easter,Easter; Pascha; Paschae; Paschatos; Pasch.; Pasc.; P.; Resurrectionis; Resurr.; Påsk
 Easter + day,Påskdagen
+after + Easter,efter Påskdagen; e. Påskdagen
 Quasimodogeniti,Quasimodogeniti; Quasimodo geniti; Quasimodo; Quasim.; Quas.; Qua.; Qu.; in Albis
 Misericordia,Misericordia; Misericordias; Misericord.; Miseric.; Miser.
 Jubilate,Jubilate; Iubilate; Jubil.; Jub.; Ju.
@@ -47,7 +66,8 @@ Ascension,Ascension; Ascensionis; Ascensionem; Ascens.; Asc.; Kristi Himmelsfär
 Exaudi,Exaudi; Exaud.
 Pentecost,Pentecost; Pentecostes; Pentecosten; Pentec.; Pent.; P.; Pingst
 Pentecost + day,Pingstdagen
-Trinity,Trinity; Trinitatis; Trinitat.; Trinit.; Trin.; Tr.; Trefaldighet; Trefald.; Tref.
+after + Pentecost,efter Pingstdagen; e. Pingstdagen
+Trinity,Trinity; Trinitatis; Trinitat.; Trinit.; Trin.; Tr.; Trefaldighetssöndagen; Trefaldighet; Trefald.; Tref.
 St Philip and St James,St Philip and St James; Philippi et Jacobi; Phil. et Jac.; Phil. Jac.
 St John the Baptist,St John the Baptist; Johannis Baptistae; Johannis Bapt.; Joh. Bapt.; Johannis; Joh.; Midsommardagen; Midsommar
 St Peter and St Paul,St Peter and St Paul; Petri et Pauli; Petr. et Paul.; Petri; Pauli; Persmässa
@@ -65,6 +85,7 @@ St Andrew,St Andrew; Andreae; Andr.; Andersmässa
 St Thomas,St Thomas; Thomae; Thom.; Tomasmässa
 Christmas,Christmas; Nativitatis; Nativitatem; Nativit.; Nativ.; Nat.; Jul
 Christmas + day,Juldagen
+after + Christmas,efter Juldagen; e. Juldagen
 St Stephen,St Stephen; Stephani; Steph.
 St John the Evangelist,St John the Evangelist; Johannis Evangelistae; Johannis Evang.; Joh. Evang.; Joh. Ev.; Johannis; Joh.
 Holy Innocents,Holy Innocents; Innocentium; Innoc.; Menlösa barns dag
