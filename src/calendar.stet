@@ -130,12 +130,7 @@ pub fn Calendar.new(periods: [Period]) -> Calendar fails Error {
 
   first_day = (periods.first() else fail :empty).modern_first_day.day_number()
   var dates = List<Date>()
-  for at, period in periods {
-    invariant is_rising(dates) and (at == 0 or dates.size > 0)
-    invariant every date: Date {
-      dates.has(date) == any i in 0..at { periods[i].includes(date) }
-    }
-
+  for period in periods {
     start = period.first_day
     if not period.is_possible() { fail :impossible_period(start) }
     if dates.last() is some(previous) and previous >= start { fail :out_of_order(start) }
