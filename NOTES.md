@@ -4,7 +4,15 @@
 - **The spec speaks of a glossary and of supplied tables, but none came with it.** The server reads
   them from a folder that its operator names. Those in tables/ were written for this project, from
   general knowledge and not from the sources. Someone who knows the books should check them, or
-  replace them with the indexers' own.
+  replace them with the indexers' own. The Easter table has Sweden's departures from the Julian and
+  Gregorian rules in 1705, 1709, 1711, 1740 to 1752, 1802, 1805 and 1818.
+- **Should a fixed feast be given the day on which it was kept, if that was moved?** The spec only
+  speaks of fixed feasts, so each is given its own date. But from 1772, Candlemas, the Visitation,
+  Michaelmas and All Saints were kept on a Sunday, and the Annunciation was moved out of Holy Week.
+  Until that's decided, the tables can offer the Sunday as a second reading, by a feast such as
+  `Michaelmas Sunday,sunday from 09-29` that has the same spellings.
+- **Is the year always the calendar year?** It's taken to be. If a book starts its year at Advent,
+  the indexer has to send the earlier year for those entries.
 
 ## Rules that must always hold
 1. A date that I convert to the modern calendar and back is the same date, even 30 February 1712.
@@ -13,3 +21,20 @@
 4. A numbered Sunday that didn't occur that year is refused, and never becomes some other Sunday.
 5. Looking up a date in reverse gives just the names that lead to that date.
 6. My form never mistakes the answer to another question for mine, and no datagram stops the server.
+
+## Other rules
+- A phrase names one feast, with at most one number, one "Sunday" or "day", and one "after". They
+  can come in any order, except that the feast follows "after".
+- "After" can be left out of a numbered Sunday, as in "Dom. 3 Trin.". With "after" and no number, as
+  in "Dom. p. Nativ.", it's the next Sunday.
+- A bare number before a feast of several days, as in "2 Pasch.", is both that day and that Sunday.
+- Where the feast is its own first Sunday, "Dom. 2 p. Adv." is both the 2nd and the 3rd Sunday.
+- "Dom." with a fixed feast and no number, as in "Dom. Epiph.", is refused unless the feast fell on
+  a Sunday that year.
+- A Sunday counts in its season even if another feast falls on it, as on 26 December.
+- A day that a feast never has ("Fer. 5 Pasch.") isn't a reading. Nor is a Sunday counted from a
+  feast that has no `sundays` in the table, or a weekday after a feast.
+- A feast whose date was dropped didn't occur that year, as with St Matthias in 1753.
+- A sign such as `?` or `-` is an unknown word, so a doubtful phrase is never guessed at.
+- Numbers go up to 999 in digits, and up to 39 in Roman numerals.
+- `feast` needs the year's Easter in the table, even for a fixed feast.

@@ -1,3 +1,122 @@
 # Church Book Date Resolver
 
-A UDP server that turns the feast days in old Swedish parish books into calendar dates.
+A UDP server that turns the feast days in old Swedish parish books into calendar dates. Send it a
+year and a phrase such as "Dom. 3 p. Trin.", and it returns each date that the phrase can mean, with
+its weekday and its modern date. Send it a date, and it returns that day's names.
+
+## Running it
+
+    stet build
+    tmp/main --listen 127.0.0.1:7120 --tables tables
+
+To try it from bash, in another terminal:
+
+    ask() { { printf '%s' "$1" >&3; timeout 2 dd bs=65507 count=1 status=none <&3; } 3<>/dev/udp/127.0.0.1/7120; }
+
+    $ ask '1 feast 1720 Dom. 3 p. Trin.'
+    1 ok
+    date	1720-07-03	Sunday	1720-07-14	3rd Sunday after Trinity
+
+    $ ask '2 feast 1712 Matth.'
+    2 ok
+    date	1712-02-25	Sunday	1712-03-06	St Matthias
+    date	1712-09-21	Sunday	1712-10-02	St Matthew
+
+    $ ask '3 feast 1720 Dom. XXIV Trin.'
+    3 refused did-not-occur
+    that didn't occur in 1720
+    absent	24th Sunday after Trinity	1720 had 23 Sundays after Trinity
+
+    $ ask '4 swedish 1720-12-26'
+    4 ok
+    date	1720-12-26	Monday	1721-01-06
+    name	2nd day of Christmas
+    name	St Stephen
+
+    $ ask '5 modern 1712-03-11'
+    5 ok
+    date	1712-02-30	Friday	1712-03-11
+
+Anyone who can reach the port may ask. So that a forged sender can't use it to flood someone, each
+IPv4 address or IPv6 /64 may send and be sent 256 KiB a second, which is about 2,500 lookups.
+`--quota KIB` changes that. SIGTERM stops the server.
+
+## The protocol
+
+A request is one datagram of UTF-8, of at most 1,024 bytes. Its tag is 1 to 64 visible ASCII
+characters of the form's choosing. Give each request a new one, and ignore replies with any other.
+
+| Request | Returns |
+|-|-|
+| `TAG feast YEAR PHRASE` | a `date` line for each reading, in order of date, and then an `absent` line for each reading that didn't occur |
+| `TAG swedish YYYY-MM-DD` | the `date` line of the day that had this date in Sweden, and a `name` line for each of its names |
+| `TAG modern YYYY-MM-DD` | the same, for the day with this modern (Gregorian) date |
+
+A reply is one datagram, whose lines end in LF. The first is `TAG ok` or `TAG refused CODE`. After
+`ok` come these lines, with tabs between their fields:
+
+| Line | Fields |
+|-|-|
+| `date` | the Swedish date, the weekday, the modern date and, for `feast`, the reading in full |
+| `absent` | the reading in full, and why it didn't occur |
+| `name` | a name of the day |
+| `unknown` | why the day's names aren't known, which is that the year has no Easter in the table |
+
+After `refused` comes a line that explains it to a person.
+
+| Code | Meaning |
+|-|-|
+| `did-not-occur` | None of the readings occurred that year. Their `absent` lines follow. |
+| `unknown-word` | A word isn't in the glossary. |
+| `unreadable` | The words are known, but don't name a day. |
+| `no-such-date` | There was no such day, as with 18 February 1753 in Sweden. |
+| `outside-tables` | The tables don't cover that year or date. |
+| `bad-request` | The year or date is malformed, or the request isn't UTF-8. |
+| `too-long` | The answer doesn't fit in a datagram, which would take hundreds of readings. |
+
+A datagram gets no reply if it's too large, lacks a tag or a known command, or is over its sender's
+quota. Requests change nothing, so if no reply comes, send the request again.
+
+## The tables
+
+The server reads four CSV files when it starts, and won't start if it finds a fault in one. **Those
+in tables/ haven't been checked against the sources** (see NOTES.md).
+
+**calendar.csv** has a row for each period between calendar changes: its `first_day` and `last_day`
+as they were written, whether its `leap_years` were `julian` or `gregorian`, and the
+`modern_first_day`. A last day can cut a month short, or be an added leap day. It covers 1500 to 2099.
+
+**easter.csv** has the Swedish date of each year's `easter`. It covers 1600 to 1900.
+
+**feasts.csv** has each feast's `name`, which begins with a capital, and these columns:
+- `falls_on` is like `06-24`, `02-24 or 02-25 in leap years`, `easter`, `easter-63` or
+  `sunday from 11-27`.
+- `days` is how many days it lasted.
+- `sundays` is `after` if Sundays are numbered after it, `of` if it's the first of them itself, or
+  blank. They stop before `until`, which is a later feast or `end of year`.
+
+**glossary.csv** gives a `meaning` its `spellings`, with semicolons between them. A spelling can have
+several words, and is ambiguous if it's in several rows. A meaning is one of these:
+- a feast's name, a number, `sunday`, `day` or `after`, or several of those, as in `2 + day`
+- `filler`, for a word that's passed over, such as "Sancti"
+- `ending`, for what's written on the digits of an ordinal, such as the "dje" in "3:dje"
+
+Digits and Roman numerals need no entry. Case, spaces and the marks `. : , ;` don't matter.
+
+## What's proved, and what's tested
+
+These are proved of the code that works out the answers, for any tables that load:
+- The calendar has just the dates that its table describes, added leap days included. Each converts
+  to a modern date and back to itself, and converting keeps dates in order.
+- A fixed feast falls on its date, and a movable one at its distance from Easter. Any day that's
+  found for a phrase is a real day of the year that was asked for.
+- The nth Sunday of a season is found exactly when the season had that many. It's then a Sunday, the
+  nth by counting, and before the feast that ends the season.
+- The reverse lookup finds just the feasts, feast days and numbered Sundays that lead to that day.
+- Every choice of the glossary's meanings for a phrase's words is tried, and the readings are just
+  those that these choices give. Which reading one choice gives is only tested.
+
+The rest is only tested: reading the tables, splitting a phrase into words, numerals, the protocol
+and its replies, and the quota. That a date has the *right* modern date is tested on every day from
+1500 to 2099, against a separate formula. Nothing is proved about panics, but one would lose only
+its own request.
