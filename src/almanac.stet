@@ -183,6 +183,10 @@ pub fn Year.find(self, occasion: Occasion) -> Outcome {
     @feast_day(occasion.feast.falls_on) == day - (number - 1)
   }
 
+  claim if occasion.part == :day(1) and @feast_day(occasion.feast.falls_on) is some(day) {
+    result == :on(day)
+  }
+
   Occasion { feast, part } = occasion
   feast_day = @feast_day(feast.falls_on) else return :absent(:no_such_day)
   match part {
