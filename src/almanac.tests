@@ -1,9 +1,4 @@
-import ./shipped { date }
-import ./tables { Tables }
-
-fn feast(loaded: Tables, name: Str) -> Feast {
-  loaded.feasts.first_where(each => each.name == name) else panic("there's no {name}")
-}
+import ./shipped { date, feast }
 
 // Returns the date, or else the reason that there's none.
 fn when(year: time.Year, name: Str, part: feasts.Part = :day(1)) -> Text {

@@ -1,5 +1,6 @@
 // The tables in tables/, and other helpers that several files of tests share.
 import time
+import ./feasts { Feast }
 import ./tables { Sources, Tables }
 import ./written { Date }
 
@@ -14,6 +15,10 @@ pub fn sources() -> Sources {
 
 pub fn loaded() -> Tables {
   tables.parse(sources()) catch e { panic("{e}") }
+}
+
+pub fn feast(loaded: Tables, name: Str) -> Feast {
+  loaded.feasts.first_where(each => each.name == name) else panic("there's no {name}")
 }
 
 pub fn date(text: Str) -> Date { Date.read(text) else panic("{text} isn't a date") }
