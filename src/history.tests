@@ -1,7 +1,9 @@
 // Checks the tables in tables/ against the church's rules, which are worked out here without them.
 // If the sources show that a row is wrong, change it in both places.
 import time { DayNumber }
-import ./feasts { Occasion }
+import ./calendar { Calendar }
+import ./feasts { Feast, Occasion, Part }
+import ./protocol
 import ./shipped { modern }
 
 // Meeus's formula. It counts from 22 March in the Julian calendar.
@@ -46,5 +48,155 @@ test "the Easter table has the years 1600 to 1900, each with the Easter that Swe
     year = loaded.almanac.year(number)
     expect (year is not none) == (1600 <= number <= 1900)
     if year is some(found) { expect found.find(easter) == :on(swedish_easter(number)) }
+  }
+}
+
+// St Matthias follows the leap day, which was 24 February.
+table fixed_feast(month: Int, day: Int, is_leap_year: Bool) -> Str? {
+  1  | 1  | _     => "New Year"
+  1  | 6  | _     => "Epiphany"
+  1  | 25 | _     => "Conversion of St Paul"
+  2  | 2  | _     => "Candlemas"
+  2  | 24 | false => "St Matthias"
+  2  | 25 | true  => "St Matthias"
+  3  | 25 | _     => "Annunciation"
+  5  | 1  | _     => "St Philip and St James"
+  6  | 24 | _     => "St John the Baptist"
+  6  | 29 | _     => "St Peter and St Paul"
+  7  | 2  | _     => "Visitation"
+  7  | 25 | _     => "St James"
+  8  | 10 | _     => "St Lawrence"
+  8  | 24 | _     => "St Bartholomew"
+  9  | 21 | _     => "St Matthew"
+  9  | 29 | _     => "Michaelmas"
+  10 | 28 | _     => "St Simon and St Jude"
+  11 | 1  | _     => "All Saints"
+  11 | 11 | _     => "Martinmas"
+  11 | 30 | _     => "St Andrew"
+  12 | 21 | _     => "St Thomas"
+  12 | 25 | _     => "Christmas"
+  12 | 26 | _     => "St Stephen"
+  12 | 27 | _     => "St John the Evangelist"
+  12 | 28 | _     => "Holy Innocents"
+  _  | _  | _     => none
+}
+
+// These follow each other week by week.
+const named_sundays: List<Text> = [
+  "Septuagesima", "Sexagesima", "Quinquagesima", "Quadragesima", "Reminiscere", "Oculi", "Laetare",
+  "Judica", "Palm Sunday", "Easter", "Quasimodogeniti", "Misericordia", "Jubilate", "Cantate",
+  "Rogate", "Exaudi", "Pentecost", "Trinity",
+]
+
+fn weekday(day: DayNumber) -> Int { time.Date.from_day_number(day).weekday() }
+
+// Returns the day of each feast that the year had.
+fn feast_days(sweden: Calendar, year: time.Year) -> Map<Text, DayNumber> {
+  var days = Map<Text, DayNumber>()
+  is_leap_year = year % 4 == 0 and year is not 1700 | 1800 | 1900
+  for day in days_of(sweden, year) {
+    date = sweden.date_of(day) else panic("{year} is in the calendar")
+    if fixed_feast(date.month, date.day, is_leap_year) is some(name) { days[name] = day }
+  }
+
+  easter_week = named_sundays.find("Easter") else panic("Easter is a Sunday")
+  for week, name in named_sundays { days[name] = swedish_easter(year) + 7 * (week - easter_week) }
+  days["Ash Wednesday"] = days["Quinquagesima"] + 3
+  days["Maundy Thursday"] = days["Palm Sunday"] + 4
+  days["Good Friday"] = days["Palm Sunday"] + 5
+  days["Ascension"] = days["Rogate"] + 4
+
+  // Advent is the fourth Sunday before Christmas.
+  christmas_eve = days["Christmas"] - 1
+  days["Advent"] = christmas_eve - weekday(christmas_eve) % 7 - 3 * 7
+  days
+}
+
+fn days_of(sweden: Calendar, year: time.Year) -> List<DayNumber> {
+  first = sweden.day_of(shipped.date("{year}-01-01")) else panic("{year} is in the calendar")
+  last = sweden.day_of(shipped.date("{year}-12-31")) else panic("{year} is in the calendar")
+  List.filled_by(last - first + 1, i => first + i)
+}
+
+fn nth(number: Int) -> Text {
+  match number {
+    1 | 21 => "{number}st"
+    2 | 22 => "{number}nd"
+    3 | 23 => "{number}rd"
+    else => "{number}th"
+  }
+}
+
+// Returns every name that a parish could use in the year, with its day.
+fn church_year(sweden: Calendar, year: time.Year) -> Map<Text, DayNumber> {
+  days = feast_days(sweden, year)
+  var names = days
+  for name in ["Easter", "Pentecost", "Christmas"] {
+    for number in 2..=4 {
+      names["{nth(number)} day of {name}"] = days[name] + number - 1
+    }
+  }
+
+  for (season, first, end) in [
+    ("after New Year", days["New Year"] + 1, days["Epiphany"]),
+    ("after Epiphany", days["Epiphany"] + 1, days["Septuagesima"]),
+    ("of Quadragesima", days["Quadragesima"], days["Easter"]),
+    ("after Easter", days["Easter"] + 1, days["Pentecost"]),
+    ("after Ascension", days["Ascension"] + 1, days["Pentecost"]),
+    ("after Pentecost", days["Pentecost"] + 1, days["Advent"]),
+    ("after Trinity", days["Trinity"] + 1, days["Advent"]),
+    ("of Advent", days["Advent"], days["Christmas"]),
+    ("after Christmas", days["Christmas"] + 1, days["Christmas"] + 7),
+  ] {
+    var count = 0
+    for day in first..end {
+      if weekday(day) != 7 { continue }
+      count += 1
+      names["{nth(count)} Sunday {season}"] = day
+    }
+  }
+
+  names
+}
+
+// Returns every feast, with more of its days and Sundays than any year had.
+fn all_occasions(all: [Feast]) -> List<Occasion> {
+  var parts = List<Part>()
+  for number in 0..=31 { parts.extend([:day(number), :sunday(number)]) }
+  all.flat_map(feast => parts.filter(part => feast.has(part)).map(part => Occasion { feast, part }))
+}
+
+test "every year has just the feasts and Sundays that the church kept, each on its day" {
+  loaded = shipped.loaded()
+  occasions = all_occasions(loaded.feasts)
+  for number in 1600..=1900 {
+    year = loaded.almanac.year(number) else panic("{number} has no Easter")
+    var found = Map<Text, DayNumber>()
+    for occasion in occasions {
+      if year.find(occasion) is :on(day) { found[occasion.name()] = day }
+    }
+
+    expect found == church_year(loaded.almanac.calendar, number)
+  }
+}
+
+const weekdays: [Str; 7] = [
+  "Monday", "Tuesday", "Wednesday", "Thursday", "Friday", "Saturday", "Sunday",
+]
+
+// These are the years of the three calendar changes, and of the earliest and the latest Easter.
+test "each day's reply has its dates, its weekday and just its names" {
+  loaded = shipped.loaded()
+  sweden = loaded.almanac.calendar
+  year = each(1700, 1712, 1753, 1742, 1886)
+  names = church_year(sweden, year)
+  for day in days_of(sweden, year) {
+    date = sweden.date_of(day) else panic("{year} is in the calendar")
+    reply = protocol.reply_to(loaded, "7 swedish {date}") else panic("there was no reply")
+    day_name = weekdays[(day - swedish_easter(year) - 1).floor_mod(7)]
+    expect reply.lines()[..2]
+      == ["7 ok", "date\t{date}\t{day_name}\t{time.Date.from_day_number(day)}"]
+    expect reply.lines()[2..].map(line => copy line).sorted()
+      == names.filter_map((name, on) => if on == day { "name\t{name}" } else { none }).sorted()
   }
 }
