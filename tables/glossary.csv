@@ -41,7 +41,7 @@ Epiphany,Epiphany; Epiphaniae; Epiphanias; Epiphan.; Epiph.; Ep.; Trium Regum; T
 Conversion of St Paul,Conversion of St Paul; Conversionis Pauli; Conv. Pauli; Pauli; Pålsmässa
 Candlemas,Candlemas; Purificationis; Purif.; Purif. Mariae; Purif. Mar.; Mariae; Mar.; Kyndelsmässa; Kyndelsm.
 St Matthias,St Matthias; Matthiae; Matth.; Matt.
-Annunciation,Annunciation; Annunciationis; Annunc.; Annunt.; Annunc. Mariae; Annunc. Mar.; Mariae; Mar.; Marie Bebådelsedag; Vårfrudagen
+Annunciation,Annunciation; Annunciationis; Annuntiationis; Annunc.; Annunt.; Annunc. Mariae; Annunc. Mar.; Mariae; Mar.; Marie Bebådelsedag; Vårfrudagen
 Septuagesima,Septuagesima; Septuagesimae; Septuages.; Septuag.; Sept.
 Sexagesima,Sexagesima; Sexagesimae; Sexages.; Sexag.; Sex.
 Quinquagesima,Quinquagesima; Quinquagesimae; Quinquages.; Quinquag.; Quinq.; Qu.; Esto mihi; Fastlagssöndagen

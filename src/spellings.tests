@@ -1,0 +1,124 @@
+// Checks the glossary in tables/, by reading phrases with it.
+import csv
+import ./glossary { Glossary }
+import ./phrase
+import ./shipped
+
+fn readings(known: Glossary, text: Str) -> Text {
+  phrase.read(known, text).map(occasion => occasion.name()).sorted().join("; ")
+}
+
+fn listed(words: Str) -> List<Text> { words.words().map(word => copy word) }
+
+test "the Latin and Swedish ordinals count up to the 28th" {
+  known = shipped.loaded().glossary
+  ones = listed("prima secunda tertia quarta quinta sexta septima octava nona")
+  latin = ones
+    + listed("decima undecima duodecima")
+    + ones[2..].map(one => "decima {one}")
+    + listed("vicesima")
+    + ones[..8].map(one => "vicesima {one}")
+  first =
+    listed("första andra tredje fjärde femte sjätte sjunde åttonde nionde tionde elfte tolfte")
+  swedish = first
+    + listed("trettonde fjortonde femtonde sextonde sjuttonde artonde nittonde tjugonde")
+    + first[..8].map(one => "tjugo{one}")
+  for number in 1..=28 {
+    ordinal = latin[number - 1]
+    for word in [ordinal, ordinal.replace("vices", "viges"), swedish[number - 1]] {
+      expect readings(known, "Dom. {word} Trin.") == readings(known, "Dom. {number} Trin.")
+    }
+  }
+}
+
+test "each feast is known by its Latin and Swedish names" {
+  known = shipped.loaded().glossary
+  for (name, spellings) in [
+    ("New Year", "Circumcisionis; Novi Anni; Nyårsdagen"),
+    ("Epiphany", "Epiphaniae; Trium Regum; Trettondagen"),
+    ("Conversion of St Paul", "Conversionis Pauli; Pålsmässa"),
+    ("Candlemas", "Purificationis; Kyndelsmässa"),
+    ("St Matthias", "Matthiae"),
+    ("Annunciation", "Annunciationis; Marie Bebådelsedag; Vårfrudagen"),
+    ("Quinquagesima", "Esto mihi; Fastlagssöndagen"),
+    ("Ash Wednesday", "Cinerum; Askonsdagen"),
+    ("Quadragesima", "Invocavit"),
+    ("Laetare", "Midfastosöndagen"),
+    ("Palm Sunday", "Palmarum; Palmsöndagen"),
+    ("Maundy Thursday", "Viridium; Coena Domini; Skärtorsdagen"),
+    ("Good Friday", "Parasceves; Långfredagen"),
+    ("Easter", "Paschatos; Resurrectionis; Påskdagen"),
+    ("Quasimodogeniti", "in Albis"),
+    ("Rogate", "Vocem jucunditatis; Bönsöndagen"),
+    ("Ascension", "Ascensionis; Kristi Himmelsfärdsdag"),
+    ("Pentecost", "Pentecostes; Pingstdagen"),
+    ("Trinity", "Trinitatis; Trefaldighetssöndagen"),
+    ("St Philip and St James", "Philippi et Jacobi"),
+    ("St John the Baptist", "Johannis Baptistae; Midsommardagen"),
+    ("St Peter and St Paul", "Petri et Pauli; Persmässa"),
+    ("Visitation", "Visitationis; Marie Besökelsedag"),
+    ("St James", "Jacobi"),
+    ("St Lawrence", "Laurentii; Larsmässa"),
+    ("St Bartholomew", "Bartholomaei"),
+    ("St Matthew", "Matthaei"),
+    ("Michaelmas", "Michaelis; Mickelsmässa"),
+    ("St Simon and St Jude", "Simonis et Judae"),
+    ("All Saints", "Omnium Sanctorum; Allhelgona"),
+    ("Martinmas", "Martini; Mårtensmässa"),
+    ("Advent", "Adventus"),
+    ("St Andrew", "Andreae; Andersmässa"),
+    ("St Thomas", "Thomae; Tomasmässa"),
+    ("Christmas", "Nativitatis; Juldagen"),
+    ("St Stephen", "Stephani"),
+    ("St John the Evangelist", "Johannis Evangelistae"),
+    ("Holy Innocents", "Innocentium; Menlösa barns dag"),
+    ("2nd day of Christmas", "Annandag Jul"),
+    ("3rd day of Easter", "Tredjedag Påsk"),
+    ("4th day of Pentecost", "Fjärdedag Pingst"),
+    ("1st Sunday after Easter", "Sönd. efter Påskdagen"),
+    ("1st Sunday after Pentecost", "Sönd. efter Pingstdagen"),
+    ("1st Sunday after Christmas", "Sönd. efter Juldagen"),
+  ] {
+    for spelling in spellings.split(';') { expect readings(known, spelling) == name }
+  }
+}
+
+const ambiguous: Map<Text, Text> = Map.of_pairs([
+  ("Joh.", "St John the Baptist; St John the Evangelist"),
+  ("Johannis", "St John the Baptist; St John the Evangelist"),
+  ("Ju.", "Jubilate; Judica"),
+  ("Mar.", "Annunciation; Candlemas; Martinmas; Visitation"),
+  ("Mariae", "Annunciation; Candlemas; Visitation"),
+  ("Matt.", "St Matthew; St Matthias"),
+  ("Matth.", "St Matthew; St Matthias"),
+  ("P.", "Easter; Pentecost"),
+  ("Pauli", "Conversion of St Paul; St Peter and St Paul"),
+  ("Qu.", "Quadragesima; Quasimodogeniti; Quinquagesima"),
+  ("Qua.", "Quadragesima; Quasimodogeniti"),
+  ("Tr.", "Epiphany; Trinity"),
+  // The Swedish "i" is also a Roman numeral.
+  ("i Adv.", "1st Sunday of Advent; Advent"),
+  ("i Advent", "1st Sunday of Advent; Advent"),
+])
+
+test "the ambiguous spellings have all of their feasts" {
+  known = shipped.loaded().glossary
+  for spelling, names in ambiguous { expect readings(known, spelling) == names }
+}
+
+data Row is csv.Csv { meaning: Text, spellings: Text }
+
+test "any other spelling means only the feast in its row, and abbreviates one of its names" {
+  loaded = shipped.loaded()
+  for row in csv.decode<Row>(shipped.sources().glossary, ',') {
+    if not loaded.feasts.any(feast => feast.name == row.meaning) { continue }
+    spellings = row.spellings.split(';').map(spelling => spelling.trim())
+    in_full = spellings.filter(spelling => not spelling.contains("."))
+    for spelling in spellings {
+      if ambiguous.has(spelling) { continue }
+      expect readings(loaded.glossary, spelling) == row.meaning
+      (stem, _) = spelling.cut('.')
+      expect (spelling, in_full.any(name => name.contains(stem))) == (spelling, true)
+    }
+  }
+}
