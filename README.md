@@ -86,7 +86,8 @@ in tables/ haven't been checked against the sources** (see NOTES.md).
 as they were written, whether its `leap_years` were `julian` or `gregorian`, and the
 `modern_first_day`. A last day can cut a month short, or be an added leap day. It covers 1500 to 2099.
 
-**easter.csv** has the Swedish date of each year's `easter`. It covers 1600 to 1900.
+**easter.csv** has the Swedish date of each year's `easter`. It covers 1600 to 1900. An Easter has to
+be a Sunday, and from 22 March to 25 April by its Swedish or its modern date.
 
 **feasts.csv** has each feast's `name`, which begins with a capital, and these columns:
 - `falls_on` is like `06-24`, `02-24 or 02-25 in leap years`, `easter`, `easter-63` or

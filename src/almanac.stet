@@ -14,13 +14,18 @@ pub type Absence = no_such_day | no_such_sunday(sunday_count: Int) | not_on_sund
 
 pub type Outcome = on(DayNumber) | absent(Absence)
 
-pub type Error = year_not_covered(Date) | not_a_sunday(Date) | repeated_year(Date)
+pub type Error =
+  | year_not_covered(Date)
+  | not_a_sunday(Date)
+  | out_of_season(Date)
+  | repeated_year(Date)
 
 pub Error is Shown {
   fn text(self) -> Text {
     match self {
       :year_not_covered(date) => "the calendar table doesn't cover all of {date.year}"
       :not_a_sunday(date) => "{date} wasn't a Sunday in Sweden"
+      :out_of_season(date) => "{date} isn't from 22 March to 25 April, in either calendar"
       :repeated_year(date) => "{date.year} has more than one Easter"
     }
   }
@@ -53,12 +58,23 @@ proof fn sundays_by_weeks(start: Int, end: Int) {
   if start < end { sundays_by_weeks(start, end - 1) }
 }
 
+fn is_in_easter_season(month: Int, day: Int) -> Bool {
+  (month == 3 and day >= 22) or (month == 4 and day <= 25)
+}
+
+// From 1740 to 1752 Sweden kept the new Easter in the old calendar, as early as 14 March. So it's
+// enough for one of the day's two dates to be in season.
+fn can_be_easter(date: Date, modern: time.Date) -> Bool {
+  is_in_easter_season(date.month, date.day) or is_in_easter_season(modern.month, modern.day)
+}
+
 pub fn Almanac.new(take calendar: Calendar, easter_dates: [Date]) -> Almanac fails Error {
   var easters = Map<time.Year, DayNumber>()
   for date in easter_dates {
     if not calendar.covers_year(date.year) { fail :year_not_covered(date) }
     easter = calendar.day_of(date) else fail :not_a_sunday(date)
     if not is_sunday(easter) { fail :not_a_sunday(date) }
+    if not can_be_easter(date, time.Date.from_day_number(easter)) { fail :out_of_season(date) }
     if easters.has(date.year) { fail :repeated_year(date) }
     easters[date.year] = easter
   }

@@ -97,3 +97,14 @@ test "an Easter table that can't be right is refused" {
   expect Almanac.new(sweden, [date("1705-04-02"), date("1705-04-09")]) fails :repeated_year(_)
   expect Almanac.new(sweden, [date("2100-03-28")]) fails :year_not_covered(_)
 }
+
+test "an Easter is refused unless its Swedish or its modern date is from 22 March to 25 April" {
+  sweden = shipped.loaded().almanac.calendar
+  for text in ["1720-07-17", "1720-01-17", "1819-03-21", "1818-04-26", "1745-03-10", "1730-04-26"] {
+    expect Almanac.new(sweden, [date(text)]) fails :out_of_season(_)
+  }
+
+  for text in ["1818-03-22", "1886-04-25", "1744-03-11", "1736-04-25"] {
+    expect Almanac.new(sweden, [date(text)]) succeeds
+  }
+}

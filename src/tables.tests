@@ -40,3 +40,32 @@ test "a glossary's row needs a known meaning, and no empty spelling" {
   expect problem_with_entry("Trinity,Trin.; .")
     == "glossary.csv: Trinity: one of its spellings is empty"
 }
+
+fn problem_with_easters(rows: Str) -> Text {
+  problem_with(Sources { ..shipped.sources(), easter: "easter\n{rows}\n" })
+}
+
+test "a fault in the Easter table says what's wrong with it" {
+  expect problem_with_easters("1720-07-17")
+    == "easter.csv: 1720-07-17 isn't from 22 March to 25 April, in either calendar"
+  expect problem_with_easters("1720-04-17\n1720-04-10")
+    == "easter.csv: 1720 has more than one Easter"
+  expect problem_with_easters("2100-03-28")
+    == "easter.csv: the calendar table doesn't cover all of 2100"
+}
+
+fn problem_with_calendar(before: Str, after: Str) -> Text {
+  sources = shipped.sources()
+  problem_with(Sources { ..sources, calendar: sources.calendar.replace(before, after) })
+}
+
+test "a slip in the calendar table is caught there, or by the Easters that it moves" {
+  expect problem_with_calendar("1712-02-30", "1712-02-29")
+    == "calendar.csv: by its modern date, 1712-03-01 isn't the day after the period before it"
+  expect problem_with_calendar("1712-02-30", "1712-02-31")
+    == "calendar.csv: the period from 1700-03-01 has an impossible first or last day"
+  expect problem_with_calendar("1712-03-01", "1712-02-01")
+    == "calendar.csv: the period from 1712-02-01 doesn't come after the one before it"
+  expect problem_with_calendar("gregorian", "julian")
+    == "easter.csv: 1800-04-13 wasn't a Sunday in Sweden"
+}
