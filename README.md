@@ -91,10 +91,10 @@ be a Sunday, and from 22 March to 25 April by its Swedish or its modern date.
 
 **feasts.csv** has each feast's `name`, which begins with a capital, and these columns:
 - `falls_on` is like `06-24`, `02-24 or 02-25 in leap years`, `easter`, `easter-63` or
-  `sunday from 11-27`.
-- `days` is how many days it lasted.
-- `sundays` is `after` if Sundays are numbered after it, `of` if it's the first of them itself, or
-  blank. They stop before `until`, which is a later feast or `end of year`.
+  `sunday from 11-27`. A date has to be one that a leap year has.
+- `days` is how many days it lasted. They all have to fall within the year.
+- `sundays` is `after` if Sundays are numbered after it, `of` if it's always a Sunday and the first
+  of them itself, or blank. They stop before `until`, which is a later feast or `end of year`.
 
 **glossary.csv** gives a `meaning` its `spellings`, with semicolons between them. A spelling can have
 several words, and is ambiguous if it's in several rows. A meaning is one of these:

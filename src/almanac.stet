@@ -99,6 +99,23 @@ pub fn Almanac.year_with_backward_season(self, feast: Feast) -> time.Year? {
   none
 }
 
+// Returns a year outside which the feast would have a day. No request could find that day, so it
+// would be said not to have occurred.
+pub fn Almanac.year_too_short_for(self, feast: Feast) -> time.Year? {
+  for number, easter in @easters {
+    year = Year { calendar: @calendar, number, easter }
+    fits = match year.feast_day(feast.falls_on) {
+      some(first) => year.own_day(first + feast.days - 1) is not none
+      // A date can be dropped, and some years have no Sunday from 26 December.
+      none => feast.falls_on is not :from_easter(_)
+    }
+
+    if not fits { return number }
+  }
+
+  none
+}
+
 fn Year.date(self, at: MonthDay) -> Date { Date { year: @number, month: at.month, day: at.day } }
 
 fn Year.is_leap(self) -> Bool {

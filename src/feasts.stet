@@ -1,8 +1,16 @@
 // The feasts, and the rule that places each one in a year.
+import time
 import unicode
 import ./written { Date, DayOfMonth, Month }
 
-pub data MonthDay { month: Month, day: DayOfMonth }
+pub data MonthDay { month: Month, day: DayOfMonth } where day <= longest(month)
+
+// No feast was set on 30 February, though 1712 had one.
+table longest(month: Month) -> DayOfMonth {
+  2                 => 29
+  4 or 6 or 9 or 11 => 30
+  else              => 31
+}
 
 pub type Offset = Int where -366 <= it <= 366
 
@@ -25,7 +33,8 @@ pub type Counting = after | of
 pub data Series { counting: Counting, until: Rule? }
 
 // The great feasts went on for several `days`.
-pub data Feast { name: Name, falls_on: Rule, days: Number, sundays: Series? } where days >= 1
+pub data Feast { name: Name, falls_on: Rule, days: Number, sundays: Series? }
+  where days >= 1 and (sundays?.counting != :of or falls_on.is_always_sunday())
 
 pub type Part =
   | day(Number)     // The 1st is the feast itself.
@@ -51,6 +60,7 @@ fn is_name(text: Str) -> Bool {
 
 fn MonthDay.read(text: Str) -> MonthDay? {
   date = try Date.read("0000-{text}")
+  if date.day > longest(date.month) { return none }
   MonthDay { month: date.month, day: date.day }
 }
 
@@ -60,7 +70,7 @@ pub fn Rule.read(text: Str) -> Rule? {
     [word] if word.starts_with("easter+") or word.starts_with("easter-") =>
       :from_easter(try Offset.of(try word.trim_prefix("easter").to_int()))
     [date] => :fixed(try MonthDay.read(date), try MonthDay.read(date))
-    [usual, "or", leap, "in", "leap", "years"] =>
+    [usual, "or", leap, "in", "leap", "years"] if usual != "02-29" =>
       :fixed(try MonthDay.read(usual), try MonthDay.read(leap))
     ["sunday", "from", date] => :sunday_from(try MonthDay.read(date))
     else => none
@@ -108,4 +118,21 @@ test "a rule that's misspelled is refused" {
   expect Rule.read(
     each("", "easter7", "easter+", "easter+400", "13-01", "6-24", "monday from 11-27")
   ) is none
+}
+
+test "a rule is refused unless some year has its date" {
+  date = each("02-30", "02-31", "04-31", "06-31", "09-31", "11-31")
+  expect Rule.read(date) is none
+  expect Rule.read("sunday from {date}") is none
+  expect Rule.read("{date} or 03-01 in leap years") is none
+  expect Rule.read("03-01 or {date} in leap years") is none
+  expect Rule.read("02-29 or 03-01 in leap years") is none
+}
+
+test "a feast can fall on any day of a leap year" {
+  first = time.Date { year: 2000, month: 1, day: 1 }
+  for date in first.through(time.Date { year: 2000, month: 12, day: 31 }) {
+    at = MonthDay { month: date.month, day: date.day }
+    expect Rule.read("{date}".trim_prefix("2000-")) == :fixed(at, at)
+  }
 }

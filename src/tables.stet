@@ -76,7 +76,16 @@ fn parse_feasts(all: [FeastRow], years: Almanac) -> List<Feast> {
   all.map(row => {
     if all.count(other => other.name == row.name) > 1 { fail row.fault("it's listed twice") }
     if row.days == 0 { fail row.fault("it must last at least a day") }
-    feast = Feast { name: row.name, falls_on: row.rule(), days: row.days, sundays: row.series(all) }
+    (falls_on, sundays) = (row.rule(), row.series(all))
+    if sundays?.counting == :of and not falls_on.is_always_sunday() {
+      fail row.fault("it isn't always a Sunday, so it can't be the first of its Sundays")
+    }
+
+    feast = Feast { name: row.name, falls_on, days: row.days, sundays }
+    if years.year_too_short_for(feast) is some(year) {
+      fail row.fault("in {year}, it would have a day outside the year")
+    }
+
     if years.year_with_backward_season(feast) is some(year) {
       fail row.fault("in {year}, its Sundays would end before it")
     }
@@ -96,6 +105,7 @@ fn FeastRow.series(self, all: [FeastRow]) -> Series? {
   if until == "end of year" { return Series { counting, until: none } }
   ending_feast =
     all.first_where(row => row.name == until) else fail @fault("`{until}` isn't a feast")
+  if ending_feast.rule() == @rule() { fail @fault("its Sundays would end on its own day") }
   Series { counting, until: ending_feast.rule() }
 }
 

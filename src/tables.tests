@@ -29,6 +29,27 @@ test "a series of Sundays must say where it ends" {
     == "feasts.csv: Lucia: in 1600, its Sundays would end before it"
 }
 
+test "a feast that would be said not to have occurred is refused" {
+  expect problem_with_feast("Lucia,06-31,1,,") == "feasts.csv: Lucia: `06-31` isn't a rule"
+  expect problem_with_feast("Lucia,{each("easter+390", "easter-630")},1,,")
+    .ends_with("isn't a rule")
+  expect problem_with_feast("Lucia,{each("easter+300,1", "easter-140,1", "12-25,8")},,")
+    == "feasts.csv: Lucia: in 1600, it would have a day outside the year"
+  expect problem_with_feast("Lucia,easter+260,1,,")
+    == "feasts.csv: Lucia: in 1603, it would have a day outside the year"
+}
+
+test "a feast may be missing in some years, and may last until the year ends" {
+  expect problem_with_feast("Lucia,{each("02-29,1", "sunday from 12-26,1", "12-25,7")},,") == "none"
+}
+
+test "a series is refused if it could have no Sundays, or if they'd be numbered wrongly" {
+  expect problem_with_feast("Lucia,12-25,1,after,{each("Lucia", "Christmas")}")
+    == "feasts.csv: Lucia: its Sundays would end on its own day"
+  expect problem_with_feast("Lucia,{each("12-13", "easter-46")},1,of,Christmas")
+    == "feasts.csv: Lucia: it isn't always a Sunday, so it can't be the first of its Sundays"
+}
+
 fn problem_with_entry(row: Str) -> Text {
   problem_with(Sources { ..shipped.sources(), glossary: "meaning,spellings\n{row}\n" })
 }
