@@ -98,7 +98,8 @@ be a Sunday, and from 22 March to 25 April by its Swedish or its modern date.
 
 **glossary.csv** gives a `meaning` its `spellings`, with semicolons between them. A spelling can have
 several words, and is ambiguous if it's in several rows. A meaning is one of these:
-- a feast's name, a number, `sunday`, `day` or `after`, or several of those, as in `2 + day`
+- a feast's name, a number, `sunday`, `day` or `after`, or several of those that one phrase could
+  have, as in `2 + day`
 - `filler`, for a word that's passed over, such as "Sancti"
 - `ending`, for what's written on the digits of an ordinal, such as the "dje" in "3:dje"
 

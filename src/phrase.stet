@@ -31,6 +31,9 @@ fn Draft.with_terms(self, terms: [Term]) -> Draft? {
   draft
 }
 
+// Returns whether any phrase could have these terms in a row.
+pub fn can_combine(terms: [Term]) -> Bool { Draft {}.with_terms(terms) is not none }
+
 // Returns what the words could mean, though the feast may not have such a part.
 fn Draft.parts(self, feast: Feast) -> List<Part> {
   if @is_after { return @sundays_after(feast) }

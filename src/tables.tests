@@ -62,6 +62,13 @@ test "a glossary's row needs a known meaning, and no empty spelling" {
     == "glossary.csv: Trinity: one of its spellings is empty"
 }
 
+test "a meaning that no phrase could have is refused, since its reading would never be shown" {
+  meaning =
+    each("Candlemas + Annunciation", "20 + 3", "Easter + after", "after + 2", "day + sunday")
+  expect problem_with_entry("{meaning},Mar.")
+    == "glossary.csv: {meaning}: no phrase can have that meaning"
+}
+
 fn problem_with_easters(rows: Str) -> Text {
   problem_with(Sources { ..shipped.sources(), easter: "easter\n{rows}\n" })
 }
