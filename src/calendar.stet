@@ -103,6 +103,7 @@ fn Period.add_dates(self, edit dates: List<Date>) {
   proved require @is_possible() and is_rising(dates)
   proved require every date in dates { date < @first_day }
   claim is_rising(dates) and dates.size > 0
+  claim (old dates).is_prefix_of(dates) and dates.get((old dates).size) == @first_day
   claim every date: Date {
     dates.has(date) == ((old dates).has(date) or @includes(date))
   }
@@ -111,6 +112,7 @@ fn Period.add_dates(self, edit dates: List<Date>) {
   dates.push(date)
   while date < @last_day {
     invariant is_rising(dates) and dates.last() == date and @includes(date)
+    invariant (old dates).is_prefix_of(dates) and dates.get((old dates).size) == @first_day
     invariant every each: Date {
       dates.has(each) == ((old dates).has(each) or (@includes(each) and each <= date))
     }
@@ -128,9 +130,20 @@ pub fn Calendar.new(periods: [Period]) -> Calendar fails Error {
     }
   }
 
+  // With `counts_days`, this fixes the modern date of every day in the period.
+  claim if succeeds {
+    every period in periods {
+      result.to_modern(period.first_day) == period.modern_first_day
+    }
+  }
+
   first_day = (periods.first() else fail :empty).modern_first_day.day_number()
   var dates = List<Date>()
-  for period in periods {
+  for at, period in periods {
+    invariant every earlier in periods[..at] {
+      dates.get(earlier.modern_first_day.day_number() - first_day) == earlier.first_day
+    }
+
     start = period.first_day
     if not period.is_possible() { fail :impossible_period(start) }
     if dates.last() is some(previous) and previous >= start { fail :out_of_order(start) }
@@ -207,5 +220,17 @@ pub proof fn keeps_order(calendar: Calendar, earlier: Date, later: Date) {
 
   claim if calendar.to_modern(earlier) is some(a) and calendar.to_modern(later) is some(b) {
     a.day_number() < b.day_number()
+  }
+}
+
+// No modern day is skipped, even where Sweden skipped dates: the next date is the next day.
+pub proof fn counts_days(calendar: Calendar, date: Date, next: Date) {
+  require date < next
+  require every between: Date {
+    if date < between < next { not calendar.has(between) }
+  }
+
+  claim if calendar.to_modern(date) is some(a) and calendar.to_modern(next) is some(b) {
+    b.day_number() == a.day_number() + 1
   }
 }
