@@ -6,8 +6,10 @@ import ./written { Date }
 
 // Easter is looked up and never computed, since Sweden kept it by rules of its own until 1844.
 pub type Almanac { pub readonly calendar: Calendar, easters: Map<time.Year, DayNumber> }
+  claim every _, easter in @easters { falls_on_sunday(easter) }
 
 pub type Year { calendar: read Calendar, pub readonly number: time.Year, easter: DayNumber }
+  claim falls_on_sunday(@easter)
 
 // Why an occasion didn't occur in a year.
 pub type Absence = no_such_day | no_such_sunday(sunday_count: Int) | not_on_sunday
@@ -68,9 +70,47 @@ fn can_be_easter(date: Date, modern: time.Date) -> Bool {
   is_in_easter_season(date.month, date.day) or is_in_easter_season(modern.month, modern.day)
 }
 
+spec fn is_easter_row(calendar: Calendar, date: Date) -> Bool {
+  modern = calendar.to_modern(date) else return false
+  calendar.covers_year(date.year)
+    and modern.weekday() == 7
+    and (100 * date.month + date.day is 322..=425 or 100 * modern.month + modern.day is 322..=425)
+}
+
+spec fn is_easter_table(calendar: Calendar, dates: [Date]) -> Bool {
+  every i in 0..dates.size {
+    is_easter_row(calendar, dates[i]) and every j in 0..i { dates[j].year != dates[i].year }
+  }
+}
+
 pub fn Almanac.new(take calendar: Calendar, easter_dates: [Date]) -> Almanac fails Error {
+  claim succeeds == is_easter_table(old calendar, easter_dates)
+  claim if succeeds { identical(result.calendar, old calendar) }
+
+  // Each row's year has that row's Easter, and there are no other years.
+  claim if succeeds {
+    every date in easter_dates {
+      result.year(date.year) is some(year) and result.calendar.date_of(year.easter) == date
+    }
+  }
+
+  claim if succeeds {
+    every number: time.Year {
+      (result.year(number) is not none) == any date in easter_dates { date.year == number }
+    }
+  }
+
   var easters = Map<time.Year, DayNumber>()
-  for date in easter_dates {
+  for at, date in easter_dates {
+    invariant is_easter_table(calendar, easter_dates[..at])
+    invariant every i in 0..at {
+      easters.get(easter_dates[i].year) == calendar.day_of(easter_dates[i])
+    }
+
+    invariant every number: time.Year {
+      easters.has(number) == any i in 0..at { easter_dates[i].year == number }
+    }
+
     if not calendar.covers_year(date.year) { fail :year_not_covered(date) }
     easter = calendar.day_of(date) else fail :not_a_sunday(date)
     if not is_sunday(easter) { fail :not_a_sunday(date) }
@@ -84,6 +124,10 @@ pub fn Almanac.new(take calendar: Calendar, easter_dates: [Date]) -> Almanac fai
 
 // Returns none if the table has no Easter for that year.
 pub fn Almanac.year(self, number: time.Year) -> Year? {
+  claim if result is some(year) {
+    year.number == number and identical(year.calendar, @calendar)
+  }
+
   Year { calendar: @calendar, number, easter: try @easters.get(number) }
 }
 
