@@ -168,11 +168,22 @@ fn Year.is_leap(self) -> Bool {
 
 // Returns the first day of the next year.
 fn Year.end(self) -> Int {
+  claim every day: DayNumber {
+    if @calendar.date_of(day) is some(date) { (day < result) == (date.year <= @number) }
+  }
+
   @calendar.day_after(Date { year: @number, month: 12, day: 31 })
+}
+
+// Whether Sweden had this day, and wrote it with this year.
+spec fn Year.includes(self, day: Int) -> Bool {
+  any number: DayNumber { number == day and @calendar.date_of(number)?.year == @number }
 }
 
 // Returns none unless the day is in this year.
 fn Year.own_day(self, day: Int) -> DayNumber? {
+  claim if result is some(number) { number == day and @includes(day) } else { not @includes(day) }
+
   number = try DayNumber.of(day)
   if @calendar.date_of(number)?.year == @number { number } else { none }
 }
@@ -183,6 +194,13 @@ fn Year.fixed_date(self, usual: MonthDay, in_leap_years: MonthDay) -> Date {
 
 // Returns where a rule leads. For a date that a calendar change dropped, that's the next day.
 fn Year.position(self, rule: Rule) -> Int {
+  claim match rule {
+    :fixed(usual, in_leap_years) => result == @calendar.day_from(@fixed_date(usual, in_leap_years))
+    :sunday_from(MonthDay { month, day }) => falls_on_sunday(result)
+      and result - 7 < @calendar.day_from(Date { year: @number, month, day }) <= result
+    :from_easter(offset) => result == @easter + offset
+  }
+
   match rule {
     :fixed(usual, in_leap_years) => @calendar.day_from(@fixed_date(usual, in_leap_years))
     :sunday_from(earliest) => sunday_from(@calendar.day_from(@date(earliest)))
@@ -205,16 +223,7 @@ fn Year.feast_day(self, rule: Rule) -> DayNumber? {
       date = Date { year: @number, month: at.month, day: at.day }
       if result is some(day) { @calendar.date_of(day) == date } else { not @calendar.has(date) }
     }
-    :sunday_from(earliest) => if result is some(day) {
-      falls_on_sunday(day) and day - 7 < @calendar.day_from(@date(earliest)) <= day
-    } else {
-      @own_day(@position(rule)) is none
-    }
-    :from_easter(offset) => if result is some(day) {
-      day == @easter + offset
-    } else {
-      @own_day(@easter + offset) is none
-    }
+    :sunday_from(_) | :from_easter(_) => (result is not none) == @includes(@position(rule))
   }
 
   if rule is :fixed(usual, in_leap_years) {
@@ -264,6 +273,25 @@ pub fn Year.find(self, occasion: Occasion) -> Outcome {
     result == :on(day)
   }
 
+  // `numbered_sundays_are_counted` says the rest about a numbered Sunday.
+  claim if @feast_day(occasion.feast.falls_on) is some(first) {
+    match occasion.part {
+      :day(number) => if @includes(first + number - 1) {
+        result is :on(day) and day == first + number - 1
+      } else {
+        result == :absent(:no_such_day)
+      }
+      :on_sunday => if time.Date.from_day_number(first).weekday() == 7 {
+        result == :on(first)
+      } else {
+        result == :absent(:not_on_sunday)
+      }
+      :sunday(_) => result is :on(_) | :absent(:no_such_sunday(_))
+    }
+  } else {
+    result == :absent(:no_such_day)
+  }
+
   Occasion { feast, part } = occasion
   feast_day = @feast_day(feast.falls_on) else return :absent(:no_such_day)
   match part {
@@ -298,6 +326,10 @@ pub proof fn numbered_sundays_are_counted(
   claim (year.find(occasion) is :on(_)) == (1 <= number <= sundays_between(start, end))
   claim if year.find(occasion) is :on(day) {
     time.Date.from_day_number(day).weekday() == 7 and sundays_between(start, day + 1) == number
+  }
+
+  claim if year.find(occasion) is :absent(:no_such_sunday(count)) {
+    count == sundays_between(start, end)
   }
 
   // The harm: a Sunday of the next season, such as Advent, is given as a late Sunday of this one.

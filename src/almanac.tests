@@ -34,6 +34,24 @@ test "a feast that the book calls a Sunday has to have been one" {
   expect when(1720, "Epiphany", :on_sunday) == "not_on_sunday"
 }
 
+// Returns the date of a day of a feast that lasts four.
+fn nth_day(year: time.Year, rule: Str, number: Number) -> Date? {
+  almanac = shipped.loaded().almanac
+  found = almanac.year(year) else panic("{year} has no Easter")
+  falls_on = Rule.read(rule) else panic("{rule} isn't a rule")
+  long_feast = Feast { name: "Fair", falls_on, days: 4, sundays: none }
+  :on(day) = found.find(Occasion { feast: long_feast, part: :day(number) }) else return none
+  almanac.calendar.date_of(day)
+}
+
+test "a feast's later days follow it across a calendar change, but not into another year" {
+  expect nth_day(1712, "02-28", 3) == date("1712-02-30")
+  expect nth_day(1753, "02-16", 4) == date("1753-03-02")
+  expect nth_day(1720, "12-30", 2) == date("1720-12-31")
+  expect nth_day(1720, "12-30", 3) is none
+  expect nth_day(1753, "02-28", 2) is none
+}
+
 test "Advent is the Sunday from 27 November to 3 December" {
   expect when(1720, "Advent") == "1720-11-27"
   expect when(1721, "Advent") == "1721-12-03"
