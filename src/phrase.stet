@@ -57,7 +57,7 @@ fn Draft.sundays_after(self, feast: Feast) -> List<Part> {
   // To the letter, "Dom. 2 p. Adv." is the third Sunday of Advent, but scribes often meant the
   // second.
   number = @number else return [:sunday(2)]
-  if Number.of(number + 1) is some(next) {
+  if number > 0 and Number.of(number + 1) is some(next) {
     [:sunday(number), :sunday(next)]
   } else {
     [:sunday(number)]

@@ -124,3 +124,7 @@ test "a phrase's readings are those of all the ways to spell it out" (rows: Rows
   ambiguous = glossary_of(rows.map(row => "{cell(row.meaning)},{text_of(row.spelling)}"))
   expect (names(ambiguous, text_of(tokens)) catch _ { [] }) == expected.keys().sorted()
 }
+
+test "there's no 0th Sunday, and it never becomes the 1st" {
+  expect readings("Dom. 0 p. Adv.") == "0th Sunday of Advent"
+}
