@@ -1,4 +1,6 @@
 // Reads a phrase such as "Dom. 3 p. Trin." in every way that the glossary allows.
+import time
+import ./almanac { Year }
 import ./feasts { Feast, Number, Occasion, Part }
 import ./glossary { Glossary, Sense, Term, Unit, Word }
 
@@ -11,6 +13,47 @@ data Draft {
 }
 
 pub type Error = unknown_word(Text) | unreadable
+
+spec fn Draft.says(self, term: Term) -> Bool {
+  match term {
+    :unit(unit) => @unit == unit
+    :number(number) => @number == number
+    :after => @is_after
+    :feast(feast) => @feast == feast
+  }
+}
+
+// Whether `earlier` rules `term` out: each kind comes once, and "after" can't follow the feast.
+spec fn rules_out(earlier: Term, term: Term) -> Bool {
+  match term {
+    :unit(_) => earlier is :unit(_)
+    :number(_) => earlier is :number(_)
+    :after => earlier is :after | :feast(_)
+    :feast(_) => earlier is :feast(_)
+  }
+}
+
+spec fn Draft.has_room_for(self, term: Term) -> Bool {
+  match term {
+    :unit(_) => @unit is none
+    :number(_) => @number is none
+    :after => not @is_after and @feast is none
+    :feast(_) => @feast is none
+  }
+}
+
+// Whether the last thing said before `terms[at]` is "after".
+spec fn Draft.awaits_feast(self, terms: [Term], at: Int) -> Bool {
+  if at == 0 { @is_after and @feast is none } else { terms.get(at - 1) == :after }
+}
+
+// Whether a phrase that has said this much, and then the terms before it, can have `terms[at]`.
+spec fn Draft.accepts(self, terms: [Term], at: Int) -> Bool {
+  term = terms.get(at) else return false
+  @has_room_for(term)
+    and (term is :feast(_) or not @awaits_feast(terms, at))
+    and every i in 0..at { not rules_out(terms[i], term) }
+}
 
 // Returns none if the term makes no sense here.
 fn Draft.with_term(self, term: Term) -> Draft? {
@@ -26,8 +69,28 @@ fn Draft.with_term(self, term: Term) -> Draft? {
 }
 
 fn Draft.with_terms(self, terms: [Term]) -> Draft? {
+  claim (result is not none) == every at in 0..terms.size { @accepts(terms, at) }
+
+  // No word is passed over, and nothing is added.
+  claim if result is some(longer) {
+    every term: Term { longer.says(term) == (@says(term) or terms.has(term)) }
+  }
+
   var draft = self
-  for term in terms { draft = try draft.with_term(term) }
+  for at, term in terms {
+    invariant every i in 0..at { @accepts(terms, i) }
+    invariant (draft.is_after and draft.feast is none) == @awaits_feast(terms, at)
+    invariant every next: Term {
+      draft.has_room_for(next)
+        == (@has_room_for(next) and every i in 0..at { not rules_out(terms[i], next) })
+    }
+
+    invariant every each: Term { draft.says(each) == (@says(each) or terms[..at].has(each)) }
+
+    prove (draft.with_term(term) is not none) == @accepts(terms, at)
+    draft = try draft.with_term(term)
+  }
+
   draft
 }
 
@@ -64,9 +127,43 @@ fn Draft.sundays_after(self, feast: Feast) -> List<Part> {
   }
 }
 
+// Whether the words name this occasion, by the rules in NOTES.md.
+spec fn Draft.names(self, occasion: Occasion) -> Bool {
+  Occasion { feast, part } = occasion
+  is_own_first_sunday = feast.sundays is some(series) and series.counting is :of
+  @feast == feast and match (part, @number) {
+    (:on_sunday, none) =>
+      @unit == :sunday and not @is_after and not feast.falls_on.is_always_sunday()
+    (:on_sunday, some(_)) => false
+    (:day(day), none) =>
+      day == 1 and not @is_after and (@unit != :sunday or feast.falls_on.is_always_sunday())
+    (:day(day), some(written)) =>
+      day == written and not @is_after and (@unit == :day or (@unit is none and feast.days > 1))
+    (:sunday(sunday), none) => @unit == :sunday
+      and @is_after
+      and sunday == if is_own_first_sunday { 2 } else { 1 }
+    (:sunday(sunday), some(written)) => @unit != :day
+      and (sunday == written
+        or (@is_after and is_own_first_sunday and written > 0 and sunday == written + 1))
+  }
+}
+
 fn Draft.occasions(self) -> List<Occasion> {
+  claim every occasion: Occasion { result.has(occasion) == @names(occasion) }
+
   feast = @feast else return []
   @parts(feast).filter(part => feast.has(part)).map(part => Occasion { feast, part })
+}
+
+// The harms: a Sunday is given a weekday's date, or "the Sunday after" isn't the next one.
+pub proof fn a_sunday_is_the_right_one(year: Year, draft: Draft, occasion: Occasion) {
+  require draft.names(occasion) and draft.unit == :sunday
+
+  claim if year.find(occasion) is :on(day) { time.Date.from_day_number(day).weekday() == 7 }
+  claim if draft.is_after and draft.number is none and year.find(occasion) is :on(day) {
+    year.find(Occasion { ..occasion, part: :day(1) }) is :on(feast_day)
+      and feast_day < day <= feast_day + 7
+  }
 }
 
 // Whether the first `length` words can be cut into runs, and each run given a sense that the
@@ -139,13 +236,16 @@ fn continued(drafts: Set<Draft>, terms: [Term]) -> Set<Draft> {
   longer
 }
 
+// Whether some choice of the glossary's meanings makes these words name the occasion.
+pub spec fn is_reading(known: Glossary, words: [Word], occasion: Occasion) -> Bool {
+  any draft: Draft {
+    can_say(known, words, words.size, draft) and draft.names(occasion)
+  }
+}
+
 // Every reading that the glossary allows is found, and no other.
 fn readings_of(known: Glossary, words: [Word]) -> Set<Occasion> {
-  claim every occasion: Occasion {
-    result.has(occasion) == any draft: Draft {
-      can_say(known, words, words.size, draft) and draft.occasions().has(occasion)
-    }
-  }
+  claim every occasion: Occasion { result.has(occasion) == is_reading(known, words, occasion) }
 
   var readings = Set<Occasion>()
   for draft in drafts_of(known, words) { readings.extend(draft.occasions()) }
@@ -168,6 +268,17 @@ fn find_unknown(known: Glossary, words: [Word]) -> Text? {
 
 // Returns each reading once.
 pub fn read(known: Glossary, text: Str) -> List<Occasion> fails Error {
+  claim succeeds == any occasion: Occasion { is_reading(known, glossary.split(text), occasion) }
+  claim if succeeds {
+    every occasion: Occasion {
+      result.has(occasion) == is_reading(known, glossary.split(text), occasion)
+    }
+  }
+
+  claim if succeeds {
+    every i in 0..result.size, j in 0..i { result[j] != result[i] }
+  }
+
   words = glossary.split(text)
   readings = readings_of(known, words)
   if not readings.is_empty() { return readings.keys() }

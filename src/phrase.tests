@@ -128,3 +128,49 @@ test "a phrase's readings are those of all the ways to spell it out" (rows: Rows
 test "there's no 0th Sunday, and it never becomes the 1st" {
   expect readings("Dom. 0 p. Adv.") == "0th Sunday of Advent"
 }
+
+// Gives each reading as d2 for the 2nd day, s2 for the 2nd Sunday, or "on" for "on a Sunday".
+fn parts(known: Glossary, text: Str) -> Text {
+  found = read(known, text) catch :unreadable { return "-" }
+  found
+    .map(occasion => match occasion.part {
+      :day(number) => "d{number}"
+      :sunday(number) => "s{number}"
+      :on_sunday => "on"
+    })
+    .sorted()
+    .join("+")
+}
+
+test "each form of phrase is read as it should be, with each kind of feast" {
+  known = shipped.loaded().glossary
+  columns = ["Mich.", "Oculi", "Epiph.", "Trin.", "Nativ.", "Pasch.", "Adv."]
+  for (expected, words) in [
+    ("d1     d1     d1     d1     d1     d1     d1   ", ""),
+    ("d1     d1     d1     d1     d1     d1     d1   ", "Fer."),
+    ("on     d1     on     d1     on     d1     d1   ", "Dom."),
+    ("-      -      s2     s2     d2+s2  d2+s2  s2   ", "2"),
+    ("-      -      s5     s5     s5     s5     s5   ", "5"),
+    ("d1     d1     d1     d1     d1     d1     d1   ", "Fer. 1"),
+    ("-      -      -      -      d4     d4     -    ", "Fer. 4"),
+    ("-      -      -      -      -      -      -    ", "Fer. 5"),
+    ("-      -      s2     s2     s2     s2     s2   ", "Dom. 2"),
+    ("-      -      -      -      -      -      -    ", "post"),
+    ("-      -      -      -      -      -      -    ", "Fer. post"),
+    ("-      -      -      -      -      -      -    ", "Fer. 2 post"),
+    ("-      -      s1     s1     s1     s1     s2   ", "Dom. post"),
+    ("-      -      s2     s2     s2     s2     s2+s3", "2 post"),
+    ("-      -      s1     s1     s1     s1     s1+s2", "Dom. 1 post"),
+  ] {
+    found = columns.map(feast => parts(known, "{words} {feast}"))
+    expect (words, found.join(" ")) == (words, expected.words().list().join(" "))
+  }
+}
+
+test "the parts of a phrase can come in any order, except that the feast follows after" {
+  known = shipped.loaded().glossary
+  all = ["Dom.", "3", "post", "Trin."]
+  text = "{each(all)} {each(all)} {each(all)} {each(all)}"
+  is_in_order = all.all(word => text.contains(word)) and text.contains("post Trin.")
+  expect parts(known, text) == if is_in_order { "s3" } else { "-" }
+}
