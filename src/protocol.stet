@@ -1,8 +1,9 @@
 // Turns a request's datagram into its reply. README.md describes both.
 import time
-import ./almanac { Absence }
+import ./almanac { Absence, Year }
 import ./feasts { Occasion }
-import ./phrase
+import ./glossary
+import ./phrase { is_reading }
 import ./tables { Tables }
 import ./written { Date }
 
@@ -34,6 +35,19 @@ const weekdays: [Str; 7] = [
 // Returns none for anything but a tag and a known command, which includes every reply. Two servers
 // that replied to each other's refusals would never stop.
 pub fn reply_to(tables: Tables, datagram: [u8]) -> Text? {
+  claim (result is not none) == (parse_request(datagram) is not none)
+  claim if result is some(reply) { reply.size <= 65_507 }
+
+  // The whole answer is sent under the request's tag. Only its size can get it refused.
+  claim if parse_request(datagram) is some(request) and result is some(reply) {
+    if answer(tables, request) returns lines {
+      whole = ok_bytes(request.tag, lines)
+      if whole.size <= 65_507 { reply.bytes == whole } else { is_refusal(reply, request.tag) }
+    } else {
+      is_refusal(reply, request.tag)
+    }
+  }
+
   request = try parse_request(datagram)
   reply = ok_reply(request.tag, answer(tables, request)) catch refusal {
     refusal.reply(request.tag)
@@ -45,11 +59,33 @@ pub fn reply_to(tables: Tables, datagram: [u8]) -> Text? {
   Refusal { reason: :too_long, message: "the answer doesn't fit in a datagram" }.reply(request.tag)
 }
 
-fn ok_reply(tag: Str, lines: [Text]) -> Text { "{tag} ok\n{lines.join("\n")}\n" }
+spec fn ok_bytes(tag: [u8], lines: [Text]) -> [u8] {
+  tag + " ok\n".bytes + lines.flat_map(line => line.bytes + ['\n'])
+}
+
+spec fn is_refusal(reply: [u8], tag: [u8]) -> Bool { (tag + " refused ".bytes).is_prefix_of(reply) }
+
+fn ok_reply(tag: Str, lines: [Text]) -> Text {
+  claim result.bytes == ok_bytes(tag, lines)
+
+  var reply = "{tag} ok\n"
+  for line in lines { reply.add("{line}\n") }
+  reply
+}
 
 fn Refusal.reply(self, tag: Str) -> Text { "{tag} refused {@reason.code}\n{@message}\n" }
 
 fn parse_request(datagram: [u8]) -> Request? {
+  // The tag is the whole of the first word, so no two tags get the same one back.
+  claim if result is some(Request { tag, .. }) {
+    sent = datagram.trim()
+    1 <= tag.size <= 64
+      and tag.bytes.is_prefix_of(sent)
+      and sent.get(tag.size) is some(next)
+      and next.is_space()
+      and every byte in tag.bytes { '!' <= byte <= '~' }
+  }
+
   (tag, rest) = split_first_word(datagram)
   (command, argument) = split_first_word(rest)
   if tag.size > max_tag_size or not tag.all(byte => byte is '!'..='~') { return none }
@@ -63,6 +99,26 @@ fn split_first_word(bytes: [u8]) -> ([u8], [u8]) {
 }
 
 fn answer(tables: Tables, request: Request) -> List<Text> fails Refusal {
+  claim if request.argument.utf8() is some(argument) {
+    match request.command {
+      :feast => if answer_feast(tables, argument) returns lines {
+        succeeds and result == lines
+      } else {
+        fails
+      }
+      :swedish => if answer_swedish(tables, argument) returns lines {
+        succeeds and result == lines
+      } else {
+        fails
+      }
+      :modern => if answer_modern(tables, argument) returns lines {
+        succeeds and result == lines
+      } else {
+        fails
+      }
+    }
+  }
+
   argument = request.argument.utf8() else fail bad_request("the request isn't UTF-8")
   match request.command {
     :feast => answer_feast(tables, argument)
@@ -71,37 +127,83 @@ fn answer(tables: Tables, request: Request) -> List<Text> fails Refusal {
   }
 }
 
-// Gives each reading a line: first those that occurred, by date, and then those that didn't.
 fn answer_feast(tables: Tables, argument: Str) -> List<Text> fails Refusal {
-  end = argument.bytes.find_where(byte => byte.is_space()) else argument.size
-  number = read_year(argument[..end])
+  claim if read_year(argument) is some((number, text))
+      and tables.almanac.year(number) is some(year) {
+    succeeds == any occasion: Occasion {
+      is_reading(tables.glossary, glossary.split(text), occasion) and year.find(occasion) is :on(_)
+    }
+  } else {
+    fails
+  }
+
+  claim if succeeds
+      and read_year(argument) is some((number, text))
+      and tables.almanac.year(number) is some(year) {
+    every line: Text {
+      result.has(line) == any occasion: Occasion {
+        is_reading(tables.glossary, glossary.split(text), occasion)
+          and line == reading_line(tables, year, occasion)
+      }
+    }
+  }
+
+  (number, text) = read_year(argument)
     else fail bad_request("expected a year and a phrase, such as 1720 Dom. 3 p. Trin.")
   year = tables.almanac.year(number)
     else fail Refusal { reason: :outside_tables, message: no_easter(number) }
-  var dated = List<Text>(), absent = List<Text>()
-  for occasion in read_phrase(tables, argument[end..]) {
-    match year.find(occasion) {
-      :on(day) => {
-        date = tables.almanac.calendar.date_of(day) else panic("a year's days are in the calendar")
-        dated.push("{date_line(date, time.Date.from_day_number(day))}\t{occasion.name()}")
-      }
-      :absent(absence) =>
-        absent.push("absent\t{occasion.name()}\t{explain(absence, occasion, number)}")
+  list_readings(tables, year, read_phrase(tables, text))
+}
+
+// Gives each reading a line: first those that occurred, by date, and then those that didn't.
+fn list_readings(tables: Tables, year: Year, readings: [Occasion]) -> List<Text> fails Refusal {
+  claim succeeds == any occasion in readings { year.find(occasion) is :on(_) }
+  claim if succeeds { result.size == readings.size }
+  claim if succeeds {
+    every line: Text {
+      result.has(line) == any occasion in readings { line == reading_line(tables, year, occasion) }
     }
+  }
+
+  var dated = List<Text>(), absent = List<Text>()
+  for at, occasion in readings {
+    invariant dated.size + absent.size == at
+    invariant dated.is_empty() == every i in 0..at { year.find(readings[i]) is not :on(_) }
+    invariant every line: Text {
+      (dated.has(line) or absent.has(line))
+        == any i in 0..at { line == reading_line(tables, year, readings[i]) }
+    }
+
+    line = reading_line(tables, year, occasion)
+    if year.find(occasion) is :on(_) { dated.push(line) } else { absent.push(line) }
   }
 
   absent.sort()
   if dated.is_empty() {
     fail Refusal {
       reason: :did_not_occur,
-      message: "that didn't occur in {number}\n{absent.join("\n")}",
+      message: "that didn't occur in {year.number}\n{absent.join("\n")}",
     }
   }
 
   dated.sorted() + absent
 }
 
-fn read_year(digits: Str) -> time.Year? { time.Year.of(try digits.parse_digits(10)) }
+fn reading_line(tables: Tables, year: Year, occasion: Occasion) -> Text {
+  match year.find(occasion) {
+    :on(day) => {
+      date = tables.almanac.calendar.date_of(day) else panic("a year's days are in the calendar")
+      "{date_line(date, time.Date.from_day_number(day))}\t{occasion.name()}"
+    }
+    :absent(absence) => "absent\t{occasion.name()}\t{explain(absence, occasion, year.number)}"
+  }
+}
+
+// Returns the year, and the phrase that follows it.
+fn read_year(argument: Str) -> (time.Year, Str)? {
+  end = argument.bytes.find_where(byte => byte.is_space()) else argument.size
+  (try time.Year.of(try argument[..end].parse_digits(10)), argument[end..])
+}
 
 fn read_phrase(tables: Tables, text: Str) -> List<Occasion> fails Refusal {
   phrase.read(tables.glossary, text) catch e {

@@ -22,6 +22,32 @@ test "an ambiguous phrase is given every date, in order" {
   ]
 }
 
+test "a phrase with more than two readings is given them all, by date and not by the glossary" {
+  expect ask("feast 1720 Mar.").lines() == [
+    "ok",
+    "date\t1720-02-02\tTuesday\t1720-02-13\tCandlemas",
+    "date\t1720-03-25\tFriday\t1720-04-05\tAnnunciation",
+    "date\t1720-07-02\tSaturday\t1720-07-13\tVisitation",
+    "date\t1720-11-11\tFriday\t1720-11-22\tMartinmas",
+  ]
+  expect ask("feast 1720 2 Pasch.").lines() == [
+    "ok",
+    "date\t1720-04-18\tMonday\t1720-04-29\t2nd day of Easter",
+    "date\t1720-05-01\tSunday\t1720-05-12\t2nd Sunday after Easter",
+  ]
+  expect ask("feast 1720 D. 2 Pasch.") == ask("feast 1720 2 Pasch.")
+}
+
+test "a refusal lists every reading, however many there are" {
+  expect ask("feast 1720 Dom. Mariae").lines() == [
+    "refused did-not-occur",
+    "that didn't occur in 1720",
+    "absent\tAnnunciation on a Sunday\tAnnunciation wasn't on a Sunday in 1720",
+    "absent\tCandlemas on a Sunday\tCandlemas wasn't on a Sunday in 1720",
+    "absent\tVisitation on a Sunday\tVisitation wasn't on a Sunday in 1720",
+  ]
+}
+
 test "a reading that didn't occur is shown after those that did" {
   expect ask("feast 1753 Matth.").lines() == [
     "ok",
