@@ -236,6 +236,13 @@ fn explain(absence: Absence, occasion: Occasion, year: time.Year) -> Text {
 }
 
 fn answer_swedish(tables: Tables, argument: Str) -> List<Text> fails Refusal {
+  claim succeeds == (Date.read(argument) is some(date) and tables.almanac.calendar.has(date))
+  claim if succeeds {
+    Date.read(argument) is some(date)
+      and tables.almanac.calendar.to_modern(date) is some(modern)
+      and result == describe_day(tables, date, modern)
+  }
+
   date = read_date(argument)
   if not tables.almanac.calendar.covers(date) { fail outside_calendar(tables) }
   modern = tables.almanac.calendar.to_modern(date)
@@ -244,6 +251,14 @@ fn answer_swedish(tables: Tables, argument: Str) -> List<Text> fails Refusal {
 }
 
 fn answer_modern(tables: Tables, argument: Str) -> List<Text> fails Refusal {
+  claim if Date.read(argument) is some(asked)
+      and time.Date.of(asked.year, asked.month, asked.day) is some(modern)
+      and tables.almanac.calendar.from_modern(modern) is some(date) {
+    succeeds and result == describe_day(tables, date, modern)
+  } else {
+    fails
+  }
+
   Date { year, month, day } = read_date(argument)
   modern = time.Date.of(year, month, day)
     else fail Refusal { reason: :no_such_date, message: "the modern calendar has no {argument}" }
@@ -253,14 +268,34 @@ fn answer_modern(tables: Tables, argument: Str) -> List<Text> fails Refusal {
 
 // The reverse lookup: a day's dates, and then each name that a parish book could give it.
 fn describe_day(tables: Tables, date: Date, modern: time.Date) -> List<Text> {
+  claim result.first() == date_line(date, modern)
+  claim if tables.almanac.year(date.year) is some(year) {
+    every line: Text {
+      result[1..].has(line) == any occasion: Occasion {
+        tables.feasts.has(occasion.feast)
+          and occasion.part is not :on_sunday
+          and year.find(occasion) == :on(modern.day_number())
+          and line == name_line(occasion)
+      }
+    }
+  }
+
   var lines: List<Text> = [date_line(date, modern)]
   year = tables.almanac.year(date.year) else return lines + ["unknown\t{no_easter(date.year)}"]
-  for occasion in year.occasions_on(modern.day_number(), tables.feasts) {
-    lines.push("name\t{occasion.name()}")
+  occasions = year.occasions_on(modern.day_number(), tables.feasts)
+  for at, occasion in occasions {
+    invariant lines.first() == date_line(date, modern)
+    invariant every line: Text {
+      lines[1..].has(line) == any i in 0..at { line == name_line(occasions[i]) }
+    }
+
+    lines.push(name_line(occasion))
   }
 
   lines
 }
+
+fn name_line(occasion: Occasion) -> Text { "name\t{occasion.name()}" }
 
 fn no_easter(year: time.Year) -> Text { "the Easter table doesn't have {year}" }
 
