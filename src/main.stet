@@ -9,6 +9,8 @@ import ./protocol
 import ./quota { Quota }
 import ./tables { Tables }
 
+claim never uses Udp.reply except [handle_datagram]
+
 data Options is cli.Cli {
   listen: net.Address,  // where the entry forms send their requests
   tables: cli.File,     // the folder that has the tables
@@ -28,6 +30,26 @@ fn next_datagram(socket: net.Socket) -> tasks.Next<Datagram> {
 
 // An address that's over its quota gets no reply, since even a refusal would add to a flood.
 fn handle_datagram(socket: net.Socket, loaded: Tables, limit: Quota, datagram: Datagram) {
+  // All that's sent is this request's reply, whole, once, and to its sender.
+  claim Udp.reply.calls.size <= 1
+  claim before Udp.reply(_, to, bytes) {
+    to == datagram.sender
+      and protocol.reply_to(loaded, datagram.bytes) is some(reply)
+      and bytes == reply.bytes
+  }
+
+  // It's paid for first, and nothing but the quota holds it back.
+  claim before Udp.reply(_, to, bytes) {
+    last quota.spend(_, address, size) returned true
+      and size == bytes.size
+      and address == to.endpoint()?.address
+  }
+
+  claim if protocol.reply_to(loaded, datagram.bytes) is not none
+      and not quota.spend returned false {
+    Udp.reply called
+  }
+
   sender = datagram.sender.endpoint() else panic("a UDP sender has an address")
   if not quota.spend(limit, sender.address, datagram.bytes.size) { return }
   reply = protocol.reply_to(loaded, datagram.bytes) else return

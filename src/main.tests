@@ -63,6 +63,19 @@ test "forms at one address share its quota, which fills up again" {
   })
 }
 
+test "a reply is sent only if the quota has room for it as well as its request" {
+  (request, reply) = ("1 swedish 1712-02-30", "1 {leap_day_reply}")
+  is_short = each(false, true)
+  room = request.size + reply.size - if is_short { 1 } else { 0 }
+
+  // Blank datagrams use up the rest of the 128 KiB, and get no reply.
+  datagrams = List.filled(127, " ".repeat(1024)) + [" ".repeat(1024 - room), request]
+  with_server(() => {
+    replies = tasks.map_index(datagrams.size, i => send("form-{i}", datagrams[i]))
+    expect replies.join("") == if is_short { "" } else { reply }
+  })
+}
+
 test "the server stops at once when it's told to" {
   with_server(() => {
     since = checkpoint()

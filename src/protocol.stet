@@ -35,6 +35,7 @@ const weekdays: [Str; 7] = [
 // Returns none for anything but a tag and a known command, which includes every reply. Two servers
 // that replied to each other's refusals would never stop.
 pub fn reply_to(tables: Tables, datagram: [u8]) -> Text? {
+  claim never panics
   claim (result is not none) == (parse_request(datagram) is not none)
   claim if result is some(reply) { reply.size <= 65_507 }
 
