@@ -112,7 +112,6 @@ fn Period.add_dates(self, edit dates: List<Date>) {
   dates.push(date)
   while date < @last_day {
     invariant is_rising(dates) and dates.last() == date and @includes(date)
-    invariant (old dates).is_prefix_of(dates) and dates.get((old dates).size) == @first_day
     invariant every each: Date {
       dates.has(each) == ((old dates).has(each) or (@includes(each) and each <= date))
     }

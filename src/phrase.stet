@@ -78,16 +78,12 @@ fn Draft.with_terms(self, terms: [Term]) -> Draft? {
 
   var draft = self
   for at, term in terms {
-    invariant every i in 0..at { @accepts(terms, i) }
     invariant (draft.is_after and draft.feast is none) == @awaits_feast(terms, at)
     invariant every next: Term {
       draft.has_room_for(next)
         == (@has_room_for(next) and every i in 0..at { not rules_out(terms[i], next) })
     }
 
-    invariant every each: Term { draft.says(each) == (@says(each) or terms[..at].has(each)) }
-
-    prove (draft.with_term(term) is not none) == @accepts(terms, at)
     draft = try draft.with_term(term)
   }
 

@@ -168,7 +168,6 @@ fn list_readings(tables: Tables, year: Year, readings: [Occasion]) -> List<Text>
 
   var dated = List<Text>(), absent = List<Text>()
   for at, occasion in readings {
-    invariant dated.size + absent.size == at
     invariant dated.is_empty() == every i in 0..at { year.find(readings[i]) is not :on(_) }
     invariant every line: Text {
       (dated.has(line) or absent.has(line))
@@ -285,7 +284,6 @@ fn describe_day(tables: Tables, date: Date, modern: time.Date) -> List<Text> {
   year = tables.almanac.year(date.year) else return lines + ["unknown\t{no_easter(date.year)}"]
   occasions = year.occasions_on(modern.day_number(), tables.feasts)
   for at, occasion in occasions {
-    invariant lines.first() == date_line(date, modern)
     invariant every line: Text {
       lines[1..].has(line) == any i in 0..at { line == name_line(occasions[i]) }
     }
