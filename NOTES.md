@@ -28,7 +28,12 @@
 - "After" can be left out of a numbered Sunday, as in "Dom. 3 Trin.". With "after" and no number, as
   in "Dom. p. Nativ.", it's the next Sunday.
 - A bare number before a feast of several days, as in "2 Pasch.", is both that day and that Sunday.
-- Where the feast is its own first Sunday, "Dom. 2 p. Adv." is both the 2nd and the 3rd Sunday.
+  Before any other feast, it's only the Sunday.
+- "After" needs a number or "Sunday" with it, so "post Trin." is refused.
+- Where the feast is its own first Sunday, "Dom. 2 p. Adv." is both the 2nd and the 3rd Sunday, and
+  "Dom. p. Adv." is the 2nd.
+- With no number and no "after", a phrase is the feast itself, as in "Fer. Pasch." or "Dom. Palm.".
+- A 0th Sunday never occurred, even in "Dom. 0 p. Adv.".
 - "Dom." with a fixed feast and no number, as in "Dom. Epiph.", is refused unless the feast fell on
   a Sunday that year.
 - A Sunday counts in its season even if another feast falls on it, as on 26 December.

@@ -86,8 +86,8 @@ in tables/ haven't been checked against the sources** (see NOTES.md).
 as they were written, whether its `leap_years` were `julian` or `gregorian`, and the
 `modern_first_day`. A last day can cut a month short, or be an added leap day. It covers 1500 to 2099.
 
-**easter.csv** has the Swedish date of each year's `easter`. It covers 1600 to 1900. An Easter has to
-be a Sunday, and from 22 March to 25 April by its Swedish or its modern date.
+**easter.csv** has the Swedish date of each year's `easter`. It covers 1600 to 1900. An Easter has
+to be a Sunday, and from 22 March to 25 April by its Swedish or its modern date.
 
 **feasts.csv** has each feast's `name`, which begins with a capital, and these columns:
 - `falls_on` is like `06-24`, `02-24 or 02-25 in leap years`, `easter`, `easter-63` or
@@ -107,18 +107,45 @@ Digits and Roman numerals need no entry. Case, spaces and the marks `. : , ;` do
 
 ## What's proved, and what's tested
 
-These are proved of the code that works out the answers, for any tables that load:
-- The calendar has just the dates that its table describes, added leap days included. Each converts
-  to a modern date and back to itself, and converting keeps dates in order.
-- A fixed feast falls on its date, and a movable one at its distance from Easter. Any day that's
-  found for a phrase is a real day of the year that was asked for.
-- The nth Sunday of a season is found exactly when the season had that many. It's then a Sunday, the
-  nth by counting, and before the feast that ends the season.
-- The reverse lookup finds just the feasts, feast days and numbered Sundays that lead to that day.
-- Every choice of the glossary's meanings for a phrase's words is tried, and the readings are just
-  those that these choices give. Which reading one choice gives is only tested.
+These are proved, for any tables that load:
+- **The calendar** has just the dates that its table describes, added leap days included. Each
+  period starts on its row's modern date, and the next date is always the next day. Each date
+  converts to a modern one and back to itself.
+- **Easter** is on the date in its year's row, and no other year has one. An Easter table is
+  accepted exactly when its dates are Sundays in season, one to a year, in years that the calendar
+  covers.
+- **A feast** falls on its date, or at its distance from Easter, or on the first Sunday from its
+  date. It and each of its later days are found exactly when that year had the day. A feast "on a
+  Sunday" is found exactly when it fell on one.
+- **The nth Sunday** of a season is found exactly when the season had that many. It's then a Sunday,
+  the nth by counting, and before the feast that ends the season.
+- **A phrase's readings** are just those that some choice of the glossary's meanings gives, by the
+  rules in NOTES.md. A reading that says "Sunday" is only ever given a Sunday, and "the Sunday
+  after" a feast, with no number, only the next one.
+- **A `feast` request** is answered exactly when its year is in the table and one of its readings
+  occurred. The reply then has a line for every reading, and no other line.
+- **A `swedish` or `modern` request** is answered exactly when the calendar has that day. The reply
+  has the day's `date` line and, if the year has an Easter, a `name` line for just the feasts, feast
+  days and numbered Sundays that lead to that day.
+- **A reply** begins with its request's tag. An answer is sent whole, or refused if it's too large
+  for a datagram. It's sent at most once, to the sender, and only the quota holds it back.
+- **No datagram** makes the code that works out the reply panic, short of running out of memory or
+  time.
 
-The rest is only tested: reading the tables, splitting a phrase into words, numerals, the protocol
-and its replies, and the quota. That a date has the *right* modern date is tested on every day from
-1500 to 2099, against a separate formula. Nothing is proved about panics, but one would lose only
-its own request.
+The proofs start from the rows of the tables and the words of a phrase, and stop at whole lines of
+the reply. So these are only tested:
+- reading the CSV files, and refusing faults in the feasts and the glossary
+- finding a request's command, year and date, and splitting its phrase into words
+- numerals, on every number in digits and every word of up to eight of the letters i, j, v and x
+- the wording of a line, including its dates and weekday, and the order of the lines
+- which code a refusal has, and the `absent` lines of `did-not-occur`
+- the quota's counting, receiving datagrams, and starting and stopping
+
+The tables in tables/ are tested against rules that are written out separately: the modern date of
+every day from 1500 to 2099, and Easter and every feast and numbered Sunday of 1600 to 1900. So are
+the glossary's ordinals, its main names for each feast, and its ambiguous spellings. That catches a
+slip, but not a mistake about history, since the tests weren't taken from the sources either. If you
+correct a table, change src/history.tests, src/calendar.tests or src/spellings.tests to match.
+
+Your own tables get only the checks at startup. A slip that could be true, such as an Easter that's
+a week out or Michaelmas on `09-28`, will load.
