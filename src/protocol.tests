@@ -38,6 +38,17 @@ test "a phrase with more than two readings is given them all, by date and not by
   expect ask("feast 1720 D. 2 Pasch.") == ask("feast 1720 2 Pasch.")
 }
 
+test "the Sunday after an ambiguous feast is given for each feast that it could be" {
+  expect ask("feast 1720 Dom. p. Qu.").lines() == [
+    "ok",
+    "date\t1720-03-06\tSunday\t1720-03-17\tSunday after Quinquagesima",
+    "date\t1720-03-13\tSunday\t1720-03-24\t2nd Sunday of Quadragesima",
+    "date\t1720-05-01\tSunday\t1720-05-12\tSunday after Quasimodogeniti",
+  ]
+  expect ask("feast 1720 Dom. p. Mich.")
+    == "ok\ndate\t1720-10-02\tSunday\t1720-10-13\tSunday after Michaelmas\n"
+}
+
 test "a refusal lists every reading, however many there are" {
   expect ask("feast 1720 Dom. Mariae").lines() == [
     "refused did-not-occur",
