@@ -147,6 +147,12 @@ spec fn Draft.names(self, occasion: Occasion) -> Bool {
 fn Draft.occasions(self) -> List<Occasion> {
   claim every occasion: Occasion { result.has(occasion) == @names(occasion) }
 
+  // The harm: one of an abbreviation's feasts is passed over, so that another looks certain. Only a
+  // number can rule a feast out, or an "after" with no "Sunday".
+  claim if @feast is some(feast) and @number is none and (@unit == :sunday or not @is_after) {
+    any occasion in result { occasion.feast == feast }
+  }
+
   feast = @feast else return []
   @parts(feast).filter(part => feast.has(part)).map(part => Occasion { feast, part })
 }
