@@ -26,7 +26,8 @@
 - A phrase names one feast, with at most one number, one "Sunday" or "day", and one "after". They
   can come in any order, except that the feast follows "after".
 - "After" can be left out of a numbered Sunday, as in "Dom. 3 Trin.". With "after" and no number, as
-  in "Dom. p. Nativ.", it's the next Sunday.
+  in "Dom. p. Nativ." or "Dom. p. Mich.", it's the next Sunday, unless that's in the next year or
+  past the end of the feast's season.
 - A bare number before a feast of several days, as in "2 Pasch.", is both that day and that Sunday.
   Before any other feast, it's only the Sunday.
 - "After" needs a number or "Sunday" with it, so "post Trin." is refused.
@@ -37,8 +38,9 @@
 - "Dom." with a fixed feast and no number, as in "Dom. Epiph.", is refused unless the feast fell on
   a Sunday that year.
 - A Sunday counts in its season even if another feast falls on it, as on 26 December.
-- A day that a feast never has ("Fer. 5 Pasch.") isn't a reading. Nor is a Sunday counted from a
-  feast that has no `sundays` in the table, or a weekday after a feast.
+- A day that a feast never has ("Fer. 5 Pasch.") isn't a reading. Nor is a numbered Sunday of a
+  feast that has no `sundays` in the table ("Dom. 2 p. Mich."), or a weekday after a feast.
+- A reverse lookup leaves out names such as "Epiphany on a Sunday" and "Sunday after Michaelmas".
 - A feast whose date was dropped didn't occur that year, as with St Matthias in 1753.
 - A sign such as `?` or `-` is an unknown word, so a doubtful phrase is never guessed at.
 - Numbers go up to 999 in digits, and up to 39 in Roman numerals.

@@ -281,6 +281,15 @@ pub fn Year.find(self, occasion: Occasion) -> Outcome {
       } else {
         result == :absent(:no_such_day)
       }
+      :next_sunday => every next in first + 1..=first + 7 {
+        if falls_on_sunday(next) {
+          if @includes(next) {
+            result is :on(day) and day == next
+          } else {
+            result == :absent(:no_such_day)
+          }
+        }
+      }
       :on_sunday => if time.Date.from_day_number(first).weekday() == 7 {
         result == :on(first)
       } else {
@@ -296,6 +305,7 @@ pub fn Year.find(self, occasion: Occasion) -> Outcome {
   feast_day = @feast_day(feast.falls_on) else return :absent(:no_such_day)
   match part {
     :day(number) => :on(@own_day(feast_day + number - 1) else return :absent(:no_such_day))
+    :next_sunday => :on(@own_day(sunday_from(feast_day + 1)) else return :absent(:no_such_day))
     :on_sunday => if is_sunday(feast_day) { :on(feast_day) } else { :absent(:not_on_sunday) }
     :sunday(number) => {
       (start, end) =
@@ -351,12 +361,13 @@ fn Year.candidates(self, day: DayNumber, feast: Feast) -> List<Part> {
   parts
 }
 
-// The reverse lookup. It leaves out `:on_sunday`, which would only repeat the feast.
+// The reverse lookup. It leaves out `:on_sunday`, which would only repeat the feast, and
+// `:next_sunday`, which would name most Sundays after the one before.
 pub fn Year.occasions_on(self, day: DayNumber, all: [Feast]) -> List<Occasion> {
   claim every occasion: Occasion {
     result.has(occasion)
       == (all.has(occasion.feast)
-        and occasion.part is not :on_sunday
+        and occasion.part is :day(_) | :sunday(_)
         and @find(occasion) == :on(day))
   }
 

@@ -34,6 +34,16 @@ test "a feast that the book calls a Sunday has to have been one" {
   expect when(1720, "Epiphany", :on_sunday) == "not_on_sunday"
 }
 
+test "the Sunday after a feast is never the feast itself, and never in the next year" {
+  expect when(1722, "Michaelmas", :next_sunday) == "1722-09-30"
+  expect when(1723, "Michaelmas", :next_sunday) == "1723-10-06"
+  expect when(1712, "St Matthias", :next_sunday) == "1712-03-02"
+  expect when(1753, "Sexagesima", :next_sunday) == "1753-03-04"
+  expect when(1753, "St Matthias", :next_sunday) == "no_such_day"
+  expect when(1721, "Holy Innocents", :next_sunday) == "1721-12-31"
+  expect when(1720, "Holy Innocents", :next_sunday) == "no_such_day"
+}
+
 // Returns the date of a day of a feast that lasts four.
 fn nth_day(year: time.Year, rule: Str, number: Number) -> Date? {
   almanac = shipped.loaded().almanac

@@ -39,6 +39,7 @@ pub data Feast { name: Name, falls_on: Rule, days: Number, sundays: Series? }
 pub type Part =
   | day(Number)     // The 1st is the feast itself.
   | sunday(Number)  // in the feast's series
+  | next_sunday     // the Sunday after a feast that has no series
   | on_sunday       // the feast itself, which the book says was a Sunday
 
 // Something that a parish book can name in place of a date.
@@ -48,6 +49,7 @@ pub fn Feast.has(self, part: Part) -> Bool {
   match part {
     :day(number) => 1 <= number <= @days
     :sunday(_) => @sundays is not none
+    :next_sunday => @sundays is none
     :on_sunday => true
   }
 }
@@ -95,6 +97,7 @@ pub fn Occasion.name(self) -> Text {
     :day(1) => @feast.name
     :day(number) => "{ordinal(number)} day of {@feast.name}"
     :sunday(number) => "{ordinal(number)} Sunday {@feast.series_name()}"
+    :next_sunday => "Sunday after {@feast.name}"
     :on_sunday => "{@feast.name} on a Sunday"
   }
 }

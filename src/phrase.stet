@@ -111,6 +111,7 @@ fn Draft.parts(self, feast: Feast) -> List<Part> {
 
 fn Draft.sundays_after(self, feast: Feast) -> List<Part> {
   if @unit == :day or (@unit is none and @number is none) { return [] }
+  if @number is none and feast.sundays is none { return [:next_sunday] }
   if feast.sundays?.counting != :of { return [:sunday(@number else 1)] }
 
   // To the letter, "Dom. 2 p. Adv." is the third Sunday of Advent, but scribes often meant the
@@ -130,7 +131,8 @@ spec fn Draft.names(self, occasion: Occasion) -> Bool {
   @feast == feast and match (part, @number) {
     (:on_sunday, none) =>
       @unit == :sunday and not @is_after and not feast.falls_on.is_always_sunday()
-    (:on_sunday, some(_)) => false
+    (:next_sunday, none) => @unit == :sunday and @is_after
+    (:on_sunday | :next_sunday, some(_)) => false
     (:day(day), none) =>
       day == 1 and not @is_after and (@unit != :sunday or feast.falls_on.is_always_sunday())
     (:day(day), some(written)) =>

@@ -129,13 +129,15 @@ test "there's no 0th Sunday, and it never becomes the 1st" {
   expect readings("Dom. 0 p. Adv.") == "0th Sunday of Advent"
 }
 
-// Gives each reading as d2 for the 2nd day, s2 for the 2nd Sunday, or "on" for "on a Sunday".
+// Gives each reading as d2 for the 2nd day, s2 for the 2nd Sunday, "next" for the Sunday after, or
+// "on" for "on a Sunday".
 fn parts(known: Glossary, text: Str) -> Text {
   found = read(known, text) catch :unreadable { return "-" }
   found
     .map(occasion => match occasion.part {
       :day(number) => "d{number}"
       :sunday(number) => "s{number}"
+      :next_sunday => "next"
       :on_sunday => "on"
     })
     .sorted()
@@ -158,7 +160,7 @@ test "each form of phrase is read as it should be, with each kind of feast" {
     ("-      -      -      -      -      -      -    ", "post"),
     ("-      -      -      -      -      -      -    ", "Fer. post"),
     ("-      -      -      -      -      -      -    ", "Fer. 2 post"),
-    ("-      -      s1     s1     s1     s1     s2   ", "Dom. post"),
+    ("next   next   s1     s1     s1     s1     s2   ", "Dom. post"),
     ("-      -      s2     s2     s2     s2     s2+s3", "2 post"),
     ("-      -      s1     s1     s1     s1     s1+s2", "Dom. 1 post"),
   ] {
