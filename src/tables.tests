@@ -69,6 +69,12 @@ test "a meaning that no phrase could have is refused, since its reading would ne
     == "glossary.csv: {meaning}: no phrase can have that meaning"
 }
 
+test "a meaning is refused if it's a day or a Sunday that no feast has" {
+  meaning = each("5 + day + Easter", "2 + sunday + Michaelmas", "day + after", "0 + day")
+  expect problem_with_entry("{meaning},Mar.")
+    == "glossary.csv: {meaning}: no phrase can have that meaning"
+}
+
 fn problem_with_easters(rows: Str) -> Text {
   problem_with(Sources { ..shipped.sources(), easter: "easter\n{rows}\n" })
 }
