@@ -75,6 +75,58 @@ test "a meaning is refused if it's a day or a Sunday that no feast has" {
     == "glossary.csv: {meaning}: no phrase can have that meaning"
 }
 
+// A feast of each kind, and the other meanings that a phrase can have.
+const few_feasts = """
+  name,falls_on,days,sundays,until
+  Michaelmas,09-29,1,,
+  Advent,sunday from 11-27,1,of,Christmas
+  Christmas,12-25,4,after,end of year
+  """
+
+const meanings: List<Text> = [
+  "sunday", "day", "after", "0", "1", "4", "5", "Michaelmas", "Advent", "Christmas",
+]
+
+// Each of `meanings` is spelled as itself.
+fn small_sources(more_rows: Str) -> Sources {
+  rows = meanings.map(meaning => "{meaning},{meaning}\n").join("")
+  Sources {
+    calendar: "first_day,last_day,leap_years,modern_first_day\n1800-01-01,1800-01-01,gregorian,1800-01-01",
+    easter: "easter",
+    feasts: few_feasts,
+    glossary: "meaning,spellings\n{rows}{more_rows}",
+  }
+}
+
+// Tries every phrase that has these words in a row, apart from the order of the others.
+fn is_part_of_a_phrase(known: Glossary, words: Str) -> Bool {
+  for unit in ["", "sunday", "day"] {
+    for number in ["", "0", "1", "4", "5"] {
+      for after in ["", "after"] {
+        for feast in ["", "Michaelmas", "Advent", "Christmas"] {
+          _ = phrase.read(known, "{unit} {number} {after} {words} {feast}") catch _ { continue }
+          return true
+        }
+      }
+    }
+  }
+
+  false
+}
+
+test "a meaning loads exactly when some phrase that has it names a day" {
+  known = parse(small_sources("")).glossary
+  var all: List<List<Text>> = [[]]
+  for _ in 1..=3 {
+    all = all.flat_map(terms => meanings.map(next => terms + [next]))
+    for terms in all {
+      meaning = terms.join(" + ")
+      loads = problem_with(small_sources("{meaning},Foo.")) == "none"
+      expect (meaning, loads) == (meaning, is_part_of_a_phrase(known, terms.join(" ")))
+    }
+  }
+}
+
 fn problem_with_easters(rows: Str) -> Text {
   problem_with(Sources { ..shipped.sources(), easter: "easter\n{rows}\n" })
 }
