@@ -99,7 +99,8 @@ to be a Sunday, and from 22 March to 25 April by its Swedish or its modern date.
 **glossary.csv** gives a `meaning` its `spellings`, with semicolons between them. A spelling can have
 several words, and is ambiguous if it's in several rows. A meaning is one of these:
 - a feast's name, a number, `sunday`, `day` or `after`, or several of those that one phrase could
-  have, as in `2 + day`
+  have, as in `2 + day`. Some phrase that has it must name a day, so `5 + day` is a fault unless a
+  feast lasts that long.
 - `filler`, for a word that's passed over, such as "Sancti"
 - `ending`, for what's written on the digits of an ordinal, such as the "dje" in "3:dje"
 

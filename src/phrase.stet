@@ -90,8 +90,15 @@ fn Draft.with_terms(self, terms: [Term]) -> Draft? {
   draft
 }
 
-// Returns whether any phrase could have these terms in a row.
-pub fn can_combine(terms: [Term]) -> Bool { Draft {}.with_terms(terms) is not none }
+// Returns whether a phrase that has these terms in a row could name a day. Adding a unit and a
+// feast is enough to find out, since a number or an "after" never mends a phrase that has both.
+pub fn can_name_a_day(terms: [Term], all: [Feast]) -> Bool {
+  draft = Draft {}.with_terms(terms) else return false
+  all.any(feast => Unit.all.any(unit => {
+    whole = Draft { ..draft, unit: draft.unit else unit, feast: draft.feast else feast }
+    not whole.occasions().is_empty()
+  }))
+}
 
 // Returns what the words could mean, though the feast may not have such a part.
 fn Draft.parts(self, feast: Feast) -> List<Part> {

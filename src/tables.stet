@@ -116,7 +116,7 @@ fn parse_glossary(all: [GlossaryRow], known: [Feast]) -> Glossary {
   var result = Glossary.new()
   for row in all {
     terms = row.terms(known)
-    if not phrase.can_combine(terms) { fail row.fault("no phrase can have that meaning") }
+    if not phrase.can_name_a_day(terms, known) { fail row.fault("no phrase can have that meaning") }
     for written_form in row.spellings.split(';') {
       spelling = glossary.split(written_form).map(word => word.text)
       if spelling.is_empty() { fail row.fault("one of its spellings is empty") }
