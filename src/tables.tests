@@ -19,6 +19,26 @@ test "a fault in a table is reported with its file and its row" {
   expect problem_with_feast("lucia,12-13,1,,").contains("capital letter")
 }
 
+// A spreadsheet saves a blank row as just its commas.
+fn with_blank_rows(table: Str) -> Text {
+  lines = table.lines()
+  blank = ",".repeat(lines[0].count(","))
+  lines.map(line => "{line}\r\n{blank}\r\n").join("")
+}
+
+test "blank rows change nothing, in any table" {
+  Sources { calendar, easter, feasts, glossary } = shipped.sources()
+  spaced = Sources {
+    calendar: with_blank_rows(calendar),
+    easter: with_blank_rows(easter),
+    feasts: with_blank_rows(feasts),
+    glossary: with_blank_rows(glossary),
+  }
+
+  expect problem_with(spaced) == "none"
+  expect parse(spaced) == shipped.loaded()
+}
+
 test "a series of Sundays must say where it ends" {
   expect problem_with_feast("Lucia,12-13,1,after,")
     == "feasts.csv: Lucia: it has `sundays`, but not `until`"
