@@ -25,7 +25,10 @@ data FeastRow is csv.Csv {
   until: Text?,
 }
 
-data GlossaryRow is csv.Csv { meaning: Text, spellings: Text }
+// csv passes over a spreadsheet's blank row only if it isn't a valid record.
+type Meaning = Text where not it.is_empty(), "can't be blank"
+
+data GlossaryRow is csv.Csv { meaning: Meaning, spellings: Text }
 
 pub data Error { file: Text, problem: Text }
 

@@ -77,6 +77,7 @@ fn problem_with_entry(row: Str) -> Text {
 test "a glossary's row needs a known meaning, and no empty spelling" {
   expect problem_with_entry("2 + day + Easter,Påskmåndag; Fer. II Pasch.") == "none"
   expect problem_with_entry("Trinty,Trin.") == "glossary.csv: Trinty: `Trinty` isn't a feast"
+  expect problem_with_entry(",Trin.").contains("can't be blank")
   expect problem_with_entry("1000,M") == "glossary.csv: 1000: that number is too large"
   expect problem_with_entry("Trinity,Trin.; .")
     == "glossary.csv: Trinity: one of its spellings is empty"
