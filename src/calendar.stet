@@ -164,6 +164,11 @@ pub fn Calendar.last_date(self) -> Date { @dates[@dates.size - 1] }
 pub fn Calendar.covers(self, date: Date) -> Bool { @first_date() <= date <= @last_date() }
 
 pub fn Calendar.covers_year(self, year: time.Year) -> Bool {
+  // Or else a feast beyond an end of the table would be said not to have occurred.
+  claim result
+    == ((any date in @dates { date <= Date { year, month: 1, day: 1 } })
+      and any date in @dates { date >= Date { year, month: 12, day: 31 } })
+
   @covers(Date { year, month: 1, day: 1 }) and @covers(Date { year, month: 12, day: 31 })
 }
 

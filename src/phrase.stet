@@ -166,6 +166,20 @@ fn Draft.occasions(self) -> List<Occasion> {
   @parts(feast).filter(part => feast.has(part)).map(part => Occasion { feast, part })
 }
 
+// The claims about readings are about every Occasion, so they'd all stay true if `Feast.has` left
+// out a part. This says that a number is never passed over if the feast's row allows it.
+pub proof fn a_number_is_read(draft: Draft, feast: Feast, number: Number) {
+  require draft.feast == feast and draft.number == number
+
+  claim if draft.unit == :day and not draft.is_after and 1 <= number <= feast.days {
+    any occasion in draft.occasions() { occasion.part == :day(number) }
+  }
+
+  claim if draft.unit != :day and feast.sundays is not none {
+    any occasion in draft.occasions() { occasion.part == :sunday(number) }
+  }
+}
+
 // The harms: a Sunday is given a weekday's date, or "the Sunday after" isn't the next one.
 pub proof fn a_sunday_is_the_right_one(year: Year, draft: Draft, occasion: Occasion) {
   require draft.names(occasion) and draft.unit == :sunday
