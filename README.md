@@ -39,7 +39,7 @@ To try it from bash, in another terminal:
 
 Anyone who can reach the port may ask. So that a forged sender can't use it to flood someone, each
 IPv4 address or IPv6 /64 may send and be sent 256 KiB a second, which is about 2,500 lookups.
-`--quota KIB` changes that. SIGTERM stops the server.
+`--quota KIB` changes that. An address can save up two seconds' worth. SIGTERM stops the server.
 
 ## The protocol
 

@@ -63,6 +63,12 @@ test "forms at one address share its quota, which fills up again" {
   })
 }
 
+test "the quota is 256 KiB a second unless another is given" {
+  scenarios.run(main, autostart: false, () => {
+    expect run_command("--help").stdout.contains("(256 by default)")
+  })
+}
+
 test "a reply is sent only if the quota has room for it as well as its request" {
   (request, reply) = ("1 swedish 1712-02-30", "1 {leap_day_reply}")
   is_short = each(false, true)
