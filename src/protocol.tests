@@ -74,6 +74,8 @@ test "a Sunday that didn't occur is refused" {
     "absent\t24th Sunday after Trinity\t1720 had 23 Sundays after Trinity",
   ]
   expect ask("feast 1720 Dom. Epiph.").ends_with("\tEpiphany wasn't on a Sunday in 1720\n")
+  expect ask("feast 1720 Dom. p. Innoc.")
+    .ends_with("\tSunday after Holy Innocents\t1720 had no such day\n")
 }
 
 test "a phrase that can't be resolved is refused, with the reason" {
@@ -160,6 +162,17 @@ test "a day in a year with no Easter is converted, and its names are said to be 
 test "a request that isn't UTF-8 is refused" {
   expect reply_to(shipped.loaded(), concat(["7 swedish ", [0xe5]]))
     == "7 refused bad-request\nthe request isn't UTF-8\n"
+}
+
+test "a tag of any size up to 64, and of any visible character, gets its reply" {
+  loaded = shipped.loaded()
+  for size in 1..=64 {
+    for byte in 33..=126 {
+      tag = "{Char(u8(byte))}".repeat(size)
+      expect reply_to(loaded, "{tag} swedish 1712-02-30")
+        == "{tag} ok\ndate\t1712-02-30\tFriday\t1712-03-11\n"
+    }
+  }
 }
 
 test "only a tag and a known command get a reply" {

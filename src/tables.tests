@@ -47,6 +47,8 @@ test "a series of Sundays must say where it ends" {
   expect problem_with_feast("Lucia,12-13,1,after,Jul") == "feasts.csv: Lucia: `Jul` isn't a feast"
   expect problem_with_feast("Lucia,12-13,1,after,Epiphany")
     == "feasts.csv: Lucia: in 1600, its Sundays would end before it"
+  expect problem_with_feast("Lucia,03-23,1,after,Easter")
+    == "feasts.csv: Lucia: in 1668, its Sundays would end before it"
 }
 
 test "a feast that would be said not to have occurred is refused" {
