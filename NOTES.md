@@ -6,6 +6,12 @@
   general knowledge and not from the sources. Someone who knows the books should check them, or
   replace them with the indexers' own. The Easter table has Sweden's departures from the Julian and
   Gregorian rules in 1705, 1709, 1711, 1740 to 1752, 1802, 1805 and 1818.
+  These phrases show where the glossary needs an indexer's judgment:
+  - "Dom. in Octava Pent." is given only the 8th Sunday after Pentecost. As an octave, it would be
+    Trinity, seven weeks earlier. The glossary could list the octaves as spellings.
+  - "Ascens. Dom." and "Nativ. Dom." are refused unless the feast fell on a Sunday. "Dom." could also
+    be the filler "Domini", but then "Dom. Epiph." would be given 6 January in every year.
+  - "3:e Advent" is given the 4th Sunday as well as the 3rd, since "e" is also "efter".
 - **Should a fixed feast be given the day on which it was kept, if that was moved?** The spec only
   speaks of fixed feasts, so each is given its own date. But from 1772, Candlemas, the Visitation,
   Michaelmas and All Saints were kept on a Sunday, and the Annunciation was moved out of Holy Week.
@@ -13,6 +19,20 @@
   `Michaelmas Sunday,sunday from 09-29` that has the same spellings.
 - **Is the year always the calendar year?** It's taken to be. If a book starts its year at Advent,
   the indexer has to send the earlier year for those entries.
+- **Should a phrase count days or Sundays that the tables don't number?** Today "Dom. 2 p. Mich.",
+  "Fer. 2 p. Pasch." and "post Trin." are refused. So "Dom. 2 p. Qu." is read only as Quadragesima,
+  and the "D." of "D. 2 p. Pasch." only as Sunday, with no sign that there was another choice. They
+  could be counted to the letter, which would add lines to common phrases such as "D. 3 p. Trin.".
+  For Sundays, a feast can already be given `sundays` in the table.
+- **Should two readings of the same day be one line?** Each has its own, so "Dom. I Adv." gives that
+  day as both "Advent" and "1st Sunday of Advent". A form has to compare the dates, and not count the
+  lines, to tell whether a phrase is in doubt. Merging them would lose one of the names.
+- **Should a fixed feast be found in a year that has no Easter in the table?** It's refused, so
+  "Mich." works only from 1600 to 1900, though dates convert from 1500 to 2099. It could be answered
+  whenever none of its readings needs Easter, or the Easter table could be made longer.
+- **Should an operator's Easters be compared with the usual rules at startup?** They aren't, since
+  Sweden's own were sometimes a week off, so any Sunday in season loads. The server could warn about
+  one that's neither the Julian nor the Gregorian Easter.
 
 ## Rules that must always hold
 1. A date that I convert to the modern calendar and back is the same date, even 30 February 1712.
@@ -44,4 +64,4 @@
 - A feast whose date was dropped didn't occur that year, as with St Matthias in 1753.
 - A sign such as `?` or `-` is an unknown word, so a doubtful phrase is never guessed at.
 - Numbers go up to 999 in digits, and up to 39 in Roman numerals.
-- `feast` needs the year's Easter in the table, even for a fixed feast.
+- A blank row in a table is passed over.

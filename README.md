@@ -104,7 +104,8 @@ several words, and is ambiguous if it's in several rows. A meaning is one of the
 - `filler`, for a word that's passed over, such as "Sancti"
 - `ending`, for what's written on the digits of an ordinal, such as the "dje" in "3:dje"
 
-Digits and Roman numerals need no entry. Case, spaces and the marks `. : , ;` don't matter.
+Digits and Roman numerals need no entry. Case, spaces and the marks `. : , ;` don't matter, except
+that only a colon can come between digits and their ending.
 
 ## What's proved, and what's tested
 
@@ -117,12 +118,14 @@ These are proved, for any tables that load:
   covers.
 - **A feast** falls on its date, or at its distance from Easter, or on the first Sunday from its
   date. It and each of its later days are found exactly when that year had the day. A feast "on a
-  Sunday" is found exactly when it fell on one.
+  Sunday" is found exactly when it fell on one. If its Sundays have no numbers, the Sunday after it
+  is found exactly when that's in the same year.
 - **The nth Sunday** of a season is found exactly when the season had that many. It's then a Sunday,
   the nth by counting, and before the feast that ends the season.
 - **A phrase's readings** are just those that some choice of the glossary's meanings gives, by the
   rules in NOTES.md. A reading that says "Sunday" is only ever given a Sunday, and "the Sunday
-  after" a feast, with no number, only the next one.
+  after" a feast, with no number, only the next one. Neither a feast alone nor the Sunday after it
+  is ever left out of the readings, nor is a numbered day or Sunday that the feast's row allows.
 - **A `feast` request** is answered exactly when its year is in the table and one of its readings
   occurred. The reply then has a line for every reading, and no other line.
 - **A `swedish` or `modern` request** is answered exactly when the calendar has that day. The reply
