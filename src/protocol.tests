@@ -49,6 +49,16 @@ test "the Sunday after an ambiguous feast is given for each feast that it could 
     == "ok\ndate\t1720-10-02\tSunday\t1720-10-13\tSunday after Michaelmas\n"
 }
 
+test "a Sunday in a feast's octave is the next one, though Octava can also be the 8th" {
+  expect ask("feast 1720 Dom. in Octava Pent.").lines() == [
+    "ok",
+    "date\t1720-06-12\tSunday\t1720-06-23\t1st Sunday after Pentecost",
+    "date\t1720-07-31\tSunday\t1720-08-11\t8th Sunday after Pentecost",
+  ]
+  expect ask("feast 1720 Dom. infra Oct. Epiph.")
+    == "ok\ndate\t1720-01-10\tSunday\t1720-01-21\t1st Sunday after Epiphany\n"
+}
+
 test "a refusal lists every reading, however many there are" {
   expect ask("feast 1720 Dom. Mariae").lines() == [
     "refused did-not-occur",
