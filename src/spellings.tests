@@ -122,3 +122,30 @@ test "any other spelling means only the feast in its row, and abbreviates one of
     }
   }
 }
+
+// Returns no readings for words that name no day.
+fn reading_set(known: Glossary, text: Str) -> Set<Text> {
+  found = phrase.read(known, text) catch :unreadable { [] }
+  Set.of(found.map(occasion => occasion.name()))
+}
+
+// Returns every spelling in the rows that have this meaning.
+fn spellings_of(meaning: Str) -> List<Text> {
+  csv.decode<Row>(shipped.sources().glossary, ',')
+    .filter(row => row.meaning == meaning)
+    .flat_map(row => row.spellings.split(';').map(spelling => copy spelling.trim()))
+}
+
+test "the octave of any feast is read as post is, and only Octava is also the 8th" {
+  loaded = shipped.loaded()
+  known = loaded.glossary
+  octave = each("in Octava", "in Oct.", "infra Octavam", "infra Oct.")
+  for feast in loaded.feasts.flat_map(feast => spellings_of(feast.name)) {
+    for start in ["", "Dom.", "Fer.", "2", "Dom. 2"] {
+      var expected = reading_set(known, "{start} post {feast}")
+      if octave == "in Octava" { expected.add_all(reading_set(known, "{start} 8 {feast}")) }
+      text = "{start} {octave} {feast}"
+      expect (text, reading_set(known, text)) == (text, expected)
+    }
+  }
+}
