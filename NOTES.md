@@ -7,8 +7,6 @@
   replace them with the indexers' own. The Easter table has Sweden's departures from the Julian and
   Gregorian rules in 1705, 1709, 1711, 1740 to 1752, 1802, 1805 and 1818.
   These phrases show where the glossary needs an indexer's judgment:
-  - "Dom. in Octava Pent." is given only the 8th Sunday after Pentecost. As an octave, it would be
-    Trinity, seven weeks earlier. The glossary could list the octaves as spellings.
   - "Ascens. Dom." and "Nativ. Dom." are refused unless the feast fell on a Sunday. "Dom." could also
     be the filler "Domini", but then "Dom. Epiph." would be given 6 January in every year.
   - "3:e Advent" is given the 4th Sunday as well as the 3rd, since "e" is also "efter".
@@ -51,6 +49,8 @@
 - A bare number before a feast of several days, as in "2 Pasch.", is both that day and that Sunday.
   Before any other feast, it's only the Sunday.
 - "After" needs a number or "Sunday" with it, so "post Trin." is refused.
+- "in Octava", "in Oct.", "infra Octavam" and "infra Oct." are read as "post" is. "Octava" is also
+  the 8th, so "Dom. in Octava Pent." is both the 1st and the 8th Sunday after Pentecost.
 - Where the feast is its own first Sunday, "Dom. 2 p. Adv." is both the 2nd and the 3rd Sunday, and
   "Dom. p. Adv." is the 2nd.
 - With no number and no "after", a phrase is the feast itself, as in "Fer. Pasch." or "Dom. Palm.".

@@ -3,6 +3,7 @@ sunday,Dominica; Dominicae; Dominic.; Domin.; Dom.; Dnica; Dnca; Dca; D:ca; D.; 
 sunday,Söndag; Söndagen; Sönd.; Sunday
 day,Die; Dies; D.; Feria; Fer.; dag; dagen; day
 after,post; p.; efter; eft.; e.; after
+after,in Octava; in Oct.; infra Octavam; infra Oct.
 filler,Festum; Festo; Fest.; in; Sancti; Sanctae; S.; St; S:t; SS.; Apostoli; Apost.; Christi; Chr.; Domini; på; of
 ending,a; e; sta; dra; dje; die; de; te; nde; ma; da; tia; ta; va; na; st; nd; rd; th
 1,prima; första
