@@ -59,6 +59,17 @@ test "a Sunday in a feast's octave is the next one, though Octava can also be th
     == "ok\ndate\t1720-01-10\tSunday\t1720-01-21\t1st Sunday after Epiphany\n"
 }
 
+test "the e of 3:e is only an ending, but that of 3 e. is efter" {
+  third = "date\t1720-12-11\tSunday\t1720-12-22\t3rd Sunday of Advent"
+  fourth = "date\t1720-12-18\tSunday\t1720-12-29\t4th Sunday of Advent"
+  expect ask("feast 1720 3:e Advent").lines() == ["ok", third]
+  expect ask("feast 1720 3 e. Advent").lines() == ["ok", third, fourth]
+  expect ask("feast 1720 3:e Påskdagen")
+    == "ok\ndate\t1720-04-19\tTuesday\t1720-04-30\t3rd day of Easter\n"
+  expect ask("feast 1720 {each("3:e Trin.", "Dom. 3p. Trin.", "Dom:3:p:Trin:")}")
+    == "ok\ndate\t1720-07-03\tSunday\t1720-07-14\t3rd Sunday after Trinity\n"
+}
+
 test "a refusal lists every reading, however many there are" {
   expect ask("feast 1720 Dom. Mariae").lines() == [
     "refused did-not-occur",
