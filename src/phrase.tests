@@ -125,6 +125,33 @@ test "a phrase's readings are those of all the ways to spell it out" (rows: Rows
   expect (names(ambiguous, text_of(tokens)) catch _ { [] }) == expected.keys().sorted()
 }
 
+// Returns the readings under a glossary that has these rows, and each meaning spelled as itself.
+fn names_with(rows: [Text], text: Str) -> Set<Text> {
+  plain = Meaning.all.map(meaning => "{cell(meaning)},{meaning.name}")
+  Set.of(names(glossary_of(plain + rows), text) catch _ { [] })
+}
+
+test "an ending after a colon is only an ending, whatever else the glossary spells with it" {
+  ending = each("e", "t e")
+  spelling = each("e", ending, "e easter", "2 {ending}", "sunday 2 {ending} easter")
+  as_ending = "ending,{ending}"
+  for meaning in Meaning.all {
+    as_other = "{cell(meaning)},{spelling}"
+    for form in ["2_", "2_ easter", "2_ advent", "sunday 2_ easter", "advent 2_"] {
+      joined = form.replace("_", ":{ending}")
+      expect names_with([as_ending, as_other], joined) == names_with([as_ending], joined)
+
+      // It takes both the colon and the ending to rule the other spelling out.
+      expect names_with([as_other], joined) == names_with([as_other], joined.replace(":", " "))
+      for gap in ["", " ", ".", ": ", " :"] {
+        text = form.replace("_", "{gap}{ending}")
+        expect names_with([as_ending, as_other], text)
+          == names_with([as_ending], text).union(names_with([as_other], text))
+      }
+    }
+  }
+}
+
 test "there's no 0th Sunday, and it never becomes the 1st" {
   expect readings("Dom. 0 p. Adv.") == "0th Sunday of Advent"
 }
