@@ -9,7 +9,6 @@
   These phrases show where the glossary needs an indexer's judgment:
   - "Ascens. Dom." and "Nativ. Dom." are refused unless the feast fell on a Sunday. "Dom." could also
     be the filler "Domini", but then "Dom. Epiph." would be given 6 January in every year.
-  - "3:e Advent" is given the 4th Sunday as well as the 3rd, since "e" is also "efter".
 - **Should a fixed feast be given the day on which it was kept, if that was moved?** The spec only
   speaks of fixed feasts, so each is given its own date. But from 1772, Candlemas, the Visitation,
   Michaelmas and All Saints were kept on a Sunday, and the Annunciation was moved out of Holy Week.

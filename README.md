@@ -105,7 +105,9 @@ several words, and is ambiguous if it's in several rows. A meaning is one of the
 - `ending`, for what's written on the digits of an ordinal, such as the "dje" in "3:dje"
 
 Digits and Roman numerals need no entry. Case, spaces and the marks `. : , ;` don't matter, except
-that only a colon can come between digits and their ending.
+that only a colon can come between digits and their ending. After that colon, an ending is only an
+ending, and is no part of any other spelling. So the "e" of "3:e Advent" isn't "efter", though that
+of "3e Advent" can be. A spelling such as "1:a Maj" would never match as it's written.
 
 ## What's proved, and what's tested
 

@@ -6,8 +6,10 @@ pub type Unit = sunday | day
 
 pub type Term = unit(Unit) | after | number(Number) | feast(Feast)
 
-// `is_on_digits` is true of the "dje" in "3dje" or "3:dje".
-pub data Word { text: Text, is_on_digits: Bool }
+// How a word is written on the digits before it, as the "dje" is in "3dje" and in "3:dje".
+pub type Joint = direct | colon
+
+pub data Word { text: Text, on_digits: Joint? }
 
 // One meaning of one spelling. A filler has no terms. Nor does an ordinal's ending, which only
 // counts on digits, so that the "a." (ante) in "3 a. Pasch." isn't passed over.
@@ -21,8 +23,9 @@ pub type Glossary { by_last_word: Map<Text, List<Entry>> = Map() }
 pub fn Glossary.new() -> Glossary { Glossary {} }
 
 pub fn Glossary.add(edit self, take entry: Entry) {
-  claim every words: List<Word>, sense: Sense {
-    @allows(words, sense) == ((old self).allows(words, sense) or entry.gives(words, sense))
+  claim every words: List<Word>, each: Entry {
+    @lists(words, each)
+      == ((old self).lists(words, each) or (each == entry and spells(words, each)))
   }
 
   last_word = entry.spelling[entry.spelling.size - 1]
@@ -36,8 +39,7 @@ pub fn split(phrase: Str) -> List<Word> {
   for c in unicode.name_key(phrase).chars {
     if not is_separator(c) {
       if is_separator(previous) or c.is_digit() != previous.is_digit() {
-        is_on_digits = previous.is_digit() or (previous == ':' and before_previous.is_digit())
-        words.push(Word { text: "", is_on_digits })
+        words.push(Word { text: "", on_digits: joint_after(before_previous, previous) })
       }
 
       words[words.size - 1].text.push_char(c)
@@ -52,16 +54,42 @@ pub fn split(phrase: Str) -> List<Word> {
 
 fn is_separator(c: Char) -> Bool { c.is_space() or c is '.' | ':' | ',' | ';' }
 
+fn joint_after(before_previous: Char, previous: Char) -> Joint? {
+  if previous.is_digit() { return :direct }
+  if previous == ':' and before_previous.is_digit() { :colon } else { none }
+}
+
 // Whether the last of these words spell the entry.
 spec fn spells(words: [Word], entry: Entry) -> Bool {
   start = words.size - entry.spelling.size
   start >= 0
-    and (words[start].is_on_digits or not entry.is_ending)
+    and (words[start].on_digits is not none or not entry.is_ending)
     and every i in 0..entry.spelling.size { words[start + i].text == entry.spelling[i] }
 }
 
-spec fn Entry.gives(self, words: [Word], sense: Sense) -> Bool {
-  spells(words, self) and sense.length == @spelling.size and sense.terms == @terms
+// Whether the glossary has this entry, and the last of these words spell it.
+spec fn Glossary.lists(self, words: [Word], entry: Entry) -> Bool {
+  last = words.last() else return false
+  @by_last_word.get(last.text) is some(entries) and entries.has(entry) and spells(words, entry)
+}
+
+// Whether the last of these words are an ending that a colon joins to its digits, as in "3:e".
+spec fn Glossary.ends_in_colon_ending(self, words: [Word]) -> Bool {
+  any entry: Entry {
+    @lists(words, entry)
+      and entry.is_ending
+      and words[words.size - entry.spelling.size].on_digits == :colon
+  }
+}
+
+// Such an ending is only an ending, so no other spelling can take it in.
+spec fn Glossary.gives(self, entry: Entry, words: [Word], sense: Sense) -> Bool {
+  @lists(words, entry)
+    and sense.length == entry.spelling.size
+    and sense.terms == entry.terms
+    and (entry.is_ending or every at in words.size - sense.length..words.size {
+      not @ends_in_colon_ending(words[..at + 1])
+    })
 }
 
 // Whether the glossary lets the last of these words have this sense.
@@ -69,9 +97,8 @@ pub spec fn Glossary.allows(self, words: [Word], sense: Sense) -> Bool {
   last = words.last() else return false
   is_numeral = read_number(last.text) is some(number)
     and sense == Sense { length: 1, terms: [:number(number)] }
-  is_numeral
-    or (@by_last_word.get(last.text) is some(entries)
-      and any entry in entries { entry.gives(words, sense) })
+    and not @ends_in_colon_ending(words)
+  is_numeral or any entry: Entry { @gives(entry, words, sense) }
 }
 
 // Returns every meaning of the last word, whether alone or with some of those before it.
@@ -81,7 +108,7 @@ pub fn Glossary.senses_of_last(self, words: [Word]) -> List<Sense> {
 
   var senses = List<Sense>()
   last = words.last() else return senses
-  if read_number(last.text) is some(number) {
+  if read_number(last.text) is some(number) and not @has_colon_ending(words, 1) {
     senses.push(Sense { length: 1, terms: [:number(number)] })
   }
 
@@ -90,22 +117,41 @@ pub fn Glossary.senses_of_last(self, words: [Word]) -> List<Sense> {
   for at, entry in entries {
     invariant every sense: Sense {
       senses.has(sense)
-        == (numerals.has(sense) or any i in 0..at { entries[i].gives(words, sense) })
+        == (numerals.has(sense) or any i in 0..at { @gives(entries[i], words, sense) })
     }
 
-    if entry.ends(words) {
-      senses.push(Sense { length: entry.spelling.size, terms: entry.terms })
+    length = entry.spelling.size
+    if entry.ends(words) and (entry.is_ending or not @has_colon_ending(words, length)) {
+      senses.push(Sense { length, terms: entry.terms })
     }
   }
 
   senses
 }
 
+// Returns whether the last `length` words include an ending that a colon joins to its digits.
+fn Glossary.has_colon_ending(self, words: [Word], length: Size) -> Bool {
+  require length <= words.size
+  claim result
+    == any at in words.size - length..words.size { @ends_in_colon_ending(words[..at + 1]) }
+
+  for at in words.size - length..words.size {
+    entries = @by_last_word.get(words[at].text) else continue
+    if entries.any(entry => entry.is_colon_ending_of(words[..at + 1])) { return true }
+  }
+
+  false
+}
+
+fn Entry.is_colon_ending_of(self, words: [Word]) -> Bool {
+  @is_ending and @ends(words) and words[words.size - @spelling.size].on_digits == :colon
+}
+
 fn Entry.ends(self, words: [Word]) -> Bool {
   claim result == spells(words, self)
 
   start = words.size - @spelling.size
-  if start < 0 or (@is_ending and not words[start].is_on_digits) { return false }
+  if start < 0 or (@is_ending and words[start].on_digits is none) { return false }
   for i, text in @spelling {
     if words[start + i].text != text { return false }
   }

@@ -61,9 +61,15 @@ test "a word with any other letter isn't a number" {
   }
 }
 
-// Each word is marked with ^ if it's written on digits.
+// Each word is marked with ^ if it's written straight on digits, or with : if a colon joins it.
 fn marked(phrase: Str) -> Text {
-  split(phrase).map(word => if word.is_on_digits { "^{word.text}" } else { word.text }).join("|")
+  split(phrase)
+    .map(word => match word.on_digits {
+      some(:direct) => "^{word.text}"
+      some(:colon) => ":{word.text}"
+      none => word.text
+    })
+    .join("|")
 }
 
 type Piece = letters | capitals | digits | sign
@@ -94,7 +100,11 @@ test "a phrase is split at its marks, and where digits begin or end" (pieces: Li
     phrase += gap_text(gap) + as_written
     follows_digits = previous == :digits
     if previous is not none and (gap != :nothing or follows_digits != (piece == :digits)) {
-      expected += if follows_digits and gap is :nothing | :colon { "|^" } else { "|" }
+      expected += match gap {
+        :nothing if follows_digits => "|^"
+        :colon if follows_digits => "|:"
+        else => "|"
+      }
     }
 
     expected += as_read
