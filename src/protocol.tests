@@ -70,6 +70,17 @@ test "the e of 3:e is only an ending, but that of 3 e. is efter" {
     == "ok\ndate\t1720-07-03\tSunday\t1720-07-14\t3rd Sunday after Trinity\n"
 }
 
+test "Dom. can be Domini after a feast of the Lord, but not before it" {
+  expect ask("feast 1720 Ascens. Dom.").lines() == [
+    "ok",
+    "date\t1720-05-26\tThursday\t1720-06-06\tAscension",
+    "absent\tAscension on a Sunday\tAscension wasn't on a Sunday in 1720",
+  ]
+  expect ask("feast 1720 Dom. 2 p. Epiph. Dom.")
+    == "ok\ndate\t1720-01-17\tSunday\t1720-01-28\t2nd Sunday after Epiphany\n"
+  expect ask("feast 1720 Dom. Epiph.").starts_with("refused did-not-occur\n")
+}
+
 test "a refusal lists every reading, however many there are" {
   expect ask("feast 1720 Dom. Mariae").lines() == [
     "refused did-not-occur",
