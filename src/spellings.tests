@@ -149,3 +149,33 @@ test "the octave of any feast is read as post is, and only Octava is also the 8t
     }
   }
 }
+
+// The Latin names of the feasts of the Lord. "Ascension." and "Advent." are abbreviations too.
+const before_domini: List<Text> = [
+  "Circumcisionis", "Circumcis.", "Circumc.", "Circ.", "Novi Anni", "Nov. Anni", "Nov. Ann.",
+  "Epiphaniae", "Epiphanias", "Epiphan.", "Epiph.", "Ep.", "Trium Regum", "Misericordia",
+  "Misericordias", "Misericord.", "Miseric.", "Miser.", "Ascensionis", "Ascensionem", "Ascension",
+  "Ascens.", "Asc.", "Adventus", "Advent", "Adv.", "Nativitatis", "Nativitatem", "Nativit.",
+  "Nativ.", "Nat.",
+]
+
+test "Dom. is also Domini straight after a Latin name of a feast of the Lord, and nowhere else" {
+  loaded = shipped.loaded()
+  known = loaded.glossary
+  for feast in loaded.feasts.flat_map(feast => spellings_of(feast.name)) {
+    // The "i" of "i Adv." is also a numeral, which is tried here as "2".
+    if feast.starts_with("i Adv") { continue }
+    for start in ["", "Dom.", "Fer.", "2", "Dom. post", "Dom. 2 post"] {
+      var expected = reading_set(known, "{start} {feast} Dominica")
+      if before_domini.has(feast) {
+        expected.add_all(reading_set(known, "{start} {feast} Domini"))
+      }
+
+      text = "{start} {feast} Dom."
+      expect (text, reading_set(known, text)) == (text, expected)
+    }
+
+    expect reading_set(known, "Dom. {feast}") == reading_set(known, "Dominica {feast}")
+    expect reading_set(known, "{feast} Chr. Dom.") == reading_set(known, "{feast} Chr. Dominica")
+  }
+}
