@@ -6,9 +6,6 @@
   general knowledge and not from the sources. Someone who knows the books should check them, or
   replace them with the indexers' own. The Easter table has Sweden's departures from the Julian and
   Gregorian rules in 1705, 1709, 1711, 1740 to 1752, 1802, 1805 and 1818.
-  These phrases show where the glossary needs an indexer's judgment:
-  - "Ascens. Dom." and "Nativ. Dom." are refused unless the feast fell on a Sunday. "Dom." could also
-    be the filler "Domini", but then "Dom. Epiph." would be given 6 January in every year.
 - **Should a fixed feast be given the day on which it was kept, if that was moved?** The spec only
   speaks of fixed feasts, so each is given its own date. But from 1772, Candlemas, the Visitation,
   Michaelmas and All Saints were kept on a Sunday, and the Annunciation was moved out of Holy Week.
@@ -56,6 +53,9 @@
 - A 0th Sunday never occurred, even in "Dom. 0 p. Adv.".
 - "Dom." with a fixed feast and no number, as in "Dom. Epiph.", is refused unless the feast fell on
   a Sunday that year.
+- Straight after a Latin name of New Year, Epiphany, Misericordia, Ascension, Advent or Christmas,
+  whole or abbreviated, "Dom." can also be "Domini", which is passed over. The glossary lists each
+  such pair, as in "Ascens. Dom.". "Ascension." and "Advent." count as Latin, and "Tr." doesn't.
 - A Sunday counts in its season even if another feast falls on it, as on 26 December.
 - A day that a feast never has ("Fer. 5 Pasch.") isn't a reading. Nor is a numbered Sunday of a
   feast that has no `sundays` in the table ("Dom. 2 p. Mich."), or a weekday after a feast.

@@ -116,6 +116,13 @@ test "any other spelling means only the feast in its row, and abbreviates one of
     in_full = spellings.filter(spelling => not spelling.contains("."))
     for spelling in spellings {
       if ambiguous.has(spelling) { continue }
+      if spelling.strip_suffix(" Dom.") is some(latin) {
+        expect readings(loaded.glossary, latin) == row.meaning
+        expect reading_set(loaded.glossary, spelling)
+          == Set.of([row.meaning]).union(reading_set(loaded.glossary, "{latin} Dominica"))
+        continue
+      }
+
       expect readings(loaded.glossary, spelling) == row.meaning
       (stem, _) = spelling.cut('.')
       expect (spelling, in_full.any(name => name.contains(stem))) == (spelling, true)
@@ -163,7 +170,7 @@ test "Dom. is also Domini straight after a Latin name of a feast of the Lord, an
   loaded = shipped.loaded()
   known = loaded.glossary
   for feast in loaded.feasts.flat_map(feast => spellings_of(feast.name)) {
-    // The "i" of "i Adv." is also a numeral, which is tried here as "2".
+    // These are Swedish, but can also be a numeral and a Latin name, which `start` tries.
     if feast.starts_with("i Adv") { continue }
     for start in ["", "Dom.", "Fer.", "2", "Dom. post", "Dom. 2 post"] {
       var expected = reading_set(known, "{start} {feast} Dominica")

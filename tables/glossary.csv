@@ -38,7 +38,9 @@ ending,a; e; sta; dra; dje; die; de; te; nde; ma; da; tia; ta; va; na; st; nd; r
 3 + day,tredjedag
 4 + day,fjärdedag
 New Year,New Year; Circumcisionis; Circumcis.; Circumc.; Circ.; Novi Anni; Nov. Anni; Nov. Ann.; Nyår; Nyårsdagen
+New Year,Circumcisionis Dom.; Circumcis. Dom.; Circumc. Dom.; Circ. Dom.; Novi Anni Dom.; Nov. Anni Dom.; Nov. Ann. Dom.
 Epiphany,Epiphany; Epiphaniae; Epiphanias; Epiphan.; Epiph.; Ep.; Trium Regum; Trettondedagen; Trettondagen; Trett.; Tr.
+Epiphany,Epiphaniae Dom.; Epiphanias Dom.; Epiphan. Dom.; Epiph. Dom.; Ep. Dom.; Trium Regum Dom.
 Conversion of St Paul,Conversion of St Paul; Conversionis Pauli; Conv. Pauli; Pauli; Pålsmässa
 Candlemas,Candlemas; Purificationis; Purif.; Purif. Mariae; Purif. Mar.; Mariae; Mar.; Kyndelsmässa; Kyndelsm.
 St Matthias,St Matthias; Matthiae; Matth.; Matt.
@@ -60,10 +62,12 @@ Easter + day,Påskdagen
 after + Easter,efter Påskdagen; e. Påskdagen
 Quasimodogeniti,Quasimodogeniti; Quasimodo geniti; Quasimodo; Quasim.; Quas.; Qua.; Qu.; in Albis
 Misericordia,Misericordia; Misericordias; Misericord.; Miseric.; Miser.
+Misericordia,Misericordia Dom.; Misericordias Dom.; Misericord. Dom.; Miseric. Dom.; Miser. Dom.
 Jubilate,Jubilate; Iubilate; Jubil.; Jub.; Ju.
 Cantate,Cantate; Cant.
 Rogate,Rogate; Rog.; Vocem jucunditatis; Bönsöndagen
 Ascension,Ascension; Ascensionis; Ascensionem; Ascens.; Asc.; Kristi Himmelsfärdsdag; Himmelsf.
+Ascension,Ascensionis Dom.; Ascensionem Dom.; Ascension. Dom.; Ascens. Dom.; Asc. Dom.
 Exaudi,Exaudi; Exaud.
 Pentecost,Pentecost; Pentecostes; Pentecosten; Pentec.; Pent.; P.; Pingst
 Pentecost + day,Pingstdagen
@@ -82,9 +86,11 @@ St Simon and St Jude,St Simon and St Jude; Simonis et Judae; Sim. et Jud.; Sim. 
 All Saints,All Saints; Omnium Sanctorum; Omn. Sanct.; Omn. SS.; Allhelgona
 Martinmas,Martinmas; Martini; Mart.; Mar.; Mårtensmässa
 Advent,Advent; Adventus; Adv.; i Advent; i Adv.
+Advent,Adventus Dom.; Advent. Dom.; Adv. Dom.
 St Andrew,St Andrew; Andreae; Andr.; Andersmässa
 St Thomas,St Thomas; Thomae; Thom.; Tomasmässa
 Christmas,Christmas; Nativitatis; Nativitatem; Nativit.; Nativ.; Nat.; Jul
+Christmas,Nativitatis Dom.; Nativitatem Dom.; Nativit. Dom.; Nativ. Dom.; Nat. Dom.
 Christmas + day,Juldagen
 after + Christmas,efter Juldagen; e. Juldagen
 St Stephen,St Stephen; Stephani; Steph.
