@@ -157,6 +157,22 @@ test "a meaning loads exactly when some phrase that has it names a day" {
   }
 }
 
+test "a row gives its reading to each spelling that it lists, or says to use semicolons" {
+  (first_gap, second_gap) = (each(";", "; ", ",", ", ", " ,"), each(";", "; ", ",", ", ", ";,"))
+  cell = "Mich.{first_gap}St Michael{second_gap}Mikaeli{each("", ",")}"
+  quote = each("\"", "")
+  sources = small_sources("Michaelmas,{quote}{cell}{quote}\n")
+  if cell.contains(",") {
+    expect problem_with(sources) == "glossary.csv: Michaelmas: {use_semicolons}"
+    return
+  }
+
+  known = parse(sources).glossary
+  for spelling in ["Mich.", "St Michael", "Mikaeli"] {
+    expect phrase.read(known, spelling).map(occasion => occasion.name()) == ["Michaelmas"]
+  }
+}
+
 fn problem_with_easters(rows: Str) -> Text {
   problem_with(Sources { ..shipped.sources(), easter: "easter\n{rows}\n" })
 }
