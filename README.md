@@ -97,7 +97,7 @@ to be a Sunday, and from 22 March to 25 April by its Swedish or its modern date.
   of them itself, or blank. They stop before `until`, which is a later feast or `end of year`.
 
 **glossary.csv** gives a `meaning` its `spellings`, with semicolons between them. A spelling can have
-several words, and is ambiguous if it's in several rows. A meaning is one of these:
+several words, but no comma, and is ambiguous if it's in several rows. A meaning is one of these:
 - a feast's name, a number, `sunday`, `day` or `after`, or several of those that one phrase could
   have, as in `2 + day`. Some phrase that has it must name a day, so `5 + day` is a fault unless a
   feast lasts that long.

@@ -65,7 +65,7 @@ pub fn parse(sources: Sources) -> Tables fails Error {
     fail Error { file: "feasts.csv", problem: "{e}" }
   }
 
-  words = parse_glossary(rows<GlossaryRow>(sources.glossary), all_feasts) catch e {
+  words = parse_glossary(glossary_rows(sources.glossary), all_feasts) catch e {
     fail Error { file: "glossary.csv", problem: "{e}" }
   }
 
@@ -115,11 +115,28 @@ fn FeastRow.series(self, all: [FeastRow]) -> Series? {
 
 fn FeastRow.fault(self, problem: Str) -> BadRow { BadRow { row: @name, problem } }
 
+const use_semicolons = "a spelling can't have a comma, so use semicolons between spellings"
+
+// Outside quotes, a comma in a spelling gives its row an extra cell.
+fn glossary_rows(text: Str) -> List<GlossaryRow> {
+  all = csv.rows(text, ',')
+  for cells in all {
+    if cells.size > all[0].size and not cells[0].is_blank() {
+      fail BadRow { row: cells[0].trim(), problem: use_semicolons }
+    }
+  }
+
+  rows<GlossaryRow>(text)
+}
+
 fn parse_glossary(all: [GlossaryRow], known: [Feast]) -> Glossary {
   var result = Glossary.new()
   for row in all {
     terms = row.terms(known)
     if not phrase.can_name_a_day(terms, known) { fail row.fault("no phrase can have that meaning") }
+
+    // `split` would pass over the commas, and make one long spelling of several.
+    if row.spellings.contains(",") { fail row.fault(use_semicolons) }
     for written_form in row.spellings.split(';') {
       spelling = glossary.split(written_form).map(word => word.text)
       if spelling.is_empty() { fail row.fault("one of its spellings is empty") }

@@ -85,11 +85,9 @@ test "a glossary's row needs a known meaning, and no empty spelling" {
     == "glossary.csv: Trinity: one of its spellings is empty"
 }
 
-const use_semicolons = "a spelling can't have a comma, so use semicolons between spellings"
-
 test "spellings with commas between them are refused, and aren't taken for one long one" {
   expect problem_with_entry(`St Matthew,"St Matthew, Matthaei, Matth., Matt."`)
-    == "glossary.csv: St Matthew: {use_semicolons}"
+    == "glossary.csv: St Matthew: a spelling can't have a comma, so use semicolons between spellings"
 }
 
 test "a meaning that no phrase could have is refused, since its reading would never be shown" {
