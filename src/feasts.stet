@@ -32,9 +32,16 @@ pub type Counting = after | of
 // Sundays that are numbered from a feast. They stop before `until`, or else when the year ends.
 pub data Series { counting: Counting, until: Rule? }
 
-// The great feasts went on for several `days`.
-pub data Feast { name: Name, falls_on: Rule, days: Number, sundays: Series? }
-  where days >= 1 and (sundays?.counting != :of or falls_on.is_always_sunday())
+pub data Feast {
+  name: Name,
+  falls_on: Rule,
+  days: Number,  // The great feasts went on for several.
+  sundays: Series?,
+  kept_on_sunday_from: time.Year? = none,
+}
+  where days >= 1
+    and (sundays?.counting != :of or falls_on.is_always_sunday())
+    and (kept_on_sunday_from is none or (days == 1 and falls_on is :fixed(_, _)))
 
 pub type Part =
   | day(Number)     // The 1st is the feast itself.

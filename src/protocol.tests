@@ -124,7 +124,7 @@ test "an answer that's too long for a datagram is refused whole" {
   var sources = Sources { ..shipped.sources(), glossary: "meaning,spellings\n" }
   for i in 0..100 {
     name = "Feast {i} {"x".repeat(700)}"
-    sources.feasts.add("{name},01-01,1,,\n")
+    sources.feasts.add("{name},01-01,1,,,\n")
     sources.glossary.add("{name},F.\n")
   }
 

@@ -13,6 +13,14 @@ pub fn sources() -> Sources {
   Sources { calendar: calendar_csv, easter: easter_csv, feasts: feasts_csv, glossary: glossary_csv }
 }
 
+// The same, but feasts.csv lacks its last column, `kept_on_sunday_from`.
+pub fn sources_without_moves() -> Sources {
+  Sources {
+    ..sources(),
+    feasts: feasts_csv.lines().map(line => "{line.cut_last(',').0}\n").join(""),
+  }
+}
+
 pub fn loaded() -> Tables {
   tables.parse(sources()) catch e { panic("{e}") }
 }

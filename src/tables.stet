@@ -3,6 +3,7 @@
 import csv
 import io
 import system
+import time
 import ./almanac { Almanac }
 import ./calendar { Calendar, Period }
 import ./feasts { Counting, Feast, Name, Number, Rule, Series }
@@ -23,6 +24,7 @@ data FeastRow is csv.Csv {
   days: Number,
   sundays: Counting?,
   until: Text?,
+  kept_on_sunday_from: time.Year?,
 }
 
 // csv passes over a spreadsheet's blank row only if it isn't a valid record.
@@ -73,7 +75,8 @@ pub fn parse(sources: Sources) -> Tables fails Error {
 }
 
 fn rows<T: csv.Csv + Owned>(text: Str) -> List<T> {
-  csv.decode<T>(text, ',', csv.RecordOptions { trim_cells: true })
+  options = csv.RecordOptions { trim_cells: true, allow_missing: ["kept_on_sunday_from"] }
+  csv.decode<T>(text, ',', options)
 }
 
 fn parse_feasts(all: [FeastRow], years: Almanac) -> List<Feast> {
@@ -85,7 +88,12 @@ fn parse_feasts(all: [FeastRow], years: Almanac) -> List<Feast> {
       fail row.fault("it isn't always a Sunday, so it can't be the first of its Sundays")
     }
 
-    feast = Feast { name: row.name, falls_on, days: row.days, sundays }
+    kept_on_sunday_from = row.kept_on_sunday_from
+    if kept_on_sunday_from is not none and (row.days > 1 or falls_on is not :fixed(_, _)) {
+      fail row.fault("it can only be kept on Sunday if it lasts one day and falls on a date")
+    }
+
+    feast = Feast { name: row.name, falls_on, days: row.days, sundays, kept_on_sunday_from }
     if years.year_too_short_for(feast) is some(year) {
       fail row.fault("in {year}, it would have a day outside the year")
     }

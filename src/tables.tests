@@ -5,9 +5,9 @@ fn problem_with(sources: Sources) -> Text {
   "none"
 }
 
-fn problem_with_feast(row: Str) -> Text {
+fn problem_with_feast(row: Str, kept_on_sunday_from: Str = "") -> Text {
   sources = shipped.sources()
-  problem_with(Sources { ..sources, feasts: "{sources.feasts}{row}\n" })
+  problem_with(Sources { ..sources, feasts: "{sources.feasts}{row},{kept_on_sunday_from}\n" })
 }
 
 test "a fault in a table is reported with its file and its row" {
@@ -70,6 +70,35 @@ test "a series is refused if it could have no Sundays, or if they'd be numbered 
     == "feasts.csv: Lucia: its Sundays would end on its own day"
   expect problem_with_feast("Lucia,{each("12-13", "easter-46")},1,of,Christmas")
     == "feasts.csv: Lucia: it isn't always a Sunday, so it can't be the first of its Sundays"
+}
+
+fn moved_feasts(sources: Sources) -> List<(Text, time.Year)> {
+  parse(sources).feasts.filter_map(feast => (feast.name, try feast.kept_on_sunday_from))
+}
+
+test "four feasts are kept on Sunday from 1772, and none if the table lacks the column" {
+  expect moved_feasts(shipped.sources())
+    == [("Candlemas", 1772), ("Visitation", 1772), ("Michaelmas", 1772), ("All Saints", 1772)]
+  expect moved_feasts(shipped.sources_without_moves()).is_empty()
+}
+
+test "only a feast of one day that falls on a date can be kept on Sunday" {
+  allowed = each("12-13,1,,", "12-13 or 12-14 in leap years,1,,", "12-13,1,after,Christmas")
+  expect problem_with_feast("Lucia,{allowed}", "1772") == "none"
+
+  refused = each(
+    "easter+39,1,after,Pentecost",
+    "sunday from 11-27,1,of,Christmas",
+    "12-25,4,after,end of year",
+    "12-13,2,,",
+  )
+  expect problem_with_feast("Lucia,{refused}", "1772")
+    == "feasts.csv: Lucia: it can only be kept on Sunday if it lasts one day and falls on a date"
+}
+
+test "a feast is kept on Sunday from a year, and from nothing else" {
+  problem = problem_with_feast("Lucia,12-13,1,,", each("soon", "-1", "17720", "1772-09-29"))
+  expect problem.starts_with("feasts.csv: ") and problem.contains("kept_on_sunday_from")
 }
 
 fn problem_with_entry(row: Str) -> Text {
