@@ -233,6 +233,24 @@ fn Year.feast_day(self, rule: Rule) -> DayNumber? {
   @own_day(@position(rule))
 }
 
+// Whether the feast's row and this year call for it to be kept on a Sunday after its own date.
+spec fn Year.moves(self, feast: Feast) -> Bool {
+  feast.kept_on_sunday_from is some(first_year)
+    and first_year <= @number
+    and @feast_day(feast.falls_on) is some(own)
+    and not falls_on_sunday(own)
+    and any next in own + 1..=own + 7 { falls_on_sunday(next) and @includes(next) }
+}
+
+// Returns none unless the feast was moved this year.
+fn Year.kept_sunday(self, feast: Feast) -> DayNumber? {
+  claim (result is not none) == @moves(feast)
+
+  first_year = try feast.kept_on_sunday_from
+  feast_day = try @feast_day(feast.falls_on)
+  if @number < first_year or is_sunday(feast_day) { none } else { @own_day(sunday_from(feast_day)) }
+}
+
 // Returns the days in which a series' Sundays are counted. The second is the first day after them.
 fn Year.season(self, feast_day: DayNumber, series: Series) -> (Int, Int) {
   start = if series.counting is :of { feast_day } else { feast_day + 1 }
@@ -295,6 +313,13 @@ pub fn Year.find(self, occasion: Occasion) -> Outcome {
       } else {
         result == :absent(:not_on_sunday)
       }
+      :kept_on_sunday => if @moves(occasion.feast) {
+        result is :on(day)
+          and first < day < first + 7
+          and time.Date.from_day_number(day).weekday() == 7
+      } else {
+        result == :absent(:no_such_day)
+      }
       :sunday(_) => result is :on(_) | :absent(:no_such_sunday(_))
     }
   } else {
@@ -307,6 +332,7 @@ pub fn Year.find(self, occasion: Occasion) -> Outcome {
     :day(number) => :on(@own_day(feast_day + number - 1) else return :absent(:no_such_day))
     :next_sunday => :on(@own_day(sunday_from(feast_day + 1)) else return :absent(:no_such_day))
     :on_sunday => if is_sunday(feast_day) { :on(feast_day) } else { :absent(:not_on_sunday) }
+    :kept_on_sunday => :on(@kept_sunday(feast) else return :absent(:no_such_day))
     :sunday(number) => {
       (start, end) =
         @season(feast_day, feast.sundays else panic("an Occasion's Sunday is in a series"))
@@ -348,6 +374,45 @@ pub proof fn numbered_sundays_are_counted(
       and year.feast_day(rule) is some(next_feast) {
     feast_day <= day < next_feast
   }
+}
+
+// Whether a book that names one occasion can mean the other, this year.
+pub spec fn Year.can_mean(self, named: Occasion, meant: Occasion) -> Bool {
+  meant.feast == named.feast and match named.part {
+    :day(1) if @moves(named.feast) => meant.part is :day(1) | :kept_on_sunday
+    :on_sunday if @moves(named.feast) => meant.part is :kept_on_sunday
+    else => meant.part == named.part
+  }
+}
+
+// Gives each moved feast its Sunday: beside the feast itself, or in place of the feast "on a
+// Sunday". Returns each occasion once.
+pub fn Year.as_kept(self, readings: [Occasion]) -> List<Occasion> {
+  claim every meant: Occasion {
+    result.has(meant) == any named in readings { @can_mean(named, meant) }
+  }
+
+  claim every i in 0..result.size, j in 0..i { result[j] != result[i] }
+
+  // The harms: moving a feast loses a date, or adds a line that has none.
+  claim every named in readings {
+    if @find(named) is :on(_) { result.has(named) }
+  }
+
+  claim every meant in result { readings.has(meant) or @find(meant) is :on(_) }
+
+  var kept = Set<Occasion>()
+  for at, named in readings {
+    invariant every meant: Occasion {
+      kept.has(meant) == any i in 0..at { @can_mean(readings[i], meant) }
+    }
+
+    is_moved = named.part is :day(1) | :on_sunday and @kept_sunday(named.feast) is not none
+    if is_moved { kept.add(Occasion { ..named, part: :kept_on_sunday }) }
+    if not (is_moved and named.part is :on_sunday) { kept.add(named) }
+  }
+
+  kept.keys()
 }
 
 // Returns the part of a feast that `day` would be, if the feast and its season went on that long.

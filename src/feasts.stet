@@ -48,6 +48,7 @@ pub type Part =
   | sunday(Number)  // in the feast's series
   | next_sunday     // the Sunday after a feast that has no series
   | on_sunday       // the feast itself, which the book says was a Sunday
+  | kept_on_sunday  // the Sunday to which the feast was moved
 
 // Something that a parish book can name in place of a date.
 pub data Occasion { feast: Feast, part: Part } where feast.has(part)
@@ -58,6 +59,7 @@ pub fn Feast.has(self, part: Part) -> Bool {
     :sunday(_) => @sundays is not none
     :next_sunday => @sundays is none
     :on_sunday => true
+    :kept_on_sunday => @kept_on_sunday_from is not none
   }
 }
 
@@ -106,6 +108,7 @@ pub fn Occasion.name(self) -> Text {
     :sunday(number) => "{ordinal(number)} Sunday {@feast.series_name()}"
     :next_sunday => "Sunday after {@feast.name}"
     :on_sunday => "{@feast.name} on a Sunday"
+    :kept_on_sunday => "{@feast.name}, kept on Sunday"
   }
 }
 

@@ -140,6 +140,7 @@ spec fn Draft.names(self, occasion: Occasion) -> Bool {
       @unit == :sunday and not @is_after and not feast.falls_on.is_always_sunday()
     (:next_sunday, none) => @unit == :sunday and @is_after
     (:on_sunday | :next_sunday, some(_)) => false
+    (:kept_on_sunday, _) => false  // It depends on the year, so `Year.as_kept` adds it.
     (:day(day), none) =>
       day == 1 and not @is_after and (@unit != :sunday or feast.falls_on.is_always_sunday())
     (:day(day), some(written)) =>

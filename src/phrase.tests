@@ -166,6 +166,7 @@ fn parts(known: Glossary, text: Str) -> Text {
       :sunday(number) => "s{number}"
       :next_sunday => "next"
       :on_sunday => "on"
+      :kept_on_sunday => "kept"
     })
     .sorted()
     .join("+")

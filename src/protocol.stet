@@ -131,8 +131,10 @@ fn answer(tables: Tables, request: Request) -> List<Text> fails Refusal {
 fn answer_feast(tables: Tables, argument: Str) -> List<Text> fails Refusal {
   claim if read_year(argument) is some((number, text))
       and tables.almanac.year(number) is some(year) {
-    succeeds == any occasion: Occasion {
-      is_reading(tables.glossary, glossary.split(text), occasion) and year.find(occasion) is :on(_)
+    succeeds == any named: Occasion, meant: Occasion {
+      is_reading(tables.glossary, glossary.split(text), named)
+        and year.can_mean(named, meant)
+        and year.find(meant) is :on(_)
     }
   } else {
     fails
@@ -142,9 +144,10 @@ fn answer_feast(tables: Tables, argument: Str) -> List<Text> fails Refusal {
       and read_year(argument) is some((number, text))
       and tables.almanac.year(number) is some(year) {
     every line: Text {
-      result.has(line) == any occasion: Occasion {
-        is_reading(tables.glossary, glossary.split(text), occasion)
-          and line == reading_line(tables, year, occasion)
+      result.has(line) == any named: Occasion, meant: Occasion {
+        is_reading(tables.glossary, glossary.split(text), named)
+          and year.can_mean(named, meant)
+          and line == reading_line(tables, year, meant)
       }
     }
   }
@@ -153,7 +156,7 @@ fn answer_feast(tables: Tables, argument: Str) -> List<Text> fails Refusal {
     else fail bad_request("expected a year and a phrase, such as 1720 Dom. 3 p. Trin.")
   year = tables.almanac.year(number)
     else fail Refusal { reason: :outside_tables, message: no_easter(number) }
-  list_readings(tables, year, read_phrase(tables, text))
+  list_readings(tables, year, year.as_kept(read_phrase(tables, text)))
 }
 
 // Gives each reading a line: first those that occurred, by date, and then those that didn't.

@@ -81,6 +81,89 @@ test "Dom. can be Domini after a feast of the Lord, but not before it" {
   expect ask("feast 1720 Dom. Epiph.").starts_with("refused did-not-occur\n")
 }
 
+const michaelmas = "date\t1790-09-29\tWednesday\t1790-09-29\tMichaelmas"
+const michaelmas_kept = "date\t1790-10-03\tSunday\t1790-10-03\tMichaelmas, kept on Sunday"
+
+test "a moved feast is given its own date and its Sunday, or as a Sunday just that" {
+  expect ask("feast 1790 {each("Mich.", "D. Mich.", "Fer. 1 Mich.")}").lines()
+    == ["ok", michaelmas, michaelmas_kept]
+  expect ask("feast 1790 Dom. Mich.").lines() == ["ok", michaelmas_kept]
+  expect ask("feast 1790 Dom. p. Mich.")
+    == "ok\ndate\t1790-10-03\tSunday\t1790-10-03\tSunday after Michaelmas\n"
+}
+
+test "a feast is moved from its row's year on, unless its date is a Sunday" {
+  expect ask("feast 1772 Mich.").lines() == [
+    "ok",
+    "date\t1772-09-29\tTuesday\t1772-09-29\tMichaelmas",
+    "date\t1772-10-04\tSunday\t1772-10-04\tMichaelmas, kept on Sunday",
+  ]
+  expect ask("feast 1770 Mich.") == "ok\ndate\t1770-09-29\tSaturday\t1770-09-29\tMichaelmas\n"
+  expect ask("feast 1770 Dom. Mich.").lines() == [
+    "refused did-not-occur",
+    "that didn't occur in 1770",
+    "absent\tMichaelmas on a Sunday\tMichaelmas wasn't on a Sunday in 1770",
+  ]
+  expect ask("feast 1776 Mich.") == "ok\ndate\t1776-09-29\tSunday\t1776-09-29\tMichaelmas\n"
+  expect ask("feast 1776 Dom. Mich.")
+    == "ok\ndate\t1776-09-29\tSunday\t1776-09-29\tMichaelmas on a Sunday\n"
+}
+
+test "of an abbreviation's feasts, only those that were moved are given a Sunday" {
+  expect ask("feast 1790 Dom. Mar.").lines() == [
+    "ok",
+    "date\t1790-02-07\tSunday\t1790-02-07\tCandlemas, kept on Sunday",
+    "date\t1790-07-04\tSunday\t1790-07-04\tVisitation, kept on Sunday",
+    "absent\tAnnunciation on a Sunday\tAnnunciation wasn't on a Sunday in 1790",
+    "absent\tMartinmas on a Sunday\tMartinmas wasn't on a Sunday in 1790",
+  ]
+}
+
+test "no feast is moved if the table lacks the column" {
+  expect reply_to(tables.parse(shipped.sources_without_moves()), "7 feast 1790 Mich.")
+    == "7 ok\n{michaelmas}\n"
+}
+
+// The shipped tables, with one more feast, which is spelled as its name.
+fn with_fair(falls_on: Str, kept_on_sunday_from: Str) -> Tables {
+  var sources = shipped.sources()
+  sources.feasts.add("Fair,{falls_on},1,,,{kept_on_sunday_from}\n")
+  sources.glossary.add("Fair,Fair\n")
+  tables.parse(sources) catch e { panic("{e}") }
+}
+
+// Walks from the feast's own date to a Sunday, and returns that day's line if it's a later one.
+fn kept_line(unmoved: Tables, year: Int) -> Text? {
+  reply = reply_to(unmoved, "7 feast {year} Fair") else panic("there was no reply")
+  ["7 ok\ndate", _, weekday, own, _] = reply.split('\t').list()[..] else return none
+  if weekday == "Sunday" { return none }
+  var day = shipped.modern(own)
+  while day.weekday() != 7 { day = day.plus_days(1) else panic("it's long before 9999") }
+  date = unmoved.almanac.calendar.from_modern(day) else panic("{day} is in the calendar")
+  if date.year == year { "date\t{date}\tSunday\t{day}\tFair, kept on Sunday" } else { none }
+}
+
+// These dates are at the ends of the year, or by a calendar change, or were dropped.
+test "in every year, moving a feast adds its Sunday and changes nothing else" {
+  falls_on =
+    each("01-01", "02-17", "02-24 or 02-25 in leap years", "02-28", "02-29", "12-26", "12-31")
+  (moved, unmoved) = (with_fair(falls_on, "1700"), with_fair(falls_on, ""))
+  for year in 1600..=1900 {
+    kept = if year >= 1700 { kept_line(unmoved, year) } else { none }
+    for text in ["Fair", "D. Fair", "Dom. Fair", "Dom. p. Fair"] {
+      request = "7 feast {year} {text}"
+      before = reply_to(unmoved, request) else panic("there was no reply")
+      expected = match (text, kept) {
+        ("Fair" | "D. Fair", some(line)) => "7 ok\n{before.lines()[1]}\n{line}\n"
+        ("Dom. Fair", some(line)) => "7 ok\n{line}\n"
+        else => before
+      }
+
+      expect (request, reply_to(moved, request)) == (request, expected)
+    }
+  }
+}
+
 test "a refusal lists every reading, however many there are" {
   expect ask("feast 1720 Dom. Mariae").lines() == [
     "refused did-not-occur",
