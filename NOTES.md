@@ -54,6 +54,7 @@
   feast that has no `sundays` in the table ("Dom. 2 p. Mich."), or a weekday after a feast
   ("Fer. 2 p. Pasch."). Those two are refused for now.
 - A reverse lookup leaves out names such as "Epiphany on a Sunday" and "Sunday after Michaelmas".
+- "Kept on Sunday" is a spelling of "Sunday", so that a moved feast's name can be sent as a phrase.
 - A feast whose date was dropped didn't occur that year, as with St Matthias in 1753.
 - A sign such as `?` or `-` is an unknown word, so a doubtful phrase is never guessed at.
 - Numbers go up to 999 in digits, and up to 39 in Roman numerals.

@@ -417,9 +417,20 @@ pub fn Year.as_kept(self, readings: [Occasion]) -> List<Occasion> {
 
 // Returns the part of a feast that `day` would be, if the feast and its season went on that long.
 fn Year.candidates(self, day: DayNumber, feast: Feast) -> List<Part> {
+  claim every occasion: Occasion {
+    if occasion.feast == feast
+        and occasion.part is :day(_) | :sunday(_) | :kept_on_sunday
+        and @find(occasion) == :on(day) {
+      result.has(occasion.part)
+    }
+  }
+
+  claim every part in result { part is :day(_) | :sunday(_) | :kept_on_sunday }
+
   var parts = List<Part>()
   feast_day = @feast_day(feast.falls_on) else return parts
   if Number.of(day - feast_day + 1) is some(number) { parts.push(:day(number)) }
+  if @kept_sunday(feast) == day { parts.push(:kept_on_sunday) }
   series = feast.sundays else return parts
   (start, _) = @season(feast_day, series)
   if Number.of(count_sundays(start, day + 1)) is some(number) { parts.push(:sunday(number)) }
@@ -432,13 +443,30 @@ pub fn Year.occasions_on(self, day: DayNumber, all: [Feast]) -> List<Occasion> {
   claim every occasion: Occasion {
     result.has(occasion)
       == (all.has(occasion.feast)
-        and occasion.part is :day(_) | :sunday(_)
+        and occasion.part is :day(_) | :sunday(_) | :kept_on_sunday
         and @find(occasion) == :on(day))
   }
 
   var found = List<Occasion>()
-  for feast in all {
-    for part in @candidates(day, feast) {
+  for at, feast in all {
+    invariant every occasion: Occasion {
+      found.has(occasion)
+        == (all[..at].has(occasion.feast)
+          and occasion.part is :day(_) | :sunday(_) | :kept_on_sunday
+          and @find(occasion) == :on(day))
+    }
+
+    spec earlier = found
+    parts = @candidates(day, feast)
+    for i, part in parts {
+      invariant every occasion: Occasion {
+        found.has(occasion)
+          == (earlier.has(occasion)
+            or (occasion.feast == feast
+              and parts[..i].has(occasion.part)
+              and @find(occasion) == :on(day)))
+      }
+
       if feast.has(part) and @find(Occasion { feast, part }) == :on(day) {
         found.push(Occasion { feast, part })
       }

@@ -137,6 +137,12 @@ fn church_year(sweden: Calendar, year: time.Year) -> Map<Text, DayNumber> {
     }
   }
 
+  for name in ["Candlemas", "Visitation", "Michaelmas", "All Saints"] {
+    if year >= 1772 and weekday(days[name]) != 7 {
+      names["{name}, kept on Sunday"] = days[name] + 7 - weekday(days[name])
+    }
+  }
+
   for (season, first, end) in [
     ("after New Year", days["New Year"] + 1, days["Epiphany"]),
     ("after Epiphany", days["Epiphany"] + 1, days["Septuagesima"]),
@@ -161,7 +167,7 @@ fn church_year(sweden: Calendar, year: time.Year) -> Map<Text, DayNumber> {
 
 // Returns every feast, with more of its days and Sundays than any year had.
 fn all_occasions(all: [Feast]) -> List<Occasion> {
-  var parts = List<Part>()
+  var parts: List<Part> = [:kept_on_sunday]
   for number in 0..=31 { parts.extend([:day(number), :sunday(number)]) }
   all.flat_map(feast => parts.filter(part => feast.has(part)).map(part => Occasion { feast, part }))
 }
@@ -184,11 +190,12 @@ const weekdays: [Str; 7] = [
   "Monday", "Tuesday", "Wednesday", "Thursday", "Friday", "Saturday", "Sunday",
 ]
 
-// These are the years of the three calendar changes, and of the earliest and the latest Easter.
+// These are the years of the three calendar changes, of the earliest and the latest Easter, of the
+// first moved feasts, and of a Michaelmas that was a Sunday anyway.
 test "each day's reply has its dates, its weekday and just its names" {
   loaded = shipped.loaded()
   sweden = loaded.almanac.calendar
-  year = each(1700, 1712, 1753, 1742, 1886)
+  year = each(1700, 1712, 1753, 1742, 1886, 1771, 1772, 1776)
   names = church_year(sweden, year)
   for day in days_of(sweden, year) {
     date = sweden.date_of(day) else panic("{year} is in the calendar")

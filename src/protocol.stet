@@ -276,7 +276,7 @@ fn describe_day(tables: Tables, date: Date, modern: time.Date) -> List<Text> {
     every line: Text {
       result[1..].has(line) == any occasion: Occasion {
         tables.feasts.has(occasion.feast)
-          and occasion.part is :day(_) | :sunday(_)
+          and occasion.part is :day(_) | :sunday(_) | :kept_on_sunday
           and year.find(occasion) == :on(modern.day_number())
           and line == name_line(occasion)
       }

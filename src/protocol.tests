@@ -133,14 +133,14 @@ fn with_fair(falls_on: Str, kept_on_sunday_from: Str) -> Tables {
 }
 
 // Walks from the feast's own date to a Sunday, and returns that day's line if it's a later one.
-fn kept_line(unmoved: Tables, year: Int) -> Text? {
-  reply = reply_to(unmoved, "7 feast {year} Fair") else panic("there was no reply")
+fn kept_line(unmoved: Tables, year: Int, name: Str) -> Text? {
+  reply = reply_to(unmoved, "7 feast {year} {name}") else panic("there was no reply")
   ["7 ok\ndate", _, weekday, own, _] = reply.split('\t').list()[..] else return none
   if weekday == "Sunday" { return none }
   var day = shipped.modern(own)
   while day.weekday() != 7 { day = day.plus_days(1) else panic("it's long before 9999") }
   date = unmoved.almanac.calendar.from_modern(day) else panic("{day} is in the calendar")
-  if date.year == year { "date\t{date}\tSunday\t{day}\tFair, kept on Sunday" } else { none }
+  if date.year == year { "date\t{date}\tSunday\t{day}\t{name}, kept on Sunday" } else { none }
 }
 
 // These dates are at the ends of the year, or by a calendar change, or were dropped.
@@ -149,7 +149,7 @@ test "in every year, moving a feast adds its Sunday and changes nothing else" {
     each("01-01", "02-17", "02-24 or 02-25 in leap years", "02-28", "02-29", "12-26", "12-31")
   (moved, unmoved) = (with_fair(falls_on, "1700"), with_fair(falls_on, ""))
   for year in 1600..=1900 {
-    kept = if year >= 1700 { kept_line(unmoved, year) } else { none }
+    kept = if year >= 1700 { kept_line(unmoved, year, "Fair") } else { none }
     for text in ["Fair", "D. Fair", "Dom. Fair", "Dom. p. Fair"] {
       request = "7 feast {year} {text}"
       before = reply_to(unmoved, request) else panic("there was no reply")
@@ -216,13 +216,16 @@ test "an answer that's too long for a datagram is refused whole" {
 }
 
 test "each name that a day is given leads back to that day" {
-  loaded = shipped.loaded()
-  year = each(1700, 1712, 1742, 1753)
+  (loaded, unmoved) = (shipped.loaded(), tables.parse(shipped.sources_without_moves()))
+  year = each(1700, 1712, 1742, 1753, 1776, 1790)
   for day in shipped.modern("{year}-01-12").through(shipped.modern("{year}-12-31")) {
     reply = reply_to(loaded, "7 modern {day}") else panic("there was no reply")
     [_, day_line, ..] = reply.lines()[..] else panic("there's no date")
     for name in reply.lines().filter_map(line => line.strip_prefix("name\t")) {
-      expect reply_to(loaded, "7 feast {year} {name}") == "7 ok\n{day_line}\t{name}\n"
+      // A moved feast's own name leads to its Sunday as well.
+      is_moved = year >= 1772 and name is "Candlemas" | "Visitation" | "Michaelmas" | "All Saints"
+      more = if is_moved and kept_line(unmoved, year, name) is some(line) { "{line}\n" } else { "" }
+      expect reply_to(loaded, "7 feast {year} {name}") == "7 ok\n{day_line}\t{name}\n{more}"
     }
   }
 }
@@ -267,6 +270,15 @@ test "a day is given the names of its feasts" {
 test "a Sunday is given its number in each series that it's in" {
   expect ask("swedish 1720-07-03").lines()[2..]
     == ["name\t4th Sunday after Pentecost", "name\t3rd Sunday after Trinity"]
+}
+
+test "a moved feast's Sunday is given its name, and its own date keeps its own" {
+  expect ask("swedish 1790-10-03").lines()[2..] == [
+    "name\t19th Sunday after Pentecost",
+    "name\t18th Sunday after Trinity",
+    "name\tMichaelmas, kept on Sunday",
+  ]
+  expect ask("swedish 1790-09-29").lines()[2..] == ["name\tMichaelmas"]
 }
 
 test "a day in a year with no Easter is converted, and its names are said to be unknown" {

@@ -1,6 +1,6 @@
 meaning,spellings
 sunday,Dominica; Dominicae; Dominic.; Domin.; Dom.; Dnica; Dnca; Dca; D:ca; D.; Die Dom.; Die Dominica
-sunday,Söndag; Söndagen; Sönd.; Sunday
+sunday,Söndag; Söndagen; Sönd.; Sunday; kept on Sunday
 day,Die; Dies; D.; Feria; Fer.; dag; dagen; day
 after,post; p.; efter; eft.; e.; after
 after,in Octava; in Oct.; infra Octavam; infra Oct.
