@@ -34,6 +34,10 @@ fn check_largest_requests(port: net.Port) {
 
   // Fillers keep every reading open to the last word.
   check(port, "1 feast 1720 D. 2 P. {"s.".repeat(501)}", ask(port, "1 feast 1720 D. 2 P."))
+  check(port, "1 feast 1790 D. Mar. {"s.".repeat(501)}", ask(port, "1 feast 1790 D. Mar."))
+
+  // Every other word is an ending after a colon.
+  check(port, "1 feast 1720 {"3:e".repeat(337)}", unreadable)
 }
 
 // Each year's form looks up a Sunday, and then looks up its modern date in reverse.
