@@ -37,9 +37,15 @@ To try it from bash, in another terminal:
     5 ok
     date	1712-02-30	Friday	1712-03-11
 
+    $ ask '6 feast 1790 Mich.'
+    6 ok
+    date	1790-09-29	Wednesday	1790-09-29	Michaelmas
+    date	1790-10-03	Sunday	1790-10-03	Michaelmas, kept on Sunday
+
 Anyone who can reach the port may ask. So that a forged sender can't use it to flood someone, each
 IPv4 address or IPv6 /64 may send and be sent 256 KiB a second, which is about 2,500 lookups.
-`--quota KIB` changes that. An address can save up two seconds' worth. SIGTERM stops the server.
+`--quota KIB` changes that. An address can save up two seconds' worth. The quota doesn't keep a
+flood from many addresses from crowding out other requests. SIGTERM stops the server.
 
 ## The protocol
 
@@ -80,7 +86,7 @@ quota. Requests change nothing, so if no reply comes, send the request again.
 ## The tables
 
 The server reads four CSV files when it starts, and won't start if it finds a fault in one. **Those
-in tables/ haven't been checked against the sources** (see NOTES.md).
+in tables/ are a starter that hasn't been checked against the sources,** and you may replace them.
 
 **calendar.csv** has a row for each period between calendar changes: its `first_day` and `last_day`
 as they were written, whether its `leap_years` were `julian` or `gregorian`, and the
@@ -95,6 +101,14 @@ to be a Sunday, and from 22 March to 25 April by its Swedish or its modern date.
 - `days` is how many days it lasted. They all have to fall within the year.
 - `sundays` is `after` if Sundays are numbered after it, `of` if it's always a Sunday and the first
   of them itself, or blank. They stop before `until`, which is a later feast or `end of year`.
+- `kept_on_sunday_from` is a year or blank, and the column can be left out. From that year on, if the
+  feast's date wasn't a Sunday, it's also given the next one, as "Michaelmas, kept on Sunday". Only a
+  feast that lasts one day and falls on a date can have a year. The shipped table has 1772 for
+  Candlemas, the Visitation, Michaelmas and All Saints.
+
+A feast isn't moved if its date was dropped, or if the next Sunday is in the next year. "Dom. p.
+Mich." still counts from the feast's own date, so it gives the Sunday on which the feast was kept,
+and never the one after that. Other moves, such as the Annunciation's out of Holy Week, aren't known.
 
 **glossary.csv** gives a `meaning` its `spellings`, with semicolons between them. A spelling can have
 several words, but no comma, and is ambiguous if it's in several rows. A meaning is one of these:
@@ -122,17 +136,22 @@ These are proved, for any tables that load:
   date. It and each of its later days are found exactly when that year had the day. A feast "on a
   Sunday" is found exactly when it fell on one. If its Sundays have no numbers, the Sunday after it
   is found exactly when that's in the same year.
+- **A moved feast** is kept on Sunday exactly when its row has that year or an earlier one, the year
+  had its date, that date wasn't a Sunday, and the next Sunday is in the same year. It's then given
+  that Sunday, beside the feast itself and in place of the feast "on a Sunday". Moving a feast never
+  loses a reading that has a date, and never adds one that has none.
 - **The nth Sunday** of a season is found exactly when the season had that many. It's then a Sunday,
   the nth by counting, and before the feast that ends the season.
 - **A phrase's readings** are just those that some choice of the glossary's meanings gives, by the
-  rules in NOTES.md. A reading that says "Sunday" is only ever given a Sunday, and "the Sunday
-  after" a feast, with no number, only the next one. Neither a feast alone nor the Sunday after it
-  is ever left out of the readings, nor is a numbered day or Sunday that the feast's row allows.
+  rules in NOTES.md, with an ending after a colon as only an ending. A reading that says "Sunday" is
+  only ever given a Sunday, and "the Sunday after" a feast, with no number, only the next one.
+  Neither a feast alone nor the Sunday after it is ever left out of the readings, nor is a numbered
+  day or Sunday that the feast's row allows.
 - **A `feast` request** is answered exactly when its year is in the table and one of its readings
-  occurred. The reply then has a line for every reading, and no other line.
+  occurred. The reply then has a line for every reading, and no other line. Both count moved feasts.
 - **A `swedish` or `modern` request** is answered exactly when the calendar has that day. The reply
   has the day's `date` line and, if the year has an Easter, a `name` line for just the feasts, feast
-  days and numbered Sundays that lead to that day.
+  days, numbered Sundays and feasts kept on Sunday that lead to that day.
 - **A reply** begins with its request's tag. An answer is sent whole, or refused if it's too large
   for a datagram. It's sent at most once, to the sender, and only the quota holds it back.
 - **No datagram** makes the code that works out the reply panic, short of running out of memory or
@@ -141,17 +160,21 @@ These are proved, for any tables that load:
 The proofs start from the rows of the tables and the words of a phrase, and stop at whole lines of
 the reply. So these are only tested:
 - reading the CSV files, and refusing faults in the feasts and the glossary
-- finding a request's command, year and date, and splitting its phrase into words
+- finding a request's command, year and date, and splitting its phrase into words, which includes
+  seeing that a colon joins one to its digits
+- that a day's name, sent as a phrase, is read as that name, which depends on the glossary
 - numerals, on every number in digits and every word of up to eight of the letters i, j, v and x
 - the wording of a line, including its dates and weekday, and the order of the lines
 - which code a refusal has, and the `absent` lines of `did-not-occur`
 - the quota's counting, receiving datagrams, and starting and stopping
 
 The tables in tables/ are tested against rules that are written out separately: the modern date of
-every day from 1500 to 2099, and Easter and every feast and numbered Sunday of 1600 to 1900. So are
-the glossary's ordinals, its main names for each feast, and its ambiguous spellings. That catches a
-slip, but not a mistake about history, since the tests weren't taken from the sources either. If you
-correct a table, change src/history.tests, src/calendar.tests or src/spellings.tests to match.
+every day from 1500 to 2099, and Easter and every feast, moved feast and numbered Sunday of 1600 to
+1900. So are the glossary's ordinals, its main names for each feast, its ambiguous spellings, its
+octaves, and where "Dom." is "Domini". That catches a slip, but not a mistake about history, since
+the tests weren't taken from the sources either. If you correct a table, change src/history.tests,
+src/calendar.tests or src/spellings.tests to match.
 
 Your own tables get only the checks at startup. A slip that could be true, such as an Easter that's
-a week out or Michaelmas on `09-28`, will load.
+a week out or Michaelmas on `09-28`, will load. So will a misspelled `kept_on_sunday_from` in the
+header, and then no feast is moved.
