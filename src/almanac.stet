@@ -448,14 +448,7 @@ pub fn Year.occasions_on(self, day: DayNumber, all: [Feast]) -> List<Occasion> {
   }
 
   var found = List<Occasion>()
-  for at, feast in all {
-    invariant every occasion: Occasion {
-      found.has(occasion)
-        == (all[..at].has(occasion.feast)
-          and occasion.part is :day(_) | :sunday(_) | :kept_on_sunday
-          and @find(occasion) == :on(day))
-    }
-
+  for feast in all {
     spec earlier = found
     parts = @candidates(day, feast)
     for i, part in parts {

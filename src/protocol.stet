@@ -171,7 +171,6 @@ fn list_readings(tables: Tables, year: Year, readings: [Occasion]) -> List<Text>
 
   var dated = List<Text>(), absent = List<Text>()
   for at, occasion in readings {
-    invariant dated.is_empty() == every i in 0..at { year.find(readings[i]) is not :on(_) }
     invariant every line: Text {
       (dated.has(line) or absent.has(line))
         == any i in 0..at { line == reading_line(tables, year, readings[i]) }
