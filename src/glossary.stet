@@ -108,7 +108,8 @@ pub fn Glossary.senses_of_last(self, words: [Word]) -> List<Sense> {
 
   var senses = List<Sense>()
   last = words.last() else return senses
-  if read_number(last.text) is some(number) and not @has_colon_ending(words, 1) {
+  is_only_ending = @has_colon_ending(words, 1)
+  if read_number(last.text) is some(number) and not is_only_ending {
     senses.push(Sense { length: 1, terms: [:number(number)] })
   }
 
@@ -120,10 +121,10 @@ pub fn Glossary.senses_of_last(self, words: [Word]) -> List<Sense> {
         == (numerals.has(sense) or any i in 0..at { @gives(entries[i], words, sense) })
     }
 
+    if not entry.ends(words) { continue }
     length = entry.spelling.size
-    if entry.ends(words) and (entry.is_ending or not @has_colon_ending(words, length)) {
-      senses.push(Sense { length, terms: entry.terms })
-    }
+    has_ending = if length == 1 { is_only_ending } else { @has_colon_ending(words, length) }
+    if entry.is_ending or not has_ending { senses.push(Sense { length, terms: entry.terms }) }
   }
 
   senses
