@@ -107,8 +107,9 @@ to be a Sunday, and from 22 March to 25 April by its Swedish or its modern date.
   Candlemas, the Visitation, Michaelmas and All Saints.
 
 A feast isn't moved if its date was dropped, or if the next Sunday is in the next year. "Dom. p.
-Mich." still counts from the feast's own date, so it gives the Sunday on which the feast was kept,
-and never the one after that. Other moves, such as the Annunciation's out of Holy Week, aren't known.
+Mich." still counts from the feast's own date, so when the feast was moved, it gives the Sunday on
+which it was kept, and not the one after that. Other moves, such as the Annunciation's out of Holy
+Week, aren't known.
 
 **glossary.csv** gives a `meaning` its `spellings`, with semicolons between them. A spelling can have
 several words, but no comma, and is ambiguous if it's in several rows. A meaning is one of these:
