@@ -1,10 +1,9 @@
 # Notes
 
 ## Open questions
-- **Should "in Octava Pent.", with no "Dom.", be given the octave?** It's read as "post Pent." is,
-  which is refused, so its only line is the 8th Sunday after Pentecost.
-- **Should "Dom." be "Domini" after other feasts?** It's so only after the six below. "Coena Dom."
-  and "Dom. 2 p. Resurr. Dom." are refused, though the glossary could list them in the same way.
+- **Should "Fer. 2 p. Octava Pent." be refused?** Counting from the octave would be a second count,
+  so it isn't a reading. But "Octava Pent." is also the 8th Sunday after Pentecost, so the phrase is
+  given just the Monday after that Sunday, which a scribe may not have meant.
 
 ## Rules that must always hold
 1. A date that I convert to the modern calendar and back is the same date, even 30 February 1712.
@@ -12,11 +11,15 @@
 3. If my abbreviation can be read in several ways, I'm shown all of them.
 4. A numbered Sunday that didn't occur that year is refused, and never becomes some other Sunday.
 5. Looking up a date in reverse gives just the names that lead to that date, including those such as
-   "Michaelmas, kept on Sunday".
+   "Michaelmas, kept on Sunday" and "Wednesday after Oculi". Each of them, sent as a phrase with that
+   date's year, gives that date.
 6. My form never mistakes the answer to another question for mine, and no datagram stops the server.
 7. A feast is given as kept on Sunday exactly when its row and the year call for it, and that day is
    the first Sunday after its own date.
 8. A moved feast's own date is never lost from an answer that had it.
+9. A counted day is in the year that I asked for, and is exactly its count away from a starting day
+   that occurred, in days that Sweden had. No such day is left out.
+10. Reading counts and last Sundays never costs a phrase a date that it has without them.
 
 ## Other rules
 - The shipped tables are an unchecked starter, which the operator may replace. Their Easters have
@@ -26,14 +29,14 @@
   table is refused, even for a fixed feast.
 - Two readings of one day are two lines, as in "Dom. I Adv.". So a form has to compare the dates, and
   not count the lines, to tell whether a phrase is in doubt.
-- A phrase names one feast, with at most one number, one "Sunday" or "day", and one "after". They
-  can come in any order, except that the feast follows "after".
+- An uncounted phrase names one feast, with at most one number, one "Sunday" or "day", and one
+  "after". They can come in any order, except that the feast follows "after".
 - "After" can be left out of a numbered Sunday, as in "Dom. 3 Trin.". With "after" and no number, as
   in "Dom. p. Nativ." or "Dom. p. Mich.", it's the next Sunday, unless that's in the next year or
   past the end of the feast's season.
 - A bare number before a feast of several days, as in "2 Pasch.", is both that day and that Sunday.
   Before any other feast, it's only the Sunday.
-- "After" needs a number or "Sunday" with it, so "post Trin." is refused for now.
+- "After" needs a number, "Sunday" or a weekday with it, so "post Trin." is refused.
 - "in Octava", "in Oct.", "infra Octavam" and "infra Oct." are read as "post" is. "Octava" is also
   the 8th, so "Dom. in Octava Pent." is both the 1st and the 8th Sunday after Pentecost.
 - Where the feast is its own first Sunday, "Dom. 2 p. Adv." is both the 2nd and the 3rd Sunday, and
@@ -47,13 +50,28 @@
   Sunday is then one too, and it takes the place of the `absent` line for the feast "on a Sunday".
   In any other year it has no line at all. "Dom. p. Mich." counts from the feast's own date.
 - Straight after a Latin name of New Year, Epiphany, Misericordia, Ascension, Advent or Christmas,
-  whole or abbreviated, "Dom." can also be "Domini", which is passed over. The glossary lists each
-  such pair, as in "Ascens. Dom.". "Ascension." and "Advent." count as Latin, and "Tr." doesn't.
+  whole or abbreviated, "Dom." can also be "Domini", which is passed over. So it can after "Coena",
+  "Resurrectionis" and "Resurr.", and nowhere else. The glossary lists each such pair, as in
+  "Ascens. Dom.". "Ascension." and "Advent." count as Latin, and "Tr." doesn't.
 - A Sunday counts in its season even if another feast falls on it, as on 26 December.
 - A day that a feast never has ("Fer. 5 Pasch.") isn't a reading. Nor is a numbered Sunday of a
-  feast that has no `sundays` in the table ("Dom. 2 p. Mich."), or a weekday after a feast
-  ("Fer. 2 p. Pasch."). Those two are refused for now.
-- A reverse lookup leaves out names such as "Epiphany on a Sunday" and "Sunday after Michaelmas".
+  feast that has no `sundays` in the table ("Dom. 2 p. Mich."), or its last Sunday.
+- "Last" takes the place of a Sunday's number, and never of a day's, so "ult. Pasch." is only a
+  Sunday. It's given under its numbered name, and is called "Last Sunday" only if there was none.
+- A counted phrase is one count, and then an uncounted phrase, which is its starting day. The counts
+  are Monday to Saturday with "after", any day of the week with "before", the day before, the day
+  after and the octave. "Sunday" with "after" isn't one, and a second count is refused.
+- "Feria" with a number from 2 to 7 on either side is Monday to Saturday. "D.", "Die" and "dag" with
+  a number aren't weekdays.
+- Only a feast's name can follow an octave. "Påskdagen", "Pingstdagen" and "Juldagen" count as names.
+  An eve such as "Julafton" is a whole phrase, so "Julafton 2" and "Julafton Dom." are refused.
+- "Fer. 2 p. Nativ." is also the 2nd day of Christmas. That takes "Feria" with a number from 2 to 7,
+  and a feast that lasts that long, with no number or "Sunday" of its own. It can't be a starting day.
+- Every reading of the starting day is counted from, in the year asked and in those on either side
+  that have an Easter in the table. A reading that leads to no day of the year asked has one `absent`
+  line. A moved feast's Sunday is a reading of its own, with such a line only in a year that moved it.
+- In reverse, a day from Monday to Saturday is also named after each name of the Sunday before it.
+  Other counted names are left out, as are "Epiphany on a Sunday" and "Sunday after Michaelmas".
 - "Kept on Sunday" is a spelling of "Sunday", so that a moved feast's name can be sent as a phrase.
 - A feast whose date was dropped didn't occur that year, as with St Matthias in 1753.
 - A sign such as `?` or `-` is an unknown word, so a doubtful phrase is never guessed at.
