@@ -81,6 +81,13 @@ test "Dom. can be Domini after a feast of the Lord, but not before it" {
   expect ask("feast 1720 Dom. Epiph.").starts_with("refused did-not-occur\n")
 }
 
+test "Dom. can be Domini after Coena and Resurrectionis" {
+  expect ask("feast 1720 Coena Dom.")
+    == "ok\ndate\t1720-04-14\tThursday\t1720-04-25\tMaundy Thursday\n"
+  expect ask("feast 1720 Dom. 2 p. {each("Resurr.", "Resurrectionis")} Dom.")
+    == "ok\ndate\t1720-05-01\tSunday\t1720-05-12\t2nd Sunday after Easter\n"
+}
+
 const michaelmas = "date\t1790-09-29\tWednesday\t1790-09-29\tMichaelmas"
 const michaelmas_kept = "date\t1790-10-03\tSunday\t1790-10-03\tMichaelmas, kept on Sunday"
 

@@ -116,7 +116,9 @@ test "any other spelling means only the feast in its row, and abbreviates one of
     in_full = spellings.filter(spelling => not spelling.contains("."))
     for spelling in spellings {
       if ambiguous.has(spelling) { continue }
-      if spelling.strip_suffix(" Dom.") is some(latin) {
+
+      // "Coena" is no name by itself, so "Coena Dom." is checked as any abbreviation is.
+      if spelling.strip_suffix(" Dom.") is some(latin) and latin != "Coena" {
         expect readings(loaded.glossary, latin) == row.meaning
         expect reading_set(loaded.glossary, spelling)
           == Set.of([row.meaning]).union(reading_set(loaded.glossary, "{latin} Dominica"))
@@ -163,7 +165,7 @@ const before_domini: List<Text> = [
   "Epiphaniae", "Epiphanias", "Epiphan.", "Epiph.", "Ep.", "Trium Regum", "Misericordia",
   "Misericordias", "Misericord.", "Miseric.", "Miser.", "Ascensionis", "Ascensionem", "Ascension",
   "Ascens.", "Asc.", "Adventus", "Advent", "Adv.", "Nativitatis", "Nativitatem", "Nativit.",
-  "Nativ.", "Nat.",
+  "Nativ.", "Nat.", "Resurrectionis", "Resurr.",
 ]
 
 test "Dom. is also Domini straight after a Latin name of a feast of the Lord, and nowhere else" {

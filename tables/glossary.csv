@@ -55,9 +55,10 @@ Oculi,Oculi; Ocul.
 Laetare,Laetare; Lætare; Laet.; Læt.; Midfastosöndagen
 Judica,Judica; Iudica; Jud.; Ju.
 Palm Sunday,Palm Sunday; Palmarum; Palm.; Palmsöndagen
-Maundy Thursday,Maundy Thursday; Viridium; Virid.; Coena Domini; Skärtorsdagen
+Maundy Thursday,Maundy Thursday; Viridium; Virid.; Coena Domini; Coena Dom.; Skärtorsdagen
 Good Friday,Good Friday; Parasceves; Parasc.; Långfredagen; Långfr.
 Easter,Easter; Pascha; Paschae; Paschatos; Pasch.; Pasc.; P.; Resurrectionis; Resurr.; Påsk
+Easter,Resurrectionis Dom.; Resurr. Dom.
 Easter + day,Påskdagen
 after + Easter,efter Påskdagen; e. Påskdagen
 Quasimodogeniti,Quasimodogeniti; Quasimodo geniti; Quasimodo; Quasim.; Quas.; Qua.; Qu.; in Albis
