@@ -281,6 +281,17 @@ fn find_sunday(start: Int, end: Int, number: Number) -> Outcome {
   :on(day)
 }
 
+fn find_last_sunday(start: Int, end: Int) -> Outcome {
+  claim match result {
+    :on(day) => start <= day < end <= day + 7 and falls_on_sunday(day)
+    :absent(reason) => reason == :no_such_sunday(0) and sundays_between(start, end) == 0
+  }
+
+  proof sundays_by_weeks(start, end)
+  day = sunday_from(end - 7)
+  if start <= day { :on(day) } else { :absent(:no_such_sunday(0)) }
+}
+
 pub fn Year.find(self, occasion: Occasion) -> Outcome {
   claim if result is :on(day) { @calendar.date_of(day)?.year == @number }
   claim if occasion.part is :day(number) and result is :on(day) {
@@ -291,7 +302,7 @@ pub fn Year.find(self, occasion: Occasion) -> Outcome {
     result == :on(day)
   }
 
-  // `numbered_sundays_are_counted` says the rest about a numbered Sunday.
+  // `numbered_sundays_are_counted` and `the_last_sunday_is_the_last` say the rest about a series.
   claim if @feast_day(occasion.feast.falls_on) is some(first) {
     match occasion.part {
       :day(number) => if @includes(first + number - 1) {
@@ -320,7 +331,7 @@ pub fn Year.find(self, occasion: Occasion) -> Outcome {
       } else {
         result == :absent(:no_such_day)
       }
-      :sunday(_) => result is :on(_) | :absent(:no_such_sunday(_))
+      :sunday(_) | :last_sunday => result is :on(_) | :absent(:no_such_sunday(_))
     }
   } else {
     result == :absent(:no_such_day)
@@ -338,7 +349,29 @@ pub fn Year.find(self, occasion: Occasion) -> Outcome {
         @season(feast_day, feast.sundays else panic("an Occasion's Sunday is in a series"))
       find_sunday(start, end, number)
     }
+    :last_sunday => {
+      (start, end) =
+        @season(feast_day, feast.sundays else panic("an Occasion's Sunday is in a series"))
+      find_last_sunday(start, end)
+    }
   }
+}
+
+// Gives a last Sunday the number that it had this year. Any other occasion stays as it is.
+pub fn Year.numbered(self, occasion: Occasion) -> Occasion {
+  claim result.feast == occasion.feast and @find(result) == @find(occasion)
+  claim if occasion.part is :last_sunday and @find(occasion) is :on(_) {
+    result.part is :sunday(_)
+  } else {
+    result == occasion
+  }
+
+  if occasion.part is not :last_sunday { return occasion }
+  feast_day = @feast_day(occasion.feast.falls_on) else return occasion
+  (start, end) =
+    @season(feast_day, occasion.feast.sundays else panic("an Occasion's Sunday is in a series"))
+  count = count_sundays(start, end)
+  if count == 0 { occasion } else { Occasion { ..occasion, part: :sunday(count) } }
 }
 
 // Says in full when the Sunday with this number is found, for any tables at all.
@@ -374,6 +407,13 @@ pub proof fn numbered_sundays_are_counted(
       and year.feast_day(rule) is some(next_feast) {
     feast_day <= day < next_feast
   }
+}
+
+// The harms: a season's last Sunday is refused though it had one, or another Sunday followed it.
+pub proof fn the_last_sunday_is_the_last(year: Year, last: Occasion, other: Occasion) {
+  require last.part is :last_sunday and other.part is :sunday(_) and other.feast == last.feast
+
+  claim if year.find(other) is :on(day) { year.find(last) is :on(last_day) and day <= last_day }
 }
 
 // Whether a book that names one occasion can mean the other, this year.

@@ -114,6 +114,11 @@ test "in every year, the Sundays are numbered as they would be by crossing them 
 
       expect year.find(Occasion { feast: start, part: :sunday(count + 1) })
         == :absent(:no_such_sunday(count))
+
+      last = Occasion { feast: start, part: :last_sunday }
+      numbered = Occasion { feast: start, part: :sunday(count) }
+      expect year.find(last) == year.find(numbered)
+      expect year.numbered(last) == if count == 0 { last } else { numbered }
     }
   }
 }

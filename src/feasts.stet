@@ -46,6 +46,7 @@ pub data Feast {
 pub type Part =
   | day(Number)     // The 1st is the feast itself.
   | sunday(Number)  // in the feast's series
+  | last_sunday     // of that series, whichever number it had
   | next_sunday     // the Sunday after a feast that has no series
   | on_sunday       // the feast itself, which the book says was a Sunday
   | kept_on_sunday  // the Sunday to which the feast was moved
@@ -56,7 +57,7 @@ pub data Occasion { feast: Feast, part: Part } where feast.has(part)
 pub fn Feast.has(self, part: Part) -> Bool {
   match part {
     :day(number) => 1 <= number <= @days
-    :sunday(_) => @sundays is not none
+    :sunday(_) | :last_sunday => @sundays is not none
     :next_sunday => @sundays is none
     :on_sunday => true
     :kept_on_sunday => @kept_on_sunday_from is not none
@@ -106,6 +107,7 @@ pub fn Occasion.name(self) -> Text {
     :day(1) => @feast.name
     :day(number) => "{ordinal(number)} day of {@feast.name}"
     :sunday(number) => "{ordinal(number)} Sunday {@feast.series_name()}"
+    :last_sunday => "Last Sunday {@feast.series_name()}"
     :next_sunday => "Sunday after {@feast.name}"
     :on_sunday => "{@feast.name} on a Sunday"
     :kept_on_sunday => "{@feast.name}, kept on Sunday"

@@ -4,7 +4,9 @@ import ./feasts { Feast, Number }
 
 pub type Unit = sunday | day
 
-pub type Term = unit(Unit) | after | number(Number) | feast(Feast)
+pub type Ordinal = nth(Number) | last
+
+pub type Term = unit(Unit) | after | number(Ordinal) | feast(Feast)
 
 // How a word is written on the digits before it, as the "dje" is in "3dje" and in "3:dje".
 pub type Joint = direct | colon
@@ -96,7 +98,7 @@ spec fn Glossary.gives(self, entry: Entry, words: [Word], sense: Sense) -> Bool 
 pub spec fn Glossary.allows(self, words: [Word], sense: Sense) -> Bool {
   last = words.last() else return false
   is_numeral = read_number(last.text) is some(number)
-    and sense == Sense { length: 1, terms: [:number(number)] }
+    and sense == Sense { length: 1, terms: [:number(:nth(number))] }
     and not @ends_in_colon_ending(words)
   is_numeral or any entry: Entry { @gives(entry, words, sense) }
 }
@@ -110,7 +112,7 @@ pub fn Glossary.senses_of_last(self, words: [Word]) -> List<Sense> {
   last = words.last() else return senses
   is_only_ending = @has_colon_ending(words, 1)
   if read_number(last.text) is some(number) and not is_only_ending {
-    senses.push(Sense { length: 1, terms: [:number(number)] })
+    senses.push(Sense { length: 1, terms: [:number(:nth(number))] })
   }
 
   entries = @by_last_word.get(last.text) else return senses

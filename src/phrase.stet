@@ -2,12 +2,12 @@
 import time
 import ./almanac { Year }
 import ./feasts { Feast, Number, Occasion, Part }
-import ./glossary { Glossary, Sense, Term, Unit, Word }
+import ./glossary { Glossary, Ordinal, Sense, Term, Unit, Word }
 
 // What some words have said so far. Scribes put the parts in any order, but each only once.
 data Draft {
   unit: Unit? = none,
-  number: Number? = none,
+  number: Ordinal? = none,
   is_after: Bool = false,
   feast: Feast? = none,
 }
@@ -102,8 +102,12 @@ pub fn can_name_a_day(terms: [Term], all: [Feast]) -> Bool {
 
 // Returns what the words could mean, though the feast may not have such a part.
 fn Draft.parts(self, feast: Feast) -> List<Part> {
+  if @number == :last {
+    return if @unit == :day { [] } else { [:last_sunday] }
+  }
+
   if @is_after { return @sundays_after(feast) }
-  number = @number else {
+  some(:nth(number)) = @number else {
     needs_sunday = @unit == :sunday and not feast.falls_on.is_always_sunday()
     return [if needs_sunday { :on_sunday } else { :day(1) }]
   }
@@ -119,12 +123,12 @@ fn Draft.parts(self, feast: Feast) -> List<Part> {
 fn Draft.sundays_after(self, feast: Feast) -> List<Part> {
   if @unit == :day or (@unit is none and @number is none) { return [] }
   if @number is none and feast.sundays is none { return [:next_sunday] }
-  if feast.sundays?.counting != :of { return [:sunday(@number else 1)] }
+  is_own_first_sunday = feast.sundays?.counting == :of
+  some(:nth(number)) = @number else return [:sunday(if is_own_first_sunday { 2 } else { 1 })]
 
   // To the letter, "Dom. 2 p. Adv." is the third Sunday of Advent, but scribes often meant the
   // second.
-  number = @number else return [:sunday(2)]
-  if number > 0 and Number.of(number + 1) is some(next) {
+  if is_own_first_sunday and number > 0 and Number.of(number + 1) is some(next) {
     [:sunday(number), :sunday(next)]
   } else {
     [:sunday(number)]
@@ -136,6 +140,8 @@ spec fn Draft.names(self, occasion: Occasion) -> Bool {
   Occasion { feast, part } = occasion
   is_own_first_sunday = feast.sundays is some(series) and series.counting is :of
   @feast == feast and match (part, @number) {
+    (:last_sunday, some(:last)) => @unit != :day
+    (:last_sunday, _) | (_, some(:last)) => false
     (:on_sunday, none) =>
       @unit == :sunday and not @is_after and not feast.falls_on.is_always_sunday()
     (:next_sunday, none) => @unit == :sunday and @is_after
@@ -143,12 +149,12 @@ spec fn Draft.names(self, occasion: Occasion) -> Bool {
     (:kept_on_sunday, _) => false  // It depends on the year, so `Year.as_kept` adds it.
     (:day(day), none) =>
       day == 1 and not @is_after and (@unit != :sunday or feast.falls_on.is_always_sunday())
-    (:day(day), some(written)) =>
+    (:day(day), some(:nth(written))) =>
       day == written and not @is_after and (@unit == :day or (@unit is none and feast.days > 1))
     (:sunday(sunday), none) => @unit == :sunday
       and @is_after
       and sunday == if is_own_first_sunday { 2 } else { 1 }
-    (:sunday(sunday), some(written)) => @unit != :day
+    (:sunday(sunday), some(:nth(written))) => @unit != :day
       and (sunday == written
         or (@is_after and is_own_first_sunday and written > 0 and sunday == written + 1))
   }
@@ -170,7 +176,7 @@ fn Draft.occasions(self) -> List<Occasion> {
 // The claims about readings are about every Occasion, so they'd all stay true if `Feast.has` left
 // out a part. This says that a number is never passed over if the feast's row allows it.
 pub proof fn a_number_is_read(draft: Draft, feast: Feast, number: Number) {
-  require draft.feast == feast and draft.number == number
+  require draft.feast == feast and draft.number == :nth(number)
 
   claim if draft.unit == :day and not draft.is_after and 1 <= number <= feast.days {
     any occasion in draft.occasions() { occasion.part == :day(number) }

@@ -164,6 +164,7 @@ fn parts(known: Glossary, text: Str) -> Text {
     .map(occasion => match occasion.part {
       :day(number) => "d{number}"
       :sunday(number) => "s{number}"
+      :last_sunday => "last"
       :next_sunday => "next"
       :on_sunday => "on"
       :kept_on_sunday => "kept"
@@ -191,6 +192,11 @@ test "each form of phrase is read as it should be, with each kind of feast" {
     ("next   next   s1     s1     s1     s1     s2   ", "Dom. post"),
     ("-      -      s2     s2     s2     s2     s2+s3", "2 post"),
     ("-      -      s1     s1     s1     s1     s1+s2", "Dom. 1 post"),
+    ("-      -      last   last   last   last   last ", "ult."),
+    ("-      -      last   last   last   last   last ", "Dom. ult."),
+    ("-      -      last   last   last   last   last ", "D. ultima post"),
+    ("-      -      -      -      -      -      -    ", "Fer. ult."),
+    ("-      -      -      -      -      -      -    ", "Dom. 2 ult."),
   ] {
     found = columns.map(feast => parts(known, "{words} {feast}"))
     expect (words, found.join(" ")) == (words, expected.words().list().join(" "))

@@ -191,7 +191,8 @@ fn list_readings(tables: Tables, year: Year, readings: [Occasion]) -> List<Text>
   dated.sorted() + absent
 }
 
-fn reading_line(tables: Tables, year: Year, occasion: Occasion) -> Text {
+fn reading_line(tables: Tables, year: Year, reading: Occasion) -> Text {
+  occasion = year.numbered(reading)
   match year.find(occasion) {
     :on(day) => {
       date = tables.almanac.calendar.date_of(day) else panic("a year's days are in the calendar")

@@ -88,6 +88,22 @@ test "Dom. can be Domini after Coena and Resurrectionis" {
     == "ok\ndate\t1720-05-01\tSunday\t1720-05-12\t2nd Sunday after Easter\n"
 }
 
+test "a season's last Sunday is given under its number" {
+  expect ask("feast 1720 {each("Dom. ult. p. Trin.", "ultima Trin.", "Last Sunday after Trinity")}")
+    == "ok\ndate\t1720-11-20\tSunday\t1720-12-01\t23rd Sunday after Trinity\n"
+  expect ask("feast 1720 {each("Sista söndagen i Advent", "Dom. ult. p. Adv.")}")
+    == "ok\ndate\t1720-12-18\tSunday\t1720-12-29\t4th Sunday of Advent\n"
+}
+
+test "a season that had no Sundays has no last one" {
+  expect ask("feast 1742 Dom. ult. p. Epiph.").lines() == [
+    "refused did-not-occur",
+    "that didn't occur in 1742",
+    "absent\tLast Sunday after Epiphany\t1742 had 0 Sundays after Epiphany",
+  ]
+  expect ask("feast 1720 Dom. ult. p. Mich.").starts_with("refused unreadable\n")
+}
+
 const michaelmas = "date\t1790-09-29\tWednesday\t1790-09-29\tMichaelmas"
 const michaelmas_kept = "date\t1790-10-03\tSunday\t1790-10-03\tMichaelmas, kept on Sunday"
 

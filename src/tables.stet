@@ -162,8 +162,9 @@ fn GlossaryRow.terms(self, known: [Feast]) -> List<Term> {
     "sunday" => :unit(:sunday)
     "day" => :unit(:day)
     "after" => :after
+    "last" => :number(:last)
     digits if digits.parse_digits(10) is some(number) =>
-      :number(Number.of(number) else fail @fault("that number is too large"))
+      :number(:nth(Number.of(number) else fail @fault("that number is too large")))
     name => :feast(
       known.first_where(feast => feast.name == name) else fail @fault("`{name}` isn't a feast")
     )

@@ -34,6 +34,7 @@ ending,a; e; sta; dra; dje; die; de; te; nde; ma; da; tia; ta; va; na; st; nd; r
 26,vicesima sexta; vigesima sexta; tjugosjätte
 27,vicesima septima; vigesima septima; tjugosjunde
 28,vicesima octava; vigesima octava; tjugoåttonde
+last,ultima; ult.; sista; last
 2 + day,annandag
 3 + day,tredjedag
 4 + day,fjärdedag
