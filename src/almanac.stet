@@ -12,7 +12,11 @@ pub type Year { calendar: read Calendar, pub readonly number: time.Year, easter:
   claim falls_on_sunday(@easter)
 
 // Why an occasion didn't occur in a year.
-pub type Absence = no_such_day | no_such_sunday(sunday_count: Int) | not_on_sunday
+pub type Absence =
+  | no_such_day
+  | no_such_sunday(sunday_count: Int)
+  | not_on_sunday
+  | no_easter(year: Int)  // It would have to be counted from that year.
 
 pub type Outcome = on(DayNumber) | absent(Absence)
 
@@ -176,12 +180,12 @@ fn Year.end(self) -> Int {
 }
 
 // Whether Sweden had this day, and wrote it with this year.
-spec fn Year.includes(self, day: Int) -> Bool {
+pub spec fn Year.includes(self, day: Int) -> Bool {
   any number: DayNumber { number == day and @calendar.date_of(number)?.year == @number }
 }
 
 // Returns none unless the day is in this year.
-fn Year.own_day(self, day: Int) -> DayNumber? {
+pub fn Year.own_day(self, day: Int) -> DayNumber? {
   claim if result is some(number) { number == day and @includes(day) } else { not @includes(day) }
 
   number = try DayNumber.of(day)
@@ -425,34 +429,18 @@ pub spec fn Year.can_mean(self, named: Occasion, meant: Occasion) -> Bool {
   }
 }
 
-// Gives each moved feast its Sunday: beside the feast itself, or in place of the feast "on a
-// Sunday". Returns each occasion once.
-pub fn Year.as_kept(self, readings: [Occasion]) -> List<Occasion> {
-  claim every meant: Occasion {
-    result.has(meant) == any named in readings { @can_mean(named, meant) }
-  }
-
-  claim every i in 0..result.size, j in 0..i { result[j] != result[i] }
+// Gives a moved feast its Sunday: beside the feast itself, or in place of the feast "on a Sunday".
+pub fn Year.as_kept(self, named: Occasion) -> List<Occasion> {
+  claim every meant: Occasion { result.has(meant) == @can_mean(named, meant) }
 
   // The harms: moving a feast loses a date, or adds a line that has none.
-  claim every named in readings {
-    if @find(named) is :on(_) { result.has(named) }
-  }
+  claim if @find(named) is :on(_) { result.has(named) }
+  claim every meant in result { meant == named or @find(meant) is :on(_) }
 
-  claim every meant in result { readings.has(meant) or @find(meant) is :on(_) }
-
-  var kept = Set<Occasion>()
-  for at, named in readings {
-    invariant every meant: Occasion {
-      kept.has(meant) == any i in 0..at { @can_mean(readings[i], meant) }
-    }
-
-    is_moved = named.part is :day(1) | :on_sunday and @kept_sunday(named.feast) is not none
-    if is_moved { kept.add(Occasion { ..named, part: :kept_on_sunday }) }
-    if not (is_moved and named.part is :on_sunday) { kept.add(named) }
-  }
-
-  kept.keys()
+  is_moved = named.part is :day(1) | :on_sunday and @kept_sunday(named.feast) is not none
+  if not is_moved { return [named] }
+  kept = Occasion { ..named, part: :kept_on_sunday }
+  if named.part is :on_sunday { [kept] } else { [kept, named] }
 }
 
 // Returns the part of a feast that `day` would be, if the feast and its season went on that long.

@@ -1,7 +1,9 @@
 // Turns a request's datagram into its reply. README.md describes both.
 import time
-import ./almanac { Absence, Year }
+import ./almanac { Absence }
+import ./counts { Reading, weekdays }
 import ./feasts { Occasion }
+import ./findings { Finding, gives }
 import ./glossary
 import ./phrase { is_reading }
 import ./tables { Tables }
@@ -27,10 +29,6 @@ table Reason     | code: Str {
 }
 
 type Refusal { reason: Reason, message: Text }
-
-const weekdays: [Str; 7] = [
-  "Monday", "Tuesday", "Wednesday", "Thursday", "Friday", "Saturday", "Sunday",
-]
 
 // Returns none for anything but a tag and a known command, which includes every reply. Two servers
 // that replied to each other's refusals would never stop.
@@ -131,10 +129,10 @@ fn answer(tables: Tables, request: Request) -> List<Text> fails Refusal {
 fn answer_feast(tables: Tables, argument: Str) -> List<Text> fails Refusal {
   claim if read_year(argument) is some((number, text))
       and tables.almanac.year(number) is some(year) {
-    succeeds == any named: Occasion, meant: Occasion {
-      is_reading(tables.glossary, glossary.split(text), named)
-        and year.can_mean(named, meant)
-        and year.find(meant) is :on(_)
+    succeeds == any occasion: Occasion, found: Finding {
+      is_reading(tables.glossary, glossary.split(text), occasion)
+        and gives(tables.almanac, year, Reading { occasion }, found)
+        and found.outcome is :on(_)
     }
   } else {
     fails
@@ -144,10 +142,10 @@ fn answer_feast(tables: Tables, argument: Str) -> List<Text> fails Refusal {
       and read_year(argument) is some((number, text))
       and tables.almanac.year(number) is some(year) {
     every line: Text {
-      result.has(line) == any named: Occasion, meant: Occasion {
-        is_reading(tables.glossary, glossary.split(text), named)
-          and year.can_mean(named, meant)
-          and line == reading_line(tables, year, meant)
+      result.has(line) == any occasion: Occasion, found: Finding {
+        is_reading(tables.glossary, glossary.split(text), occasion)
+          and gives(tables.almanac, year, Reading { occasion }, found)
+          and line == finding_line(tables, number, found)
       }
     }
   }
@@ -156,49 +154,50 @@ fn answer_feast(tables: Tables, argument: Str) -> List<Text> fails Refusal {
     else fail bad_request("expected a year and a phrase, such as 1720 Dom. 3 p. Trin.")
   year = tables.almanac.year(number)
     else fail Refusal { reason: :outside_tables, message: no_easter(number) }
-  list_readings(tables, year, year.as_kept(read_phrase(tables, text)))
+  readings = read_phrase(tables, text).map(occasion => Reading { occasion })
+  list_findings(tables, number, findings.find_all(tables.almanac, year, readings))
 }
 
-// Gives each reading a line: first those that occurred, by date, and then those that didn't.
-fn list_readings(tables: Tables, year: Year, readings: [Occasion]) -> List<Text> fails Refusal {
-  claim succeeds == any occasion in readings { year.find(occasion) is :on(_) }
-  claim if succeeds { result.size == readings.size }
+// Gives each finding a line: first those that occurred, by date, and then those that didn't.
+fn list_findings(tables: Tables, year: time.Year, all: [Finding]) -> List<Text> fails Refusal {
+  claim succeeds == any found in all { found.outcome is :on(_) }
+  claim if succeeds { result.size == all.size }
   claim if succeeds {
     every line: Text {
-      result.has(line) == any occasion in readings { line == reading_line(tables, year, occasion) }
+      result.has(line) == any found in all { line == finding_line(tables, year, found) }
     }
   }
 
   var dated = List<Text>(), absent = List<Text>()
-  for at, occasion in readings {
+  for at, found in all {
     invariant every line: Text {
       (dated.has(line) or absent.has(line))
-        == any i in 0..at { line == reading_line(tables, year, readings[i]) }
+        == any i in 0..at { line == finding_line(tables, year, all[i]) }
     }
 
-    line = reading_line(tables, year, occasion)
-    if year.find(occasion) is :on(_) { dated.push(line) } else { absent.push(line) }
+    line = finding_line(tables, year, found)
+    if found.outcome is :on(_) { dated.push(line) } else { absent.push(line) }
   }
 
   absent.sort()
   if dated.is_empty() {
     fail Refusal {
       reason: :did_not_occur,
-      message: "that didn't occur in {year.number}\n{absent.join("\n")}",
+      message: "that didn't occur in {year}\n{absent.join("\n")}",
     }
   }
 
   dated.sorted() + absent
 }
 
-fn reading_line(tables: Tables, year: Year, reading: Occasion) -> Text {
-  occasion = year.numbered(reading)
-  match year.find(occasion) {
+fn finding_line(tables: Tables, year: time.Year, found: Finding) -> Text {
+  Finding { reading, outcome } = found
+  match outcome {
     :on(day) => {
       date = tables.almanac.calendar.date_of(day) else panic("a year's days are in the calendar")
-      "{date_line(date, time.Date.from_day_number(day))}\t{occasion.name()}"
+      "{date_line(date, time.Date.from_day_number(day))}\t{reading.name()}"
     }
-    :absent(absence) => "absent\t{occasion.name()}\t{explain(absence, occasion, year.number)}"
+    :absent(absence) => "absent\t{reading.name()}\t{explain(absence, reading.occasion, year)}"
   }
 }
 
@@ -235,6 +234,7 @@ fn explain(absence: Absence, occasion: Occasion, year: time.Year) -> Text {
     :no_such_sunday(count) =>
       "{year} had {count.with_noun("Sunday", "Sundays")} {occasion.feast.series_name()}"
     :not_on_sunday => "{occasion.feast.name} wasn't on a Sunday in {year}"
+    :no_easter(other) => no_easter(other)
   }
 }
 
@@ -299,7 +299,7 @@ fn describe_day(tables: Tables, date: Date, modern: time.Date) -> List<Text> {
 
 fn name_line(occasion: Occasion) -> Text { "name\t{occasion.name()}" }
 
-fn no_easter(year: time.Year) -> Text { "the Easter table doesn't have {year}" }
+fn no_easter(year: Int) -> Text { "the Easter table doesn't have {year}" }
 
 fn read_date(text: Str) -> Date fails Refusal {
   Date.read(text) else fail bad_request("expected a date, such as 1712-02-30")

@@ -95,6 +95,13 @@ test "a season's last Sunday is given under its number" {
     == "ok\ndate\t1720-12-18\tSunday\t1720-12-29\t4th Sunday of Advent\n"
 }
 
+test "a Sunday that's read both as the last and by its number has one line" {
+  var sources = shipped.sources()
+  sources.glossary.add("23,ult.\n")
+  expect reply_to(tables.parse(sources), "7 feast 1720 Dom. ult. Trin.")
+    == "7 {ask("feast 1720 Dom. 23 Trin.")}"
+}
+
 test "a season that had no Sundays has no last one" {
   expect ask("feast 1742 Dom. ult. p. Epiph.").lines() == [
     "refused did-not-occur",

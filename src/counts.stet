@@ -1,0 +1,58 @@
+// Counts such as "Wednesday after", which lead from a starting day to one that's close by.
+import time { DayNumber }
+import ./feasts { Occasion }
+
+// 1 is Monday and 7 is Sunday, as for `time.Date.weekday`.
+pub type Weekday = Int where 1 <= it <= 7
+
+pub const weekdays: [Str; 7] = [
+  "Monday", "Tuesday", "Wednesday", "Thursday", "Friday", "Saturday", "Sunday",
+]
+
+pub type Count = after(Weekday) | before(Weekday) | day_before | day_after | octave
+
+// One meaning of a phrase: an occasion itself, or the day that's counted from it.
+pub data Reading { count: Count? = none, occasion: Occasion }
+
+// Day 0, which is 1 January 1970, was a Thursday.
+pub fn weekday_of(day: DayNumber) -> Weekday {
+  claim result == time.Date.from_day_number(day).weekday()
+
+  (day + 3).floor_mod(7) + 1
+}
+
+// Whether `day` is this count away from `start`.
+pub spec fn Count.joins(self, start: DayNumber, day: DayNumber) -> Bool {
+  match self {
+    :after(weekday) => start < day <= start + 7 and weekday_of(day) == weekday
+    :before(weekday) => start - 7 <= day < start and weekday_of(day) == weekday
+    :day_before => day == start - 1
+    :day_after => day == start + 1
+    :octave => day == start + 7
+  }
+}
+
+// Returns the day that the count leads to. Day numbers run on through every calendar change.
+pub fn Count.from(self, start: DayNumber) -> Int {
+  claim every day: DayNumber { (day == result) == @joins(start, day) }
+
+  match self {
+    :after(weekday) => start + 7 - (weekday_of(start) - weekday).floor_mod(7)
+    :before(weekday) => start - 7 + (weekday - weekday_of(start)).floor_mod(7)
+    :day_before => start - 1
+    :day_after => start + 1
+    :octave => start + 7
+  }
+}
+
+pub fn Reading.name(self) -> Text {
+  start = @occasion.name()
+  match @count {
+    none => start
+    some(:after(weekday)) => "{weekdays[weekday - 1]} after {start}"
+    some(:before(weekday)) => "{weekdays[weekday - 1]} before {start}"
+    some(:day_before) => "Day before {start}"
+    some(:day_after) => "Day after {start}"
+    some(:octave) => "Octave of {start}"
+  }
+}

@@ -1,0 +1,132 @@
+// Finds what a phrase's readings come to in the year that's asked about.
+import time { DayNumber }
+import ./almanac { Absence, Almanac, Outcome, Year }
+import ./counts { Count, Reading }
+import ./feasts { Occasion }
+
+// One line of an answer: a reading as it's named there, and one of its days or why it has none.
+pub data Finding { reading: Reading, outcome: Outcome }
+
+// Whether the finding is a day of the year `asked`, counted from a starting day in the year `from`.
+spec fn is_counted(asked: Year, from: Year, count: Count, named: Occasion, found: Finding) -> Bool {
+  found.reading.count == count
+    and found.outcome is :on(day)
+    and asked.includes(day)
+    and any start: Occasion {
+      from.can_mean(named, start)
+        and from.find(start) is :on(start_day)
+        and count.joins(start_day, day)
+        and found.reading.occasion == from.numbered(start)
+    }
+}
+
+// The same, from the year asked or either of its neighbors, if it has an Easter.
+spec fn is_dated(
+  years: Almanac,
+  asked: Year,
+  count: Count,
+  named: Occasion,
+  found: Finding,
+) -> Bool {
+  any number: time.Year {
+    asked.number - 1 <= number <= asked.number + 1
+      and years.year(number) is some(from)
+      and is_counted(asked, from, count, named, found)
+  }
+}
+
+// Whether a date for `dated` is one for `start`, when both come from `named`. Only a feast and the
+// Sunday to which it was moved are two readings. Other names differ only by the year.
+fn is_same_reading(named: Occasion, start: Occasion, dated: Occasion) -> Bool {
+  named.part != :day(1) or dated == start
+}
+
+// Whether the answer for this reading and year has this line.
+pub spec fn gives(years: Almanac, asked: Year, reading: Reading, found: Finding) -> Bool {
+  named = reading.occasion
+  count = reading.count else return any meant: Occasion {
+    asked.can_mean(named, meant) and found == uncounted(asked, meant)
+  }
+
+  is_dated(years, asked, count, named, found) or any start: Occasion {
+    asked.can_mean(named, start)
+      and found == undated(years, asked, count, start)
+      and not any dated: Finding {
+        is_dated(years, asked, count, named, dated)
+          and is_same_reading(named, start, dated.reading.occasion)
+      }
+  }
+}
+
+fn uncounted(asked: Year, meant: Occasion) -> Finding {
+  Finding { reading: Reading { occasion: asked.numbered(meant) }, outcome: asked.find(meant) }
+}
+
+// Says why a count from `start` leads to no day of the year.
+fn undated(years: Almanac, asked: Year, count: Count, start: Occasion) -> Finding {
+  reason: Absence = match asked.find(start) {
+    :absent(reason) => reason
+    :on(day) => {
+      // This year's start leads out of the year, so the one on its other side might have led in.
+      other = if count.from(day) < day { asked.number + 1 } else { asked.number - 1 }
+      if year_of(years, other) is none { :no_easter(other) } else { :no_such_day }
+    }
+  }
+
+  Finding { reading: Reading { count, occasion: asked.numbered(start) }, outcome: :absent(reason) }
+}
+
+fn year_of(years: Almanac, number: Int) -> Year? { years.year(try time.Year.of(number)) }
+
+fn count_from(asked: Year, from: Year, count: Count, named: Occasion) -> List<Finding> {
+  claim every found: Finding {
+    result.has(found) == is_counted(asked, from, count, named, found)
+  }
+
+  from.as_kept(named).filter_map(start => {
+    :on(start_day) = from.find(start) else return none
+    day = try asked.own_day(count.from(start_day))
+    Finding { reading: Reading { count, occasion: from.numbered(start) }, outcome: :on(day) }
+  })
+}
+
+fn dates_of(years: Almanac, asked: Year, count: Count, named: Occasion) -> List<Finding> {
+  claim every found: Finding {
+    result.has(found) == is_dated(years, asked, count, named, found)
+  }
+
+  var dates = count_from(asked, asked, count, named)
+  for number in [asked.number - 1, asked.number + 1] {
+    if year_of(years, number) is some(from) { dates.append(count_from(asked, from, count, named)) }
+  }
+
+  dates
+}
+
+fn findings_of(years: Almanac, asked: Year, reading: Reading) -> List<Finding> {
+  claim every found: Finding { result.has(found) == gives(years, asked, reading, found) }
+
+  named = reading.occasion
+  starts = asked.as_kept(named)
+  count = reading.count else return starts.map(meant => uncounted(asked, meant))
+  dates = dates_of(years, asked, count, named)
+  dates
+    + starts
+      .filter(
+        start => not dates.any(dated => is_same_reading(named, start, dated.reading.occasion))
+      )
+      .map(start => undated(years, asked, count, start))
+}
+
+// Returns each finding once.
+pub fn find_all(years: Almanac, asked: Year, readings: [Reading]) -> List<Finding> {
+  claim every found: Finding {
+    result.has(found) == any reading in readings { gives(years, asked, reading, found) }
+  }
+
+  claim every i in 0..result.size, j in 0..i { result[j] != result[i] }
+
+  var all = Set<Finding>()
+  for reading in readings { all.extend(findings_of(years, asked, reading)) }
+  all.keys()
+}
