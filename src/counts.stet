@@ -5,6 +5,8 @@ import ./feasts { Occasion }
 // 1 is Monday and 7 is Sunday, as for `time.Date.weekday`.
 pub type Weekday = Int where 1 <= it <= 7
 
+pub type Workday = Int where 1 <= it <= 6
+
 pub const weekdays: [Str; 7] = [
   "Monday", "Tuesday", "Wednesday", "Thursday", "Friday", "Saturday", "Sunday",
 ]

@@ -1,12 +1,20 @@
 // Splits a phrase into words, and says what the indexers' glossary allows each word to mean.
 import unicode
+import ./counts { Workday }
 import ./feasts { Feast, Number }
 
 pub type Unit = sunday | day
 
 pub type Ordinal = nth(Number) | last
 
-pub type Term = unit(Unit) | after | number(Ordinal) | feast(Feast)
+pub type Term =
+  | unit(Unit)
+  | after
+  | number(Ordinal)
+  | feast(Feast)
+  // Only a count can have the rest.
+  | weekday(Workday)
+  | before
 
 // How a word is written on the digits before it, as the "dje" is in "3dje" and in "3:dje".
 pub type Joint = direct | colon

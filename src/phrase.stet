@@ -1,10 +1,11 @@
 // Reads a phrase such as "Dom. 3 p. Trin." in every way that the glossary allows.
 import time
 import ./almanac { Year }
+import ./counts { Count, Reading }
 import ./feasts { Feast, Number, Occasion, Part }
 import ./glossary { Glossary, Ordinal, Sense, Term, Unit, Word }
 
-// What some words have said so far. Scribes put the parts in any order, but each only once.
+// What an uncounted phrase has said so far. Scribes put the parts in any order, but each only once.
 data Draft {
   unit: Unit? = none,
   number: Ordinal? = none,
@@ -20,6 +21,7 @@ spec fn Draft.says(self, term: Term) -> Bool {
     :number(number) => @number == number
     :after => @is_after
     :feast(feast) => @feast == feast
+    else => false
   }
 }
 
@@ -30,6 +32,7 @@ spec fn rules_out(earlier: Term, term: Term) -> Bool {
     :number(_) => earlier is :number(_)
     :after => earlier is :after | :feast(_)
     :feast(_) => earlier is :feast(_)
+    else => true
   }
 }
 
@@ -39,6 +42,7 @@ spec fn Draft.has_room_for(self, term: Term) -> Bool {
     :number(_) => @number is none
     :after => not @is_after and @feast is none
     :feast(_) => @feast is none
+    else => false
   }
 }
 
@@ -88,16 +92,6 @@ fn Draft.with_terms(self, terms: [Term]) -> Draft? {
   }
 
   draft
-}
-
-// Returns whether a phrase that has these terms in a row could name a day. Adding a unit and a
-// feast is enough to find out, since a number or an "after" never mends a phrase that has both.
-pub fn can_name_a_day(terms: [Term], all: [Feast]) -> Bool {
-  draft = Draft {}.with_terms(terms) else return false
-  all.any(feast => Unit.all.any(unit => {
-    whole = Draft { ..draft, unit: draft.unit else unit, feast: draft.feast else feast }
-    not whole.occasions().is_empty()
-  }))
 }
 
 // Returns what the words could mean, though the feast may not have such a part.
@@ -198,89 +192,173 @@ pub proof fn a_sunday_is_the_right_one(year: Year, draft: Draft, occasion: Occas
   }
 }
 
+// Returns the count that these terms spell.
+fn count_of(terms: [Term]) -> Count? {
+  match terms {
+    [:weekday(weekday), :after] => :after(weekday)
+    [:weekday(weekday), :before] => :before(weekday)
+    [:unit(:sunday), :before] => :before(7)
+    else => none
+  }
+}
+
+const longest_count = 2
+
+// One way to take the words so far. A count comes first or not at all, so there are two to begin.
+type Parse =
+  | opening(List<Term>)   // These terms may yet become a count.
+  | whole(Count?, Draft)  // The draft is the starting day, if there's a count.
+
+fn Parse.starts() -> List<Parse> { [:opening([]), :whole(none, Draft {})] }
+
+// Returns none if the terms make no sense here.
+fn Parse.with_terms(self, terms: [Term]) -> Parse? {
+  match self {
+    :opening(earlier) => open_with(earlier + terms)
+    :whole(count, draft) => :whole(count, try draft.with_terms(terms))
+  }
+}
+
+// Reads the first terms of a counted phrase.
+fn open_with(terms: [Term]) -> Parse? {
+  // The terms are one whole count, and then the start of an uncounted phrase.
+  claim every count: Count?, draft: Draft {
+    (result == :whole(count, draft))
+      == (count is not none and any length in 0..=terms.size {
+        count_of(terms[..length]) == count and Draft {}.with_terms(terms[length..]) == draft
+      })
+  }
+
+  for length in 1..=min(terms.size, longest_count) {
+    count = count_of(terms[..length]) else continue
+    return :whole(count, try Draft {}.with_terms(terms[length..]))
+  }
+
+  if terms.size >= longest_count or terms.any(term => term is :feast(_)) { return none }
+  :opening(terms)
+}
+
+// Whether the words have this reading, by the rules in NOTES.md.
+spec fn Parse.means(self, reading: Reading) -> Bool {
+  self is :whole(count, draft) and reading.count == count and draft.names(reading.occasion)
+}
+
+fn Parse.readings(self) -> List<Reading> {
+  claim every reading: Reading { result.has(reading) == @means(reading) }
+
+  :whole(count, draft) = self else return []
+  draft.occasions().map(occasion => Reading { count, occasion })
+}
+
+// Returns whether a phrase that has these terms in a row could name a day. It has to be an
+// uncounted one, unless they have a term that only a count can have.
+pub fn can_name_a_day(terms: [Term], all: [Feast]) -> Bool {
+  if terms.all(term => term is :unit(_) | :after | :number(_) | :feast(_)) {
+    return can_be_finished(Parse.whole(none, Draft {}).with_terms(terms), all)
+  }
+
+  // These supply whatever the count lacks.
+  heads: List<List<Term>> = [[], [:weekday(1)]]
+  tails: List<List<Term>> = [[], [:before]]
+  heads.any(head => tails.any(tail => can_be_finished(open_with(copy head + terms + tail), all)))
+}
+
+// Adding a unit and a feast is enough to find out, since a number or an "after" never mends a
+// phrase that has both.
+fn can_be_finished(parse: Parse?, all: [Feast]) -> Bool {
+  some(:whole(count, draft)) = parse else return false
+  all.any(feast => Unit.all.any(unit => {
+    whole = Draft { ..draft, unit: draft.unit else unit, feast: draft.feast else feast }
+    not Parse.whole(count, whole).readings().is_empty()
+  }))
+}
+
 // Whether the first `length` words can be cut into runs, and each run given a sense that the
-// glossary allows, so that together they say `draft`.
-spec fn can_say(known: Glossary, words: [Word], length: Int, draft: Draft) -> Bool {
+// glossary allows, so that together they say `parse`.
+spec fn can_say(known: Glossary, words: [Word], length: Int, parse: Parse) -> Bool {
   decreases length
 
-  if length <= 0 or length > words.size { return length == 0 and draft == Draft {} }
-  any sense: Sense, earlier: Draft {
+  if length <= 0 or length > words.size {
+    return length == 0 and (parse == :opening([]) or parse == :whole(none, Draft {}))
+  }
+
+  any sense: Sense, earlier: Parse {
     known.allows(words[..length], sense)
       and can_say(known, words, length - sense.length, earlier)
-      and earlier.with_terms(sense.terms) == draft
+      and earlier.with_terms(sense.terms) == parse
   }
 }
 
 // Choices that say the same are merged at each word, so the work doesn't multiply with each
 // ambiguous one.
-fn drafts_of(known: Glossary, words: [Word]) -> Set<Draft> {
-  claim every draft: Draft {
-    result.has(draft) == can_say(known, words, words.size, draft)
+fn parses_of(known: Glossary, words: [Word]) -> Set<Parse> {
+  claim every parse: Parse {
+    result.has(parse) == can_say(known, words, words.size, parse)
   }
 
-  var by_length: List<Set<Draft>> = [Set.of([Draft {}])]
+  var by_length: List<Set<Parse>> = [Set.of(Parse.starts())]
   for at in 0..words.size {
     invariant by_length.size == at + 1
-    invariant every length in 0..=at, draft: Draft {
-      by_length[length].has(draft) == can_say(known, words, length, draft)
+    invariant every length in 0..=at, parse: Parse {
+      by_length[length].has(parse) == can_say(known, words, length, parse)
     }
 
-    by_length.push(next_drafts(by_length, known.senses_of_last(words[..at + 1])))
+    by_length.push(next_parses(by_length, known.senses_of_last(words[..at + 1])))
   }
 
   by_length[words.size]
 }
 
-spec fn follows(by_length: [Set<Draft>], sense: Sense, draft: Draft) -> Bool {
+spec fn follows(by_length: [Set<Parse>], sense: Sense, parse: Parse) -> Bool {
   sense.length <= by_length.size and any earlier in by_length[by_length.size - sense.length] {
-    earlier.with_terms(sense.terms) == draft
+    earlier.with_terms(sense.terms) == parse
   }
 }
 
-// `by_length[n]` has the drafts of the first n words. Returns those for one more word.
-fn next_drafts(by_length: [Set<Draft>], senses: [Sense]) -> Set<Draft> {
-  claim every draft: Draft {
-    result.has(draft) == any sense in senses { follows(by_length, sense, draft) }
+// `by_length[n]` has the parses of the first n words. Returns those for one more word.
+fn next_parses(by_length: [Set<Parse>], senses: [Sense]) -> Set<Parse> {
+  claim every parse: Parse {
+    result.has(parse) == any sense in senses { follows(by_length, sense, parse) }
   }
 
-  var drafts = Set<Draft>()
+  var parses = Set<Parse>()
   for at, sense in senses {
-    invariant every draft: Draft {
-      drafts.has(draft) == any i in 0..at { follows(by_length, senses[i], draft) }
+    invariant every parse: Parse {
+      parses.has(parse) == any i in 0..at { follows(by_length, senses[i], parse) }
     }
 
-    drafts.add_all(continued(by_length[by_length.size - sense.length], sense.terms))
+    parses.add_all(continued(by_length[by_length.size - sense.length], sense.terms))
   }
 
-  drafts
+  parses
 }
 
-fn continued(drafts: Set<Draft>, terms: [Term]) -> Set<Draft> {
-  claim every draft: Draft {
-    result.has(draft) == any earlier in drafts { earlier.with_terms(terms) == draft }
+fn continued(parses: Set<Parse>, terms: [Term]) -> Set<Parse> {
+  claim every parse: Parse {
+    result.has(parse) == any earlier in parses { earlier.with_terms(terms) == parse }
   }
 
-  var longer = Set<Draft>()
-  for earlier in drafts {
-    if earlier.with_terms(terms) is some(draft) { longer.add(draft) }
+  var longer = Set<Parse>()
+  for earlier in parses {
+    if earlier.with_terms(terms) is some(parse) { longer.add(parse) }
   }
 
   longer
 }
 
-// Whether some choice of the glossary's meanings makes these words name the occasion.
-pub spec fn is_reading(known: Glossary, words: [Word], occasion: Occasion) -> Bool {
-  any draft: Draft {
-    can_say(known, words, words.size, draft) and draft.names(occasion)
+// Whether some choice of the glossary's meanings makes these words have this reading.
+pub spec fn is_reading(known: Glossary, words: [Word], reading: Reading) -> Bool {
+  any parse: Parse {
+    can_say(known, words, words.size, parse) and parse.means(reading)
   }
 }
 
 // Every reading that the glossary allows is found, and no other.
-fn readings_of(known: Glossary, words: [Word]) -> Set<Occasion> {
-  claim every occasion: Occasion { result.has(occasion) == is_reading(known, words, occasion) }
+fn readings_of(known: Glossary, words: [Word]) -> Set<Reading> {
+  claim every reading: Reading { result.has(reading) == is_reading(known, words, reading) }
 
-  var readings = Set<Occasion>()
-  for draft in drafts_of(known, words) { readings.extend(draft.occasions()) }
+  var readings = Set<Reading>()
+  for parse in parses_of(known, words) { readings.extend(parse.readings()) }
   readings
 }
 
@@ -299,11 +377,11 @@ fn find_unknown(known: Glossary, words: [Word]) -> Text? {
 }
 
 // Returns each reading once.
-pub fn read(known: Glossary, text: Str) -> List<Occasion> fails Error {
-  claim succeeds == any occasion: Occasion { is_reading(known, glossary.split(text), occasion) }
+pub fn read(known: Glossary, text: Str) -> List<Reading> fails Error {
+  claim succeeds == any reading: Reading { is_reading(known, glossary.split(text), reading) }
   claim if succeeds {
-    every occasion: Occasion {
-      result.has(occasion) == is_reading(known, glossary.split(text), occasion)
+    every reading: Reading {
+      result.has(reading) == is_reading(known, glossary.split(text), reading)
     }
   }
 

@@ -157,18 +157,20 @@ test "there's no 0th Sunday, and it never becomes the 1st" {
 }
 
 // Gives each reading as d2 for the 2nd day, s2 for the 2nd Sunday, "next" for the Sunday after, or
-// "on" for "on a Sunday".
+// "on" for "on a Sunday". One that's counted from has a star.
 fn parts(known: Glossary, text: Str) -> Text {
   found = read(known, text) catch :unreadable { return "-" }
   found
-    .map(occasion => match occasion.part {
-      :day(number) => "d{number}"
-      :sunday(number) => "s{number}"
-      :last_sunday => "last"
-      :next_sunday => "next"
-      :on_sunday => "on"
-      :kept_on_sunday => "kept"
-    })
+    .map(
+      reading => (if reading.count is none { "" } else { "*" }) + match reading.occasion.part {
+        :day(number) => "d{number}"
+        :sunday(number) => "s{number}"
+        :last_sunday => "last"
+        :next_sunday => "next"
+        :on_sunday => "on"
+        :kept_on_sunday => "kept"
+      }
+    )
     .sorted()
     .join("+")
 }
@@ -197,6 +199,17 @@ test "each form of phrase is read as it should be, with each kind of feast" {
     ("-      -      last   last   last   last   last ", "D. ultima post"),
     ("-      -      -      -      -      -      -    ", "Fer. ult."),
     ("-      -      -      -      -      -      -    ", "Dom. 2 ult."),
+    ("*d1    *d1    *d1    *d1    *d1    *d1    *d1  ", "Lunae post"),
+    ("*d1    *d1    *d1    *d1    *d1    *d1    *d1  ", "Dom. ante"),
+    ("*on    *d1    *on    *d1    *on    *d1    *d1  ", "Lunae ante Dom."),
+    ("*next  *next  *s1    *s1    *s1    *s1    *s2  ", "Lunae post Dom. post"),
+    ("-      -      -      -      -      -      -    ", "Lunae"),
+    ("-      -      -      -      -      -      -    ", "ante"),
+    ("-      -      -      -      -      -      -    ", "Die ante"),
+    ("-      -      -      -      -      -      -    ", "Dom. 2 ante"),
+    ("-      -      -      -      -      -      -    ", "Lunae post post"),
+    ("-      -      -      -      -      -      -    ", "Lunae post Dom. ante"),
+    ("-      -      -      -      -      -      -    ", "Dom. post Lunae post"),
   ] {
     found = columns.map(feast => parts(known, "{words} {feast}"))
     expect (words, found.join(" ")) == (words, expected.words().list().join(" "))

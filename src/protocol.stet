@@ -129,9 +129,9 @@ fn answer(tables: Tables, request: Request) -> List<Text> fails Refusal {
 fn answer_feast(tables: Tables, argument: Str) -> List<Text> fails Refusal {
   claim if read_year(argument) is some((number, text))
       and tables.almanac.year(number) is some(year) {
-    succeeds == any occasion: Occasion, found: Finding {
-      is_reading(tables.glossary, glossary.split(text), occasion)
-        and gives(tables.almanac, year, Reading { occasion }, found)
+    succeeds == any reading: Reading, found: Finding {
+      is_reading(tables.glossary, glossary.split(text), reading)
+        and gives(tables.almanac, year, reading, found)
         and found.outcome is :on(_)
     }
   } else {
@@ -142,9 +142,9 @@ fn answer_feast(tables: Tables, argument: Str) -> List<Text> fails Refusal {
       and read_year(argument) is some((number, text))
       and tables.almanac.year(number) is some(year) {
     every line: Text {
-      result.has(line) == any occasion: Occasion, found: Finding {
-        is_reading(tables.glossary, glossary.split(text), occasion)
-          and gives(tables.almanac, year, Reading { occasion }, found)
+      result.has(line) == any reading: Reading, found: Finding {
+        is_reading(tables.glossary, glossary.split(text), reading)
+          and gives(tables.almanac, year, reading, found)
           and line == finding_line(tables, number, found)
       }
     }
@@ -154,7 +154,7 @@ fn answer_feast(tables: Tables, argument: Str) -> List<Text> fails Refusal {
     else fail bad_request("expected a year and a phrase, such as 1720 Dom. 3 p. Trin.")
   year = tables.almanac.year(number)
     else fail Refusal { reason: :outside_tables, message: no_easter(number) }
-  readings = read_phrase(tables, text).map(occasion => Reading { occasion })
+  readings = read_phrase(tables, text)
   list_findings(tables, number, findings.find_all(tables.almanac, year, readings))
 }
 
@@ -207,7 +207,7 @@ fn read_year(argument: Str) -> (time.Year, Str)? {
   (try time.Year.of(try argument[..end].parse_digits(10)), argument[end..])
 }
 
-fn read_phrase(tables: Tables, text: Str) -> List<Occasion> fails Refusal {
+fn read_phrase(tables: Tables, text: Str) -> List<Reading> fails Refusal {
   phrase.read(tables.glossary, text) catch e {
     fail match e {
       :unknown_word(word) => Refusal {

@@ -188,3 +188,25 @@ test "Dom. is also Domini straight after a Latin name of a feast of the Lord, an
     expect reading_set(known, "{feast} Chr. Dom.") == reading_set(known, "{feast} Chr. Dominica")
   }
 }
+
+test "each weekday is known in English, Swedish and Latin, with any after or before" {
+  known = shipped.loaded().glossary
+  for (name, swedish, latin) in [
+    ("Monday", "Måndag", "Lunae"),
+    ("Tuesday", "Tisdag", "Martis"),
+    ("Wednesday", "Onsdag", "Mercurii"),
+    ("Thursday", "Torsdag", "Jovis"),
+    ("Friday", "Fredag", "Veneris"),
+    ("Saturday", "Lördag", "Saturni"),
+  ] {
+    for weekday in ["{name}", "{swedish}", "{swedish}en", "{latin}", "Die {latin}"] {
+      for after in spellings_of("after") {
+        expect reading_set(known, "{weekday} {after} Oculi") == Set.of(["{name} after Oculi"])
+      }
+
+      for before in ["ante", "före", "before"] {
+        expect readings(known, "{weekday} {before} Oculi") == "{name} before Oculi"
+      }
+    }
+  }
+}

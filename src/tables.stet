@@ -162,6 +162,13 @@ fn GlossaryRow.terms(self, known: [Feast]) -> List<Term> {
     "sunday" => :unit(:sunday)
     "day" => :unit(:day)
     "after" => :after
+    "before" => :before
+    "monday" => :weekday(1)
+    "tuesday" => :weekday(2)
+    "wednesday" => :weekday(3)
+    "thursday" => :weekday(4)
+    "friday" => :weekday(5)
+    "saturday" => :weekday(6)
     "last" => :number(:last)
     digits if digits.parse_digits(10) is some(number) =>
       :number(:nth(Number.of(number) else fail @fault("that number is too large")))

@@ -228,3 +228,12 @@ test "a slip in the calendar table is caught there, or by the Easters that it mo
   expect problem_with_calendar("gregorian", "julian")
     == "easter.csv: 1800-04-13 wasn't a Sunday in Sweden"
 }
+
+test "a meaning can have a count or a part of one, but only at its start, and only one" {
+  allowed = each("monday", "before", "sunday + before", "before + Easter", "friday + after + 2")
+  expect problem_with_entry("{allowed},Foo.") == "none"
+
+  refused = each("monday + Easter", "Easter + before", "monday + after + friday", "day + before")
+  expect problem_with_entry("{refused},Foo.")
+    == "glossary.csv: {refused}: no phrase can have that meaning"
+}

@@ -4,6 +4,13 @@ sunday,Söndag; Söndagen; Sönd.; Sunday; kept on Sunday
 day,Die; Dies; D.; Feria; Fer.; dag; dagen; day
 after,post; p.; efter; eft.; e.; after
 after,in Octava; in Oct.; infra Octavam; infra Oct.
+before,ante; före; before
+monday,Monday; Måndag; Måndagen; Lunae; Die Lunae
+tuesday,Tuesday; Tisdag; Tisdagen; Martis; Die Martis
+wednesday,Wednesday; Onsdag; Onsdagen; Mercurii; Die Mercurii
+thursday,Thursday; Torsdag; Torsdagen; Jovis; Die Jovis
+friday,Friday; Fredag; Fredagen; Veneris; Die Veneris
+saturday,Saturday; Lördag; Lördagen; Saturni; Die Saturni; Sabbato
 filler,Festum; Festo; Fest.; in; Sancti; Sanctae; S.; St; S:t; SS.; Apostoli; Apost.; Christi; Chr.; Domini; på; of
 ending,a; e; sta; dra; dje; die; de; te; nde; ma; da; tia; ta; va; na; st; nd; rd; th
 1,prima; första

@@ -1,0 +1,82 @@
+// Checks counted phrases, from the request to the reply.
+import ./protocol
+import ./shipped
+import ./tables { Tables }
+
+// Returns a refusal's code, and then each line as its Swedish date or "absent", and its name.
+fn lines_from(loaded: Tables, request: Str) -> List<Text> {
+  reply = protocol.reply_to(loaded, "7 {request}") else panic("there was no reply")
+  reply.lines().filter_map(line => match line.split('\t').list() {
+    ["date", date, _, _, name] => "{date} {name}"
+    ["absent", name, _] => "absent {name}"
+    else => copy try line.strip_prefix("7 refused ")
+  })
+}
+
+fn ask(year: Int, phrase: Str) -> List<Text> {
+  lines_from(shipped.loaded(), "feast {year} {phrase}")
+}
+
+test "a weekday is counted from a feast or a Sunday" {
+  expect protocol.reply_to(shipped.loaded(), "7 feast 1720 Die Mercurii p. Oculi")
+    == "7 ok\ndate\t1720-03-23\tWednesday\t1720-04-03\tWednesday after Oculi\n"
+  expect ask(1720, "Onsdagen efter 3 Trin.")
+    == ["1720-07-06 Wednesday after 3rd Sunday after Trinity"]
+  expect ask(1720, "Torsdagen efter Ascens.") == ["1720-06-02 Thursday after Ascension"]
+  expect ask(1720, "Sabbato ante Palm.") == ["1720-04-09 Saturday before Palm Sunday"]
+  expect ask(1720, "Dom. ante Nativ.") == ["1720-12-18 Sunday before Christmas"]
+}
+
+test "a weekday is counted in the days that Sweden had" {
+  expect ask(1712, "Fredagen efter Sexag.") == ["1712-02-30 Friday after Sexagesima"]
+  expect ask(1753, "Torsdagen efter Sexag.") == ["1753-03-01 Thursday after Sexagesima"]
+}
+
+test "every reading of the starting day is counted from" {
+  expect ask(1720, "Måndagen efter Dom. 6 p. Tr.") == [
+    "1720-07-25 Monday after 6th Sunday after Trinity",
+    "absent Monday after 6th Sunday after Epiphany",
+  ]
+}
+
+test "the year asked is that of the day that's given" {
+  expect ask(1722, "Måndagen efter Jul")
+    == ["1722-01-01 Monday after Christmas", "1722-12-31 Monday after Christmas"]
+  expect ask(1721, "Måndagen efter Jul") == ["did-not-occur", "absent Monday after Christmas"]
+  expect ask(1720, "Lördagen efter Dom. p. Nativ.")
+    == ["1720-01-02 Saturday after 1st Sunday after Christmas"]
+}
+
+test "a day that would be counted from a year with no Easter is refused, with that reason" {
+  expect protocol.reply_to(shipped.loaded(), "7 feast 1900 Dom. ante Circumc.")?.lines() == [
+    "7 refused did-not-occur",
+    "that didn't occur in 1900",
+    "absent\tSunday before New Year\tthe Easter table doesn't have 1901",
+  ]
+}
+
+test "a moved feast's Sunday is counted from, just in the years that moved it" {
+  kept = "1790-10-08 Friday after Michaelmas, kept on Sunday"
+  expect ask(1790, "Fredagen efter Mich.") == ["1790-10-01 Friday after Michaelmas", kept]
+  expect ask(1790, "Fredagen efter Dom. Mich.") == [kept]
+  expect ask(1771, "Fredagen efter Mich.") == ["1771-10-04 Friday after Michaelmas"]
+  expect ask(1776, "Fredagen efter Mich.") == ["1776-10-04 Friday after Michaelmas"]
+}
+
+test "a count is one of the known ones, comes first, and comes once" {
+  phrase = each(
+    "Onsdagen Oculi",
+    "Onsdagen efter",
+    "Oculi Onsdagen efter",
+    "Dom. 2 ante Nativ.",
+    "Dom. p. 3 Trin.",
+    "Måndagen efter Dom. ante Nativ.",
+  )
+  expect ask(1720, phrase) == ["unreadable"]
+}
+
+test "Sunday with after isn't a count, and D. with a number isn't a weekday" {
+  expect ask(1720, "D. 3 p. Trin.") == ["1720-07-03 3rd Sunday after Trinity"]
+  expect ask(1720, "D. p. Mich.") == ["1720-10-02 Sunday after Michaelmas"]
+  expect ask(1720, "{each("Die", "dag")} 4 p. Oculi") == ["unreadable"]
+}
