@@ -27,6 +27,19 @@ test "a weekday is counted from a feast or a Sunday" {
   expect ask(1720, "Dom. ante Nativ.") == ["1720-12-18 Sunday before Christmas"]
 }
 
+test "Feria with a number is a weekday" {
+  expect ask(1720, each("Fer. 4 p. Oculi", "quarta feria post Dom. Oculi"))
+    == ["1720-03-23 Wednesday after Oculi"]
+  expect ask(1720, "Fer. 6 p. Dom. ult. Trin.")
+    == ["1720-11-25 Friday after 23rd Sunday after Trinity"]
+}
+
+test "a feria after a feast is also that day of it, and with no after is only that" {
+  expect ask(1719, "Fer. 2 p. Nativ.")
+    == ["1719-12-26 2nd day of Christmas", "1719-12-28 Monday after Christmas"]
+  expect ask(1720, "Fer. 2 Pasch.") == ["1720-04-18 2nd day of Easter"]
+}
+
 test "a weekday is counted in the days that Sweden had" {
   expect ask(1712, "Fredagen efter Sexag.") == ["1712-02-30 Friday after Sexagesima"]
   expect ask(1753, "Torsdagen efter Sexag.") == ["1753-03-01 Thursday after Sexagesima"]
@@ -65,6 +78,7 @@ test "a moved feast's Sunday is counted from, just in the years that moved it" {
 
 test "a count is one of the known ones, comes first, and comes once" {
   phrase = each(
+    "Fer. 8 p. Oculi",
     "Onsdagen Oculi",
     "Onsdagen efter",
     "Oculi Onsdagen efter",

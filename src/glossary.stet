@@ -14,6 +14,7 @@ pub type Term =
   | feast(Feast)
   // Only a count can have the rest.
   | weekday(Workday)
+  | feria
   | before
 
 // How a word is written on the digits before it, as the "dje" is in "3dje" and in "3:dje".

@@ -1,7 +1,7 @@
 // Reads a phrase such as "Dom. 3 p. Trin." in every way that the glossary allows.
 import time
 import ./almanac { Year }
-import ./counts { Count, Reading }
+import ./counts { Count, Reading, Workday }
 import ./feasts { Feast, Number, Occasion, Part }
 import ./glossary { Glossary, Ordinal, Sense, Term, Unit, Word }
 
@@ -192,22 +192,33 @@ pub proof fn a_sunday_is_the_right_one(year: Year, draft: Draft, occasion: Occas
   }
 }
 
+// A count, as a phrase words it. `feria` is the 2 of "Fer. 2 post".
+data Lead { count: Count, feria: Number? = none }
+
 // Returns the count that these terms spell.
-fn count_of(terms: [Term]) -> Count? {
+fn lead_of(terms: [Term]) -> Lead? {
   match terms {
-    [:weekday(weekday), :after] => :after(weekday)
-    [:weekday(weekday), :before] => :before(weekday)
-    [:unit(:sunday), :before] => :before(7)
+    [:weekday(weekday), :after] => Lead { count: :after(weekday) }
+    [:weekday(weekday), :before] => Lead { count: :before(weekday) }
+    [:unit(:sunday), :before] => Lead { count: :before(7) }
+    [:feria, :number(:nth(feria)), last] | [:number(:nth(feria)), :feria, last] => {
+      weekday = try Workday.of(feria - 1)  // The first feria is Sunday.
+      match last {
+        :after => Lead { count: :after(weekday), feria }
+        :before => Lead { count: :before(weekday) }
+        else => none
+      }
+    }
     else => none
   }
 }
 
-const longest_count = 2
+const longest_count = 3
 
 // One way to take the words so far. A count comes first or not at all, so there are two to begin.
 type Parse =
-  | opening(List<Term>)   // These terms may yet become a count.
-  | whole(Count?, Draft)  // The draft is the starting day, if there's a count.
+  | opening(List<Term>)  // These terms may yet become a count.
+  | whole(Lead?, Draft)  // The draft is the starting day, if there's a count.
 
 fn Parse.starts() -> List<Parse> { [:opening([]), :whole(none, Draft {})] }
 
@@ -215,23 +226,23 @@ fn Parse.starts() -> List<Parse> { [:opening([]), :whole(none, Draft {})] }
 fn Parse.with_terms(self, terms: [Term]) -> Parse? {
   match self {
     :opening(earlier) => open_with(earlier + terms)
-    :whole(count, draft) => :whole(count, try draft.with_terms(terms))
+    :whole(lead, draft) => :whole(lead, try draft.with_terms(terms))
   }
 }
 
 // Reads the first terms of a counted phrase.
 fn open_with(terms: [Term]) -> Parse? {
   // The terms are one whole count, and then the start of an uncounted phrase.
-  claim every count: Count?, draft: Draft {
-    (result == :whole(count, draft))
-      == (count is not none and any length in 0..=terms.size {
-        count_of(terms[..length]) == count and Draft {}.with_terms(terms[length..]) == draft
+  claim every lead: Lead?, draft: Draft {
+    (result == :whole(lead, draft))
+      == (lead is not none and any length in 0..=terms.size {
+        lead_of(terms[..length]) == lead and Draft {}.with_terms(terms[length..]) == draft
       })
   }
 
   for length in 1..=min(terms.size, longest_count) {
-    count = count_of(terms[..length]) else continue
-    return :whole(count, try Draft {}.with_terms(terms[length..]))
+    lead = lead_of(terms[..length]) else continue
+    return :whole(lead, try Draft {}.with_terms(terms[length..]))
   }
 
   if terms.size >= longest_count or terms.any(term => term is :feast(_)) { return none }
@@ -240,14 +251,34 @@ fn open_with(terms: [Term]) -> Parse? {
 
 // Whether the words have this reading, by the rules in NOTES.md.
 spec fn Parse.means(self, reading: Reading) -> Bool {
-  self is :whole(count, draft) and reading.count == count and draft.names(reading.occasion)
+  :whole(lead, draft) = self else return false
+  Reading { count, occasion } = reading
+  is_day_of_feast = count is none
+    and lead?.feria is some(number)
+    and occasion.part == :day(number)
+    and draft.feast == occasion.feast
+    and draft.number is none
+    and draft.unit != :sunday
+    and not draft.is_after
+  is_day_of_feast or (count == lead?.count and draft.names(occasion))
 }
 
 fn Parse.readings(self) -> List<Reading> {
   claim every reading: Reading { result.has(reading) == @means(reading) }
 
-  :whole(count, draft) = self else return []
-  draft.occasions().map(occasion => Reading { count, occasion })
+  :whole(lead, draft) = self else return []
+  counted = draft.occasions().map(occasion => Reading { count: lead?.count, occasion })
+  number = lead?.feria else return counted
+  occasion = draft.day_of_feast(number) else return counted
+  counted + [Reading { occasion }]
+}
+
+// "Fer. 2 p. Nativ." is also the 2nd day of Christmas. Returns none unless the draft is just a
+// feast, and one that lasts that long.
+fn Draft.day_of_feast(self, number: Number) -> Occasion? {
+  feast = try @feast
+  if @number is not none or @unit == :sunday or @is_after { return none }
+  if feast.has(:day(number)) { Occasion { feast, part: :day(number) } } else { none }
 }
 
 // Returns whether a phrase that has these terms in a row could name a day. It has to be an
@@ -258,7 +289,7 @@ pub fn can_name_a_day(terms: [Term], all: [Feast]) -> Bool {
   }
 
   // These supply whatever the count lacks.
-  heads: List<List<Term>> = [[], [:weekday(1)]]
+  heads: List<List<Term>> = [[], [:weekday(1)], [:feria], [:number(:nth(2))]]
   tails: List<List<Term>> = [[], [:before]]
   heads.any(head => tails.any(tail => can_be_finished(open_with(copy head + terms + tail), all)))
 }
@@ -266,10 +297,10 @@ pub fn can_name_a_day(terms: [Term], all: [Feast]) -> Bool {
 // Adding a unit and a feast is enough to find out, since a number or an "after" never mends a
 // phrase that has both.
 fn can_be_finished(parse: Parse?, all: [Feast]) -> Bool {
-  some(:whole(count, draft)) = parse else return false
+  some(:whole(lead, draft)) = parse else return false
   all.any(feast => Unit.all.any(unit => {
     whole = Draft { ..draft, unit: draft.unit else unit, feast: draft.feast else feast }
-    not Parse.whole(count, whole).readings().is_empty()
+    not Parse.whole(lead, whole).readings().is_empty()
   }))
 }
 

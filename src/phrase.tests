@@ -64,7 +64,7 @@ test "known words that name no day are refused" {
     "Dom. p. 3 Trin.",
     "post Trin.",
     "Fer. 5 Pasch.",
-    "Fer. 2 p. Nativ.",
+    "Die 2 p. Nativ.",
     "Dom. 2 p. Mich.",
   )
   expect readings(text) fails :unreadable
@@ -190,7 +190,15 @@ test "each form of phrase is read as it should be, with each kind of feast" {
     ("-      -      s2     s2     s2     s2     s2   ", "Dom. 2"),
     ("-      -      -      -      -      -      -    ", "post"),
     ("-      -      -      -      -      -      -    ", "Fer. post"),
-    ("-      -      -      -      -      -      -    ", "Fer. 2 post"),
+    ("-      -      -      -      -      -      -    ", "Die 2 post"),
+    ("-      -      -      -      -      -      -    ", "Fer. 1 post"),
+    ("*d1    *d1    *d1    *d1    *d1+d2 *d1+d2 *d1  ", "Fer. 2 post"),
+    ("*d1    *d1    *d1    *d1    *d1+d4 *d1+d4 *d1  ", "4 Fer. post Die"),
+    ("*d1    *d1    *d1    *d1    *d1    *d1    *d1  ", "Fer. 5 post"),
+    ("*d1    *d1    *d1    *d1    *d1    *d1    *d1  ", "Fer. 2 ante"),
+    ("*on    *d1    *on    *d1    *on    *d1    *d1  ", "Fer. 2 post Dom."),
+    ("-      -      *s5    *s5    *s5    *s5    *s5  ", "Fer. 2 post 5"),
+    ("-      -      -      -      -      -      -    ", "Lunae post Fer. 2 post"),
     ("next   next   s1     s1     s1     s1     s2   ", "Dom. post"),
     ("-      -      s2     s2     s2     s2     s2+s3", "2 post"),
     ("-      -      s1     s1     s1     s1     s1+s2", "Dom. 1 post"),

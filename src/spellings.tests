@@ -210,3 +210,18 @@ test "each weekday is known in English, Swedish and Latin, with any after or bef
     }
   }
 }
+
+test "Feria with a number from 2 to 7, on either side, is Monday to Saturday" {
+  known = shipped.loaded().glossary
+  names = listed("Monday Tuesday Wednesday Thursday Friday Saturday")
+  feria = each("Feria", "Fer.")
+  for number in 0..=9 {
+    for weekday in ["{feria} {number}", "{number}:a {feria}"] {
+      for side in ["after", "before"] {
+        var expected = Set<Text>()
+        if names.get(number - 2) is some(name) { expected.add("{name} {side} Oculi") }
+        expect reading_set(known, "{weekday} {side} Oculi") == expected
+      }
+    }
+  }
+}

@@ -163,6 +163,7 @@ fn GlossaryRow.terms(self, known: [Feast]) -> List<Term> {
     "day" => :unit(:day)
     "after" => :after
     "before" => :before
+    "feria" => :feria
     "monday" => :weekday(1)
     "tuesday" => :weekday(2)
     "wednesday" => :weekday(3)

@@ -230,10 +230,22 @@ test "a slip in the calendar table is caught there, or by the Easters that it mo
 }
 
 test "a meaning can have a count or a part of one, but only at its start, and only one" {
-  allowed = each("monday", "before", "sunday + before", "before + Easter", "friday + after + 2")
-  expect problem_with_entry("{allowed},Foo.") == "none"
+  for meaning in [
+    "monday", "before", "sunday + before", "before + Easter", "friday + after + 2", "feria",
+    "feria + 7", "feria + after", "4 + before",
+  ] {
+    expect problem_with_entry("{meaning},Foo.") == "none"
+  }
 
-  refused = each("monday + Easter", "Easter + before", "monday + after + friday", "day + before")
-  expect problem_with_entry("{refused},Foo.")
-    == "glossary.csv: {refused}: no phrase can have that meaning"
+  for meaning in [
+    "monday + Easter",
+    "Easter + before",
+    "monday + after + friday",
+    "day + before",
+    "feria + 8",
+    "feria + last",
+  ] {
+    expect problem_with_entry("{meaning},Foo.")
+      == "glossary.csv: {meaning}: no phrase can have that meaning"
+  }
 }

@@ -5,6 +5,7 @@ day,Die; Dies; D.; Feria; Fer.; dag; dagen; day
 after,post; p.; efter; eft.; e.; after
 after,in Octava; in Oct.; infra Octavam; infra Oct.
 before,ante; före; before
+feria,Feria; Fer.
 monday,Monday; Måndag; Måndagen; Lunae; Die Lunae
 tuesday,Tuesday; Tisdag; Tisdagen; Martis; Die Martis
 wednesday,Wednesday; Onsdag; Onsdagen; Mercurii; Die Mercurii
