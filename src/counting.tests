@@ -40,6 +40,26 @@ test "a feria after a feast is also that day of it, and with no after is only th
   expect ask(1720, "Fer. 2 Pasch.") == ["1720-04-18 2nd day of Easter"]
 }
 
+test "the day before and the day after are counted, and an eve is the day before its feast" {
+  expect ask(1720, each("Julafton", "in Vigilia Nativ.")) == ["1720-12-24 Day before Christmas"]
+  expect ask(1720, "dagen efter Mich.") == ["1720-09-30 Day after Michaelmas"]
+  expect ask(1720, "Nyårsafton") == ["1720-12-31 Day before New Year"]
+  expect ask(1753, "Vigilia Matthiae") == ["did-not-occur", "absent Day before St Matthias"]
+}
+
+test "an octave is a week after a feast, and Octava is still the 8th" {
+  expect ask(1720, "in Octava Pent.")
+    == ["1720-06-12 Octave of Pentecost", "1720-07-31 8th Sunday after Pentecost"]
+  expect ask(1720, "Dom. Octava Trin.") == ["1720-08-07 8th Sunday after Trinity"]
+  expect ask(1790, "Octava Mich.")
+    == ["1790-10-06 Octave of Michaelmas", "1790-10-10 Octave of Michaelmas, kept on Sunday"]
+}
+
+test "an eve is a whole phrase" {
+  expect ask(1720, each("Julafton 2", "2 Julafton", "Julafton Dom.", "Dom. p. Julafton"))
+    == ["unreadable"]
+}
+
 test "a weekday is counted in the days that Sweden had" {
   expect ask(1712, "Fredagen efter Sexag.") == ["1712-02-30 Friday after Sexagesima"]
   expect ask(1753, "Torsdagen efter Sexag.") == ["1753-03-01 Thursday after Sexagesima"]
@@ -80,6 +100,9 @@ test "a count is one of the known ones, comes first, and comes once" {
   phrase = each(
     "Fer. 8 p. Oculi",
     "Onsdagen Oculi",
+    "Måndagen efter Julafton",
+    "Pridie Pridie Nativ.",
+    "Andra dagen efter Jul",
     "Onsdagen efter",
     "Oculi Onsdagen efter",
     "Dom. 2 ante Nativ.",

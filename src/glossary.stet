@@ -1,6 +1,6 @@
 // Splits a phrase into words, and says what the indexers' glossary allows each word to mean.
 import unicode
-import ./counts { Workday }
+import ./counts { Count, Workday }
 import ./feasts { Feast, Number }
 
 pub type Unit = sunday | day
@@ -16,6 +16,8 @@ pub type Term =
   | weekday(Workday)
   | feria
   | before
+  | count(Count)  // one that a single spelling gives
+  | eve           // the day before a feast
 
 // How a word is written on the digits before it, as the "dje" is in "3dje" and in "3:dje".
 pub type Joint = direct | colon

@@ -193,11 +193,14 @@ pub proof fn a_sunday_is_the_right_one(year: Year, draft: Draft, occasion: Occas
 }
 
 // A count, as a phrase words it. `feria` is the 2 of "Fer. 2 post".
-data Lead { count: Count, feria: Number? = none }
+data Lead { count: Count, feria: Number? = none, needs_bare_feast: Bool = false }
 
 // Returns the count that these terms spell.
 fn lead_of(terms: [Term]) -> Lead? {
   match terms {
+    [:count(count)] => Lead { count, needs_bare_feast: count is :octave }
+    // Or else "Julafton 2" would be the day before the 2nd day of Christmas.
+    [:eve] => Lead { count: :day_before, needs_bare_feast: true }
     [:weekday(weekday), :after] => Lead { count: :after(weekday) }
     [:weekday(weekday), :before] => Lead { count: :before(weekday) }
     [:unit(:sunday), :before] => Lead { count: :before(7) }
@@ -260,13 +263,18 @@ spec fn Parse.means(self, reading: Reading) -> Bool {
     and draft.number is none
     and draft.unit != :sunday
     and not draft.is_after
-  is_day_of_feast or (count == lead?.count and draft.names(occasion))
+  is_bare_feast = draft.unit is none and draft.number is none and not draft.is_after
+  is_day_of_feast
+    or (count == lead?.count
+      and draft.names(occasion)
+      and (is_bare_feast or lead?.needs_bare_feast != true))
 }
 
 fn Parse.readings(self) -> List<Reading> {
   claim every reading: Reading { result.has(reading) == @means(reading) }
 
   :whole(lead, draft) = self else return []
+  if lead?.needs_bare_feast == true and draft != Draft { feast: draft.feast } { return [] }
   counted = draft.occasions().map(occasion => Reading { count: lead?.count, occasion })
   number = lead?.feria else return counted
   occasion = draft.day_of_feast(number) else return counted
@@ -294,11 +302,12 @@ pub fn can_name_a_day(terms: [Term], all: [Feast]) -> Bool {
   heads.any(head => tails.any(tail => can_be_finished(open_with(copy head + terms + tail), all)))
 }
 
-// Adding a unit and a feast is enough to find out, since a number or an "after" never mends a
-// phrase that has both.
+// Adding a feast, and perhaps a unit, is enough to find out, since a number or an "after" never
+// mends a phrase that has both.
 fn can_be_finished(parse: Parse?, all: [Feast]) -> Bool {
   some(:whole(lead, draft)) = parse else return false
-  all.any(feast => Unit.all.any(unit => {
+  units: List<Unit?> = [none, :sunday, :day]
+  all.any(feast => units.any(unit => {
     whole = Draft { ..draft, unit: draft.unit else unit, feast: draft.feast else feast }
     not Parse.whole(lead, whole).readings().is_empty()
   }))

@@ -199,6 +199,14 @@ test "each form of phrase is read as it should be, with each kind of feast" {
     ("*on    *d1    *on    *d1    *on    *d1    *d1  ", "Fer. 2 post Dom."),
     ("-      -      *s5    *s5    *s5    *s5    *s5  ", "Fer. 2 post 5"),
     ("-      -      -      -      -      -      -    ", "Lunae post Fer. 2 post"),
+    ("*d1    *d1    *d1    *d1    *d1    *d1    *d1  ", "Pridie"),
+    ("*on    *d1    *on    *d1    *on    *d1    *d1  ", "Postridie Dom."),
+    ("*d1    *d1    *d1    *d1    *d1    *d1    *d1  ", "in Oct. Festo"),
+    ("*d1    *d1    *d1+s8 *d1+s8 *d1+s8 *d1+s8 *d1+s8", "Octava"),
+    ("-      -      s8     s8     s8     s8     s8   ", "Octava Dom."),
+    ("-      -      -      -      -      -      -    ", "Octave of Die"),
+    ("-      -      -      -      -      -      -    ", "Octave of 2"),
+    ("-      -      -      -      -      -      -    ", "infra Oct."),
     ("next   next   s1     s1     s1     s1     s2   ", "Dom. post"),
     ("-      -      s2     s2     s2     s2     s2+s3", "2 post"),
     ("-      -      s1     s1     s1     s1     s1+s2", "Dom. 1 post"),

@@ -145,7 +145,7 @@ fn spellings_of(meaning: Str) -> List<Text> {
     .flat_map(row => row.spellings.split(';').map(spelling => copy spelling.trim()))
 }
 
-test "the octave of any feast is read as post is, and only Octava is also the 8th" {
+test "the octave of any feast is read as post is, and also as the 8th or a count where it can be" {
   loaded = shipped.loaded()
   known = loaded.glossary
   octave = each("in Octava", "in Oct.", "infra Octavam", "infra Oct.")
@@ -153,6 +153,10 @@ test "the octave of any feast is read as post is, and only Octava is also the 8t
     for start in ["", "Dom.", "Fer.", "2", "Dom. 2"] {
       var expected = reading_set(known, "{start} post {feast}")
       if octave == "in Octava" { expected.add_all(reading_set(known, "{start} 8 {feast}")) }
+      if start == "" and octave.starts_with("in ") {
+        expected.add_all(reading_set(known, "Octave of {feast}"))
+      }
+
       text = "{start} {octave} {feast}"
       expect (text, reading_set(known, text)) == (text, expected)
     }
@@ -223,5 +227,25 @@ test "Feria with a number from 2 to 7, on either side, is Monday to Saturday" {
         expect reading_set(known, "{weekday} {side} Oculi") == expected
       }
     }
+  }
+}
+
+test "the day before, the day after, the octave and the eves are known by each spelling" {
+  known = shipped.loaded().glossary
+  for (name, spellings) in [
+    ("Day before Oculi", "Vigilia Oculi; Vig. Oculi; Pridie Oculi; dagen före Oculi"),
+    ("Day after Oculi", "Postridie Oculi; dagen efter Oculi"),
+    ("Octave of Oculi", "Octava Oculi; in Octava Oculi; in Oct. Oculi"),
+    ("Octave of Easter", "Octava Påskdagen; in Octava Påskdagen; in Oct. Påskdagen"),
+    ("Octave of Pentecost", "Octava Pingstdagen; in Oct. Pingstdagen; Octave of Pingstdagen"),
+    ("Octave of Christmas", "Octava Juldagen; in Oct. Juldagen; Octave of Juldagen"),
+    ("Day before Christmas", "Julafton"),
+    ("Day before New Year", "Nyårsafton"),
+    ("Day before Easter", "Påskafton"),
+    ("Day before Pentecost", "Pingstafton"),
+    ("Day before St John the Baptist", "Midsommarafton"),
+  ] {
+    expect readings(known, name) == name
+    for spelling in spellings.split(';') { expect readings(known, spelling) == name }
   }
 }

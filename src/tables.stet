@@ -163,6 +163,10 @@ fn GlossaryRow.terms(self, known: [Feast]) -> List<Term> {
     "day" => :unit(:day)
     "after" => :after
     "before" => :before
+    "day before" => :count(:day_before)
+    "day after" => :count(:day_after)
+    "octave" => :count(:octave)
+    "eve" => :eve
     "feria" => :feria
     "monday" => :weekday(1)
     "tuesday" => :weekday(2)

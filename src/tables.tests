@@ -231,8 +231,18 @@ test "a slip in the calendar table is caught there, or by the Easters that it mo
 
 test "a meaning can have a count or a part of one, but only at its start, and only one" {
   for meaning in [
-    "monday", "before", "sunday + before", "before + Easter", "friday + after + 2", "feria",
-    "feria + 7", "feria + after", "4 + before",
+    "monday",
+    "before",
+    "sunday + before",
+    "before + Easter",
+    "friday + after + 2",
+    "feria",
+    "feria + 7",
+    "feria + after",
+    "4 + before",
+    "day before + sunday",
+    "octave",
+    "eve + Easter",
   ] {
     expect problem_with_entry("{meaning},Foo.") == "none"
   }
@@ -244,6 +254,9 @@ test "a meaning can have a count or a part of one, but only at its start, and on
     "day + before",
     "feria + 8",
     "feria + last",
+    "octave + sunday",
+    "eve + 2",
+    "day after + octave",
   ] {
     expect problem_with_entry("{meaning},Foo.")
       == "glossary.csv: {meaning}: no phrase can have that meaning"

@@ -12,6 +12,9 @@ wednesday,Wednesday; Onsdag; Onsdagen; Mercurii; Die Mercurii
 thursday,Thursday; Torsdag; Torsdagen; Jovis; Die Jovis
 friday,Friday; Fredag; Fredagen; Veneris; Die Veneris
 saturday,Saturday; Lördag; Lördagen; Saturni; Die Saturni; Sabbato
+day before,Vigilia; Vig.; Pridie; dagen före; day before
+day after,Postridie; dagen efter; day after
+octave,Octava; in Octava; in Oct.; Octave of
 filler,Festum; Festo; Fest.; in; Sancti; Sanctae; S.; St; S:t; SS.; Apostoli; Apost.; Christi; Chr.; Domini; på; of
 ending,a; e; sta; dra; dje; die; de; te; nde; ma; da; tia; ta; va; na; st; nd; rd; th
 1,prima; första
@@ -48,6 +51,7 @@ last,ultima; ult.; sista; last
 4 + day,fjärdedag
 New Year,New Year; Circumcisionis; Circumcis.; Circumc.; Circ.; Novi Anni; Nov. Anni; Nov. Ann.; Nyår; Nyårsdagen
 New Year,Circumcisionis Dom.; Circumcis. Dom.; Circumc. Dom.; Circ. Dom.; Novi Anni Dom.; Nov. Anni Dom.; Nov. Ann. Dom.
+eve + New Year,Nyårsafton
 Epiphany,Epiphany; Epiphaniae; Epiphanias; Epiphan.; Epiph.; Ep.; Trium Regum; Trettondedagen; Trettondagen; Trett.; Tr.
 Epiphany,Epiphaniae Dom.; Epiphanias Dom.; Epiphan. Dom.; Epiph. Dom.; Ep. Dom.; Trium Regum Dom.
 Conversion of St Paul,Conversion of St Paul; Conversionis Pauli; Conv. Pauli; Pauli; Pålsmässa
@@ -70,6 +74,8 @@ Easter,Easter; Pascha; Paschae; Paschatos; Pasch.; Pasc.; P.; Resurrectionis; Re
 Easter,Resurrectionis Dom.; Resurr. Dom.
 Easter + day,Påskdagen
 after + Easter,efter Påskdagen; e. Påskdagen
+octave + Easter,Octava Påskdagen; in Oct. Påskdagen; Octave of Påskdagen
+eve + Easter,Påskafton
 Quasimodogeniti,Quasimodogeniti; Quasimodo geniti; Quasimodo; Quasim.; Quas.; Qua.; Qu.; in Albis
 Misericordia,Misericordia; Misericordias; Misericord.; Miseric.; Miser.
 Misericordia,Misericordia Dom.; Misericordias Dom.; Misericord. Dom.; Miseric. Dom.; Miser. Dom.
@@ -82,9 +88,12 @@ Exaudi,Exaudi; Exaud.
 Pentecost,Pentecost; Pentecostes; Pentecosten; Pentec.; Pent.; P.; Pingst
 Pentecost + day,Pingstdagen
 after + Pentecost,efter Pingstdagen; e. Pingstdagen
+octave + Pentecost,Octava Pingstdagen; in Oct. Pingstdagen; Octave of Pingstdagen
+eve + Pentecost,Pingstafton
 Trinity,Trinity; Trinitatis; Trinitat.; Trinit.; Trin.; Tr.; Trefaldighetssöndagen; Trefaldighet; Trefald.; Tref.
 St Philip and St James,St Philip and St James; Philippi et Jacobi; Phil. et Jac.; Phil. Jac.
 St John the Baptist,St John the Baptist; Johannis Baptistae; Johannis Bapt.; Joh. Bapt.; Johannis; Joh.; Midsommardagen; Midsommar
+eve + St John the Baptist,Midsommarafton
 St Peter and St Paul,St Peter and St Paul; Petri et Pauli; Petr. et Paul.; Petri; Pauli; Persmässa
 Visitation,Visitation; Visitationis; Visit.; Visit. Mariae; Visit. Mar.; Mariae; Mar.; Marie Besökelsedag
 St James,St James; Jacobi; Jac.
@@ -103,6 +112,8 @@ Christmas,Christmas; Nativitatis; Nativitatem; Nativit.; Nativ.; Nat.; Jul
 Christmas,Nativitatis Dom.; Nativitatem Dom.; Nativit. Dom.; Nativ. Dom.; Nat. Dom.
 Christmas + day,Juldagen
 after + Christmas,efter Juldagen; e. Juldagen
+octave + Christmas,Octava Juldagen; in Oct. Juldagen; Octave of Juldagen
+eve + Christmas,Julafton
 St Stephen,St Stephen; Stephani; Steph.
 St John the Evangelist,St John the Evangelist; Johannis Evangelistae; Johannis Evang.; Joh. Evang.; Joh. Ev.; Johannis; Joh.
 Holy Innocents,Holy Innocents; Innocentium; Innoc.; Menlösa barns dag
