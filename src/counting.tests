@@ -117,3 +117,25 @@ test "Sunday with after isn't a count, and D. with a number isn't a weekday" {
   expect ask(1720, "D. p. Mich.") == ["1720-10-02 Sunday after Michaelmas"]
   expect ask(1720, "{each("Die", "dag")} 4 p. Oculi") == ["unreadable"]
 }
+
+fn names(date: Str) -> List<Text> {
+  reply = protocol.reply_to(shipped.loaded(), "7 swedish {date}") else panic("there was no reply")
+  reply.lines().filter_map(line => copy try line.strip_prefix("name\t"))
+}
+
+test "a weekday is named after each name of the Sunday before it, following its own" {
+  expect names("1720-07-06")
+    == ["Wednesday after 4th Sunday after Pentecost", "Wednesday after 3rd Sunday after Trinity"]
+  expect names("1720-01-01") == [
+    "New Year",
+    "Friday after 3rd day of Christmas",
+    "Friday after 1st Sunday after Christmas",
+    "Friday after St John the Evangelist",
+  ]
+  expect names("1720-07-03") == ["4th Sunday after Pentecost", "3rd Sunday after Trinity"]
+}
+
+test "the reverse lookup doesn't count from a year with no Easter, or into one" {
+  expect names("1600-01-01") == ["New Year"]
+  expect names("1901-01-01").is_empty()
+}

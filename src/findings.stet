@@ -1,8 +1,8 @@
-// Finds what a phrase's readings come to in the year that's asked about.
+// Finds what a phrase's readings come to in the year that's asked about, and the readings of a day.
 import time { DayNumber }
 import ./almanac { Absence, Almanac, Outcome, Year }
-import ./counts { Count, Reading }
-import ./feasts { Occasion }
+import ./counts { Count, Reading, weekday_of }
+import ./feasts { Feast, Occasion }
 
 // One line of an answer: a reading as it's named there, and one of its days or why it has none.
 pub data Finding { reading: Reading, outcome: Outcome }
@@ -129,4 +129,49 @@ pub fn find_all(years: Almanac, asked: Year, readings: [Reading]) -> List<Findin
   var all = Set<Finding>()
   for reading in readings { all.extend(findings_of(years, asked, reading)) }
   all.keys()
+}
+
+// Whether the reverse lookup names this day, of this year, after the occasion.
+spec fn is_named(year: Year, all: [Feast], day: Int, occasion: Occasion) -> Bool {
+  all.has(occasion.feast)
+    and occasion.part is :day(_) | :sunday(_) | :kept_on_sunday
+    and year.find(occasion) is :on(found)
+    and found == day
+}
+
+// Whether the reverse lookup gives the day this name: its own, or one from the Sunday before it.
+pub spec fn is_name_of(
+  years: Almanac,
+  year: Year,
+  all: [Feast],
+  day: DayNumber,
+  reading: Reading,
+) -> Bool {
+  count = reading.count else return is_named(year, all, day, reading.occasion)
+  weekday = weekday_of(day)
+  weekday != 7
+    and count == :after(weekday)
+    and (is_named(year, all, day - weekday, reading.occasion)
+      or (year_of(years, year.number - 1) is some(before)
+        and is_named(before, all, day - weekday, reading.occasion)))
+}
+
+// The reverse lookup: the day's own names, and then those that count from the Sunday before it.
+pub fn names_of(years: Almanac, year: Year, all: [Feast], day: DayNumber) -> List<Reading> {
+  claim every reading: Reading {
+    result.has(reading) == is_name_of(years, year, all, day, reading)
+  }
+
+  own = year.occasions_on(day, all).map(occasion => Reading { occasion })
+  weekday = weekday_of(day)
+  if weekday == 7 { return own }
+  own + sunday_names(years, year, all, day - weekday)
+    .map(occasion => Reading { count: :after(weekday), occasion })
+}
+
+// The Sunday can be in the year before.
+fn sunday_names(years: Almanac, year: Year, all: [Feast], sunday: Int) -> List<Occasion> {
+  if year.own_day(sunday) is some(day) { return year.occasions_on(day, all) }
+  before = year_of(years, year.number - 1) else return []
+  before.occasions_on(before.own_day(sunday) else return [], all)
 }

@@ -190,20 +190,33 @@ const weekdays: [Str; 7] = [
   "Monday", "Tuesday", "Wednesday", "Thursday", "Friday", "Saturday", "Sunday",
 ]
 
+fn names_on(names: Map<Text, DayNumber>, day: Int) -> List<Text> {
+  names.filter_map((name, on) => if on == day { copy name } else { none })
+}
+
 // These are the years of the three calendar changes, of the earliest and the latest Easter, of the
 // first moved feasts, and of a Michaelmas that was a Sunday anyway.
 test "each day's reply has its dates, its weekday and just its names" {
   loaded = shipped.loaded()
   sweden = loaded.almanac.calendar
   year = each(1700, 1712, 1753, 1742, 1886, 1771, 1772, 1776)
-  names = church_year(sweden, year)
+  (names, names_before) = (church_year(sweden, year), church_year(sweden, year - 1))
   for day in days_of(sweden, year) {
     date = sweden.date_of(day) else panic("{year} is in the calendar")
     reply = protocol.reply_to(loaded, "7 swedish {date}") else panic("there was no reply")
     day_name = weekdays[(day - swedish_easter(year) - 1).floor_mod(7)]
     expect reply.lines()[..2]
       == ["7 ok", "date\t{date}\t{day_name}\t{time.Date.from_day_number(day)}"]
+
+    var expected = names_on(names, day)
+    sunday = day - weekday(day)
+    if day_name != "Sunday" {
+      for name in names_on(names, sunday) + names_on(names_before, sunday) {
+        expected.push("{day_name} after {name}")
+      }
+    }
+
     expect reply.lines()[2..].map(line => copy line).sorted()
-      == names.filter_map((name, on) => if on == day { "name\t{name}" } else { none }).sorted()
+      == expected.map(name => "name\t{name}").sorted()
   }
 }

@@ -1,6 +1,6 @@
 // These tests run the real main on a simulated network and clock.
 import server/scenarios { checkpoint, run_command, send_sigterm, udp_connect_to, wait, write_bytes }
-import ./shipped
+import ./shipped { leap_day_reply }
 import ./tables { Sources }
 
 with scenarios
@@ -30,8 +30,6 @@ fn send(form: Str, request: Str) -> Text {
   write_bytes(form, request, 1s).bytes().utf8_lossy()
 }
 
-const leap_day_reply = "ok\ndate\t1712-02-30\tFriday\t1712-03-11\n"
-
 test "a request is answered, even after datagrams that aren't" {
   with_server(() => {
     expect send("form", "hello") == ""
@@ -47,7 +45,8 @@ test "forms that ask at once each get their own answer" {
       () => tasks.map_index(3, i => send("form-{i}", "{i} swedish 1800-04-0{i + 1}")),
     )
     for i, weekday in ["Tuesday", "Wednesday", "Thursday"] {
-      expect replies[i] == "{i} ok\ndate\t1800-04-0{i + 1}\t{weekday}\t1800-04-0{i + 1}\n"
+      names = "name\t{weekday} after 5th Sunday of Quadragesima\nname\t{weekday} after Judica\n"
+      expect replies[i] == "{i} ok\ndate\t1800-04-0{i + 1}\t{weekday}\t1800-04-0{i + 1}\n{names}"
     }
   })
 }

@@ -3,7 +3,7 @@ import time
 import ./almanac { Absence }
 import ./counts { Reading, weekdays }
 import ./feasts { Occasion }
-import ./findings { Finding, gives }
+import ./findings { Finding, gives, is_name_of }
 import ./glossary
 import ./phrase { is_reading }
 import ./tables { Tables }
@@ -274,30 +274,28 @@ fn describe_day(tables: Tables, date: Date, modern: time.Date) -> List<Text> {
   claim result.first() == date_line(date, modern)
   claim if tables.almanac.year(date.year) is some(year) {
     every line: Text {
-      result[1..].has(line) == any occasion: Occasion {
-        tables.feasts.has(occasion.feast)
-          and occasion.part is :day(_) | :sunday(_) | :kept_on_sunday
-          and year.find(occasion) == :on(modern.day_number())
-          and line == name_line(occasion)
+      result[1..].has(line) == any reading: Reading {
+        is_name_of(tables.almanac, year, tables.feasts, modern.day_number(), reading)
+          and line == name_line(reading)
       }
     }
   }
 
   var lines: List<Text> = [date_line(date, modern)]
   year = tables.almanac.year(date.year) else return lines + ["unknown\t{no_easter(date.year)}"]
-  occasions = year.occasions_on(modern.day_number(), tables.feasts)
-  for at, occasion in occasions {
+  names = findings.names_of(tables.almanac, year, tables.feasts, modern.day_number())
+  for at, reading in names {
     invariant every line: Text {
-      lines[1..].has(line) == any i in 0..at { line == name_line(occasions[i]) }
+      lines[1..].has(line) == any i in 0..at { line == name_line(names[i]) }
     }
 
-    lines.push(name_line(occasion))
+    lines.push(name_line(reading))
   }
 
   lines
 }
 
-fn name_line(occasion: Occasion) -> Text { "name\t{occasion.name()}" }
+fn name_line(reading: Reading) -> Text { "name\t{reading.name()}" }
 
 fn no_easter(year: Int) -> Text { "the Easter table doesn't have {year}" }
 

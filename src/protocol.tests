@@ -1,4 +1,4 @@
-import ./shipped
+import ./shipped { leap_day_reply }
 import ./tables { Sources }
 
 // Returns the reply to a request, without its tag.
@@ -252,6 +252,15 @@ test "each name that a day is given leads back to that day" {
     reply = reply_to(loaded, "7 modern {day}") else panic("there was no reply")
     [_, day_line, ..] = reply.lines()[..] else panic("there's no date")
     for name in reply.lines().filter_map(line => line.strip_prefix("name\t")) {
+      // A count can also lead to a day at the other end of the year, which is left out here.
+      if weekdays[..6].any(weekday => name.starts_with("{weekday} after ")) {
+        other_end = if day_line.starts_with("date\t{year}-01-") { "12" } else { "01" }
+        answer = reply_to(loaded, "7 feast {year} {name}") else panic("there was no reply")
+        expect answer.lines().filter(line => not line.starts_with("date\t{year}-{other_end}-"))
+          == ["7 ok", "{day_line}\t{name}"]
+        continue
+      }
+
       // A moved feast's own name leads to its Sunday as well.
       is_moved = year >= 1772 and name is "Candlemas" | "Visitation" | "Michaelmas" | "All Saints"
       more = if is_moved and kept_line(unmoved, year, name) is some(line) { "{line}\n" } else { "" }
@@ -272,8 +281,13 @@ test "whatever follows a command, the reply has its tag" (
 }
 
 test "a Swedish date is given its weekday and its modern date" {
-  expect ask("swedish 1712-02-30") == "ok\ndate\t1712-02-30\tFriday\t1712-03-11\n"
-  expect ask(" swedish\t1718-11-29 \r\n") == "ok\ndate\t1718-11-29\tSaturday\t1718-12-10\n"
+  expect ask("swedish 1712-02-30") == leap_day_reply
+  expect ask(" swedish\t1718-11-29 \r\n").lines() == [
+    "ok",
+    "date\t1718-11-29\tSaturday\t1718-12-10",
+    "name\tSaturday after 25th Sunday after Pentecost",
+    "name\tSaturday after 24th Sunday after Trinity",
+  ]
 }
 
 test "a date that can't be converted is refused, with the reason" {
@@ -285,15 +299,21 @@ test "a date that can't be converted is refused, with the reason" {
 }
 
 test "a modern date is given its Swedish date" {
-  expect ask("modern 1712-03-11") == "ok\ndate\t1712-02-30\tFriday\t1712-03-11\n"
-  expect ask("modern 1753-02-28") == "ok\ndate\t1753-02-17\tWednesday\t1753-02-28\n"
+  expect ask("modern 1712-03-11") == leap_day_reply
+  expect ask("modern 1753-02-28")
+    == "ok\ndate\t1753-02-17\tWednesday\t1753-02-28\nname\tWednesday after Sexagesima\n"
   expect ask("modern 1712-02-30") == "refused no-such-date\nthe modern calendar has no 1712-02-30\n"
   expect ask("modern {each("1500-01-09", "2100-01-01")}").starts_with("refused outside-tables\n")
 }
 
 test "a day is given the names of its feasts" {
-  expect ask("swedish 1720-12-26")
-    == "ok\ndate\t1720-12-26\tMonday\t1721-01-06\nname\t2nd day of Christmas\nname\tSt Stephen\n"
+  expect ask("swedish 1720-12-26").lines() == [
+    "ok",
+    "date\t1720-12-26\tMonday\t1721-01-06",
+    "name\t2nd day of Christmas",
+    "name\tSt Stephen",
+    "name\tMonday after Christmas",
+  ]
   expect ask("modern 1721-01-06") == ask("swedish 1720-12-26")
 }
 
@@ -308,7 +328,11 @@ test "a moved feast's Sunday is given its name, and its own date keeps its own" 
     "name\t18th Sunday after Trinity",
     "name\tMichaelmas, kept on Sunday",
   ]
-  expect ask("swedish 1790-09-29").lines()[2..] == ["name\tMichaelmas"]
+  expect ask("swedish 1790-09-29").lines()[2..] == [
+    "name\tMichaelmas",
+    "name\tWednesday after 18th Sunday after Pentecost",
+    "name\tWednesday after 17th Sunday after Trinity",
+  ]
 }
 
 test "a day in a year with no Easter is converted, and its names are said to be unknown" {
@@ -326,8 +350,7 @@ test "a tag of any size up to 64, and of any visible character, gets its reply" 
   for size in 1..=64 {
     for byte in 33..=126 {
       tag = "{Char(u8(byte))}".repeat(size)
-      expect reply_to(loaded, "{tag} swedish 1712-02-30")
-        == "{tag} ok\ndate\t1712-02-30\tFriday\t1712-03-11\n"
+      expect reply_to(loaded, "{tag} swedish 1712-02-30") == "{tag} {leap_day_reply}"
     }
   }
 }

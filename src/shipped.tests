@@ -9,6 +9,15 @@ const easter_csv: Str = embed "../tables/easter.csv"
 const feasts_csv: Str = embed "../tables/feasts.csv"
 const glossary_csv: Str = embed "../tables/glossary.csv"
 
+// The reply for 30 February 1712, after its tag.
+pub const leap_day_reply = """
+  ok
+  date\t1712-02-30\tFriday\t1712-03-11
+  name\tFriday after St Matthias
+  name\tFriday after Sexagesima
+
+  """
+
 pub fn sources() -> Sources {
   Sources { calendar: calendar_csv, easter: easter_csv, feasts: feasts_csv, glossary: glossary_csv }
 }

@@ -24,7 +24,8 @@ fn check(port: net.Port, request: Str, expected: Str) {
 }
 
 fn check_largest_requests(port: net.Port) {
-  leap_day = "1 ok\ndate\t1712-02-30\tFriday\t1712-03-11\n"
+  names = "name\tFriday after St Matthias\nname\tFriday after Sexagesima\n"
+  leap_day = "1 ok\ndate\t1712-02-30\tFriday\t1712-03-11\n{names}"
   check(port, "1 swedish 1712-02-30".pad_end(1024), leap_day)
   check(port, "1 modern 1712-03-11".pad_end(1024), leap_day)
 
