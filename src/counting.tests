@@ -1,21 +1,13 @@
 // Checks counted phrases, from the request to the reply.
 import ./protocol
 import ./shipped
-import ./tables { Tables }
+import ./tables { Sources, Tables }
 
-// Returns a refusal's code, and then each line as its Swedish date or "absent", and its name.
-fn lines_from(loaded: Tables, request: Str) -> List<Text> {
-  reply = protocol.reply_to(loaded, "7 {request}") else panic("there was no reply")
-  reply.lines().filter_map(line => match line.split('\t').list() {
-    ["date", date, _, _, name] => "{date} {name}"
-    ["absent", name, _] => "absent {name}"
-    else => copy try line.strip_prefix("7 refused ")
-  })
+fn ask_with(loaded: Tables, year: Int, phrase: Str) -> List<Text> {
+  shipped.brief(protocol.reply_to(loaded, "7 feast {year} {phrase}") else panic("no reply"))
 }
 
-fn ask(year: Int, phrase: Str) -> List<Text> {
-  lines_from(shipped.loaded(), "feast {year} {phrase}")
-}
+fn ask(year: Int, phrase: Str) -> List<Text> { ask_with(shipped.loaded(), year, phrase) }
 
 test "a weekday is counted from a feast or a Sunday" {
   expect protocol.reply_to(shipped.loaded(), "7 feast 1720 Die Mercurii p. Oculi")
@@ -138,4 +130,45 @@ test "a weekday is named after each name of the Sunday before it, following its 
 test "the reverse lookup doesn't count from a year with no Easter, or into one" {
   expect names("1600-01-01") == ["New Year"]
   expect names("1901-01-01").is_empty()
+}
+
+// The shipped tables, without the glossary's rows for counts and last Sundays.
+fn without_counts() -> Tables {
+  left_out = "before feria monday tuesday wednesday thursday friday saturday octave eve last"
+  rows = shipped.sources().glossary.lines().filter(row => {
+    not row.starts_with("day after,")
+      and not row.cut(',').0.words().any(word => left_out.words().has(word))
+  })
+
+  tables.parse(Sources { ..shipped.sources(), glossary: rows.join("\n") }) catch e { panic("{e}") }
+}
+
+test "a glossary with no rows for counts loads, and reads none" {
+  loaded = without_counts()
+  for phrase in ["Fer. 2 p. Nativ.", "dagen efter Mich.", "in Oct. Pent."] {
+    expect ask_with(loaded, 1720, phrase) == ["unreadable"]
+  }
+
+  expect ask_with(loaded, 1720, "in Octava Pent.") == ["1720-07-31 8th Sunday after Pentecost"]
+  expect ask_with(loaded, 1720, "Onsdagen efter Oculi") == ["unknown-word"]
+}
+
+// These are the words that counts share with uncounted phrases.
+test "the rows for counts cost no phrase a line" {
+  (before, now) = (without_counts(), shipped.loaded())
+  words = ["", "Fer.", "D.", "Dom.", "dagen", "2", "Octava", "in Oct.", "p.", "efter"]
+  feast = each("Nativ.", "Påskdagen", "Mar.", "Tr. 3")
+  var phrases: List<Text> = [copy feast]
+  for _ in 1..=3 {
+    phrases = phrases.flat_map(rest => words.map(word => "{word} {rest}"))
+  }
+
+  for phrase in phrases {
+    lines = ask_with(now, 1790, phrase)
+    for line in ask_with(before, 1790, phrase) {
+      if line is not "unreadable" | "did-not-occur" {
+        expect (phrase, lines.has(line)) == (phrase, true)
+      }
+    }
+  }
 }

@@ -220,3 +220,62 @@ test "each day's reply has its dates, its weekday and just its names" {
       == expected.map(name => "name\t{name}").sorted()
   }
 }
+
+// Returns each count that leads from `start` to `day`, as a name begins with it.
+fn counts_between(start: DayNumber, day: DayNumber) -> List<Text> {
+  var counts = List<Text>()
+  name = weekdays[weekday(day) - 1]
+  if day - start is 1..=7 and name != "Sunday" { counts.push("{name} after") }
+  if start - day is 1..=7 { counts.push("{name} before") }
+  if day == start - 1 { counts.push("Day before") }
+  if day == start + 1 { counts.push("Day after") }
+  if day == start + 7 { counts.push("Octave of") }
+  counts
+}
+
+// Returns the dates of every counted name in the year. It goes through the days of the year, and
+// looks for starting days near each, which is the opposite of how the server finds them.
+fn counted_year(sweden: Calendar, year: time.Year) -> Map<Text, List<Text>> {
+  starts = [year - 1, year, year + 1]
+    .filter(near => 1600 <= near <= 1900)
+    .flat_map(near => church_year(sweden, near).entry_list())
+  var dates = Map<Text, List<Text>>()
+  for day in days_of(sweden, year) {
+    date = sweden.date_of(day) else panic("{year} is in the calendar")
+    for start in starts {
+      if (start.value - day).abs() > 7 { continue }
+      for count in counts_between(start.value, day) {
+        dates.get_or_insert("{count} {start.key}", []).push("{date}")
+      }
+    }
+  }
+
+  dates
+}
+
+// These are the ends of the Easter table, the calendar changes, the earliest Easter, the first
+// moved feasts, and a Christmas on each day of the week.
+test "each count from each day that has a name is given just the days that it leads to" {
+  loaded = shipped.loaded()
+  year = each(1600, 1700, 1712, 1720, 1721, 1722, 1742, 1753, 1771, 1772, 1773, 1776, 1900)
+  dates = counted_year(loaded.almanac.calendar, year)
+  counts = weekdays[..6].map(name => "{name} after")
+    + weekdays.map(name => "{name} before")
+    + ["Day before", "Day after", "Octave of"]
+  for occasion in all_occasions(loaded.feasts) {
+    // A moved feast's Sunday is checked along with the feast, whose name gives both.
+    if occasion.part is :kept_on_sunday { continue }
+    for count in counts {
+      if count == "Octave of" and occasion.part != :day(1) { continue }
+      name = "{count} {occasion.name()}"
+      var expected = List<Text>()
+      for each_name in ["{name}", "{name}, kept on Sunday"] {
+        for date in dates.get(each_name) else [] { expected.push("{date} {each_name}") }
+      }
+
+      if not dates.has(name) { expected.push("absent {name}") }
+      reply = protocol.reply_to(loaded, "7 feast {year} {name}") else panic("there was no reply")
+      expect shipped.brief(reply).filter(line => line != "did-not-occur") == expected.sorted()
+    }
+  }
+}
