@@ -227,6 +227,7 @@ fn Parse.starts() -> List<Parse> { [:opening([]), :whole(none, Draft {})] }
 
 // Returns none if the terms make no sense here.
 fn Parse.with_terms(self, terms: [Term]) -> Parse? {
+  if terms.is_empty() { return self }
   match self {
     :opening(earlier) => open_with(earlier + terms)
     :whole(lead, draft) => :whole(lead, try draft.with_terms(terms))
@@ -361,6 +362,11 @@ fn next_parses(by_length: [Set<Parse>], senses: [Sense]) -> Set<Parse> {
     result.has(parse) == any sense in senses { follows(by_length, sense, parse) }
   }
 
+  // Most words have one sense, and then there's nothing to merge.
+  if senses is [only] {
+    return continued(by_length[by_length.size - only.length], only.terms)
+  }
+
   var parses = Set<Parse>()
   for at, sense in senses {
     invariant every parse: Parse {
@@ -377,6 +383,8 @@ fn continued(parses: Set<Parse>, terms: [Term]) -> Set<Parse> {
   claim every parse: Parse {
     result.has(parse) == any earlier in parses { earlier.with_terms(terms) == parse }
   }
+
+  if terms.is_empty() { return parses }  // A filler changes nothing.
 
   var longer = Set<Parse>()
   for earlier in parses {
