@@ -1,6 +1,6 @@
 // Finds the day of a feast in a given year, and the feasts of a given day.
 import time { DayNumber }
-import ./calendar { Calendar }
+import ./calendar { Calendar, a_year_is_short }
 import ./feasts { Feast, MonthDay, Number, Occasion, Part, Rule, Series }
 import ./written { Date }
 
@@ -375,6 +375,11 @@ pub fn Year.numbered(self, occasion: Occasion) -> Occasion {
   (start, end) =
     @season(feast_day, occasion.feast.sundays else panic("an Occasion's Sunday is in a series"))
   count = count_sundays(start, end)
+  prove count <= 54 by {
+    if @calendar.date_of(feast_day) is some(date) { a_year_is_short(@calendar, feast_day, date) }
+    sundays_by_weeks(start, end)
+  }
+
   if count == 0 { occasion } else { Occasion { ..occasion, part: :sunday(count) } }
 }
 
@@ -432,6 +437,7 @@ pub spec fn Year.can_mean(self, named: Occasion, meant: Occasion) -> Bool {
 // Gives a moved feast its Sunday: beside the feast itself, or in place of the feast "on a Sunday".
 pub fn Year.as_kept(self, named: Occasion) -> List<Occasion> {
   claim every meant: Occasion { result.has(meant) == @can_mean(named, meant) }
+  claim result.size > 0
 
   // The harms: moving a feast loses a date, or adds a line that has none.
   claim if @find(named) is :on(_) { result.has(named) }

@@ -227,6 +227,18 @@ pub proof fn keeps_order(calendar: Calendar, earlier: Date, later: Date) {
   }
 }
 
+// No month has more than 31 days, so that's as long as the rest of a year can be.
+pub proof fn a_year_is_short(calendar: Calendar, day: DayNumber, date: Date) {
+  require calendar.date_of(day) == date
+  decreases last_day_number - day
+  claim calendar.day_after(Date { year: date.year, month: 12, day: 31 }) - day
+    <= 31 * (13 - date.month) - date.day + 1
+
+  if DayNumber.of(day + 1) is some(next) and calendar.date_of(next) is some(next_date) {
+    a_year_is_short(calendar, next, next_date)
+  }
+}
+
 // No modern day is skipped, even where Sweden skipped dates: the next date is the next day.
 pub proof fn counts_days(calendar: Calendar, date: Date, next: Date) {
   require date < next

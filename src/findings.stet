@@ -28,11 +28,13 @@ spec fn is_dated(
   named: Occasion,
   found: Finding,
 ) -> Bool {
-  any number: time.Year {
-    asked.number - 1 <= number <= asked.number + 1
-      and years.year(number) is some(from)
-      and is_counted(asked, from, count, named, found)
-  }
+  opaque
+
+  is_counted(asked, asked, count, named, found)
+    or (year_of(years, asked.number - 1) is some(from)
+      and is_counted(asked, from, count, named, found))
+    or (year_of(years, asked.number + 1) is some(from)
+      and is_counted(asked, from, count, named, found))
 }
 
 // Whether a date for `dated` is one for `start`, when both come from `named`. Only a feast and the
@@ -41,20 +43,33 @@ fn is_same_reading(named: Occasion, start: Occasion, dated: Occasion) -> Bool {
   named.part != :day(1) or dated == start
 }
 
+// Whether `named` can mean this starting day in the year asked, and no date is found for it.
+spec fn lacks_date(
+  years: Almanac,
+  asked: Year,
+  count: Count,
+  named: Occasion,
+  start: Occasion,
+) -> Bool {
+  opaque
+
+  asked.can_mean(named, start) and not any dated: Finding {
+    is_dated(years, asked, count, named, dated)
+      and is_same_reading(named, start, dated.reading.occasion)
+  }
+}
+
 // Whether the answer for this reading and year has this line.
 pub spec fn gives(years: Almanac, asked: Year, reading: Reading, found: Finding) -> Bool {
+  opaque
+
   named = reading.occasion
   count = reading.count else return any meant: Occasion {
     asked.can_mean(named, meant) and found == uncounted(asked, meant)
   }
 
   is_dated(years, asked, count, named, found) or any start: Occasion {
-    asked.can_mean(named, start)
-      and found == undated(years, asked, count, start)
-      and not any dated: Finding {
-        is_dated(years, asked, count, named, dated)
-          and is_same_reading(named, start, dated.reading.occasion)
-      }
+    lacks_date(years, asked, count, named, start) and found == undated(years, asked, count, start)
   }
 }
 
@@ -76,7 +91,13 @@ fn undated(years: Almanac, asked: Year, count: Count, start: Occasion) -> Findin
   Finding { reading: Reading { count, occasion: asked.numbered(start) }, outcome: :absent(reason) }
 }
 
-fn year_of(years: Almanac, number: Int) -> Year? { years.year(try time.Year.of(number)) }
+fn year_of(years: Almanac, number: Int) -> Year? {
+  claim every each: time.Year {
+    if each == number { identical(result, years.year(each)) }
+  }
+
+  years.year(try time.Year.of(number))
+}
 
 fn count_from(asked: Year, from: Year, count: Count, named: Occasion) -> List<Finding> {
   claim every found: Finding {
@@ -96,8 +117,12 @@ fn dates_of(years: Almanac, asked: Year, count: Count, named: Occasion) -> List<
   }
 
   var dates = count_from(asked, asked, count, named)
-  for number in [asked.number - 1, asked.number + 1] {
-    if year_of(years, number) is some(from) { dates.append(count_from(asked, from, count, named)) }
+  if year_of(years, asked.number - 1) is some(from) {
+    dates.append(count_from(asked, from, count, named))
+  }
+
+  if year_of(years, asked.number + 1) is some(from) {
+    dates.append(count_from(asked, from, count, named))
   }
 
   dates
@@ -106,22 +131,49 @@ fn dates_of(years: Almanac, asked: Year, count: Count, named: Occasion) -> List<
 fn findings_of(years: Almanac, asked: Year, reading: Reading) -> List<Finding> {
   claim every found: Finding { result.has(found) == gives(years, asked, reading, found) }
 
+  // The harm: a reading is passed over, so that another looks certain.
+  claim result.size > 0
+
   named = reading.occasion
-  starts = asked.as_kept(named)
-  count = reading.count else return starts.map(meant => uncounted(asked, meant))
+  count = reading.count else return asked.as_kept(named).map(meant => uncounted(asked, meant))
   dates = dates_of(years, asked, count, named)
-  dates
-    + starts
-      .filter(
-        start => not dates.any(dated => is_same_reading(named, start, dated.reading.occasion))
-      )
-      .map(start => undated(years, asked, count, start))
+  starts = starts_without(dates, asked, named)
+  prove every start: Occasion {
+    starts.has(start) == lacks_date(years, asked, count, named, start)
+  }
+
+  absences = starts.map(start => undated(years, asked, count, start))
+  prove every found: Finding {
+    absences.has(found) == any start: Occasion {
+      lacks_date(years, asked, count, named, start) and found == undated(years, asked, count, start)
+    }
+  }
+
+  dates + absences
+}
+
+// Returns the starting days that `named` can mean this year, and that none of the dates is for.
+fn starts_without(dates: [Finding], asked: Year, named: Occasion) -> List<Occasion> {
+  claim if dates.is_empty() { result.size > 0 }
+  claim every start: Occasion {
+    result.has(start)
+      == (asked.can_mean(named, start)
+        and not any dated in dates { is_same_reading(named, start, dated.reading.occasion) })
+  }
+
+  asked.as_kept(named)
+    .filter(start => not dates.any(dated => is_same_reading(named, start, dated.reading.occasion)))
 }
 
 // Returns each finding once.
 pub fn find_all(years: Almanac, asked: Year, readings: [Reading]) -> List<Finding> {
   claim every found: Finding {
     result.has(found) == any reading in readings { gives(years, asked, reading, found) }
+  }
+
+  // The harm: a day of another year is given.
+  claim every found in result {
+    if found.outcome is :on(day) { asked.includes(day) }
   }
 
   claim every i in 0..result.size, j in 0..i { result[j] != result[i] }
@@ -139,6 +191,17 @@ spec fn is_named(year: Year, all: [Feast], day: Int, occasion: Occasion) -> Bool
     and found == day
 }
 
+spec fn names_sunday(
+  years: Almanac,
+  year: Year,
+  all: [Feast],
+  sunday: Int,
+  occasion: Occasion,
+) -> Bool {
+  if year.includes(sunday) { return is_named(year, all, sunday, occasion) }
+  year_of(years, year.number - 1) is some(before) and is_named(before, all, sunday, occasion)
+}
+
 // Whether the reverse lookup gives the day this name: its own, or one from the Sunday before it.
 pub spec fn is_name_of(
   years: Almanac,
@@ -151,9 +214,7 @@ pub spec fn is_name_of(
   weekday = weekday_of(day)
   weekday != 7
     and count == :after(weekday)
-    and (is_named(year, all, day - weekday, reading.occasion)
-      or (year_of(years, year.number - 1) is some(before)
-        and is_named(before, all, day - weekday, reading.occasion)))
+    and names_sunday(years, year, all, day - weekday, reading.occasion)
 }
 
 // The reverse lookup: the day's own names, and then those that count from the Sunday before it.
@@ -171,7 +232,24 @@ pub fn names_of(years: Almanac, year: Year, all: [Feast], day: DayNumber) -> Lis
 
 // The Sunday can be in the year before.
 fn sunday_names(years: Almanac, year: Year, all: [Feast], sunday: Int) -> List<Occasion> {
+  claim every occasion: Occasion {
+    result.has(occasion) == names_sunday(years, year, all, sunday, occasion)
+  }
+
   if year.own_day(sunday) is some(day) { return year.occasions_on(day, all) }
   before = year_of(years, year.number - 1) else return []
   before.occasions_on(before.own_day(sunday) else return [], all)
+}
+
+// The harm: a day is given a name that, looked up in the day's year, doesn't lead back to it.
+pub proof fn a_name_leads_back(
+  years: Almanac,
+  year: Year,
+  all: [Feast],
+  day: DayNumber,
+  reading: Reading,
+) {
+  require year.includes(day) and is_name_of(years, year, all, day, reading)
+
+  claim gives(years, year, reading, Finding { reading, outcome: :on(day) })
 }

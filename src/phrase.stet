@@ -194,6 +194,7 @@ pub proof fn a_sunday_is_the_right_one(year: Year, draft: Draft, occasion: Occas
 
 // A count, as a phrase words it. `feria` is the 2 of "Fer. 2 post".
 data Lead { count: Count, feria: Number? = none, needs_bare_feast: Bool = false }
+  where feria is none or not needs_bare_feast
 
 // Returns the count that these terms spell.
 fn lead_of(terms: [Term]) -> Lead? {
@@ -244,6 +245,15 @@ fn open_with(terms: [Term]) -> Parse? {
       })
   }
 
+  // The harm: terms are given up on, though more would have made them a count.
+  claim every lead_terms: List<Term> {
+    if lead_of(lead_terms) is not none
+        and terms.size < lead_terms.size
+        and terms.is_prefix_of(lead_terms) {
+      result is some(:opening(kept)) and kept == terms
+    }
+  }
+
   for length in 1..=min(terms.size, longest_count) {
     lead = lead_of(terms[..length]) else continue
     return :whole(lead, try Draft {}.with_terms(terms[length..]))
@@ -275,7 +285,8 @@ fn Parse.readings(self) -> List<Reading> {
   claim every reading: Reading { result.has(reading) == @means(reading) }
 
   :whole(lead, draft) = self else return []
-  if lead?.needs_bare_feast == true and draft != Draft { feast: draft.feast } { return [] }
+  says_more = draft.unit is not none or draft.number is not none or draft.is_after
+  if says_more and lead?.needs_bare_feast == true { return [] }
   counted = draft.occasions().map(occasion => Reading { count: lead?.count, occasion })
   number = lead?.feria else return counted
   occasion = draft.day_of_feast(number) else return counted

@@ -1,6 +1,6 @@
 // Turns a request's datagram into its reply. README.md describes both.
 import time
-import ./almanac { Absence }
+import ./almanac { Absence, Year }
 import ./counts { Reading, weekdays }
 import ./feasts { Occasion }
 import ./findings { Finding, gives, is_name_of }
@@ -126,13 +126,21 @@ fn answer(tables: Tables, request: Request) -> List<Text> fails Refusal {
   }
 }
 
+// Whether some reading of the phrase gives this finding in the year.
+spec fn is_finding(tables: Tables, year: Year, text: Str, found: Finding) -> Bool {
+  opaque
+
+  any reading: Reading {
+    is_reading(tables.glossary, glossary.split(text), reading)
+      and gives(tables.almanac, year, reading, found)
+  }
+}
+
 fn answer_feast(tables: Tables, argument: Str) -> List<Text> fails Refusal {
   claim if read_year(argument) is some((number, text))
       and tables.almanac.year(number) is some(year) {
-    succeeds == any reading: Reading, found: Finding {
-      is_reading(tables.glossary, glossary.split(text), reading)
-        and gives(tables.almanac, year, reading, found)
-        and found.outcome is :on(_)
+    succeeds == any found: Finding {
+      is_finding(tables, year, text, found) and found.outcome is :on(_)
     }
   } else {
     fails
@@ -142,10 +150,8 @@ fn answer_feast(tables: Tables, argument: Str) -> List<Text> fails Refusal {
       and read_year(argument) is some((number, text))
       and tables.almanac.year(number) is some(year) {
     every line: Text {
-      result.has(line) == any reading: Reading, found: Finding {
-        is_reading(tables.glossary, glossary.split(text), reading)
-          and gives(tables.almanac, year, reading, found)
-          and line == finding_line(tables, number, found)
+      result.has(line) == any found: Finding {
+        is_finding(tables, year, text, found) and line == finding_line(tables, number, found)
       }
     }
   }
@@ -154,8 +160,15 @@ fn answer_feast(tables: Tables, argument: Str) -> List<Text> fails Refusal {
     else fail bad_request("expected a year and a phrase, such as 1720 Dom. 3 p. Trin.")
   year = tables.almanac.year(number)
     else fail Refusal { reason: :outside_tables, message: no_easter(number) }
-  readings = read_phrase(tables, text)
-  list_findings(tables, number, findings.find_all(tables.almanac, year, readings))
+  list_findings(tables, number, find_phrase(tables, year, text))
+}
+
+fn find_phrase(tables: Tables, year: Year, text: Str) -> List<Finding> fails Refusal {
+  claim every found: Finding {
+    is_finding(tables, year, text, found) == (succeeds and result.has(found))
+  }
+
+  findings.find_all(tables.almanac, year, read_phrase(tables, text))
 }
 
 // Gives each finding a line: first those that occurred, by date, and then those that didn't.
