@@ -74,11 +74,16 @@ pub spec fn gives(years: Almanac, asked: Year, reading: Reading, found: Finding)
 }
 
 fn uncounted(asked: Year, meant: Occasion) -> Finding {
+  claim result.reading.count is none and result.outcome == asked.find(meant)
+  claim asked.find(result.reading.occasion) == result.outcome
+
   Finding { reading: Reading { occasion: asked.numbered(meant) }, outcome: asked.find(meant) }
 }
 
 // Says why a count from `start` leads to no day of the year.
 fn undated(years: Almanac, asked: Year, count: Count, start: Occasion) -> Finding {
+  claim result.reading.count == count and result.outcome is :absent(_)
+
   reason: Absence = match asked.find(start) {
     :absent(reason) => reason
     :on(day) => {
