@@ -37,6 +37,13 @@ fn check_largest_requests(port: net.Port) {
   check(port, "1 feast 1720 D. 2 P. {"s.".repeat(501)}", ask(port, "1 feast 1720 D. 2 P."))
   check(port, "1 feast 1790 D. Mar. {"s.".repeat(501)}", ask(port, "1 feast 1790 D. Mar."))
 
+  // Each of many readings is counted from in three years.
+  counted = "1 feast 1790 Fer. 2 p. D. Mar."
+  check(port, "{counted} {"s.".repeat(496)}", ask(port, counted))
+
+  // Each "Octava" can be a number, a count or, after "in", an "after".
+  check(port, "1 feast 1720 {"in Octava ".repeat(101)}", unreadable)
+
   // Every other word is an ending after a colon.
   check(port, "1 feast 1720 {"3:e".repeat(337)}", unreadable)
 }
