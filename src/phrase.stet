@@ -235,6 +235,23 @@ fn Parse.with_terms(self, terms: [Term]) -> Parse? {
   }
 }
 
+// The claims about readings call `Parse.with_terms`, so this says what it does. A count stays as it
+// is, and an uncounted phrase is read as if there were no counts.
+pub proof fn terms_are_added(parse: Parse, terms: [Term]) {
+  require terms.size > 0
+
+  claim match parse {
+    :opening(earlier) => if earlier.size + terms.size <= 1 << 48 {
+      parse.with_terms(terms) == open_with(earlier + terms)
+    }
+    :whole(lead, draft) => if draft.with_terms(terms) is some(longer) {
+      parse.with_terms(terms) == :whole(lead, longer)
+    } else {
+      parse.with_terms(terms) is none
+    }
+  }
+}
+
 // Reads the first terms of a counted phrase.
 fn open_with(terms: [Term]) -> Parse? {
   // The terms are one whole count, and then the start of an uncounted phrase.
