@@ -32,20 +32,27 @@ To try it from bash, in another terminal:
     date	1720-12-26	Monday	1721-01-06
     name	2nd day of Christmas
     name	St Stephen
+    name	Monday after Christmas
 
     $ ask '5 modern 1712-03-11'
     5 ok
     date	1712-02-30	Friday	1712-03-11
+    name	Friday after St Matthias
+    name	Friday after Sexagesima
 
     $ ask '6 feast 1790 Mich.'
     6 ok
     date	1790-09-29	Wednesday	1790-09-29	Michaelmas
     date	1790-10-03	Sunday	1790-10-03	Michaelmas, kept on Sunday
 
+    $ ask '7 feast 1720 Fer. 4 p. Oculi'
+    7 ok
+    date	1720-03-23	Wednesday	1720-04-03	Wednesday after Oculi
+
 Anyone who can reach the port may ask. So that a forged sender can't use it to flood someone, each
-IPv4 address or IPv6 /64 may send and be sent 256 KiB a second, which is about 2,500 lookups.
-`--quota KIB` changes that. An address can save up two seconds' worth. The quota doesn't keep a
-flood from many addresses from crowding out other requests. SIGTERM stops the server.
+IPv4 address or IPv6 /64 may send and be sent 256 KiB a second, which is about 2,500 lookups, or half as
+many in reverse. `--quota KIB` changes that. An address can save up two seconds' worth. The quota
+doesn't keep a flood from many addresses from crowding out other requests. SIGTERM stops the server.
 
 ## The protocol
 
@@ -54,7 +61,7 @@ characters of the form's choosing. Give each request a new one, and ignore repli
 
 | Request | Returns |
 |-|-|
-| `TAG feast YEAR PHRASE` | a `date` line for each reading, in order of date, and then an `absent` line for each reading that didn't occur |
+| `TAG feast YEAR PHRASE` | a `date` line for each day of each reading, in order of date, and then an `absent` line for each reading that didn't occur |
 | `TAG swedish YYYY-MM-DD` | the `date` line of the day that had this date in Sweden, and a `name` line for each of its names |
 | `TAG modern YYYY-MM-DD` | the same, for the day with this modern (Gregorian) date |
 
@@ -82,6 +89,34 @@ After `refused` comes a line that explains it to a person.
 
 A datagram gets no reply if it's too large, lacks a tag or a known command, or is over its sender's
 quota. Requests change nothing, so if no reply comes, send the request again.
+
+## Counted days and last Sundays
+
+A counted phrase is one count, followed by a starting day, which is any phrase without a count.
+
+| Count | Gives | Named like |
+|-|-|-|
+| Monday to Saturday, and any spelling of "after" | the nearest such weekday, 1 to 7 days later | Wednesday after Oculi |
+| any weekday or Sunday, and "ante", "före" or "before" | the nearest, 1 to 7 days earlier | Sunday before Christmas |
+| "Vigilia", "Vig.", "Pridie", "dagen före", "day before" | the day before | Day before Christmas |
+| "Postridie", "dagen efter", "day after" | the next day | Day after Michaelmas |
+| "Octava", "in Octava", "in Oct.", "Octave of", followed only by a feast's name | seven days later | Octave of Pentecost |
+
+Weekdays are in English, Swedish or Latin, and "Fer. 2" to "Fer. 7" are Monday to Saturday. "Fer. 2
+p. Nativ." is also the 2nd day of Christmas. "Julafton" and the other eves are the days before their
+feasts.
+
+The year asked is that of the day that's given, and the starting day may be in the year before or
+after. So "Måndagen efter Jul" has two dates in 1722, and none in 1721. **A year with no Easter in
+the table isn't counted from,** even for a fixed feast. With the shipped table, "Nyårsafton" is
+refused in 1900, and its `absent` line says that the table doesn't have 1901. A day that would be
+counted from 1599 or 1901 is left out of any other answer too, and so is its name in reverse.
+
+"ultima", "ult.", "sista" or "last" can take the place of a Sunday's number. The season's last Sunday
+is then given under its numbered name.
+
+In reverse, a day from Monday to Saturday has its own names, and then one for each name of the Sunday
+before it. Other counted names are left out.
 
 ## The tables
 
@@ -113,11 +148,18 @@ Week, aren't known.
 
 **glossary.csv** gives a `meaning` its `spellings`, with semicolons between them. A spelling can have
 several words, but no comma, and is ambiguous if it's in several rows. A meaning is one of these:
-- a feast's name, a number, `sunday`, `day` or `after`, or several of those that one phrase could
-  have, as in `2 + day`. Some phrase that has it must name a day, so `5 + day` is a fault unless a
-  feast lasts that long.
+- a feast's name, a number, `last`, `sunday`, `day` or `after`, or several of those that one phrase
+  could have, as in `2 + day`. Some uncounted phrase that has it must name a day, so `5 + day` is a
+  fault unless a feast lasts that long.
+- a part of a count: `monday` to `saturday`, `before`, or `feria`, which is a weekday with a number
+- a whole count: `day before`, `day after`, `octave`, or `eve`, which is the day before but can be
+  followed only by a feast. A count or a part of one can be joined to other meanings if some phrase
+  could have them, as in `eve + Christmas`.
 - `filler`, for a word that's passed over, such as "Sancti"
 - `ending`, for what's written on the digits of an ordinal, such as the "dje" in "3:dje"
+
+A glossary with no rows for counts loads, and reads no counted phrases. The reverse lookup still gives
+names such as "Wednesday after Oculi", and they can be sent back only once those rows are copied in.
 
 Digits and Roman numerals need no entry. Case, spaces and the marks `. : , ;` don't matter, except
 that only a colon can come between digits and their ending. After that colon, an ending is only an
@@ -140,19 +182,27 @@ These are proved, for any tables that load:
 - **A moved feast** is kept on Sunday exactly when its row has that year or an earlier one, the year
   had its date, that date wasn't a Sunday, and the next Sunday is in the same year. It's then given
   that Sunday, beside the feast itself and in place of the feast "on a Sunday". Moving a feast never
-  loses a reading that has a date, and never adds one that has none.
+  loses a reading that has a date, and never adds an uncounted one that has none.
 - **The nth Sunday** of a season is found exactly when the season had that many. It's then a Sunday,
-  the nth by counting, and before the feast that ends the season.
+  the nth by counting, and before the feast that ends the season. **The last Sunday** is found
+  exactly when the season had any, and is then one of them, which no other follows.
+- **A counted day** is in the year asked, and is exactly its count away from a starting day that
+  occurred, in days that Sweden had. None is left out whose starting day is in that year, or in the
+  year before or after if that has an Easter.
 - **A phrase's readings** are just those that some choice of the glossary's meanings gives, by the
-  rules in NOTES.md, with an ending after a colon as only an ending. A reading that says "Sunday" is
+  rules in NOTES.md, with an ending after a colon as only an ending. A counted phrase is one whole
+  count and then an uncounted phrase. An uncounted phrase or a starting day that says "Sunday" is
   only ever given a Sunday, and "the Sunday after" a feast, with no number, only the next one.
-  Neither a feast alone nor the Sunday after it is ever left out of the readings, nor is a numbered
+  Neither a feast alone nor the Sunday after it is ever left out of its readings, nor is a numbered
   day or Sunday that the feast's row allows.
 - **A `feast` request** is answered exactly when its year is in the table and one of its readings
-  occurred. The reply then has a line for every reading, and no other line. Both count moved feasts.
+  occurred. The reply then has a line for each day of every reading, or an `absent` line if it has
+  none, and no other line. Both count moved feasts.
 - **A `swedish` or `modern` request** is answered exactly when the calendar has that day. The reply
   has the day's `date` line and, if the year has an Easter, a `name` line for just the feasts, feast
-  days, numbered Sundays and feasts kept on Sunday that lead to that day.
+  days, numbered Sundays and feasts kept on Sunday that lead to that day. From Monday to Saturday, it
+  also has one for each of those that lead to the Sunday before, if that Sunday's year has an Easter.
+  Each name's reading, looked up in the day's year, gives that day.
 - **A reply** begins with its request's tag. An answer is sent whole, or refused if it's too large
   for a datagram. It's sent at most once, to the sender, and only the quota holds it back.
 - **No datagram** makes the code that works out the reply panic, short of running out of memory or
@@ -163,17 +213,19 @@ the reply. So these are only tested:
 - reading the CSV files, and refusing faults in the feasts and the glossary
 - finding a request's command, year and date, and splitting its phrase into words, which includes
   seeing that a colon joins one to its digits
+- which words make which count, and that the rows for counts cost no phrase a date
 - that a day's name, sent as a phrase, is read as that name, which depends on the glossary
 - numerals, on every number in digits and every word of up to eight of the letters i, j, v and x
-- the wording of a line, including its dates and weekday, and the order of the lines
+- the wording of a line, including its dates, its weekday and why it's absent, and the order of the lines
 - which code a refusal has, and the `absent` lines of `did-not-occur`
 - the quota's counting, receiving datagrams, and starting and stopping
 
 The tables in tables/ are tested against rules that are written out separately: the modern date of
 every day from 1500 to 2099, and Easter and every feast, moved feast and numbered Sunday of 1600 to
 1900. So are the glossary's ordinals, its main names for each feast, its ambiguous spellings, its
-octaves, and where "Dom." is "Domini". That catches a slip, but not a mistake about history, since
-the tests weren't taken from the sources either. If you correct a table, change src/history.tests,
+octaves, its weekdays and other counts, and where "Dom." is "Domini". So is every count from every
+named day, in 13 years. That catches a slip, but not a mistake about history, since the tests
+weren't taken from the sources either. If you correct a table, change src/history.tests,
 src/calendar.tests or src/spellings.tests to match.
 
 Your own tables get only the checks at startup. A slip that could be true, such as an Easter that's
