@@ -1,9 +1,11 @@
 # Notes
 
 ## Open questions
-- **Should "Fer. 2 p. Octava Pent." be refused?** Counting from the octave would be a second count,
-  so it isn't a reading. But "Octava Pent." is also the 8th Sunday after Pentecost, so the phrase is
-  given just the Monday after that Sunday, which a scribe may not have meant.
+- **Should "Annandag Jul" also be 2 July?** "Jul" is now July too, and the glossary has "Annandag" as
+  `2 + day`. But that word names a day of a feast, and isn't a number or a word for "day". So it's
+  no part of a plain date, nor are "Tredjedag" and "Fjärdedag". "Andra dag Jul" does give 2 July too.
+- **Should the glossary spell out the 29th to the 31st?** A plain date's number is written as numbers
+  were before, and the words stop at the 28th. So "trettionde Maj" is an unknown word.
 
 ## Rules that must always hold
 1. A date that I convert to the modern calendar and back is the same date, even 30 February 1712.
@@ -20,17 +22,18 @@
 9. A counted day is in the year that I asked for, and is exactly its count away from a starting day
    that occurred, in days that Sweden had. No such day is left out.
 10. Reading counts and last Sundays never costs a phrase a date that it has without them.
+11. A plain date has the same weekday and modern date as a `swedish` request for it gives.
 
 ## Other rules
 - The shipped tables are an unchecked starter, which the operator may replace. Their Easters have
   Sweden's departures from the usual rules in 1705, 1709, 1711, 1740 to 1752, 1802, 1805 and 1818.
 - An Easter loads if it's a Sunday in season. It isn't compared with the Julian or Gregorian rule.
 - The year is the calendar year, even if a book starts its own at Advent. One with no Easter in the
-  table is refused, even for a fixed feast.
+  table is refused, even for a fixed feast or a plain date.
 - Two readings of one day are two lines, as in "Dom. I Adv.". So a form has to compare the dates, and
   not count the lines, to tell whether a phrase is in doubt.
-- An uncounted phrase names one feast, with at most one number, one "Sunday" or "day", and one
-  "after". They can come in any order, except that the feast follows "after".
+- An uncounted phrase, other than a plain date, names one feast, with at most one number, one "Sunday"
+  or "day", and one "after". They can come in any order, except that the feast follows "after".
 - "After" can be left out of a numbered Sunday, as in "Dom. 3 Trin.". With "after" and no number, as
   in "Dom. p. Nativ." or "Dom. p. Mich.", it's the next Sunday, unless that's in the next year or
   past the end of the feast's season.
@@ -70,6 +73,13 @@
 - Every reading of the starting day is counted from, in the year asked and in those on either side
   that have an Easter in the table. A reading that leads to no day of the year asked has one `absent`
   line. A moved feast's Sunday is a reading of its own, with such a line only in a year that moved it.
+- A plain date is a month and a number from 1 to 31, with at most one word for "day", in any order.
+  It has nothing else but fillers, such as "den", and it can't be a starting day.
+- A plain date is the Swedish date in the year asked. If that month had no such day, it has an
+  `absent` line. So "30 Febr." has a date in 1712 alone, and "20 Febr." has none in 1753.
+- "Jul", "Mar.", "Mart." and "Sept." are feasts as well as months, and are read as both. So "d. 2 Jul"
+  is 2 July, and also the 2nd day of Christmas and the 2nd Sunday after it.
+- "Feria" is a word for "day" and "i" is a numeral, so "Fer. 2 Maj" is 2 May, and "i Maj" is 1 May.
 - In reverse, a day from Monday to Saturday is also named after each name of the Sunday before it.
   Other counted names are left out, as are "Epiphany on a Sunday" and "Sunday after Michaelmas".
 - "Kept on Sunday" is a spelling of "Sunday", so that a moved feast's name can be sent as a phrase.

@@ -104,7 +104,8 @@ A counted phrase is one count, followed by a starting day, which is any phrase w
 
 Weekdays are in English, Swedish or Latin, and "Fer. 2" to "Fer. 7" are Monday to Saturday. "Fer. 2
 p. Nativ." is also the 2nd day of Christmas. "Julafton" and the other eves are the days before their
-feasts.
+feasts. An octave is never counted from, so "Fer. 2 p. Octava Pent." is only the Monday after the 8th
+Sunday after Pentecost.
 
 The year asked is that of the day that's given, and the starting day may be in the year before or
 after. So "Måndagen efter Jul" has two dates in 1722, and none in 1721. **A year with no Easter in
