@@ -14,7 +14,7 @@ pub const weekdays: [Str; 7] = [
 pub type Count = after(Weekday) | before(Weekday) | day_before | day_after | octave
 
 // One meaning of a phrase: an occasion itself, or the day that's counted from it.
-pub data Reading { count: Count? = none, occasion: Occasion }
+pub type Reading = named(Occasion) | counted(Count, Occasion)
 
 // Day 0, which is 1 January 1970, was a Thursday.
 pub fn weekday_of(day: DayNumber) -> Weekday {
@@ -47,14 +47,19 @@ pub fn Count.from(self, start: DayNumber) -> Int {
   }
 }
 
+fn Count.name(self) -> Text {
+  match self {
+    :after(weekday) => "{weekdays[weekday - 1]} after"
+    :before(weekday) => "{weekdays[weekday - 1]} before"
+    :day_before => "Day before"
+    :day_after => "Day after"
+    :octave => "Octave of"
+  }
+}
+
 pub fn Reading.name(self) -> Text {
-  start = @occasion.name()
-  match @count {
-    none => start
-    some(:after(weekday)) => "{weekdays[weekday - 1]} after {start}"
-    some(:before(weekday)) => "{weekdays[weekday - 1]} before {start}"
-    some(:day_before) => "Day before {start}"
-    some(:day_after) => "Day after {start}"
-    some(:octave) => "Octave of {start}"
+  match self {
+    :named(occasion) => occasion.name()
+    :counted(count, start) => "{count.name()} {start.name()}"
   }
 }

@@ -9,15 +9,12 @@ pub data Finding { reading: Reading, outcome: Outcome }
 
 // Whether the finding is a day of the year `asked`, counted from a starting day in the year `from`.
 spec fn is_counted(asked: Year, from: Year, count: Count, named: Occasion, found: Finding) -> Bool {
-  found.reading.count == count
-    and found.outcome is :on(day)
-    and asked.includes(day)
-    and any start: Occasion {
-      from.can_mean(named, start)
-        and from.find(start) is :on(start_day)
-        and count.joins(start_day, day)
-        and found.reading.occasion == from.numbered(start)
-    }
+  found.outcome is :on(day) and asked.includes(day) and any start: Occasion {
+    from.can_mean(named, start)
+      and from.find(start) is :on(start_day)
+      and count.joins(start_day, day)
+      and found.reading == :counted(count, from.numbered(start))
+  }
 }
 
 // The same, from the year asked or either of its neighbors, if it has an Easter.
@@ -39,8 +36,8 @@ spec fn is_dated(
 
 // Whether a date for `dated` is one for `start`, when both come from `named`. Only a feast and the
 // Sunday to which it was moved are two readings. Other names differ only by the year.
-fn is_same_reading(named: Occasion, start: Occasion, dated: Occasion) -> Bool {
-  named.part != :day(1) or dated == start
+fn is_same_reading(named: Occasion, start: Occasion, dated: Reading) -> Bool {
+  named.part != :day(1) or (dated is :counted(_, from) and from == start)
 }
 
 // Whether `named` can mean this starting day in the year asked, and no date is found for it.
@@ -54,8 +51,7 @@ spec fn lacks_date(
   opaque
 
   asked.can_mean(named, start) and not any dated: Finding {
-    is_dated(years, asked, count, named, dated)
-      and is_same_reading(named, start, dated.reading.occasion)
+    is_dated(years, asked, count, named, dated) and is_same_reading(named, start, dated.reading)
   }
 }
 
@@ -63,26 +59,26 @@ spec fn lacks_date(
 pub spec fn gives(years: Almanac, asked: Year, reading: Reading, found: Finding) -> Bool {
   opaque
 
-  named = reading.occasion
-  count = reading.count else return any meant: Occasion {
-    asked.can_mean(named, meant) and found == uncounted(asked, meant)
-  }
-
-  is_dated(years, asked, count, named, found) or any start: Occasion {
-    lacks_date(years, asked, count, named, start) and found == undated(years, asked, count, start)
+  match reading {
+    :named(named) => any meant: Occasion {
+      asked.can_mean(named, meant) and found == uncounted(asked, meant)
+    }
+    :counted(count, named) => is_dated(years, asked, count, named, found) or any start: Occasion {
+      lacks_date(years, asked, count, named, start) and found == undated(years, asked, count, start)
+    }
   }
 }
 
 fn uncounted(asked: Year, meant: Occasion) -> Finding {
-  claim result.reading.count is none and result.outcome == asked.find(meant)
-  claim asked.find(result.reading.occasion) == result.outcome
+  claim result.outcome == asked.find(meant)
+  claim result.reading is :named(occasion) and asked.find(occasion) == result.outcome
 
-  Finding { reading: Reading { occasion: asked.numbered(meant) }, outcome: asked.find(meant) }
+  Finding { reading: :named(asked.numbered(meant)), outcome: asked.find(meant) }
 }
 
 // Says why a count from `start` leads to no day of the year.
 fn undated(years: Almanac, asked: Year, count: Count, start: Occasion) -> Finding {
-  claim result.reading.count == count and result.outcome is :absent(_)
+  claim result.reading is :counted(same, _) and same == count and result.outcome is :absent(_)
 
   reason: Absence = match asked.find(start) {
     :absent(reason) => reason
@@ -93,7 +89,7 @@ fn undated(years: Almanac, asked: Year, count: Count, start: Occasion) -> Findin
     }
   }
 
-  Finding { reading: Reading { count, occasion: asked.numbered(start) }, outcome: :absent(reason) }
+  Finding { reading: :counted(count, asked.numbered(start)), outcome: :absent(reason) }
 }
 
 fn year_of(years: Almanac, number: Int) -> Year? {
@@ -112,7 +108,7 @@ fn count_from(asked: Year, from: Year, count: Count, named: Occasion) -> List<Fi
   from.as_kept(named).filter_map(start => {
     :on(start_day) = from.find(start) else return none
     day = try asked.own_day(count.from(start_day))
-    Finding { reading: Reading { count, occasion: from.numbered(start) }, outcome: :on(day) }
+    Finding { reading: :counted(count, from.numbered(start)), outcome: :on(day) }
   })
 }
 
@@ -139,8 +135,19 @@ fn findings_of(years: Almanac, asked: Year, reading: Reading) -> List<Finding> {
   // The harm: a reading is passed over, so that another looks certain.
   claim result.size > 0
 
-  named = reading.occasion
-  count = reading.count else return asked.as_kept(named).map(meant => uncounted(asked, meant))
+  match reading {
+    :named(named) => asked.as_kept(named).map(meant => uncounted(asked, meant))
+    :counted(count, named) => counted_findings(years, asked, count, named)
+  }
+}
+
+fn counted_findings(years: Almanac, asked: Year, count: Count, named: Occasion) -> List<Finding> {
+  claim every found: Finding {
+    result.has(found) == gives(years, asked, :counted(count, named), found)
+  }
+
+  claim result.size > 0
+
   dates = dates_of(years, asked, count, named)
   starts = starts_without(dates, asked, named)
   prove every start: Occasion {
@@ -163,11 +170,11 @@ fn starts_without(dates: [Finding], asked: Year, named: Occasion) -> List<Occasi
   claim every start: Occasion {
     result.has(start)
       == (asked.can_mean(named, start)
-        and not any dated in dates { is_same_reading(named, start, dated.reading.occasion) })
+        and not any dated in dates { is_same_reading(named, start, dated.reading) })
   }
 
   asked.as_kept(named)
-    .filter(start => not dates.any(dated => is_same_reading(named, start, dated.reading.occasion)))
+    .filter(start => not dates.any(dated => is_same_reading(named, start, dated.reading)))
 }
 
 // Returns each finding once.
@@ -215,11 +222,13 @@ pub spec fn is_name_of(
   day: DayNumber,
   reading: Reading,
 ) -> Bool {
-  count = reading.count else return is_named(year, all, day, reading.occasion)
   weekday = weekday_of(day)
-  weekday != 7
-    and count == :after(weekday)
-    and names_sunday(years, year, all, day - weekday, reading.occasion)
+  match reading {
+    :named(occasion) => is_named(year, all, day, occasion)
+    :counted(count, start) => weekday != 7
+      and count == :after(weekday)
+      and names_sunday(years, year, all, day - weekday, start)
+  }
 }
 
 // The reverse lookup: the day's own names, and then those that count from the Sunday before it.
@@ -228,11 +237,11 @@ pub fn names_of(years: Almanac, year: Year, all: [Feast], day: DayNumber) -> Lis
     result.has(reading) == is_name_of(years, year, all, day, reading)
   }
 
-  own = year.occasions_on(day, all).map(occasion => Reading { occasion })
+  own = year.occasions_on(day, all).map(occasion => Reading.named(occasion))
   weekday = weekday_of(day)
   if weekday == 7 { return own }
   own + sunday_names(years, year, all, day - weekday)
-    .map(occasion => Reading { count: :after(weekday), occasion })
+    .map(occasion => Reading.counted(:after(weekday), occasion))
 }
 
 // The Sunday can be in the year before.

@@ -11,7 +11,7 @@ fn counted_in(
 ) -> List<Text> {
   year = loaded.almanac.year(number) else panic("{number} has no Easter")
   occasion = Occasion { feast: shipped.feast(loaded, name), part }
-  find_all(loaded.almanac, year, [Reading { count, occasion }])
+  find_all(loaded.almanac, year, [:counted(count, occasion)])
     .map(found => match found.outcome {
       :on(day) => {
         date = loaded.almanac.calendar.date_of(day) else panic("it's in the calendar")

@@ -283,31 +283,38 @@ fn open_with(terms: [Term]) -> Parse? {
 // Whether the words have this reading, by the rules in NOTES.md.
 spec fn Parse.means(self, reading: Reading) -> Bool {
   :whole(lead, draft) = self else return false
-  Reading { count, occasion } = reading
-  is_day_of_feast = count is none
-    and lead?.feria is some(number)
-    and occasion.part == :day(number)
-    and draft.feast == occasion.feast
-    and draft.number is none
-    and draft.unit != :sunday
-    and not draft.is_after
   is_bare_feast = draft.unit is none and draft.number is none and not draft.is_after
-  is_day_of_feast
-    or (count == lead?.count
-      and draft.names(occasion)
-      and (is_bare_feast or lead?.needs_bare_feast != true))
+  match reading {
+    :named(occasion) if lead is none => draft.names(occasion)
+    :named(occasion) => lead?.feria is some(number)
+      and occasion.part == :day(number)
+      and draft.feast == occasion.feast
+      and draft.number is none
+      and draft.unit != :sunday
+      and not draft.is_after
+    :counted(count, start) => lead?.count == count
+      and draft.names(start)
+      and (is_bare_feast or lead?.needs_bare_feast != true)
+  }
 }
 
 fn Parse.readings(self) -> List<Reading> {
   claim every reading: Reading { result.has(reading) == @means(reading) }
 
-  :whole(lead, draft) = self else return []
+  match self {
+    :opening(_) => []
+    :whole(none, draft) => draft.occasions().map(occasion => Reading.named(occasion))
+    :whole(some(lead), draft) => lead.readings(draft)
+  }
+}
+
+fn Lead.readings(self, draft: Draft) -> List<Reading> {
   says_more = draft.unit is not none or draft.number is not none or draft.is_after
-  if says_more and lead?.needs_bare_feast == true { return [] }
-  counted = draft.occasions().map(occasion => Reading { count: lead?.count, occasion })
-  number = lead?.feria else return counted
+  if says_more and @needs_bare_feast { return [] }
+  counted = draft.occasions().map(start => Reading.counted(@count, start))
+  number = @feria else return counted
   occasion = draft.day_of_feast(number) else return counted
-  counted + [Reading { occasion }]
+  counted + [Reading.named(occasion)]
 }
 
 // "Fer. 2 p. Nativ." is also the 2nd day of Christmas. Returns none unless the draft is just a

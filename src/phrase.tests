@@ -161,18 +161,23 @@ test "there's no 0th Sunday, and it never becomes the 1st" {
 fn parts(known: Glossary, text: Str) -> Text {
   found = read(known, text) catch :unreadable { return "-" }
   found
-    .map(
-      reading => (if reading.count is none { "" } else { "*" }) + match reading.occasion.part {
-        :day(number) => "d{number}"
-        :sunday(number) => "s{number}"
-        :last_sunday => "last"
-        :next_sunday => "next"
-        :on_sunday => "on"
-        :kept_on_sunday => "kept"
-      }
-    )
+    .map(reading => match reading {
+      :named(occasion) => code_of(occasion.part)
+      :counted(_, start) => "*{code_of(start.part)}"
+    })
     .sorted()
     .join("+")
+}
+
+fn code_of(part: Part) -> Text {
+  match part {
+    :day(number) => "d{number}"
+    :sunday(number) => "s{number}"
+    :last_sunday => "last"
+    :next_sunday => "next"
+    :on_sunday => "on"
+    :kept_on_sunday => "kept"
+  }
 }
 
 test "each form of phrase is read as it should be, with each kind of feast" {

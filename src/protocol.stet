@@ -2,7 +2,6 @@
 import time
 import ./almanac { Absence, Year }
 import ./counts { Reading, weekdays }
-import ./feasts { Occasion }
 import ./findings { Finding, gives, is_name_of }
 import ./glossary
 import ./phrase { is_reading }
@@ -210,7 +209,7 @@ fn finding_line(tables: Tables, year: time.Year, found: Finding) -> Text {
       date = tables.almanac.calendar.date_of(day) else panic("a year's days are in the calendar")
       "{date_line(date, time.Date.from_day_number(day))}\t{reading.name()}"
     }
-    :absent(absence) => "absent\t{reading.name()}\t{explain(absence, reading.occasion, year)}"
+    :absent(absence) => "absent\t{reading.name()}\t{explain(absence, reading, year)}"
   }
 }
 
@@ -241,12 +240,16 @@ fn printable(word: Str) -> Text {
   shown
 }
 
-fn explain(absence: Absence, occasion: Occasion, year: time.Year) -> Text {
+fn explain(absence: Absence, reading: Reading, year: time.Year) -> Text {
+  feast = match reading {
+    :named(occasion) | :counted(_, occasion) => occasion.feast
+  }
+
   match absence {
     :no_such_day => "{year} had no such day"
     :no_such_sunday(count) =>
-      "{year} had {count.with_noun("Sunday", "Sundays")} {occasion.feast.series_name()}"
-    :not_on_sunday => "{occasion.feast.name} wasn't on a Sunday in {year}"
+      "{year} had {count.with_noun("Sunday", "Sundays")} {feast.series_name()}"
+    :not_on_sunday => "{feast.name} wasn't on a Sunday in {year}"
     :no_easter(other) => no_easter(other)
   }
 }
