@@ -2,7 +2,7 @@
 import time { DayNumber }
 import ./calendar { Calendar, a_year_is_short }
 import ./feasts { Feast, MonthDay, Number, Occasion, Part, Rule, Series }
-import ./written { Date }
+import ./written { Date, PlainDate }
 
 // Easter is looked up and never computed, since Sweden kept it by rules of its own until 1844.
 pub type Almanac { pub readonly calendar: Calendar, easters: Map<time.Year, DayNumber> }
@@ -359,6 +359,18 @@ pub fn Year.find(self, occasion: Occasion) -> Outcome {
       find_last_sunday(start, end)
     }
   }
+}
+
+pub fn Year.find_date(self, plain: PlainDate) -> Outcome {
+  spec date = Date { year: @number, month: plain.month, day: plain.day }
+  claim if @calendar.has(date) {
+    result is :on(day) and @calendar.date_of(day) == date
+  } else {
+    result == :absent(:no_such_day)
+  }
+
+  day = @calendar.day_of(Date { year: @number, month: plain.month, day: plain.day })
+  :on(day else return :absent(:no_such_day))
 }
 
 // Gives a last Sunday the number that it had this year. Any other occasion stays as it is.

@@ -1,6 +1,7 @@
 // Counts such as "Wednesday after", which lead from a starting day to one that's close by.
 import time { DayNumber }
 import ./feasts { Occasion }
+import ./written { PlainDate }
 
 // 1 is Monday and 7 is Sunday, as for `time.Date.weekday`.
 pub type Weekday = Int where 1 <= it <= 7
@@ -13,8 +14,8 @@ pub const weekdays: [Str; 7] = [
 
 pub type Count = after(Weekday) | before(Weekday) | day_before | day_after | octave
 
-// One meaning of a phrase: an occasion itself, or the day that's counted from it.
-pub type Reading = named(Occasion) | counted(Count, Occasion)
+// One meaning of a phrase: an occasion itself, the day that's counted from it, or a plain date.
+pub type Reading = named(Occasion) | counted(Count, Occasion) | plain(PlainDate)
 
 // Day 0, which is 1 January 1970, was a Thursday.
 pub fn weekday_of(day: DayNumber) -> Weekday {
@@ -61,5 +62,6 @@ pub fn Reading.name(self) -> Text {
   match self {
     :named(occasion) => occasion.name()
     :counted(count, start) => "{count.name()} {start.name()}"
+    :plain(date) => date.name()
   }
 }

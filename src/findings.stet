@@ -66,6 +66,7 @@ pub spec fn gives(years: Almanac, asked: Year, reading: Reading, found: Finding)
     :counted(count, named) => is_dated(years, asked, count, named, found) or any start: Occasion {
       lacks_date(years, asked, count, named, start) and found == undated(years, asked, count, start)
     }
+    :plain(date) => found == Finding { reading, outcome: asked.find_date(date) }
   }
 }
 
@@ -138,6 +139,7 @@ fn findings_of(years: Almanac, asked: Year, reading: Reading) -> List<Finding> {
   match reading {
     :named(named) => asked.as_kept(named).map(meant => uncounted(asked, meant))
     :counted(count, named) => counted_findings(years, asked, count, named)
+    :plain(date) => [Finding { reading, outcome: asked.find_date(date) }]
   }
 }
 
@@ -228,6 +230,7 @@ pub spec fn is_name_of(
     :counted(count, start) => weekday != 7
       and count == :after(weekday)
       and names_sunday(years, year, all, day - weekday, start)
+    :plain(_) => false
   }
 }
 

@@ -1,17 +1,11 @@
 import ./shipped
 import ./tables { Tables }
+import ./written { DayOfMonth, Month, PlainDate }
 
 // Returns each finding as its name, and then its date or the reason that it has none.
-fn counted_in(
-  loaded: Tables,
-  number: time.Year,
-  count: Count,
-  name: Str,
-  part: feasts.Part = :day(1),
-) -> List<Text> {
+fn found_in(loaded: Tables, number: time.Year, reading: Reading) -> List<Text> {
   year = loaded.almanac.year(number) else panic("{number} has no Easter")
-  occasion = Occasion { feast: shipped.feast(loaded, name), part }
-  find_all(loaded.almanac, year, [:counted(count, occasion)])
+  find_all(loaded.almanac, year, [reading])
     .map(found => match found.outcome {
       :on(day) => {
         date = loaded.almanac.calendar.date_of(day) else panic("it's in the calendar")
@@ -20,6 +14,16 @@ fn counted_in(
       :absent(reason) => "{found.reading.name()}: {reason}"
     })
     .sorted()
+}
+
+fn counted_in(
+  loaded: Tables,
+  number: time.Year,
+  count: Count,
+  name: Str,
+  part: feasts.Part = :day(1),
+) -> List<Text> {
+  found_in(loaded, number, :counted(count, Occasion { feast: shipped.feast(loaded, name), part }))
 }
 
 fn counted(number: time.Year, count: Count, name: Str, part: feasts.Part = :day(1)) -> List<Text> {
@@ -67,4 +71,16 @@ test "a moved feast's Sunday is counted from across the end of a year" {
   expect counted_in(loaded, 1790, :day_after, "Fair") == ["Day after Fair: 1790-12-27"]
   expect counted_in(loaded, 1791, :after(6), "Fair", :on_sunday)
     == ["Saturday after Fair on a Sunday: 1791-01-01"]
+}
+
+fn plain(number: time.Year, month: Month, day: DayOfMonth) -> List<Text> {
+  found_in(shipped.loaded(), number, :plain(PlainDate { month, day }))
+}
+
+test "a plain date is found just if Sweden had it that year" {
+  expect plain(1720, 5, 3) == ["3 May: 1720-05-03"]
+  expect plain(1720, 4, 31) == ["31 April: no_such_day"]
+  expect plain(1700, 2, 29) == ["29 February: no_such_day"]
+  expect plain(1712, 2, 30) == ["30 February: 1712-02-30"]
+  expect plain(1753, 2, 18) == ["18 February: no_such_day"]
 }

@@ -295,6 +295,7 @@ spec fn Parse.means(self, reading: Reading) -> Bool {
     :counted(count, start) => lead?.count == count
       and draft.names(start)
       and (is_bare_feast or lead?.needs_bare_feast != true)
+    :plain(_) => false
   }
 }
 

@@ -241,12 +241,14 @@ fn printable(word: Str) -> Text {
 }
 
 fn explain(absence: Absence, reading: Reading, year: time.Year) -> Text {
+  no_such_day = "{year} had no such day"
   feast = match reading {
     :named(occasion) | :counted(_, occasion) => occasion.feast
+    :plain(_) => return no_such_day
   }
 
   match absence {
-    :no_such_day => "{year} had no such day"
+    :no_such_day => no_such_day
     :no_such_sunday(count) =>
       "{year} had {count.with_noun("Sunday", "Sundays")} {feast.series_name()}"
     :not_on_sunday => "{feast.name} wasn't on a Sunday in {year}"

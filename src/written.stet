@@ -29,6 +29,16 @@ pub Date is FromText {
   }
 }
 
+// A date as a page gives it, without its year. Any month can have any day, as in "31 April".
+pub data PlainDate { month: Month, day: DayOfMonth }
+
+pub const months: [Str; 12] = [
+  "January", "February", "March", "April", "May", "June", "July", "August", "September", "October",
+  "November", "December",
+]
+
+pub fn PlainDate.name(self) -> Text { "{@day} {months[@month - 1]}" }
+
 fn read_digits(text: Str, count: Int) -> Int? {
   if text.size == count { text.parse_digits(10) } else { none }
 }
