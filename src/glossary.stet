@@ -2,6 +2,7 @@
 import unicode
 import ./counts { Count, Workday }
 import ./feasts { Feast, Number }
+import ./written { Month }
 
 pub type Unit = sunday | day
 
@@ -12,6 +13,7 @@ pub type Term =
   | after
   | number(Ordinal)
   | feast(Feast)
+  | month(Month)  // Only a plain date can have one.
   // Only a count can have the rest.
   | weekday(Workday)
   | feria

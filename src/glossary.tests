@@ -18,7 +18,7 @@ test "numbers are read in digits and in Roman numerals" {
 
 test "a word has each of its meanings, alone and with the words before it" {
   expect senses("Matth.").size == 2
-  expect senses("Purif. Mar.").map(sense => sense.length) == [2, 1, 1, 1, 1]
+  expect senses("Purif. Mar.").map(sense => sense.length) == [1, 2, 1, 1, 1, 1]
   expect senses("Bapt.").is_empty()
 }
 

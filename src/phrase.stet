@@ -4,6 +4,7 @@ import ./almanac { Year }
 import ./counts { Count, Reading, Workday }
 import ./feasts { Feast, Number, Occasion, Part }
 import ./glossary { Glossary, Ordinal, Sense, Term, Unit, Word }
+import ./written { DayOfMonth, Month, PlainDate }
 
 // What an uncounted phrase has said so far. Scribes put the parts in any order, but each only once.
 data Draft {
@@ -219,12 +220,37 @@ fn lead_of(terms: [Term]) -> Lead? {
 
 const longest_count = 3
 
-// One way to take the words so far. A count comes first or not at all, so there are two to begin.
+// What a plain date such as "d. 3 Maj" has said so far, in any order.
+data DateDraft { says_day: Bool = false, day: DayOfMonth? = none, month: Month? = none }
+
+// Returns none if the term makes no sense here.
+fn DateDraft.with_term(self, term: Term) -> DateDraft? {
+  match term {
+    :unit(:day) if not @says_day => DateDraft { ..self, says_day: true }
+    :number(:nth(day)) if @day is none => DateDraft { ..self, day: try DayOfMonth.of(day) }
+    :month(month) if @month is none => DateDraft { ..self, month }
+    else => none
+  }
+}
+
+// Adds the terms of one spelling.
+fn DateDraft.with_terms(self, terms: [Term]) -> DateDraft? {
+  // A word such as "Annandag" names a day of a feast, so "Annandag Jul" isn't 2 July.
+  if terms.has(:unit(:day)) and terms.any(term => term is :number(_)) { return none }
+
+  var draft = self
+  for term in terms { draft = try draft.with_term(term) }
+  draft
+}
+
+// One way to take the words so far. A phrase is counted, uncounted or a plain date from its first
+// word on, so there are three to begin.
 type Parse =
   | opening(List<Term>)  // These terms may yet become a count.
   | whole(Lead?, Draft)  // The draft is the starting day, if there's a count.
+  | plain(DateDraft)
 
-fn Parse.starts() -> List<Parse> { [:opening([]), :whole(none, Draft {})] }
+fn Parse.starts() -> List<Parse> { [:opening([]), :whole(none, Draft {}), :plain(DateDraft {})] }
 
 // Returns none if the terms make no sense here.
 fn Parse.with_terms(self, terms: [Term]) -> Parse? {
@@ -232,6 +258,7 @@ fn Parse.with_terms(self, terms: [Term]) -> Parse? {
   match self {
     :opening(earlier) => open_with(earlier + terms)
     :whole(lead, draft) => :whole(lead, try draft.with_terms(terms))
+    :plain(draft) => :plain(try draft.with_terms(terms))
   }
 }
 
@@ -246,6 +273,11 @@ pub proof fn terms_are_added(parse: Parse, terms: [Term]) {
     }
     :whole(lead, draft) => if draft.with_terms(terms) is some(longer) {
       parse.with_terms(terms) == :whole(lead, longer)
+    } else {
+      parse.with_terms(terms) is none
+    }
+    :plain(draft) => if draft.with_terms(terms) is some(longer) {
+      parse.with_terms(terms) == :plain(longer)
     } else {
       parse.with_terms(terms) is none
     }
@@ -282,6 +314,10 @@ fn open_with(terms: [Term]) -> Parse? {
 
 // Whether the words have this reading, by the rules in NOTES.md.
 spec fn Parse.means(self, reading: Reading) -> Bool {
+  if self is :plain(said) {
+    return reading is :plain(date) and said.month == date.month and said.day == date.day
+  }
+
   :whole(lead, draft) = self else return false
   is_bare_feast = draft.unit is none and draft.number is none and not draft.is_after
   match reading {
@@ -303,9 +339,12 @@ fn Parse.readings(self) -> List<Reading> {
   claim every reading: Reading { result.has(reading) == @means(reading) }
 
   match self {
-    :opening(_) => []
     :whole(none, draft) => draft.occasions().map(occasion => Reading.named(occasion))
     :whole(some(lead), draft) => lead.readings(draft)
+    :plain(DateDraft { day: some(day), month: some(month), .. }) => [
+      :plain(PlainDate { month, day }),
+    ]
+    :plain(_) | :opening(_) => []
   }
 }
 
@@ -326,9 +365,10 @@ fn Draft.day_of_feast(self, number: Number) -> Occasion? {
   if feast.has(:day(number)) { Occasion { feast, part: :day(number) } } else { none }
 }
 
-// Returns whether a phrase that has these terms in a row could name a day. It has to be an
-// uncounted one, unless they have a term that only a count can have.
+// Returns whether a phrase that has these terms in a row could name a day. It has to be a plain
+// date or another uncounted one, unless they have a term that only a count can have.
 pub fn can_name_a_day(terms: [Term], all: [Feast]) -> Bool {
+  if DateDraft {}.with_terms(terms) is not none { return true }
   if terms.all(term => term is :unit(_) | :after | :number(_) | :feast(_)) {
     return can_be_finished(Parse.whole(none, Draft {}).with_terms(terms), all)
   }
@@ -356,7 +396,10 @@ spec fn can_say(known: Glossary, words: [Word], length: Int, parse: Parse) -> Bo
   decreases length
 
   if length <= 0 or length > words.size {
-    return length == 0 and (parse == :opening([]) or parse == :whole(none, Draft {}))
+    return length == 0
+      and (parse == :opening([])
+        or parse == :whole(none, Draft {})
+        or parse == :plain(DateDraft {}))
   }
 
   any sense: Sense, earlier: Parse {

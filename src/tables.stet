@@ -9,7 +9,7 @@ import ./calendar { Calendar, Period }
 import ./feasts { Counting, Feast, Name, Number, Rule, Series }
 import ./glossary { Entry, Glossary, Term }
 import ./phrase
-import ./written { Date }
+import ./written { Date, months }
 
 pub data Tables { almanac: Almanac, feasts: List<Feast>, glossary: Glossary }
 
@@ -175,6 +175,7 @@ fn GlossaryRow.terms(self, known: [Feast]) -> List<Term> {
     "friday" => :weekday(5)
     "saturday" => :weekday(6)
     "last" => :number(:last)
+    word if months.find_where(month => month.lower_ascii() == word) is some(at) => :month(at + 1)
     digits if digits.parse_digits(10) is some(number) =>
       :number(:nth(Number.of(number) else fail @fault("that number is too large")))
     name => :feast(

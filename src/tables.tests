@@ -262,3 +262,25 @@ test "a meaning can have a count or a part of one, but only at its start, and on
       == "glossary.csv: {meaning}: no phrase can have that meaning"
   }
 }
+
+test "a meaning can have a month, but only with what a plain date can have" {
+  for meaning in ["may", "31 + february", "may + day"] {
+    expect problem_with_entry("{meaning},Foo.") == "none"
+  }
+
+  for meaning in [
+    "0 + may",
+    "32 + may",
+    "last + may",
+    "2 + day + may",
+    "may + june",
+    "may + Easter",
+    "sunday + may",
+    "after + may",
+    "monday + may",
+    "day before + may",
+  ] {
+    expect problem_with_entry("{meaning},Foo.")
+      == "glossary.csv: {meaning}: no phrase can have that meaning"
+  }
+}

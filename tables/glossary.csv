@@ -49,6 +49,18 @@ last,ultima; ult.; sista; last
 2 + day,annandag
 3 + day,tredjedag
 4 + day,fjärdedag
+january,January; Januari; Januarii; Jan.
+february,February; Februari; Februarii; Febr.; Feb.
+march,March; Mars; Martii; Mart.; Mar.
+april,April; Aprilis; Apr.
+may,May; Maj; Maji
+june,June; Juni; Junii; Jun.
+july,July; Juli; Julii; Jul.
+august,August; Augusti; Aug.
+september,September; Septembris; Sept.; Sep.
+october,October; Oktober; Octobris; Oct.; Okt.
+november,November; Novembris; Nov.
+december,December; Decembris; Dec.
 New Year,New Year; Circumcisionis; Circumcis.; Circumc.; Circ.; Novi Anni; Nov. Anni; Nov. Ann.; Nyår; Nyårsdagen
 New Year,Circumcisionis Dom.; Circumcis. Dom.; Circumc. Dom.; Circ. Dom.; Novi Anni Dom.; Nov. Anni Dom.; Nov. Ann. Dom.
 eve + New Year,Nyårsafton
