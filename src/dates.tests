@@ -18,7 +18,7 @@ fn ask_with(loaded: Tables, year: Int, phrase: Str) -> List<Text> {
 fn ask(year: Int, phrase: Str) -> List<Text> { ask_with(shipped.loaded(), year, phrase) }
 
 test "a plain date is given its weekday, its modern date and its name" {
-  phrase = each("d. 3 Maj", "3:dje Maj", "Die III Maji", "tredje Maj", "Maj d. 3", "3 May")
+  phrase = each("d. 3 Maj", "den 3:dje Maj", "Die III Maji", "tredje Maj", "Maj d. 3", "3 May")
   expect reply("feast 1720 {phrase}") == "ok\ndate\t1720-05-03\tTuesday\t1720-05-14\t3 May\n"
 }
 
@@ -80,6 +80,11 @@ test "a word for a day of a feast is no part of a plain date" {
   expect ask(1720, "Annandag Jul") == ["1720-12-26 2nd day of Christmas"]
   expect ask(1720, "Tredjedag Maj") == ["unreadable"]
   expect ask(1720, "Andra dag Jul") == ["1720-07-02 2 July", "1720-12-26 2nd day of Christmas"]
+}
+
+test "den is passed over in any phrase" {
+  expect ask(1720, "den 3 söndagen efter Trin.") == ["1720-07-03 3rd Sunday after Trinity"]
+  expect ask(1720, "den 3 dagen Maj") == ["1720-05-03 3 May"]
 }
 
 test "the reverse lookup gives no plain date as a name" {

@@ -15,7 +15,7 @@ saturday,Saturday; Lördag; Lördagen; Saturni; Die Saturni; Sabbato
 day before,Vigilia; Vig.; Pridie; dagen före; day before
 day after,Postridie; dagen efter; day after
 octave,Octava; in Octava; in Oct.; Octave of
-filler,Festum; Festo; Fest.; in; Sancti; Sanctae; S.; St; S:t; SS.; Apostoli; Apost.; Christi; Chr.; Domini; på; of
+filler,Festum; Festo; Fest.; in; Sancti; Sanctae; S.; St; S:t; SS.; Apostoli; Apost.; Christi; Chr.; Domini; på; of; den
 ending,a; e; sta; dra; dje; die; de; te; nde; ma; da; tia; ta; va; na; st; nd; rd; th
 1,prima; första
 2,secunda; altera; andra
