@@ -1,7 +1,7 @@
 // Checks plain dates, from the request to the reply.
 import ./protocol
 import ./shipped
-import ./tables { Tables }
+import ./tables { Sources, Tables }
 
 // Returns the reply to a request, without its tag.
 fn reply_with(loaded: Tables, request: Str) -> Text {
@@ -103,4 +103,104 @@ test "an operator can add spellings, and can still have a feast that's named as 
   expect ask_with(loaded, 1720, "d. 3 Maii") == ["1720-05-03 3 May"]
   expect ask_with(loaded, 1720, "Kal. Maji") == ["1720-05-01 1 May"]
   expect ask_with(loaded, 1720, "Valborg") == ["1720-05-01 May"]
+}
+
+// Each month's English, Swedish and Latin name, and any abbreviation of four letters.
+const month_names: List<Text> = [
+  "January Januari Januarii",
+  "February Februari Februarii Febr.",
+  "March Mars Martii Mart.",
+  "April April Aprilis",
+  "May Maj Maji",
+  "June Juni Junii",
+  "July Juli Julii",
+  "August Augusti Augusti",
+  "September September Septembris Sept.",
+  "October Oktober Octobris",
+  "November November Novembris",
+  "December December Decembris",
+]
+
+test "each month is known by its names, and by their first three letters" {
+  loaded = shipped.loaded()
+  for at, names in month_names {
+    expected = "1720-{(at + 1).zero_pad(2)}-13 13 {names.cut(' ').0}"
+    for name in names.words() {
+      for spelling in [name, name[..3]] {
+        expect (spelling, ask_with(loaded, 1720, "Die 13 {spelling}")) == (spelling, [expected])
+      }
+    }
+  }
+}
+
+test "in every year, a plain date is the day that a swedish request gives, or else is absent" {
+  loaded = shipped.loaded()
+  month = each(1..=12)
+  name = month_names[month - 1].cut(' ').0
+  for year in 1600..=1900 {
+    for day in 1..=31 {
+      swedish = reply_with(loaded, "swedish {year}-{month.zero_pad(2)}-{day.zero_pad(2)}")
+      expected = if swedish.starts_with("refused no-such-date\n") {
+        "refused did-not-occur\nthat didn't occur in {year}\nabsent\t{day} {name}\t{year} had no such day\n"
+      } else {
+        "ok\n{swedish.lines()[1]}\t{day} {name}\n"
+      }
+
+      expect reply_with(loaded, "feast {year} {day} {name}") == expected
+    }
+  }
+}
+
+// Returns every phrase of up to `length` of these words.
+fn phrases_of(words: [Str], length: Int) -> List<Text> {
+  var phrases: List<Text> = [""]
+  for _ in 0..length {
+    phrases = phrases.flat_map(rest => words.map(word => "{word} {rest}")) + [""]
+  }
+
+  phrases
+}
+
+test "a phrase is a plain date just if it's a month, a number and perhaps a day, in any order" {
+  loaded = shipped.loaded()
+  words = ["Maj", "3", "d.", "Fer.", "den", "Dom.", "Lunae", "post", "ult.", "Oculi"]
+  for phrase in phrases_of(words, 4) {
+    if not phrase.contains("Maj") { continue }
+    said = phrase.replace("Fer.", "d.").words().filter(word => word != "den").sorted().join(" ")
+    expected = if said is "3 Maj" | "3 Maj d." { "1720-05-03 3 May" } else { "unreadable" }
+    expect (phrase, ask_with(loaded, 1720, phrase).join("; ")) == (phrase, expected)
+  }
+}
+
+// The shipped tables, without the glossary's rows for months.
+fn without_months() -> Tables {
+  rows = shipped.sources().glossary.lines().filter(row => {
+    not month_names.any(names => row.starts_with("{names.cut(' ').0.lower_ascii()},"))
+  })
+
+  tables.parse(Sources { ..shipped.sources(), glossary: rows.join("\n") }) catch e { panic("{e}") }
+}
+
+test "a glossary with no rows for months loads, and reads no plain date" {
+  loaded = without_months()
+  expect ask_with(loaded, 1720, "d. 3 Maj") == ["unknown-word"]
+  expect ask_with(loaded, 1720, "Die 2 Jul") == ["1720-12-26 2nd day of Christmas"]
+}
+
+// These are the words that months share with other phrases.
+test "the rows for months cost no phrase a line, and add none but plain dates" {
+  (before, now) = (without_months(), shipped.loaded())
+  shared = each("Jul", "Mar.", "Mart.", "Sept.", "Nov. Anni", "in Oct. Jul")
+  for start in phrases_of(["D.", "Fer.", "1", "2", "Annandag", "Octava", "p.", "Vig."], 3) {
+    phrase = "{start} {shared}"
+    expect (phrase, feast_lines(now, phrase)) == (phrase, feast_lines(before, phrase))
+  }
+}
+
+// Returns the lines of a phrase's readings, apart from plain dates.
+fn feast_lines(loaded: Tables, phrase: Str) -> List<Text> {
+  ask_with(loaded, 1790, phrase).filter(line => {
+    line is not "unreadable" | "did-not-occur"
+      and not month_names.any(names => line.ends_with(" {names.cut(' ').0}"))
+  })
 }

@@ -41,6 +41,11 @@ fn check_largest_requests(port: net.Port) {
   counted = "1 feast 1790 Fer. 2 p. D. Mar."
   check(port, "{counted} {"s.".repeat(496)}", ask(port, counted))
 
+  // A plain date stays open to the last word too, beside the feasts that "Mar." can be.
+  plain = "1 ok\ndate\t1712-02-30\tFriday\t1712-03-11\t30 February\n"
+  check(port, "1 feast 1712 d. 30 {"s.".repeat(500)}Febr.", plain)
+  check(port, "1 feast 1790 D. 1 Mar. {"s.".repeat(500)}", ask(port, "1 feast 1790 D. 1 Mar."))
+
   // Each "Octava" can be a number, a count or, after "in", an "after".
   check(port, "1 feast 1720 {"in Octava ".repeat(101)}", unreadable)
 
