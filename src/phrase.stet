@@ -33,6 +33,7 @@ spec fn rules_out(earlier: Term, term: Term) -> Bool {
     :number(_) => earlier is :number(_)
     :after => earlier is :after | :feast(_)
     :feast(_) => earlier is :feast(_)
+    :month(_) => earlier is :month(_)
     else => true
   }
 }
@@ -223,6 +224,24 @@ const longest_count = 3
 // What a plain date such as "d. 3 Maj" has said so far, in any order.
 data DateDraft { says_day: Bool = false, day: DayOfMonth? = none, month: Month? = none }
 
+spec fn DateDraft.says(self, term: Term) -> Bool {
+  match term {
+    :unit(:day) => @says_day
+    :number(:nth(number)) => @day is some(day) and day == number
+    :month(month) => @month == month
+    else => false
+  }
+}
+
+spec fn DateDraft.has_room_for(self, term: Term) -> Bool {
+  match term {
+    :unit(:day) => not @says_day
+    :number(:nth(number)) => @day is none and 1 <= number <= 31
+    :month(_) => @month is none
+    else => false
+  }
+}
+
 // Returns none if the term makes no sense here.
 fn DateDraft.with_term(self, term: Term) -> DateDraft? {
   match term {
@@ -235,11 +254,30 @@ fn DateDraft.with_term(self, term: Term) -> DateDraft? {
 
 // Adds the terms of one spelling.
 fn DateDraft.with_terms(self, terms: [Term]) -> DateDraft? {
+  claim (result is not none) == every at in 0..terms.size {
+    @has_room_for(terms[at])
+      and (every i in 0..at { not rules_out(terms[i], terms[at]) })
+      and not (terms[at] is :number(_) and terms.has(:unit(:day)))
+  }
+
+  // No word is passed over, and nothing is added.
+  claim if result is some(longer) {
+    every term: Term { longer.says(term) == (@says(term) or terms.has(term)) }
+  }
+
   // A word such as "Annandag" names a day of a feast, so "Annandag Jul" isn't 2 July.
   if terms.has(:unit(:day)) and terms.any(term => term is :number(_)) { return none }
 
   var draft = self
-  for term in terms { draft = try draft.with_term(term) }
+  for at, term in terms {
+    invariant every next: Term {
+      draft.has_room_for(next)
+        == (@has_room_for(next) and every i in 0..at { not rules_out(terms[i], next) })
+    }
+
+    draft = try draft.with_term(term)
+  }
+
   draft
 }
 

@@ -6,7 +6,7 @@ import ./findings { Finding, gives, is_name_of }
 import ./glossary
 import ./phrase { is_reading }
 import ./tables { Tables }
-import ./written { Date }
+import ./written { Date, PlainDate }
 
 pub const max_request_size = 1024
 const max_reply_size = 65_507  // the most that a datagram can hold
@@ -269,6 +269,32 @@ fn answer_swedish(tables: Tables, argument: Str) -> List<Text> fails Refusal {
   modern = tables.almanac.calendar.to_modern(date)
     else fail Refusal { reason: :no_such_date, message: "Sweden had no {date}" }
   describe_day(tables, date, modern)
+}
+
+// The harms: a plain date's line disagrees with a `swedish` request for it, or only one of the two
+// says that there was such a day.
+pub proof fn a_plain_date_is_the_swedish_date(
+  tables: Tables,
+  number: time.Year,
+  plain: PlainDate,
+  found: Finding,
+  argument: Str,
+) {
+  require tables.almanac.year(number) is some(year)
+    and gives(tables.almanac, year, :plain(plain), found)
+
+  spec date = Date { year: number, month: plain.month, day: plain.day }
+
+  require Date.read(argument) == date
+
+  claim if answer_swedish(tables, argument) returns lines {
+    found.outcome is :on(_) and finding_line(tables, number, found) == "{lines[0]}\t{plain.name()}"
+  }
+
+  // That's exactly when `answer_swedish` fails.
+  claim if not tables.almanac.calendar.has(date) {
+    found == Finding { reading: :plain(plain), outcome: :absent(:no_such_day) }
+  }
 }
 
 fn answer_modern(tables: Tables, argument: Str) -> List<Text> fails Refusal {
