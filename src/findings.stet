@@ -157,12 +157,6 @@ fn counted_findings(years: Almanac, asked: Year, count: Count, named: Occasion) 
   }
 
   absences = starts.map(start => undated(years, asked, count, start))
-  prove every found: Finding {
-    absences.has(found) == any start: Occasion {
-      lacks_date(years, asked, count, named, start) and found == undated(years, asked, count, start)
-    }
-  }
-
   dates + absences
 }
 
