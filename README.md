@@ -1,8 +1,8 @@
 # Church Book Date Resolver
 
 A UDP server that turns the feast days in old Swedish parish books into calendar dates. Send it a
-year and a phrase such as "Dom. 3 p. Trin.", and it returns each date that the phrase can mean, with
-its weekday and its modern date. Send it a date, and it returns that day's names.
+year and a phrase such as "Dom. 3 p. Trin." or "d. 3 Maj", and it returns each date that the phrase
+can mean, with its weekday and its modern date. Send it a date, and it returns that day's names.
 
 ## Running it
 
@@ -49,6 +49,10 @@ To try it from bash, in another terminal:
     7 ok
     date	1720-03-23	Wednesday	1720-04-03	Wednesday after Oculi
 
+    $ ask '8 feast 1720 d. 3 Maj'
+    8 ok
+    date	1720-05-03	Tuesday	1720-05-14	3 May
+
 Anyone who can reach the port may ask. So that a forged sender can't use it to flood someone, each
 IPv4 address or IPv6 /64 may send and be sent 256 KiB a second, which is about 2,500 lookups, or half as
 many in reverse. `--quota KIB` changes that. An address can save up two seconds' worth. The quota
@@ -92,7 +96,8 @@ quota. Requests change nothing, so if no reply comes, send the request again.
 
 ## Counted days and last Sundays
 
-A counted phrase is one count, followed by a starting day, which is any phrase without a count.
+A counted phrase is one count, followed by a starting day, which is any phrase without a count,
+other than a plain date.
 
 | Count | Gives | Named like |
 |-|-|-|
@@ -118,6 +123,21 @@ is then given under its numbered name.
 
 In reverse, a day from Monday to Saturday has its own names, and then one for each name of the Sunday
 before it. Other counted names are left out.
+
+## Plain dates
+
+A plain date is a month and a number from 1 to 31, with or without one word for "day", in any order:
+"d. 3 Maj", "den 3:dje Maj", "Die III Maji", "tredje Maj" or "Maj d. 3". It's the Swedish date in the
+year asked, and is named like "3 May". If the month had no such day that year, it has an `absent` line.
+A year with no Easter in the table is refused, though a `swedish` request may still convert the date.
+
+The shipped glossary has the months' English and Swedish names, their Latin genitives, the first three
+letters of each, and "Febr.", "Mart." and "Sept.". **"Jul", "Mar.", "Mart." and "Sept." are feasts
+too,** so "2 Jul" is 2 July as well as the 2nd day of Christmas and the 2nd Sunday after it. "Annandag
+Jul" is only the 2nd day of Christmas.
+
+A plain date takes no feast, weekday, "Sunday", "after" or "last", and isn't counted from. The reverse
+lookup doesn't give it as a name.
 
 ## The tables
 
@@ -152,6 +172,8 @@ several words, but no comma, and is ambiguous if it's in several rows. A meaning
 - a feast's name, a number, `last`, `sunday`, `day` or `after`, or several of those that one phrase
   could have, as in `2 + day`. Some uncounted phrase that has it must name a day, so `5 + day` is a
   fault unless a feast lasts that long.
+- a month, from `january` to `december`, alone or with a number or `day`, as in `1 + may`. A meaning
+  that has both a number and `day` is a day of a feast, and no part of a plain date.
 - a part of a count: `monday` to `saturday`, `before`, or `feria`, which is a weekday with a number
 - a whole count: `day before`, `day after`, `octave`, or `eve`, which is the day before but can be
   followed only by a feast. A count or a part of one can be joined to other meanings if some phrase
@@ -161,6 +183,7 @@ several words, but no comma, and is ambiguous if it's in several rows. A meaning
 
 A glossary with no rows for counts loads, and reads no counted phrases. The reverse lookup still gives
 names such as "Wednesday after Oculi", and they can be sent back only once those rows are copied in.
+One with no rows for months loads too, and reads no plain dates.
 
 Digits and Roman numerals need no entry. Case, spaces and the marks `. : , ;` don't matter, except
 that only a colon can come between digits and their ending. After that colon, an ending is only an
@@ -190,12 +213,15 @@ These are proved, for any tables that load:
 - **A counted day** is in the year asked, and is exactly its count away from a starting day that
   occurred, in days that Sweden had. None is left out whose starting day is in that year, or in the
   year before or after if that has an Easter.
+- **A plain date** has a `date` line exactly when the year asked had that day, and otherwise an `absent`
+  line. Its date, weekday and modern date are those that a `swedish` request for it gives.
 - **A phrase's readings** are just those that some choice of the glossary's meanings gives, by the
   rules in NOTES.md, with an ending after a colon as only an ending. A counted phrase is one whole
-  count and then an uncounted phrase. An uncounted phrase or a starting day that says "Sunday" is
-  only ever given a Sunday, and "the Sunday after" a feast, with no number, only the next one.
-  Neither a feast alone nor the Sunday after it is ever left out of its readings, nor is a numbered
-  day or Sunday that the feast's row allows.
+  count and then an uncounted phrase that names a feast. A plain date is one month, one number from 1
+  to 31 and at most one "day". An uncounted phrase or a starting day that says "Sunday" is only ever
+  given a Sunday, and "the Sunday after" a feast, with no number, only the next one. Neither a feast
+  alone nor the Sunday after it is ever left out of its readings, nor is a numbered day or Sunday that
+  the feast's row allows.
 - **A `feast` request** is answered exactly when its year is in the table and one of its readings
   occurred. The reply then has a line for each day of every reading, or an `absent` line if it has
   none, and no other line. Both count moved feasts.
@@ -215,6 +241,7 @@ the reply. So these are only tested:
 - finding a request's command, year and date, and splitting its phrase into words, which includes
   seeing that a colon joins one to its digits
 - which words make which count, and that the rows for counts cost no phrase a date
+- which words are which month, and that the rows for months cost no phrase a line
 - that a day's name, sent as a phrase, is read as that name, which depends on the glossary
 - numerals, on every number in digits and every word of up to eight of the letters i, j, v and x
 - the wording of a line, including its dates, its weekday and why it's absent, and the order of the lines
@@ -224,10 +251,10 @@ the reply. So these are only tested:
 The tables in tables/ are tested against rules that are written out separately: the modern date of
 every day from 1500 to 2099, and Easter and every feast, moved feast and numbered Sunday of 1600 to
 1900. So are the glossary's ordinals, its main names for each feast, its ambiguous spellings, its
-octaves, its weekdays and other counts, and where "Dom." is "Domini". So is every count from every
-named day, in 13 years. That catches a slip, but not a mistake about history, since the tests
-weren't taken from the sources either. If you correct a table, change src/history.tests,
-src/calendar.tests or src/spellings.tests to match.
+octaves, its months, its weekdays and other counts, and where "Dom." is "Domini". So is every count
+from every named day, in 13 years. That catches a slip, but not a mistake about history, since the
+tests weren't taken from the sources either. If you correct a table, change src/history.tests,
+src/calendar.tests, src/spellings.tests or src/dates.tests to match.
 
 Your own tables get only the checks at startup. A slip that could be true, such as an Easter that's
 a week out or Michaelmas on `09-28`, will load. So will a misspelled `kept_on_sunday_from` in the
