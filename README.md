@@ -192,7 +192,7 @@ of "3e Advent" can be. A spelling such as "1:a Maj" would never match as it's wr
 
 ## What's proved, and what's tested
 
-These are proved, for any tables that load:
+These are proved, for any tables that load. The list after them says where the proofs stop.
 - **The calendar** has just the dates that its table describes, added leap days included. Each
   period starts on its row's modern date, and the next date is always the next day. Each date
   converts to a modern one and back to itself.
@@ -203,49 +203,53 @@ These are proved, for any tables that load:
   date. It and each of its later days are found exactly when that year had the day. A feast "on a
   Sunday" is found exactly when it fell on one. If its Sundays have no numbers, the Sunday after it
   is found exactly when that's in the same year.
-- **A moved feast** is kept on Sunday exactly when its row has that year or an earlier one, the year
-  had its date, that date wasn't a Sunday, and the next Sunday is in the same year. It's then given
-  that Sunday, beside the feast itself and in place of the feast "on a Sunday". Moving a feast never
-  loses a reading that has a date, and never adds an uncounted one that has none.
+- **A moved feast** is kept on the next Sunday exactly when the year is its `kept_on_sunday_from` or
+  later, the year had its date, that date wasn't a Sunday, and the next Sunday is in the same year.
+  That Sunday is then given beside the feast itself, and in place of the feast "on a Sunday". Moving
+  a feast never loses a date. It adds no `absent` line, unless the phrase counts from the feast.
 - **The nth Sunday** of a season is found exactly when the season had that many. It's then a Sunday,
-  the nth by counting, and before the feast that ends the season. **The last Sunday** is found
-  exactly when the season had any, and is then one of them, which no other follows.
+  the nth by counting, and before the feast that ends the season.
+- **The last Sunday** of a season is found exactly when the season had any, and is the latest of them.
 - **A counted day** is in the year asked, and is exactly its count away from a starting day that
-  occurred, in days that Sweden had. None is left out whose starting day is in that year, or in the
-  year before or after if that has an Easter.
-- **A plain date** has a `date` line exactly when the year asked had that day, and otherwise an `absent`
-  line. Its date, weekday and modern date are those that a `swedish` request for it gives.
-- **A phrase's readings** are just those that some choice of the glossary's meanings gives, by the
-  rules in NOTES.md, with an ending after a colon as only an ending. A counted phrase is one whole
-  count and then an uncounted phrase that names a feast. A plain date is one month, one number from 1
-  to 31 and at most one "day". An uncounted phrase or a starting day that says "Sunday" is only ever
-  given a Sunday, and "the Sunday after" a feast, with no number, only the next one. Neither a feast
-  alone nor the Sunday after it is ever left out of its readings, nor is a numbered day or Sunday that
-  the feast's row allows.
-- **A `feast` request** is answered exactly when its year is in the table and one of its readings
-  occurred. The reply then has a line for each day of every reading, or an `absent` line if it has
-  none, and no other line. Both count moved feasts.
-- **A `swedish` or `modern` request** is answered exactly when the calendar has that day. The reply
-  has the day's `date` line and, if the year has an Easter, a `name` line for just the feasts, feast
-  days, numbered Sundays and feasts kept on Sunday that lead to that day. From Monday to Saturday, it
-  also has one for each of those that lead to the Sunday before, if that Sunday's year has an Easter.
-  Each name's reading, looked up in the day's year, gives that day.
+  occurred, in days that Sweden had. None is left out, unless its starting day is in a year with no
+  Easter in the table.
+- **A plain date** is found exactly when the year asked had that day. Its date, weekday and modern
+  date are those that a `swedish` request for it gives.
+- **A phrase** has every reading that the glossary's meanings allow, and no other, by the rules in
+  NOTES.md. Among those rules:
+  - A counted phrase is one count, and then an uncounted phrase that names a feast.
+  - A plain date is one month, one number from 1 to 31 and at most one "day".
+  - An ending after a colon is only an ending.
+  - A phrase that says "Sunday" is only ever given a Sunday, and "the Sunday after" a feast only the
+    next one. In a counted phrase, that goes for the starting day.
+  - A feast alone is always read, as is the Sunday after it, and each numbered day or Sunday that
+    its row allows.
+- **A `feast` request** is `ok` exactly when its year has an Easter in the table and one of its readings
+  occurred. That reply has a `date` line for each day of each reading, an `absent` line for each
+  reading that has no day, and no other line. A moved feast's Sunday is one of the readings.
+- **A `swedish` or `modern` request** is `ok` exactly when the calendar has that day, and the reply has
+  the day's `date` line. If the year has an Easter, the `name` lines are just these, and each leads
+  back to that day:
+  - the feasts, feast days, numbered Sundays and feasts kept on Sunday that fall on the day
+  - from Monday to Saturday, one for each name of the Sunday before, if that Sunday's year has an Easter
 - **A reply** begins with its request's tag. An answer is sent whole, or refused if it's too large
   for a datagram. It's sent at most once, to the sender, and only the quota holds it back.
 - **No datagram** makes the code that works out the reply panic, short of running out of memory or
   time.
 
-The proofs start from the rows of the tables and the words of a phrase, and stop at whole lines of
-the reply. So these are only tested:
-- reading the CSV files, and refusing faults in the feasts and the glossary
-- finding a request's command, year and date, and splitting its phrase into words, which includes
-  seeing that a colon joins one to its digits
-- which words make which count, and that the rows for counts cost no phrase a date
-- which words are which month, and that the rows for months cost no phrase a line
+The proofs start once the tables have been read and the phrase has been split into words, and they
+don't look inside the lines of a reply. So these are only tested:
+- reading the CSV files, which includes what a feast's row and a glossary's meaning stand for, as in
+  `easter-63`, `monday` or `may`, and that each spelling in the glossary is loaded
+- refusing faults in the feasts and the glossary
+- which datagrams are requests, and finding a request's command, year and date
+- splitting a phrase into words, which includes seeing that a colon joins one to its digits
+- which words make which count, and that "last" is read for every season
+- that the glossary's rows for counts cost no phrase a date, and those for months cost none a line
 - that a day's name, sent as a phrase, is read as that name, which depends on the glossary
 - numerals, on every number in digits and every word of up to eight of the letters i, j, v and x
 - the wording of a line, including its dates, its weekday and why it's absent, and the order of the lines
-- which code a refusal has, and the `absent` lines of `did-not-occur`
+- all that a refusal says, which includes its code and its `absent` lines, such as that for "31 April"
 - the quota's counting, receiving datagrams, and starting and stopping
 
 The tables in tables/ are tested against rules that are written out separately: the modern date of
