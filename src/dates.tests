@@ -79,12 +79,32 @@ test "a month that's spelled as a feast is gives the readings of both" {
 test "a word for a day of a feast is no part of a plain date" {
   expect ask(1720, "Annandag Jul") == ["1720-12-26 2nd day of Christmas"]
   expect ask(1720, "Tredjedag Maj") == ["unreadable"]
-  expect ask(1720, "Andra dag Jul") == ["1720-07-02 2 July", "1720-12-26 2nd day of Christmas"]
+}
+
+test "the 13th and 20th days of Christmas are Epiphany and its octave, and aren't in July" {
+  for day in ["Trettonde dag", "Trettonde dagen", "Trettondedag", "13:de dag"] {
+    expect reply("feast 1720 {day} Jul")
+      == "ok\ndate\t1720-01-06\tWednesday\t1720-01-17\tEpiphany\n"
+  }
+
+  for day in ["Tjugonde dag", "Tjugonde dagen", "Tjugondedag", "20:de dag"] {
+    expect reply("feast 1720 {day} Jul")
+      == "ok\ndate\t1720-01-13\tWednesday\t1720-01-24\tOctave of Epiphany\n"
+  }
+
+  expect ask(1720, "1 Söndagen efter Trettonde dag Jul") == ["1720-01-10 1st Sunday after Epiphany"]
+}
+
+test "dag and dagen are no part of a plain date, though Die is" {
+  expect ask(1720, "Andra dag Jul") == ["1720-12-26 2nd day of Christmas"]
+  expect ask(1720, "Die 13 Jul.") == ["1720-07-13 13 July"]
+  expect ask(1720, each("Femte dag Jul", "Sista dag Jul", "3 dagen Maj", "den 3 dagen Maj"))
+    == ["unreadable"]
 }
 
 test "den is passed over in any phrase" {
   expect ask(1720, "den 3 söndagen efter Trin.") == ["1720-07-03 3rd Sunday after Trinity"]
-  expect ask(1720, "den 3 dagen Maj") == ["1720-05-03 3 May"]
+  expect ask(1720, "den 3 Die Maj") == ["1720-05-03 3 May"]
 }
 
 test "the reverse lookup gives no plain date as a name" {
