@@ -224,3 +224,36 @@ fn feast_lines(loaded: Tables, phrase: Str) -> List<Text> {
       and not month_names.any(names => line.ends_with(" {names.cut(' ').0}"))
   })
 }
+
+// Returns every spelling in the shipped glossary's rows that have this meaning.
+fn spellings_of(meaning: Str) -> List<Text> {
+  shipped.sources().glossary
+    .lines()
+    .filter_map(row => row.strip_prefix("{meaning},"))
+    .flat_map(cell => cell.split(';').map(spelling => copy spelling.trim()))
+}
+
+fn without_code(lines: [Text]) -> List<Text> {
+  lines.filter(line => line is not "unknown-word" | "unreadable" | "did-not-occur")
+}
+
+test "a phrase with dag or dagen has just the lines that it would have if there were no months" {
+  (before, now) = (without_months(), shipped.loaded())
+  var numbers = spellings_of("last")
+  for number in 1..=31 {
+    numbers += spellings_of("{number}") + ["{number}", "{number}:de"]
+  }
+
+  for month in month_names.flat_map(names => spellings_of(names.cut(' ').0.lower_ascii())) {
+    for number in numbers {
+      for phrase in [
+        "{number} dag {month}",
+        "{month} dagen {number}",
+        "Sönd. {number} dag {month}",
+      ] {
+        expect (phrase, without_code(ask_with(now, 1720, phrase)))
+          == (phrase, without_code(ask_with(before, 1720, phrase)))
+      }
+    }
+  }
+}

@@ -152,6 +152,17 @@ test "an ending after a colon is only an ending, whatever else the glossary spel
   }
 }
 
+test "any spelling that loads is read when it's sent as it's written" {
+  (first, second) = (each("2", "ii", "e", "t"), each("2", "e", "t e", "easter"))
+  for gap in ["", " ", ".", ":", ": "] {
+    for rest in ["", " easter", ":e", " 2:e", ":e easter"] {
+      spelling = "{first}{gap}{second}{rest}"
+      found = names_with(["ending,e; t e", "Michaelmas,{spelling}"], spelling)
+      expect (spelling, found.has("Michaelmas")) == (spelling, true)
+    }
+  }
+}
+
 test "there's no 0th Sunday, and it never becomes the 1st" {
   expect readings("Dom. 0 p. Adv.") == "0th Sunday of Advent"
 }
