@@ -187,8 +187,8 @@ One with no rows for months loads too, and reads no plain dates.
 
 Digits and Roman numerals need no entry. Case, spaces and the marks `. : , ;` don't matter, except
 that only a colon can come between digits and their ending. After that colon, an ending is only an
-ending, and is no part of any other spelling. So the "e" of "3:e Advent" isn't "efter", though that
-of "3e Advent" can be. A spelling such as "1:a Maj" would never match as it's written.
+ending. So the "e" of "3:e Advent" isn't "efter", though that of "3e Advent" can be. Another spelling
+can take it in only if it has the number and the colon too, as "13:de dag Jul" does.
 
 ## What's proved, and what's tested
 

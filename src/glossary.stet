@@ -28,7 +28,7 @@ pub data Word { text: Text, on_digits: Joint? }
 
 // One meaning of one spelling. A filler has no terms. Nor does an ordinal's ending, which only
 // counts on digits, so that the "a." (ante) in "3 a. Pasch." isn't passed over.
-pub data Entry { spelling: List<Text>, terms: List<Term>, is_ending: Bool } where spelling.size > 0
+pub data Entry { spelling: List<Word>, terms: List<Term>, is_ending: Bool } where spelling.size > 0
 
 // What a run of `length` words may mean.
 pub data Sense { length: Size, terms: List<Term> } where length > 0
@@ -43,7 +43,7 @@ pub fn Glossary.add(edit self, take entry: Entry) {
       == ((old self).lists(words, each) or (each == entry and spells(words, each)))
   }
 
-  last_word = entry.spelling[entry.spelling.size - 1]
+  last_word = entry.spelling[entry.spelling.size - 1].text
   @by_last_word.get_or_insert(last_word, []).push(entry)
 }
 
@@ -79,7 +79,7 @@ spec fn spells(words: [Word], entry: Entry) -> Bool {
   start = words.size - entry.spelling.size
   start >= 0
     and (words[start].on_digits is not none or not entry.is_ending)
-    and every i in 0..entry.spelling.size { words[start + i].text == entry.spelling[i] }
+    and every i in 0..entry.spelling.size { words[start + i].text == entry.spelling[i].text }
 }
 
 // Whether the glossary has this entry, and the last of these words spell it.
@@ -97,14 +97,20 @@ spec fn Glossary.ends_in_colon_ending(self, words: [Word]) -> Bool {
   }
 }
 
-// Such an ending is only an ending, so no other spelling can take it in.
+// Whether the last of these words have such an ending where the spelling has none.
+spec fn Glossary.hides_ending(self, spelling: [Word], words: [Word]) -> Bool {
+  start = words.size - spelling.size
+  start >= 0 and any i in 0..spelling.size {
+    @ends_in_colon_ending(words[..start + i + 1]) and not @ends_in_colon_ending(spelling[..i + 1])
+  }
+}
+
+// Such an ending is only an ending, so a spelling can take it in only as one, as "13:de dag" does.
 spec fn Glossary.gives(self, entry: Entry, words: [Word], sense: Sense) -> Bool {
   @lists(words, entry)
     and sense.length == entry.spelling.size
     and sense.terms == entry.terms
-    and (entry.is_ending or every at in words.size - sense.length..words.size {
-      not @ends_in_colon_ending(words[..at + 1])
-    })
+    and (entry.is_ending or not @hides_ending(entry.spelling, words))
 }
 
 // Whether the glossary lets the last of these words have this sense.
@@ -123,7 +129,7 @@ pub fn Glossary.senses_of_last(self, words: [Word]) -> List<Sense> {
 
   var senses = List<Sense>()
   last = words.last() else return senses
-  is_only_ending = @has_colon_ending(words, 1)
+  is_only_ending = @has_colon_ending(words)
   if read_number(last.text) is some(number) and not is_only_ending {
     senses.push(Sense { length: 1, terms: [:number(:nth(number))] })
   }
@@ -138,25 +144,37 @@ pub fn Glossary.senses_of_last(self, words: [Word]) -> List<Sense> {
 
     if not entry.ends(words) { continue }
     length = entry.spelling.size
-    has_ending = if length == 1 { is_only_ending } else { @has_colon_ending(words, length) }
-    if entry.is_ending or not has_ending { senses.push(Sense { length, terms: entry.terms }) }
+    may_have_ending = length > 1 or is_only_ending
+    if may_have_ending and not entry.is_ending and @misreads_ending(entry.spelling, words) {
+      continue
+    }
+
+    senses.push(Sense { length, terms: entry.terms })
   }
 
   senses
 }
 
-// Returns whether the last `length` words include an ending that a colon joins to its digits.
-fn Glossary.has_colon_ending(self, words: [Word], length: Size) -> Bool {
-  require length <= words.size
-  claim result
-    == any at in words.size - length..words.size { @ends_in_colon_ending(words[..at + 1]) }
+fn Glossary.misreads_ending(self, spelling: [Word], words: [Word]) -> Bool {
+  require spelling.size <= words.size
+  claim result == @hides_ending(spelling, words)
 
-  for at in words.size - length..words.size {
-    entries = @by_last_word.get(words[at].text) else continue
-    if entries.any(entry => entry.is_colon_ending_of(words[..at + 1])) { return true }
+  start = words.size - spelling.size
+  for i in 0..spelling.size {
+    if @has_colon_ending(words[..start + i + 1]) and not @has_colon_ending(spelling[..i + 1]) {
+      return true
+    }
   }
 
   false
+}
+
+fn Glossary.has_colon_ending(self, words: [Word]) -> Bool {
+  claim result == @ends_in_colon_ending(words)
+
+  last = words.last() else return false
+  entries = @by_last_word.get(last.text) else return false
+  entries.any(entry => entry.is_colon_ending_of(words))
 }
 
 fn Entry.is_colon_ending_of(self, words: [Word]) -> Bool {
@@ -168,8 +186,8 @@ fn Entry.ends(self, words: [Word]) -> Bool {
 
   start = words.size - @spelling.size
   if start < 0 or (@is_ending and words[start].on_digits is none) { return false }
-  for i, text in @spelling {
-    if words[start + i].text != text { return false }
+  for i, word in @spelling {
+    if words[start + i].text != word.text { return false }
   }
 
   true
