@@ -1,9 +1,6 @@
 # Notes
 
 ## Open questions
-- **Should "Annandag Jul" also be 2 July?** "Jul" is now July too, and the glossary has "Annandag" as
-  `2 + day`. But that word names a day of a feast, and isn't a number or a word for "day". So it's
-  no part of a plain date, nor are "Tredjedag" and "Fjärdedag". "Andra dag Jul" does give 2 July too.
 - **Should the glossary spell out the 29th to the 31st?** A plain date's number is written as numbers
   were before, and the words stop at the 28th. So "trettionde Maj" is an unknown word.
 
@@ -79,6 +76,8 @@
   `absent` line. So "30 Febr." has a date in 1712 alone, and "20 Febr." has none in 1753.
 - "Jul", "Mar.", "Mart." and "Sept." are feasts as well as months, and are read as both. So "d. 2 Jul"
   is 2 July, and also the 2nd day of Christmas and the 2nd Sunday after it.
+- "Annandag", "Tredjedag" and "Fjärdedag" name days of a feast, and are no part of a plain date.
+- A spelling with a colon ending also matches without the colon, as in "13de dag Jul".
 - "Feria" is a word for "day" and "i" is a numeral, so "Fer. 2 Maj" is 2 May, and "i Maj" is 1 May.
 - In reverse, a day from Monday to Saturday is also named after each name of the Sunday before it.
   Other counted names are left out, as are "Epiphany on a Sunday" and "Sunday after Michaelmas".

@@ -134,7 +134,9 @@ A year with no Easter in the table is refused, though a `swedish` request may st
 The shipped glossary has the months' English and Swedish names, their Latin genitives, the first three
 letters of each, and "Febr.", "Mart." and "Sept.". **"Jul", "Mar.", "Mart." and "Sept." are feasts
 too,** so "2 Jul" is 2 July as well as the 2nd day of Christmas and the 2nd Sunday after it. "Annandag
-Jul" is only the 2nd day of Christmas.
+Jul" is only the 2nd day of Christmas, and so is "Andra dag Jul", since "dag" and "dagen" are no part
+of a plain date. "Trettonde dag Jul" is Epiphany, "Tjugonde dag Jul" is its octave, and "Femte dag
+Jul" is refused.
 
 A plain date takes no feast, weekday, "Sunday", "after" or "last", and isn't counted from. The reverse
 lookup doesn't give it as a name.
@@ -172,6 +174,7 @@ several words, but no comma, and is ambiguous if it's in several rows. A meaning
 - a feast's name, a number, `last`, `sunday`, `day` or `after`, or several of those that one phrase
   could have, as in `2 + day`. Some uncounted phrase that has it must name a day, so `5 + day` is a
   fault unless a feast lasts that long.
+- `feast day`, which is read wherever `day` is, except in a plain date
 - a month, from `january` to `december`, alone or with a number or `day`, as in `1 + may`. A meaning
   that has both a number and `day` is a day of a feast, and no part of a plain date.
 - a part of a count: `monday` to `saturday`, `before`, or `feria`, which is a weekday with a number

@@ -4,7 +4,9 @@ import ./counts { Count, Workday }
 import ./feasts { Feast, Number }
 import ./written { Month }
 
-pub type Unit = sunday | day
+// A `feast_day` is a `day` that can't be part of a plain date, as the "dag" of "Femte dag Jul"
+// can't.
+pub type Unit = sunday | day | feast_day
 
 pub type Ordinal = nth(Number) | last
 

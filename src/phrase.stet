@@ -96,10 +96,12 @@ fn Draft.with_terms(self, terms: [Term]) -> Draft? {
   draft
 }
 
+fn Draft.says_day(self) -> Bool { @unit is some(:day | :feast_day) }
+
 // Returns what the words could mean, though the feast may not have such a part.
 fn Draft.parts(self, feast: Feast) -> List<Part> {
   if @number == :last {
-    return if @unit == :day { [] } else { [:last_sunday] }
+    return if @says_day() { [] } else { [:last_sunday] }
   }
 
   if @is_after { return @sundays_after(feast) }
@@ -110,14 +112,14 @@ fn Draft.parts(self, feast: Feast) -> List<Part> {
 
   match @unit {
     some(:sunday) => [:sunday(number)]
-    some(:day) => [:day(number)]
+    some(:day | :feast_day) => [:day(number)]
     // "2 Pasch." is Easter Monday, or the second Sunday after Easter.
     none => if feast.days > 1 { [:day(number), :sunday(number)] } else { [:sunday(number)] }
   }
 }
 
 fn Draft.sundays_after(self, feast: Feast) -> List<Part> {
-  if @unit == :day or (@unit is none and @number is none) { return [] }
+  if @says_day() or (@unit is none and @number is none) { return [] }
   if @number is none and feast.sundays is none { return [:next_sunday] }
   is_own_first_sunday = feast.sundays?.counting == :of
   some(:nth(number)) = @number else return [:sunday(if is_own_first_sunday { 2 } else { 1 })]
@@ -135,8 +137,9 @@ fn Draft.sundays_after(self, feast: Feast) -> List<Part> {
 spec fn Draft.names(self, occasion: Occasion) -> Bool {
   Occasion { feast, part } = occasion
   is_own_first_sunday = feast.sundays is some(series) and series.counting is :of
+  says_day = @unit == :day or @unit == :feast_day
   @feast == feast and match (part, @number) {
-    (:last_sunday, some(:last)) => @unit != :day
+    (:last_sunday, some(:last)) => not says_day
     (:last_sunday, _) | (_, some(:last)) => false
     (:on_sunday, none) =>
       @unit == :sunday and not @is_after and not feast.falls_on.is_always_sunday()
@@ -146,11 +149,11 @@ spec fn Draft.names(self, occasion: Occasion) -> Bool {
     (:day(day), none) =>
       day == 1 and not @is_after and (@unit != :sunday or feast.falls_on.is_always_sunday())
     (:day(day), some(:nth(written))) =>
-      day == written and not @is_after and (@unit == :day or (@unit is none and feast.days > 1))
+      day == written and not @is_after and (says_day or (@unit is none and feast.days > 1))
     (:sunday(sunday), none) => @unit == :sunday
       and @is_after
       and sunday == if is_own_first_sunday { 2 } else { 1 }
-    (:sunday(sunday), some(:nth(written))) => @unit != :day
+    (:sunday(sunday), some(:nth(written))) => not says_day
       and (sunday == written
         or (@is_after and is_own_first_sunday and written > 0 and sunday == written + 1))
   }
@@ -174,11 +177,13 @@ fn Draft.occasions(self) -> List<Occasion> {
 pub proof fn a_number_is_read(draft: Draft, feast: Feast, number: Number) {
   require draft.feast == feast and draft.number == :nth(number)
 
-  claim if draft.unit == :day and not draft.is_after and 1 <= number <= feast.days {
+  claim if draft.unit is some(:day | :feast_day)
+      and not draft.is_after
+      and 1 <= number <= feast.days {
     any occasion in draft.occasions() { occasion.part == :day(number) }
   }
 
-  claim if draft.unit != :day and feast.sundays is not none {
+  claim if draft.unit is none | some(:sunday) and feast.sundays is not none {
     any occasion in draft.occasions() { occasion.part == :sunday(number) }
   }
 }

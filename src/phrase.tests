@@ -249,6 +249,17 @@ test "each form of phrase is read as it should be, with each kind of feast" {
   }
 }
 
+test "apart from plain dates, dag is read just as day is" {
+  known = shipped.loaded().glossary
+  feast = each("Mich.", "Oculi", "Trin.", "Nativ.", "Adv.")
+  for form in [
+    "_", "_ 1", "4 _", "_ 5", "_ ult.", "_ Dom.", "_ 2 post", "Fer. 2 post _", "Octava _",
+  ] {
+    expect (form, parts(known, "{form.replace("_", "dag")} {feast}"))
+      == (form, parts(known, "{form.replace("_", "day")} {feast}"))
+  }
+}
+
 test "the parts of a phrase can come in any order, except that the feast follows after" {
   known = shipped.loaded().glossary
   all = ["Dom.", "3", "post", "Trin."]

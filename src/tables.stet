@@ -161,6 +161,7 @@ fn GlossaryRow.terms(self, known: [Feast]) -> List<Term> {
   @meaning.split('+').map(part => match part.trim() {
     "sunday" => :unit(:sunday)
     "day" => :unit(:day)
+    "feast day" => :unit(:feast_day)
     "after" => :after
     "before" => :before
     "day before" => :count(:day_before)

@@ -273,6 +273,7 @@ test "a meaning can have a month, but only with what a plain date can have" {
     "32 + may",
     "last + may",
     "2 + day + may",
+    "feast day + may",
     "may + june",
     "may + Easter",
     "sunday + may",

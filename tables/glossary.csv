@@ -1,7 +1,8 @@
 meaning,spellings
 sunday,Dominica; Dominicae; Dominic.; Domin.; Dom.; Dnica; Dnca; Dca; D:ca; D.; Die Dom.; Die Dominica
 sunday,Söndag; Söndagen; Sönd.; Sunday; kept on Sunday
-day,Die; Dies; D.; Feria; Fer.; dag; dagen; day
+day,Die; Dies; D.; Feria; Fer.; day
+feast day,dag; dagen
 after,post; p.; efter; eft.; e.; after
 after,in Octava; in Oct.; infra Octavam; infra Oct.
 before,ante; före; before
@@ -66,6 +67,8 @@ New Year,Circumcisionis Dom.; Circumcis. Dom.; Circumc. Dom.; Circ. Dom.; Novi A
 eve + New Year,Nyårsafton
 Epiphany,Epiphany; Epiphaniae; Epiphanias; Epiphan.; Epiph.; Ep.; Trium Regum; Trettondedagen; Trettondagen; Trett.; Tr.
 Epiphany,Epiphaniae Dom.; Epiphanias Dom.; Epiphan. Dom.; Epiph. Dom.; Ep. Dom.; Trium Regum Dom.
+Epiphany,Trettonde dag Jul; Trettonde dagen Jul; Trettondedag Jul; 13:de dag Jul
+octave + Epiphany,Tjugonde dag Jul; Tjugonde dagen Jul; Tjugondedag Jul; 20:de dag Jul
 Conversion of St Paul,Conversion of St Paul; Conversionis Pauli; Conv. Pauli; Pauli; Pålsmässa
 Candlemas,Candlemas; Purificationis; Purif.; Purif. Mariae; Purif. Mar.; Mariae; Mar.; Kyndelsmässa; Kyndelsm.
 St Matthias,St Matthias; Matthiae; Matth.; Matt.
