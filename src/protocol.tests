@@ -70,6 +70,15 @@ test "the e of 3:e is only an ending, but that of 3 e. is efter" {
     == "ok\ndate\t1720-07-03\tSunday\t1720-07-14\t3rd Sunday after Trinity\n"
 }
 
+test "the e of III:e is only an ending too, but that of III e. is efter" {
+  expect ask("feast 1720 {each("III:e", "III:dje", "3:e")} Påskdagen")
+    == "ok\ndate\t1720-04-19\tTuesday\t1720-04-30\t3rd day of Easter\n"
+  expect ask("feast 1720 III:e Advent")
+    == "ok\ndate\t1720-12-11\tSunday\t1720-12-22\t3rd Sunday of Advent\n"
+  expect ask("feast 1720 Dom. III e. Påsk")
+    == "ok\ndate\t1720-05-08\tSunday\t1720-05-19\t3rd Sunday after Easter\n"
+}
+
 test "Dom. can be Domini after a feast of the Lord, but not before it" {
   expect ask("feast 1720 Ascens. Dom.").lines() == [
     "ok",
