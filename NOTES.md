@@ -20,6 +20,8 @@
    that occurred, in days that Sweden had. No such day is left out.
 10. Reading counts and last Sundays never costs a phrase a date that it has without them.
 11. A plain date has the same weekday and modern date as a `swedish` request for it gives.
+12. An ordinal with a colon ending means the same in Roman numerals as in digits, unless the glossary
+    spells it out as part of a name.
 
 ## Other rules
 - The shipped tables are an unchecked starter, which the operator may replace. Their Easters have
@@ -77,7 +79,8 @@
 - "Jul", "Mar.", "Mart." and "Sept." are feasts as well as months, and are read as both. So "d. 2 Jul"
   is 2 July, and also the 2nd day of Christmas and the 2nd Sunday after it.
 - "Annandag", "Tredjedag" and "Fjärdedag" name days of a feast, and are no part of a plain date.
-- A spelling with a colon ending also matches without the colon, as in "13de dag Jul".
+- A spelling with a colon ending also matches without the colon, as in "13de dag Jul". Its number
+  has to be written the same way, so "XIII:de dag Jul" is refused.
 - "Feria" is a word for "day" and "i" is a numeral, so "Fer. 2 Maj" is 2 May, and "i Maj" is 1 May.
 - In reverse, a day from Monday to Saturday is also named after each name of the Sunday before it.
   Other counted names are left out, as are "Epiphany on a Sunday" and "Sunday after Michaelmas".

@@ -182,15 +182,15 @@ several words, but no comma, and is ambiguous if it's in several rows. A meaning
   followed only by a feast. A count or a part of one can be joined to other meanings if some phrase
   could have them, as in `eve + Christmas`.
 - `filler`, for a word that's passed over, such as "Sancti"
-- `ending`, for what's written on the digits of an ordinal, such as the "dje" in "3:dje"
+- `ending`, for what's written on the number of an ordinal, such as the "dje" in "3:dje"
 
 A glossary with no rows for counts loads, and reads no counted phrases. The reverse lookup still gives
 names such as "Wednesday after Oculi", and they can be sent back only once those rows are copied in.
 One with no rows for months loads too, and reads no plain dates.
 
 Digits and Roman numerals need no entry. Case, spaces and the marks `. : , ;` don't matter, except
-that only a colon can come between digits and their ending. After that colon, an ending is only an
-ending. So the "e" of "3:e Advent" isn't "efter", though that of "3e Advent" can be. Another spelling
+that only a colon can come between digits and their ending, and a Roman numeral needs that colon. After that colon, an ending is only an
+ending. So the "e" of "3:e Advent" or "III:e Advent" isn't "efter", though that of "3e Advent" can be. Another spelling
 can take it in only if it has the number and the colon too, as "13:de dag Jul" does.
 
 ## What's proved, and what's tested
@@ -246,7 +246,7 @@ don't look inside the lines of a reply. So these are only tested:
   `easter-63`, `monday` or `may`, and that each spelling in the glossary is loaded
 - refusing faults in the feasts and the glossary
 - which datagrams are requests, and finding a request's command, year and date
-- splitting a phrase into words, which includes seeing that a colon joins one to its digits
+- splitting a phrase into words, which includes seeing that a colon joins one to its number
 - which words make which count, and that "last" is read for every season
 - that the glossary's rows for counts cost no phrase a date, and those for months cost none a line
 - that a day's name, sent as a phrase, is read as that name, which depends on the glossary

@@ -23,13 +23,13 @@ pub type Term =
   | count(Count)  // one that a single spelling gives
   | eve           // the day before a feast
 
-// How a word is written on the digits before it, as the "dje" is in "3dje" and in "3:dje".
+// How a word is written on the number before it, as the "dje" is in "3dje", "3:dje" and "III:dje".
 pub type Joint = direct | colon
 
-pub data Word { text: Text, on_digits: Joint? }
+pub data Word { text: Text, on_number: Joint? }
 
 // One meaning of one spelling. A filler has no terms. Nor does an ordinal's ending, which only
-// counts on digits, so that the "a." (ante) in "3 a. Pasch." isn't passed over.
+// counts on a number, so that the "a." (ante) in "3 a. Pasch." isn't passed over.
 pub data Entry { spelling: List<Word>, terms: List<Term>, is_ending: Bool } where spelling.size > 0
 
 // What a run of `length` words may mean.
@@ -56,7 +56,7 @@ pub fn split(phrase: Str) -> List<Word> {
   for c in unicode.name_key(phrase).chars {
     if not is_separator(c) {
       if is_separator(previous) or c.is_digit() != previous.is_digit() {
-        words.push(Word { text: "", on_digits: joint_after(before_previous, previous) })
+        words.push(Word { text: "", on_number: joint_after(words, before_previous, previous) })
       }
 
       words[words.size - 1].text.push_char(c)
@@ -71,16 +71,18 @@ pub fn split(phrase: Str) -> List<Word> {
 
 fn is_separator(c: Char) -> Bool { c.is_space() or c is '.' | ':' | ',' | ';' }
 
-fn joint_after(before_previous: Char, previous: Char) -> Joint? {
+fn joint_after(words: [Word], before_previous: Char, previous: Char) -> Joint? {
   if previous.is_digit() { return :direct }
-  if previous == ':' and before_previous.is_digit() { :colon } else { none }
+  if previous != ':' or is_separator(before_previous) { return none }
+  last = try words.last()
+  if before_previous.is_digit() or read_roman(last.text) is not none { :colon } else { none }
 }
 
 // Whether the last of these words spell the entry.
 spec fn spells(words: [Word], entry: Entry) -> Bool {
   start = words.size - entry.spelling.size
   start >= 0
-    and (words[start].on_digits is not none or not entry.is_ending)
+    and (words[start].on_number is not none or not entry.is_ending)
     and every i in 0..entry.spelling.size { words[start + i].text == entry.spelling[i].text }
 }
 
@@ -90,12 +92,12 @@ spec fn Glossary.lists(self, words: [Word], entry: Entry) -> Bool {
   @by_last_word.get(last.text) is some(entries) and entries.has(entry) and spells(words, entry)
 }
 
-// Whether the last of these words are an ending that a colon joins to its digits, as in "3:e".
+// Whether the last of these words are an ending that a colon joins to its number, as in "3:e".
 spec fn Glossary.ends_in_colon_ending(self, words: [Word]) -> Bool {
   any entry: Entry {
     @lists(words, entry)
       and entry.is_ending
-      and words[words.size - entry.spelling.size].on_digits == :colon
+      and words[words.size - entry.spelling.size].on_number == :colon
   }
 }
 
@@ -110,8 +112,7 @@ spec fn Glossary.hides_ending(self, spelling: [Word], words: [Word]) -> Bool {
 // Such an ending is only an ending, so a spelling can take it in only as one, as "13:de dag" does.
 spec fn Glossary.gives(self, entry: Entry, words: [Word], sense: Sense) -> Bool {
   @lists(words, entry)
-    and sense.length == entry.spelling.size
-    and sense.terms == entry.terms
+    and sense == entry.sense_in(words)
     and (entry.is_ending or not @hides_ending(entry.spelling, words))
 }
 
@@ -145,13 +146,12 @@ pub fn Glossary.senses_of_last(self, words: [Word]) -> List<Sense> {
     }
 
     if not entry.ends(words) { continue }
-    length = entry.spelling.size
-    may_have_ending = length > 1 or is_only_ending
+    may_have_ending = entry.spelling.size > 1 or is_only_ending
     if may_have_ending and not entry.is_ending and @misreads_ending(entry.spelling, words) {
       continue
     }
 
-    senses.push(Sense { length, terms: entry.terms })
+    senses.push(entry.sense_in(words))
   }
 
   senses
@@ -179,15 +179,36 @@ fn Glossary.has_colon_ending(self, words: [Word]) -> Bool {
   entries.any(entry => entry.is_colon_ending_of(words))
 }
 
+// Returns what the entry means, where the last of these words spell it. An ending takes in the
+// Roman numeral that it's on, so that "V:te" is the 5th even if "V." can be "Vigilia".
+fn Entry.sense_in(self, words: [Word]) -> Sense {
+  // The claims about senses call this, so this says that nothing else changes an entry's meaning.
+  claim result == Sense { length: @spelling.size, terms: @terms }
+    or (@is_ending
+      and result.length == @spelling.size + 1
+      and read_roman(words[words.size - result.length].text) is some(number)
+      and result.terms is [:number(:nth(said))]
+      and said == number)
+
+  length = @spelling.size
+  if @is_ending
+      and words.get(words.size - length - 1) is some(numeral)
+      and read_roman(numeral.text) is some(number) {
+    return Sense { length: length + 1, terms: [:number(:nth(number))] }
+  }
+
+  Sense { length, terms: @terms }
+}
+
 fn Entry.is_colon_ending_of(self, words: [Word]) -> Bool {
-  @is_ending and @ends(words) and words[words.size - @spelling.size].on_digits == :colon
+  @is_ending and @ends(words) and words[words.size - @spelling.size].on_number == :colon
 }
 
 fn Entry.ends(self, words: [Word]) -> Bool {
   claim result == spells(words, self)
 
   start = words.size - @spelling.size
-  if start < 0 or (@is_ending and words[start].on_digits is none) { return false }
+  if start < 0 or (@is_ending and words[start].on_number is none) { return false }
   for i, word in @spelling {
     if words[start + i].text != word.text { return false }
   }

@@ -24,9 +24,12 @@ test "a word has each of its meanings, alone and with the words before it" {
   expect senses("Bapt.").is_empty()
 }
 
-test "an ordinal's ending has to be written on its digits" {
+test "an ordinal's ending has to be written on its number" {
   expect senses(each("3a", "3:a")) == [Sense { length: 1, terms: [] }]
   expect senses(each("3 a", "3. a", "3: a", "a")).is_empty()
+  expect senses("iii:a") == [Sense { length: 2, terms: [:number(:nth(3))] }]
+  expect senses(each("iiia", "iii a", "iii.a", "iii: a", "iii :a", "iii::a", "iix:a", ":a"))
+    .is_empty()
 }
 
 // Returns each way to write a number in Roman numerals, using i and not j.
@@ -66,7 +69,7 @@ test "a word with any other letter isn't a number" {
 // Each word is marked with ^ if it's written straight on digits, or with : if a colon joins it.
 fn marked(phrase: Str) -> Text {
   split(phrase)
-    .map(word => match word.on_digits {
+    .map(word => match word.on_number {
       some(:direct) => "^{word.text}"
       some(:colon) => ":{word.text}"
       none => word.text
