@@ -54,8 +54,9 @@ test "a plain date is one month and one number from 1 to 31, and isn't a startin
     "3 4 Maj",
     "3 Maj Juni",
     "d. 3 dag Maj",
-    "ult. Maj",
-    "Dom. 3 Maj",
+    "ult. 3 Maj",
+    "Dom. Maj",
+    "Dom. Sönd. 3 Maj",
     "Tisdag 3 Maj",
     "3 post Maj",
     "d. 3 Maj Pent.",
@@ -73,7 +74,32 @@ test "a month that's spelled as a feast is gives the readings of both" {
   expect ask(1720, "d. 1 Sept.") == ["1720-02-14 Septuagesima", "1720-09-01 1 September"]
   expect ask(1720, "d. 1 Mart.") == ["1720-03-01 1 March", "1720-11-11 Martinmas"]
   expect ask(1720, "d. 12 Mar.") == ["1720-03-12 12 March"]
-  expect ask(1720, "Dom. 2 Jul") == ["did-not-occur", "absent 2nd Sunday after Christmas"]
+  expect ask(1720, "Dom. 2 Jul")
+    == ["did-not-occur", "absent 2 July", "absent 2nd Sunday after Christmas"]
+  expect ask(1720, "Måndagen efter d. 1 Sept.") == ["1720-02-15 Monday after Septuagesima"]
+}
+
+test "a plain date that says Sunday is given only if it was one" {
+  first = "ok\ndate\t1722-07-01\tSunday\t1722-07-12\t1 July\n"
+  expect reply("feast 1722 Söndagen den 1 Jul")
+    == "{first}date\t1722-12-30\tSunday\t1723-01-10\t1st Sunday after Christmas\n"
+  expect reply("feast 1722 Söndagen d. 1 Juli") == first
+  expect reply("feast 1720 Dom. 3 Maj").lines() == [
+    "refused did-not-occur",
+    "that didn't occur in 1720",
+    "absent\t3 May\t3 May wasn't on a Sunday in 1720",
+  ]
+}
+
+test "a plain date that says last is the last day that its month had" {
+  expect reply("feast 1722 ult. Jul.").lines() == [
+    "ok",
+    "date\t1722-07-31\tTuesday\t1722-08-11\t31 July",
+    "date\t1722-12-30\tSunday\t1723-01-10\t1st Sunday after Christmas",
+  ]
+  expect reply("feast 1712 ult. Febr.") == "ok\ndate\t1712-02-30\tFriday\t1712-03-11\t30 February\n"
+  expect reply("feast 1753 d. ult. Febr.")
+    == "ok\ndate\t1753-02-17\tWednesday\t1753-02-28\t17 February\n"
 }
 
 test "a word for a day of a feast is no part of a plain date" {
