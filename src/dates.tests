@@ -197,6 +197,36 @@ test "in every year, a plain date is the day that a swedish request gives, or el
   }
 }
 
+test "in every year, Sunday and last pick out the days that swedish requests say they should" {
+  loaded = shipped.loaded()
+  month = each(1..=12)
+  name = month_names[month - 1].cut(' ').0
+  for year in 1600..=1900 {
+    var latest = 0
+    for day in 1..=31 {
+      date = "{year}-{month.zero_pad(2)}-{day.zero_pad(2)}"
+      swedish = reply_with(loaded, "swedish {date}")
+      if swedish.starts_with("ok\n") { latest = day }
+      expected: List<Text> = if swedish.starts_with("ok\ndate\t{date}\tSunday\t") {
+        ["{date} {day} {name}"]
+      } else {
+        ["did-not-occur", "absent {day} {name}"]
+      }
+
+      expect ask_with(loaded, year, "Dom. {day} {name}") == expected
+
+      // "D." is both "Sunday" and "day", and the date still has one line.
+      expect reply_with(loaded, "feast {year} d. {day} {name}")
+        == reply_with(loaded, "feast {year} {day} {name}")
+    }
+
+    for unit in ["", "Dom.", "d."] {
+      expect reply_with(loaded, "feast {year} {unit} ult. {name}")
+        == reply_with(loaded, "feast {year} {unit} {latest} {name}")
+    }
+  }
+}
+
 // Returns every phrase of up to `length` of these words.
 fn phrases_of(words: [Str], length: Int) -> List<Text> {
   var phrases: List<Text> = [""]
@@ -207,13 +237,21 @@ fn phrases_of(words: [Str], length: Int) -> List<Text> {
   phrases
 }
 
-test "a phrase is a plain date just if it's a month, a number and perhaps a day, in any order" {
+test "a phrase is a plain date just if it's a month, a number, and perhaps a day and a Sunday" {
   loaded = shipped.loaded()
   words = ["Maj", "3", "d.", "Fer.", "den", "Dom.", "Lunae", "post", "ult.", "Oculi"]
   for phrase in phrases_of(words, 4) {
     if not phrase.contains("Maj") { continue }
-    said = phrase.replace("Fer.", "d.").words().filter(word => word != "den").sorted().join(" ")
-    expected = if said is "3 Maj" | "3 Maj d." { "1720-05-03 3 May" } else { "unreadable" }
+    said = phrase.words().filter(word => word is not "den" | "3" | "ult.").sorted().join(" ")
+    day = if phrase.contains("3") { "3" } else { "31" }  // Both were Tuesdays.
+    expected = match said {
+      _ if phrase.count("3") + phrase.count("ult.") != 1 => "unreadable"
+      "Maj" | "Maj d." | "Fer. Maj" => "1720-05-{day.pad_start(2, '0')} {day} May"
+      "Dom. Maj" | "Dom. Maj d." | "Dom. Fer. Maj" | "Fer. Maj d." | "Maj d. d." =>
+        "did-not-occur; absent {day} May"
+      else => "unreadable"
+    }
+
     expect (phrase, ask_with(loaded, 1720, phrase).join("; ")) == (phrase, expected)
   }
 }
@@ -281,5 +319,15 @@ test "a phrase with dag or dagen has just the lines that it would have if there 
           == (phrase, without_code(ask_with(before, 1720, phrase)))
       }
     }
+  }
+}
+
+test "a month that's also a feast has every line that its full name has" {
+  loaded = shipped.loaded()
+  (shared, in_full) =
+    each(("Jul", "July"), ("Mar.", "March"), ("Mart.", "March"), ("Sept.", "September"))
+  for start in phrases_of(["Dom.", "d.", "Die", "den", "1", "2", "ult."], 3) {
+    lines = ask_with(loaded, 1722, "{start} {shared}").filter(line => line.ends_with(in_full))
+    expect (start, lines) == (start, without_code(ask_with(loaded, 1722, "{start} {in_full}")))
   }
 }
