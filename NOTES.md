@@ -22,6 +22,8 @@
 11. A plain date has the same weekday and modern date as a `swedish` request for it gives.
 12. An ordinal with a colon ending means the same in Roman numerals as in digits, unless the glossary
     spells it out as part of a name.
+13. A plain date that says "Sunday" is only ever given a Sunday, and one that says "last" only the
+    latest day that its month had.
 
 ## Other rules
 - The shipped tables are an unchecked starter, which the operator may replace. Their Easters have
@@ -72,8 +74,10 @@
 - Every reading of the starting day is counted from, in the year asked and in those on either side
   that have an Easter in the table. A reading that leads to no day of the year asked has one `absent`
   line. A moved feast's Sunday is a reading of its own, with such a line only in a year that moved it.
-- A plain date is a month and a number from 1 to 31, with at most one word for "day", in any order.
-  It has nothing else but fillers, such as "den", and it can't be a starting day.
+- A plain date is a month and a number from 1 to 31 or "last", with at most one word for "day" and one
+  for "Sunday", in any order. It has nothing else but fillers, such as "den", and can't be a starting day.
+- "Sista söndagen Juli" is 31 July if that was a Sunday, and never the month's last Sunday.
+- If a calendar change dropped a whole month, "last" has an `absent` line like "Last day of February".
 - A plain date is the Swedish date in the year asked. If that month had no such day, it has an
   `absent` line. So "30 Febr." has a date in 1712 alone, and "20 Febr." has none in 1753.
 - "Jul", "Mar.", "Mart." and "Sept." are feasts as well as months, and are read as both. So "d. 2 Jul"

@@ -138,8 +138,14 @@ Jul" is only the 2nd day of Christmas, and so is "Andra dag Jul", since "dag" an
 of a plain date. "Trettonde dag Jul" is Epiphany, "Tjugonde dag Jul" is its octave, and "Femte dag
 Jul" is refused.
 
-A plain date takes no feast, weekday, "Sunday", "after" or "last", and isn't counted from. The reverse
-lookup doesn't give it as a name.
+A plain date may also have one "Sunday", as in "Söndagen den 1 Jul". It's then given only if that date
+was a Sunday, and otherwise has an `absent` line. It never means the month's nth Sunday. "Last" can take
+the place of its number, so "ult. Febr." is 30 February in 1712 and 17 February in 1753. Either way it's
+named like "31 July". No reply has two lines for one plain date, and a `date` line wins, so "d. 3 Maj"
+has one line though "d." can be "Sunday".
+
+A plain date takes no feast, other weekday or "after". **It isn't counted from,** so in "Måndagen efter
+d. 1 Sept." the last word is only Septuagesima. The reverse lookup doesn't give it as a name.
 
 ## The tables
 
@@ -175,8 +181,8 @@ several words, but no comma, and is ambiguous if it's in several rows. A meaning
   could have, as in `2 + day`. Some uncounted phrase that has it must name a day, so `5 + day` is a
   fault unless a feast lasts that long.
 - `feast day`, which is read wherever `day` is, except in a plain date
-- a month, from `january` to `december`, alone or with a number or `day`, as in `1 + may`. A meaning
-  that has both a number and `day` is a day of a feast, and no part of a plain date.
+- a month, from `january` to `december`, alone or with a number, `last`, `sunday` or `day`, as in
+  `1 + may`. A meaning that has `day` with a number or `last` is no part of a plain date.
 - a part of a count: `monday` to `saturday`, `before`, or `feria`, which is a weekday with a number
 - a whole count: `day before`, `day after`, `octave`, or `eve`, which is the day before but can be
   followed only by a feast. A count or a part of one can be joined to other meanings if some phrase
@@ -216,12 +222,13 @@ These are proved, for any tables that load. The list after them says where the p
 - **A counted day** is in the year asked, and is exactly its count away from a starting day that
   occurred, in days that Sweden had. None is left out, unless its starting day is in a year with no
   Easter in the table.
-- **A plain date** is found exactly when the year asked had that day. Its date, weekday and modern
-  date are those that a `swedish` request for it gives.
+- **A plain date** is found exactly when the year asked had that day and, if it says "Sunday", the day
+  was one. "Last" is the latest day that its month had. Its date, weekday and modern date are those
+  that a `swedish` request for it gives, and it never has two lines in an `ok` reply.
 - **A phrase** has every reading that the glossary's meanings allow, and no other, by the rules in
   NOTES.md. Among those rules:
   - A counted phrase is one count, and then an uncounted phrase that names a feast.
-  - A plain date is one month, one number from 1 to 31 and at most one "day".
+  - A plain date is one month, one number from 1 to 31 or "last", and at most one "day" and one "Sunday".
   - An ending after a colon is only an ending.
   - A phrase that says "Sunday" is only ever given a Sunday, and "the Sunday after" a feast only the
     next one. In a counted phrase, that goes for the starting day.
@@ -229,7 +236,8 @@ These are proved, for any tables that load. The list after them says where the p
     its row allows.
 - **A `feast` request** is `ok` exactly when its year has an Easter in the table and one of its readings
   occurred. That reply has a `date` line for each day of each reading, an `absent` line for each
-  reading that has no day, and no other line. A moved feast's Sunday is one of the readings.
+  reading that has no day, and no other line. A moved feast's Sunday is one of the readings. A plain
+  date that has a `date` line has no `absent` one.
 - **A `swedish` or `modern` request** is `ok` exactly when the calendar has that day, and the reply has
   the day's `date` line. If the year has an Easter, the `name` lines are just these, and each leads
   back to that day:

@@ -2,7 +2,7 @@
 import time { DayNumber }
 import ./calendar { Calendar, a_year_is_short }
 import ./feasts { Feast, MonthDay, Number, Occasion, Part, Rule, Series }
-import ./written { Date, PlainDate }
+import ./written { Date, DayOfMonth, PlainDate }
 
 // Easter is looked up and never computed, since Sweden kept it by rules of its own until 1844.
 pub type Almanac { pub readonly calendar: Calendar, easters: Map<time.Year, DayNumber> }
@@ -361,16 +361,78 @@ pub fn Year.find(self, occasion: Occasion) -> Outcome {
   }
 }
 
-pub fn Year.find_date(self, plain: PlainDate) -> Outcome {
-  spec date = Date { year: @number, month: plain.month, day: plain.day }
-  claim if @calendar.has(date) {
-    result is :on(day) and @calendar.date_of(day) == date
-  } else {
-    result == :absent(:no_such_day)
+// Whether the plain date stands for this date, whatever its weekday. Sweden may not have had it,
+// unless it's a month's last.
+pub spec fn Year.stands_for(self, plain: PlainDate, date: Date) -> Bool {
+  date.year == @number and date.month == plain.month and match plain.day {
+    :nth(day) => date.day == day
+    :last => @calendar.has(date) and every later: DayOfMonth {
+      if later > date.day { not @calendar.has(Date { ..date, day: later }) }
+    }
+  }
+}
+
+// Returns none for the last day of a month that a calendar change dropped whole.
+fn Year.day_of_month(self, plain: PlainDate) -> DayOfMonth? {
+  claim every day: DayOfMonth {
+    (result == day) == @stands_for(plain, Date { year: @number, month: plain.month, day })
   }
 
-  day = @calendar.day_of(Date { year: @number, month: plain.month, day: plain.day })
-  :on(day else return :absent(:no_such_day))
+  if plain.day is :nth(day) { return day }
+  for day in reverse 1..32 {
+    invariant every later: DayOfMonth {
+      if later >= day {
+        not @calendar.has(Date { year: @number, month: plain.month, day: later })
+      }
+    }
+
+    if @calendar.day_of(Date { year: @number, month: plain.month, day }) is not none { return day }
+  }
+
+  none
+}
+
+pub fn Year.find_date(self, plain: PlainDate) -> Outcome {
+  claim every date: Date {
+    if @stands_for(plain, date) and @calendar.day_of(date) is some(day) {
+      is_allowed = not plain.says_sunday or time.Date.from_day_number(day).weekday() == 7
+      result == if is_allowed { :on(day) } else { :absent(:not_on_sunday) }
+    }
+  }
+
+  claim result == :absent(:no_such_day)
+    or any date: Date { @stands_for(plain, date) and @calendar.has(date) }
+
+  // The harms: "Sunday" is given a weekday, or "last" a day that another of its month followed.
+  claim if result is :on(day) and plain.says_sunday {
+    time.Date.from_day_number(day).weekday() == 7
+  }
+
+  claim if result is :on(day) and plain.day is :last {
+    every other: DayNumber {
+      if @calendar.date_of(other) is some(date)
+          and date.year == @number
+          and date.month == plain.month {
+        other <= day
+      }
+    }
+  }
+
+  number = @day_of_month(plain) else return :absent(:no_such_day)
+  day = @calendar.day_of(Date { year: @number, month: plain.month, day: number })
+    else return :absent(:no_such_day)
+  if plain.says_sunday and not is_sunday(day) { :absent(:not_on_sunday) } else { :on(day) }
+}
+
+// Returns a plain date as it's named this year: by its number, and without "Sunday".
+pub fn Year.numbered_date(self, plain: PlainDate) -> PlainDate {
+  claim result.month == plain.month and not result.says_sunday
+  claim every day: DayOfMonth {
+    (result.day == :nth(day)) == @stands_for(plain, Date { year: @number, month: plain.month, day })
+  }
+
+  day = @day_of_month(plain) else return PlainDate { month: plain.month, day: :last }
+  PlainDate { month: plain.month, day: :nth(day) }
 }
 
 // Gives a last Sunday the number that it had this year. Any other occasion stays as it is.

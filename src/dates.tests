@@ -102,6 +102,33 @@ test "a plain date that says last is the last day that its month had" {
     == "ok\ndate\t1753-02-17\tWednesday\t1753-02-28\t17 February\n"
 }
 
+test "a plain date that says both is its month's last day, and never its last Sunday" {
+  expect ask(1720, "Dom. ult. Juli") == ["1720-07-31 31 July"]
+  expect ask(1722, "Sista söndagen Juli") == ["did-not-occur", "absent 31 July"]
+}
+
+test "a month that was dropped whole has no last day" {
+  sources = shipped.sources()
+  calendar = sources.calendar
+    .replace("1753-02-17", "1753-01-31")
+    .replace(
+      "1753-03-01,2099-12-31,gregorian,1753-03-01",
+      "1753-03-01,2099-12-31,gregorian,1753-02-12",
+    )
+  loaded = tables.parse(Sources { ..sources, calendar, easter: "easter\n1753-04-25" })
+  expect ask_with(loaded, 1753, each("ult. Febr.", "D. ult. Febr."))
+    == ["did-not-occur", "absent Last day of February"]
+}
+
+test "a date that's read both as the last and by its number has one line" {
+  var sources = shipped.sources()
+  sources.glossary.add("31 + sunday,ult.\n")
+  loaded = tables.parse(sources)
+  expect ask_with(loaded, 1720, "ult. Maj") == ["1720-05-31 31 May"]
+  expect ask_with(loaded, 1720, "ult. Juli") == ["1720-07-31 31 July"]
+  expect ask_with(loaded, 1720, "ult. Juni") == ["1720-06-30 30 June", "absent 31 June"]
+}
+
 test "a word for a day of a feast is no part of a plain date" {
   expect ask(1720, "Annandag Jul") == ["1720-12-26 2nd day of Christmas"]
   expect ask(1720, "Tredjedag Maj") == ["unreadable"]

@@ -66,7 +66,8 @@ pub spec fn gives(years: Almanac, asked: Year, reading: Reading, found: Finding)
     :counted(count, named) => is_dated(years, asked, count, named, found) or any start: Occasion {
       lacks_date(years, asked, count, named, start) and found == undated(years, asked, count, start)
     }
-    :plain(date) => found == Finding { reading, outcome: asked.find_date(date) }
+    :plain(date) =>
+      found.reading == :plain(asked.numbered_date(date)) and found.outcome == asked.find_date(date)
   }
 }
 
@@ -139,7 +140,9 @@ fn findings_of(years: Almanac, asked: Year, reading: Reading) -> List<Finding> {
   match reading {
     :named(named) => asked.as_kept(named).map(meant => uncounted(asked, meant))
     :counted(count, named) => counted_findings(years, asked, count, named)
-    :plain(date) => [Finding { reading, outcome: asked.find_date(date) }]
+    :plain(date) => [
+      Finding { reading: :plain(asked.numbered_date(date)), outcome: asked.find_date(date) },
+    ]
   }
 }
 
@@ -189,6 +192,28 @@ pub fn find_all(years: Almanac, asked: Year, readings: [Reading]) -> List<Findin
   var all = Set<Finding>()
   for reading in readings { all.extend(findings_of(years, asked, reading)) }
   all.keys()
+}
+
+// Whether this is a plain date's day, and `other` says that the same date is absent. "D. 3 Maj"
+// can have both, since "D." is "Sunday" as well as "day".
+pub spec fn Finding.overrules(self, other: Finding) -> Bool {
+  @reading is :plain(_)
+    and @reading == other.reading
+    and @outcome is :on(_)
+    and other.outcome is :absent(_)
+}
+
+pub fn without_overruled(take all: List<Finding>) -> List<Finding> {
+  claim every found: Finding {
+    result.has(found)
+      == ((old all).has(found) and not any other in old all { other.overrules(found) })
+  }
+
+  dated = all.filter(found => found.reading is :plain(_) and found.outcome is :on(_))
+  all.retain(
+    found => found.outcome is :on(_) or not dated.any(other => other.reading == found.reading)
+  )
+  all
 }
 
 // Whether the reverse lookup names this day, of this year, after the occasion.

@@ -74,7 +74,7 @@ test "a moved feast's Sunday is counted from across the end of a year" {
 }
 
 fn plain(number: time.Year, month: Month, day: DayOfMonth) -> List<Text> {
-  found_in(shipped.loaded(), number, :plain(PlainDate { month, day }))
+  found_in(shipped.loaded(), number, :plain(PlainDate { month, day: :nth(day) }))
 }
 
 test "a plain date is found just if Sweden had it that year" {

@@ -4,7 +4,7 @@ import ./almanac { Year }
 import ./counts { Count, Reading, Workday }
 import ./feasts { Feast, Number, Occasion, Part }
 import ./glossary { Glossary, Ordinal, Sense, Term, Unit, Word }
-import ./written { DayOfMonth, Month, PlainDate }
+import ./written { DayOfMonth, Month, PlainDate, PlainDay }
 
 // What an uncounted phrase has said so far. Scribes put the parts in any order, but each only once.
 data Draft {
@@ -33,7 +33,6 @@ spec fn rules_out(earlier: Term, term: Term) -> Bool {
     :number(_) => earlier is :number(_)
     :after => earlier is :after | :feast(_)
     :feast(_) => earlier is :feast(_)
-    :month(_) => earlier is :month(_)
     else => true
   }
 }
@@ -227,12 +226,28 @@ fn lead_of(terms: [Term]) -> Lead? {
 const longest_count = 3
 
 // What a plain date such as "d. 3 Maj" has said so far, in any order.
-data DateDraft { says_day: Bool = false, day: DayOfMonth? = none, month: Month? = none }
+data DateDraft {
+  says_day: Bool = false,
+  says_sunday: Bool = false,
+  day: PlainDay? = none,
+  month: Month? = none,
+}
+
+// Whether a plain date would have two of a kind. It can have both "day" and "Sunday".
+spec fn repeats(earlier: Term, term: Term) -> Bool {
+  match term {
+    :number(_) => earlier is :number(_)
+    :month(_) => earlier is :month(_)
+    else => earlier == term
+  }
+}
 
 spec fn DateDraft.says(self, term: Term) -> Bool {
   match term {
     :unit(:day) => @says_day
-    :number(:nth(number)) => @day is some(day) and day == number
+    :unit(:sunday) => @says_sunday
+    :number(:nth(number)) => @day is some(:nth(day)) and day == number
+    :number(:last) => @day == :last
     :month(month) => @month == month
     else => false
   }
@@ -241,7 +256,9 @@ spec fn DateDraft.says(self, term: Term) -> Bool {
 spec fn DateDraft.has_room_for(self, term: Term) -> Bool {
   match term {
     :unit(:day) => not @says_day
+    :unit(:sunday) => not @says_sunday
     :number(:nth(number)) => @day is none and 1 <= number <= 31
+    :number(:last) => @day is none
     :month(_) => @month is none
     else => false
   }
@@ -251,7 +268,9 @@ spec fn DateDraft.has_room_for(self, term: Term) -> Bool {
 fn DateDraft.with_term(self, term: Term) -> DateDraft? {
   match term {
     :unit(:day) if not @says_day => DateDraft { ..self, says_day: true }
-    :number(:nth(day)) if @day is none => DateDraft { ..self, day: try DayOfMonth.of(day) }
+    :unit(:sunday) if not @says_sunday => DateDraft { ..self, says_sunday: true }
+    :number(:nth(day)) if @day is none => DateDraft { ..self, day: :nth(try DayOfMonth.of(day)) }
+    :number(:last) if @day is none => DateDraft { ..self, day: :last }
     :month(month) if @month is none => DateDraft { ..self, month }
     else => none
   }
@@ -261,7 +280,7 @@ fn DateDraft.with_term(self, term: Term) -> DateDraft? {
 fn DateDraft.with_terms(self, terms: [Term]) -> DateDraft? {
   claim (result is not none) == every at in 0..terms.size {
     @has_room_for(terms[at])
-      and (every i in 0..at { not rules_out(terms[i], terms[at]) })
+      and (every i in 0..at { not repeats(terms[i], terms[at]) })
       and not (terms[at] is :number(_) and terms.has(:unit(:day)))
   }
 
@@ -277,7 +296,7 @@ fn DateDraft.with_terms(self, terms: [Term]) -> DateDraft? {
   for at, term in terms {
     invariant every next: Term {
       draft.has_room_for(next)
-        == (@has_room_for(next) and every i in 0..at { not rules_out(terms[i], next) })
+        == (@has_room_for(next) and every i in 0..at { not repeats(terms[i], next) })
     }
 
     draft = try draft.with_term(term)
@@ -358,7 +377,10 @@ fn open_with(terms: [Term]) -> Parse? {
 // Whether the words have this reading, by the rules in NOTES.md.
 spec fn Parse.means(self, reading: Reading) -> Bool {
   if self is :plain(said) {
-    return reading is :plain(date) and said.month == date.month and said.day == date.day
+    return reading is :plain(date)
+      and said.month == date.month
+      and said.day == date.day
+      and said.says_sunday == date.says_sunday
   }
 
   :whole(lead, draft) = self else return false
@@ -384,8 +406,8 @@ fn Parse.readings(self) -> List<Reading> {
   match self {
     :whole(none, draft) => draft.occasions().map(occasion => Reading.named(occasion))
     :whole(some(lead), draft) => lead.readings(draft)
-    :plain(DateDraft { day: some(day), month: some(month), .. }) => [
-      :plain(PlainDate { month, day }),
+    :plain(DateDraft { day: some(day), month: some(month), says_sunday, .. }) => [
+      :plain(PlainDate { month, day, says_sunday }),
     ]
     :plain(_) | :opening(_) => []
   }

@@ -135,6 +135,15 @@ spec fn is_finding(tables: Tables, year: Year, text: Str, found: Finding) -> Boo
   }
 }
 
+// Whether the finding has a line of its own in the answer.
+spec fn is_shown(tables: Tables, year: Year, text: Str, found: Finding) -> Bool {
+  opaque
+
+  is_finding(tables, year, text, found) and not any other: Finding {
+    is_finding(tables, year, text, other) and other.overrules(found)
+  }
+}
+
 fn answer_feast(tables: Tables, argument: Str) -> List<Text> fails Refusal {
   claim if read_year(argument) is some((number, text))
       and tables.almanac.year(number) is some(year) {
@@ -150,7 +159,7 @@ fn answer_feast(tables: Tables, argument: Str) -> List<Text> fails Refusal {
       and tables.almanac.year(number) is some(year) {
     every line: Text {
       result.has(line) == any found: Finding {
-        is_finding(tables, year, text, found) and line == finding_line(tables, number, found)
+        is_shown(tables, year, text, found) and line == finding_line(tables, number, found)
       }
     }
   }
@@ -164,10 +173,31 @@ fn answer_feast(tables: Tables, argument: Str) -> List<Text> fails Refusal {
 
 fn find_phrase(tables: Tables, year: Year, text: Str) -> List<Finding> fails Refusal {
   claim every found: Finding {
-    is_finding(tables, year, text, found) == (succeeds and result.has(found))
+    is_shown(tables, year, text, found) == (succeeds and result.has(found))
   }
 
-  findings.find_all(tables.almanac, year, read_phrase(tables, text))
+  claim if succeeds {
+    every found in result {
+      if found.outcome is :on(day) { year.includes(day) }
+    }
+  }
+
+  all = findings.find_all(tables.almanac, year, read_phrase(tables, text))
+  prove every found: Finding { is_finding(tables, year, text, found) == all.has(found) }
+  findings.without_overruled(all)
+}
+
+// The harm: one plain date has two lines.
+pub proof fn a_plain_date_has_one_line(
+  tables: Tables,
+  year: Year,
+  text: Str,
+  found: Finding,
+  other: Finding,
+) {
+  require is_shown(tables, year, text, found) and is_shown(tables, year, text, other)
+
+  claim if found.reading is :plain(_) and found.reading == other.reading { found == other }
 }
 
 // Gives each finding a line: first those that occurred, by date, and then those that didn't.
@@ -244,6 +274,7 @@ fn explain(absence: Absence, reading: Reading, year: time.Year) -> Text {
   no_such_day = "{year} had no such day"
   feast = match reading {
     :named(occasion) | :counted(_, occasion) => occasion.feast
+    :plain(date) if absence is :not_on_sunday => return not_on_sunday(date.name(), year)
     :plain(_) => return no_such_day
   }
 
@@ -251,7 +282,7 @@ fn explain(absence: Absence, reading: Reading, year: time.Year) -> Text {
     :no_such_day => no_such_day
     :no_such_sunday(count) =>
       "{year} had {count.with_noun("Sunday", "Sundays")} {feast.series_name()}"
-    :not_on_sunday => "{feast.name} wasn't on a Sunday in {year}"
+    :not_on_sunday => not_on_sunday(feast.name, year)
     :no_easter(other) => no_easter(other)
   }
 }
@@ -278,22 +309,28 @@ pub proof fn a_plain_date_is_the_swedish_date(
   number: time.Year,
   plain: PlainDate,
   found: Finding,
+  date: Date,
   argument: Str,
 ) {
   require tables.almanac.year(number) is some(year)
     and gives(tables.almanac, year, :plain(plain), found)
-
-  spec date = Date { year: number, month: plain.month, day: plain.day }
-
+    and year.stands_for(plain, date)
   require Date.read(argument) == date
 
+  spec named = PlainDate { month: date.month, day: :nth(date.day) }
+
   claim if answer_swedish(tables, argument) returns lines {
-    found.outcome is :on(_) and finding_line(tables, number, found) == "{lines[0]}\t{plain.name()}"
+    if plain.says_sunday and tables.almanac.calendar.to_modern(date)?.weekday() != 7 {
+      found == Finding { reading: :plain(named), outcome: :absent(:not_on_sunday) }
+    } else {
+      found.outcome is :on(_)
+        and finding_line(tables, number, found) == "{lines[0]}\t{named.name()}"
+    }
   }
 
   // That's exactly when `answer_swedish` fails.
   claim if not tables.almanac.calendar.has(date) {
-    found == Finding { reading: :plain(plain), outcome: :absent(:no_such_day) }
+    found == Finding { reading: :plain(named), outcome: :absent(:no_such_day) }
   }
 }
 
@@ -340,6 +377,8 @@ fn describe_day(tables: Tables, date: Date, modern: time.Date) -> List<Text> {
 }
 
 fn name_line(reading: Reading) -> Text { "name\t{reading.name()}" }
+
+fn not_on_sunday(name: Str, year: Int) -> Text { "{name} wasn't on a Sunday in {year}" }
 
 fn no_easter(year: Int) -> Text { "the Easter table doesn't have {year}" }
 

@@ -120,8 +120,7 @@ test "spellings with commas between them are refused, and aren't taken for one l
 }
 
 test "a meaning that no phrase could have is refused, since its reading would never be shown" {
-  meaning =
-    each("Candlemas + Annunciation", "20 + 3", "Easter + after", "after + 2", "day + sunday")
+  meaning = each("Candlemas + Annunciation", "20 + 3", "Easter + after", "after + 2", "day + day")
   expect problem_with_entry("{meaning},Mar.")
     == "glossary.csv: {meaning}: no phrase can have that meaning"
 }
@@ -156,11 +155,15 @@ fn small_sources(more_rows: Str) -> Sources {
 }
 
 // Tries every phrase that has these words in a row, apart from the order of the others.
-fn is_part_of_a_phrase(known: Glossary, words: Str) -> Bool {
+fn is_part_of_a_phrase(known: Glossary, terms: [Text]) -> Bool {
+  // A meaning with a number and "day" is no part of a plain date.
+  is_feast_day = terms.has("day") and terms.any(term => term.to_int() is not none)
+  month = if is_feast_day { "" } else { "may" }
+  words = terms.join(" ")
   for unit in ["", "sunday", "day"] {
     for number in ["", "0", "1", "4", "5"] {
       for after in ["", "after"] {
-        for feast in ["", "Michaelmas", "Advent", "Christmas"] {
+        for feast in ["", "Michaelmas", "Advent", "Christmas", month] {
           _ = phrase.read(known, "{unit} {number} {after} {words} {feast}") catch _ { continue }
           return true
         }
@@ -172,14 +175,14 @@ fn is_part_of_a_phrase(known: Glossary, words: Str) -> Bool {
 }
 
 test "a meaning loads exactly when some phrase that has it names a day" {
-  known = parse(small_sources("")).glossary
+  known = parse(small_sources("may,may")).glossary
   var all: List<List<Text>> = [[]]
   for _ in 1..=3 {
     all = all.flat_map(terms => meanings.map(next => terms + [next]))
     for terms in all {
       meaning = terms.join(" + ")
       loads = problem_with(small_sources("{meaning},Foo.")) == "none"
-      expect (meaning, loads) == (meaning, is_part_of_a_phrase(known, terms.join(" ")))
+      expect (meaning, loads) == (meaning, is_part_of_a_phrase(known, terms))
     }
   }
 }
@@ -264,19 +267,21 @@ test "a meaning can have a count or a part of one, but only at its start, and on
 }
 
 test "a meaning can have a month, but only with what a plain date can have" {
-  for meaning in ["may", "31 + february", "may + day"] {
+  for meaning in [
+    "may", "31 + february", "may + day", "last + may", "sunday + may", "day + sunday",
+  ] {
     expect problem_with_entry("{meaning},Foo.") == "none"
   }
 
   for meaning in [
     "0 + may",
     "32 + may",
-    "last + may",
+    "last + 2 + may",
     "2 + day + may",
     "feast day + may",
     "may + june",
     "may + Easter",
-    "sunday + may",
+    "sunday + sunday + may",
     "after + may",
     "monday + may",
     "day before + may",

@@ -29,15 +29,22 @@ pub Date is FromText {
   }
 }
 
+pub type PlainDay = nth(DayOfMonth) | last
+
 // A date as a page gives it, without its year. Any month can have any day, as in "31 April".
-pub data PlainDate { month: Month, day: DayOfMonth }
+pub data PlainDate { month: Month, day: PlainDay, says_sunday: Bool = false }
 
 pub const months: [Str; 12] = [
   "January", "February", "March", "April", "May", "June", "July", "August", "September", "October",
   "November", "December",
 ]
 
-pub fn PlainDate.name(self) -> Text { "{@day} {months[@month - 1]}" }
+pub fn PlainDate.name(self) -> Text {
+  match @day {
+    :nth(day) => "{day} {months[@month - 1]}"
+    :last => "Last day of {months[@month - 1]}"
+  }
+}
 
 fn read_digits(text: Str, count: Int) -> Int? {
   if text.size == count { text.parse_digits(10) } else { none }
