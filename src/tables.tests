@@ -1,3 +1,4 @@
+import ./protocol
 import ./shipped
 
 fn problem_with(sources: Sources) -> Text {
@@ -289,4 +290,50 @@ test "a meaning can have a month, but only with what a plain date can have" {
     expect problem_with_entry("{meaning},Foo.")
       == "glossary.csv: {meaning}: no phrase can have that meaning"
   }
+}
+
+// Adds a column with this heading, and nothing in it.
+fn with_column(table: Str, heading: Str) -> Text {
+  lines = table.lines()
+  "{lines[0]},{heading}\n" + lines[1..].map(line => "{line},\n").join("")
+}
+
+fn ask(sources: Sources, argument: Str) -> List<Text> {
+  shipped.brief(protocol.reply_to(parse(sources), "7 feast {argument}") else panic("no reply"))
+}
+
+const matthew = "St Matthew,St Matthew; Matthaei; Matth.; Matt."
+
+// Returns the line that has this text, counting from 1.
+fn line_of(table: Str, text: Str) -> Int { table.cut_text(text).0.count("\n") + 1 }
+
+test "a column with no heading loads only if there's nothing in it" {
+  var sources = shipped.sources()
+  line = line_of(sources.glossary, matthew)
+  sources.glossary = with_column(sources.glossary, "")
+  expect ask(sources, "1712 Matth.") == ["1712-02-25 St Matthias", "1712-09-21 St Matthew"]
+
+  sources.glossary = sources.glossary.replace("{matthew},", matthew.replace("ei;", "ei,"))
+  expect problem_with(sources)
+    == "glossary.csv: line {line}: `Matth.; Matt.` is in column 3, which has no heading"
+}
+
+test "spellings with line breaks between them are refused" {
+  var sources = shipped.sources()
+  line = line_of(sources.glossary, matthew)
+  sources.glossary =
+    sources.glossary.replace(matthew, "St Matthew,\"St Matthew\nMatthaei\nMatth.\nMatt.\"")
+  expect problem_with(sources)
+    == "glossary.csv: line {line}: the cell in column 2 has a line break in it, or a stray quote"
+}
+
+test "ditto marks are refused, and don't swallow the rows between them" {
+  var sources = shipped.sources()
+  for easter in ["1709-04-18", "1711-03-26"] {
+    sources.easter =
+      sources.easter.replace("{easter},a week before the Julian Easter", "{easter},\"")
+  }
+
+  expect problem_with(sources)
+    == "easter.csv: line 111: the cell in column 2 has a line break in it, or a stray quote"
 }
