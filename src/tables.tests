@@ -337,3 +337,84 @@ test "ditto marks are refused, and don't swallow the rows between them" {
   expect problem_with(sources)
     == "easter.csv: line 111: the cell in column 2 has a line break in it, or a stray quote"
 }
+
+type Table = calendar | easter | feasts | glossary
+
+// A few rows of each table, which load together. Each has a `note` column last.
+table sample(which: Table) -> Str {
+  :calendar => "first_day,last_day,leap_years,modern_first_day,note\n1800-01-01,1800-12-31,gregorian,1800-01-01,a\n1801-01-01,1801-12-31,gregorian,1801-01-01,b"
+  :easter   => "easter,note\n1800-04-13,a\n1801-04-05,b"
+  :feasts   => "name,falls_on,days,sundays,until,kept_on_sunday_from,note\nMichaelmas,09-29,1,,,1772,a\nLucia,12-13,1,,,,b"
+  :glossary => "meaning,spellings,note\nsunday,Dom.; D.,a\nafter,post; p.,b"
+}
+
+fn cells_of(which: Table) -> List<List<Text>> {
+  sample(which).lines().map(line => line.split(',').map(cell => copy cell))
+}
+
+// The samples, with these cells in place of one table's.
+fn samples_with(which: Table, cells: [List<Text>]) -> Sources {
+  texts = Table.all.map(other => {
+    if other == which { cells.map(row => row.join(",")).join("\n") } else { copy sample(other) }
+  })
+
+  Sources { calendar: texts[0], easter: texts[1], feasts: texts[2], glossary: texts[3] }
+}
+
+// Returns the table and the line that a fault is reported at, or "none".
+fn place_of_fault(which: Table, cells: [List<Text>]) -> Text {
+  problem_with(samples_with(which, cells)).split_text(": ").list().first_items(2).join(": ")
+}
+
+test "any kind of line break, in any cell of any table, is refused at its row" {
+  which = each(Table.all)
+  line_break = each("\n", "\r\n", "\r", "\u{b}", "\u{c}", "\u{85}", "\u{2028}", "\u{2029}")
+  original = cells_of(which)
+  expect place_of_fault(which, original) == "none"
+  for row, cells in original {
+    for column, cell in cells {
+      for broken in ["{line_break}{cell}", "{cell}{line_break}", "{cell}{line_break}{cell}"] {
+        var changed = copy original
+        changed[row][column] = "\"{broken}\""
+        expect place_of_fault(which, changed) == "{which.name}.csv: line {row + 1}"
+      }
+    }
+  }
+}
+
+test "no two stray quotes make one row of any table swallow another" {
+  which = each(Table.all)
+  var cells = cells_of(which)
+  (first, second) = each((0, 1), (0, 2), (1, 2))
+  column = each(0..cells[0].size)
+  cells[first][column] = "\""
+  cells[second][column] = "\""
+  expect place_of_fault(which, cells) == "{which.name}.csv: line {first + 1}"
+}
+
+test "whatever is written in one more column is refused, and isn't passed over" {
+  which = each(Table.all)
+  original = cells_of(which)
+  for column in 0..=original[0].size {
+    var cells = copy original
+    for edit row in cells { row.insert(column, " ") }
+    expect parse(samples_with(which, cells)) == parse(samples_with(which, original))
+
+    for row in 1..cells.size {
+      var changed = copy cells
+      changed[row][column] = "x"
+      for blank in ["", " "] {
+        changed[0][column] = blank
+        expect place_of_fault(which, changed) == "{which.name}.csv: line {row + 1}"
+      }
+
+      // Only one of two columns with the same heading could be read.
+      for at, heading in original[0] {
+        if heading == "note" { continue }
+        changed[row][column] = original[row][at]
+        changed[0][column] = " {heading}"
+        expect place_of_fault(which, changed) == "{which.name}.csv: line 1"
+      }
+    }
+  }
+}
