@@ -24,6 +24,8 @@
     spells it out as part of a name.
 13. A plain date that says "Sunday" is only ever given a Sunday, and one that says "last" only the
     latest day that its month had.
+14. If a table loads, none of its rows has been swallowed by another, and nothing written in it
+    outside a `note` column is passed over.
 
 ## Other rules
 - The shipped tables are an unchecked starter, which the operator may replace. Their Easters have

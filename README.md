@@ -152,6 +152,11 @@ d. 1 Sept." the last word is only Septuagesima. The reverse lookup doesn't give 
 The server reads four CSV files when it starts, and won't start if it finds a fault in one. **Those
 in tables/ are a starter that hasn't been checked against the sources,** and you may replace them.
 
+In any table, these are faults, and the message gives the table and the line:
+- a cell with a line break in it, which is also what a pair of ditto marks (`"`) makes
+- anything written in a column that has no heading. An empty one, as a spreadsheet saves it, is fine.
+- two columns with the same heading
+
 **calendar.csv** has a row for each period between calendar changes: its `first_day` and `last_day`
 as they were written, whether its `leap_years` were `julian` or `gregorian`, and the
 `modern_first_day`. A last day can cut a month short, or be an added leap day. It covers 1500 to 2099.
@@ -274,3 +279,5 @@ src/calendar.tests, src/spellings.tests or src/dates.tests to match.
 Your own tables get only the checks at startup. A slip that could be true, such as an Easter that's
 a week out or Michaelmas on `09-28`, will load. So will a misspelled `kept_on_sunday_from` in the
 header, and then no feast is moved.
+**A glossary that's cut short can load, and so can a comma that
+pushes spellings into a `note` column.** The spellings that were cut off or pushed out are then lost.

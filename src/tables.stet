@@ -38,7 +38,7 @@ pub Error is Shown {
   fn text(self) -> LogLine { system.unquoted_line("{@file}: {@problem}") }
 }
 
-// A fault in the row that begins with `row`.
+// A fault in a row, which `row` names by its first cell or its line.
 data BadRow { row: Text, problem: Text }
 
 BadRow is Shown {
@@ -75,8 +75,48 @@ pub fn parse(sources: Sources) -> Tables fails Error {
 }
 
 fn rows<T: csv.Csv + Owned>(text: Str) -> List<T> {
+  check_cells(text)
   options = csv.RecordOptions { trim_cells: true, allow_missing: ["kept_on_sunday_from"] }
   csv.decode<T>(text, ',', options)
+}
+
+// Refuses what's valid CSV, but would have `csv.decode` pass over something that was written.
+fn check_cells(text: Str) {
+  var reader = csv.reader(text, ',')
+  if not reader.next() { return }
+  headings = reader.row.map(cell => copy cell.trim())
+  check_row(reader, headings)
+  for at, heading in headings {
+    if heading is "" | "note" { continue }
+    if headings[..at].has(heading) {
+      fail line_fault(reader, "two columns are headed `{heading}`")
+    }
+  }
+
+  while reader.next() { check_row(reader, headings) }
+}
+
+fn check_row(reader: csv.Reader, headings: [Text]) {
+  for at, cell in reader.row {
+    // A stray quote, such as a ditto mark, takes the rows up to the next one into its cell.
+    if cell.chars.any(c => is_line_break(c)) {
+      fail line_fault(
+        reader,
+        "the cell in column {at + 1} has a line break in it, or a stray quote",
+      )
+    }
+
+    has_heading = headings.get(at) is some(heading) and not heading.is_empty()
+    if not has_heading and not cell.is_blank() {
+      fail line_fault(reader, "`{cell.trim()}` is in column {at + 1}, which has no heading")
+    }
+  }
+}
+
+fn is_line_break(c: Char) -> Bool { c is '\n'..='\r' | '\u{85}' | '\u{2028}' | '\u{2029}' }
+
+fn line_fault(reader: csv.Reader, problem: Str) -> BadRow {
+  BadRow { row: "line {reader.line}", problem }
 }
 
 fn parse_feasts(all: [FeastRow], years: Almanac) -> List<Feast> {
