@@ -418,3 +418,24 @@ test "whatever is written in one more column is refused, and isn't passed over" 
     }
   }
 }
+
+fn problem_with_feasts(before: Str, after: Str) -> Text {
+  sources = shipped.sources()
+  problem_with(Sources { ..sources, feasts: sources.feasts.replace(before, after) })
+}
+
+test "a slip in the heading kept_on_sunday_from is refused, though a note column loads" {
+  heading = each("Kept_on_sunday_from", "kept_on_sunday")
+  expect problem_with_feasts("kept_on_sunday_from", heading)
+    .starts_with("feasts.csv: line 1: `{heading}` isn't one of this table's headings")
+
+  sources = shipped.sources()
+  expect ask(Sources { ..sources, feasts: with_column(sources.feasts, "note") }, "1790 Mich.")
+    == ["1790-09-29 Michaelmas", "1790-10-03 Michaelmas, kept on Sunday"]
+  expect ask(shipped.sources_without_moves(), "1790 Mich.") == ["1790-09-29 Michaelmas"]
+}
+
+test "72 isn't taken for the year from which a feast is kept on Sunday" {
+  expect problem_with_feasts("09-29,1,,,1772", "09-29,1,,,72")
+    == "feasts.csv: Michaelmas: its `kept_on_sunday_from` must be a year of four digits"
+}
