@@ -439,3 +439,32 @@ test "72 isn't taken for the year from which a feast is kept on Sunday" {
   expect problem_with_feasts("09-29,1,,,1772", "09-29,1,,,72")
     == "feasts.csv: Michaelmas: its `kept_on_sunday_from` must be a year of four digits"
 }
+
+test "any table takes its own headings and note, and no other, even over an empty column" {
+  which = each(Table.all)
+  original = cells_of(which)
+  own = original[0]
+  for heading in Table.all.flat_map(other => cells_of(other)[0]) {
+    for slip in [heading, heading.upper_ascii(), "{heading}s", heading[1..], "{heading}\u{a0}"] {
+      var cells = copy original
+      for edit row in cells { row[own.size - 1] = "" }
+      cells[0][own.size - 1] = slip
+      expected = if slip == "note" { "none" } else { "{which.name}.csv: line 1" }
+      expect (slip, place_of_fault(which, cells)) == (slip, expected)
+    }
+  }
+}
+
+test "kept_on_sunday_from loads just if it's a year of four digits, and is then that year" {
+  var cells = cells_of(:feasts)
+  for year in [0, 1, 9, 72, 99, 772, 999, 1000, 1772, 9999, 10_000, 17_720] {
+    for form in ["{year}", "{year.zero_pad(4)}", "0{year}", "+{year}", "-{year}", "{year}.0"] {
+      cells[1][5] = form
+      if form == "{year}" and 1000 <= year <= 9999 {
+        expect moved_feasts(samples_with(:feasts, cells)).map(moved => Int(moved.1)) == [year]
+      } else {
+        expect (form, place_of_fault(:feasts, cells)) == (form, "feasts.csv: Michaelmas")
+      }
+    }
+  }
+}
