@@ -95,3 +95,4 @@
 - A sign such as `?` or `-` is an unknown word, so a doubtful phrase is never guessed at.
 - Numbers go up to 999 in digits, and up to 39 in Roman numerals.
 - A blank row in a table is passed over.
+- A year in `kept_on_sunday_from` is just four digits, from 1000 on, so `0072` and `1772.0` are faults.

@@ -155,7 +155,8 @@ in tables/ are a starter that hasn't been checked against the sources,** and you
 In any table, these are faults, and the message gives the table and the line:
 - a cell with a line break in it, which is also what a pair of ditto marks (`"`) makes
 - anything written in a column that has no heading. An empty one, as a spreadsheet saves it, is fine.
-- two columns with the same heading
+- a heading that's repeated, or that's neither one of the table's own nor `note`. Case matters.
+  Nothing is read from a `note` column.
 
 **calendar.csv** has a row for each period between calendar changes: its `first_day` and `last_day`
 as they were written, whether its `leap_years` were `julian` or `gregorian`, and the
@@ -170,7 +171,7 @@ to be a Sunday, and from 22 March to 25 April by its Swedish or its modern date.
 - `days` is how many days it lasted. They all have to fall within the year.
 - `sundays` is `after` if Sundays are numbered after it, `of` if it's always a Sunday and the first
   of them itself, or blank. They stop before `until`, which is a later feast or `end of year`.
-- `kept_on_sunday_from` is a year or blank, and the column can be left out. From that year on, if the
+- `kept_on_sunday_from` is a year of four digits or blank, and the column can be left out. From that year on, if the
   feast's date wasn't a Sunday, it's also given the next one, as "Michaelmas, kept on Sunday". Only a
   feast that lasts one day and falls on a date can have a year. The shipped table has 1772 for
   Candlemas, the Visitation, Michaelmas and All Saints.
@@ -277,7 +278,5 @@ tests weren't taken from the sources either. If you correct a table, change src/
 src/calendar.tests, src/spellings.tests or src/dates.tests to match.
 
 Your own tables get only the checks at startup. A slip that could be true, such as an Easter that's
-a week out or Michaelmas on `09-28`, will load. So will a misspelled `kept_on_sunday_from` in the
-header, and then no feast is moved.
-**A glossary that's cut short can load, and so can a comma that
+a week out or Michaelmas on `09-28`, will load. **A glossary that's cut short can load, and so can a comma that
 pushes spellings into a `note` column.** The spellings that were cut off or pushed out are then lost.

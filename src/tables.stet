@@ -24,7 +24,7 @@ data FeastRow is csv.Csv {
   days: Number,
   sundays: Counting?,
   until: Text?,
-  kept_on_sunday_from: time.Year?,
+  kept_on_sunday_from: Text?,
 }
 
 // csv passes over a spreadsheet's blank row only if it isn't a valid record.
@@ -75,19 +75,24 @@ pub fn parse(sources: Sources) -> Tables fails Error {
 }
 
 fn rows<T: csv.Csv + Owned>(text: Str) -> List<T> {
-  check_cells(text)
+  check_cells(text, csv.column_names<T>())
   options = csv.RecordOptions { trim_cells: true, allow_missing: ["kept_on_sunday_from"] }
   csv.decode<T>(text, ',', options)
 }
 
 // Refuses what's valid CSV, but would have `csv.decode` pass over something that was written.
-fn check_cells(text: Str) {
+fn check_cells(text: Str, own_headings: [Text]) {
   var reader = csv.reader(text, ',')
   if not reader.next() { return }
   headings = reader.row.map(cell => copy cell.trim())
   check_row(reader, headings)
   for at, heading in headings {
     if heading is "" | "note" { continue }
+    if not own_headings.has(heading) {
+      allowed = own_headings.join(", ")
+      fail line_fault(reader, "`{heading}` isn't one of this table's headings: {allowed} or note")
+    }
+
     if headings[..at].has(heading) {
       fail line_fault(reader, "two columns are headed `{heading}`")
     }
@@ -128,7 +133,7 @@ fn parse_feasts(all: [FeastRow], years: Almanac) -> List<Feast> {
       fail row.fault("it isn't always a Sunday, so it can't be the first of its Sundays")
     }
 
-    kept_on_sunday_from = row.kept_on_sunday_from
+    kept_on_sunday_from = row.first_year_kept()
     if kept_on_sunday_from is not none and (row.days > 1 or falls_on is not :fixed(_, _)) {
       fail row.fault("it can only be kept on Sunday if it lasts one day and falls on a date")
     }
@@ -159,6 +164,12 @@ fn FeastRow.series(self, all: [FeastRow]) -> Series? {
     all.first_where(row => row.name == until) else fail @fault("`{until}` isn't a feast")
   if ending_feast.rule() == @rule() { fail @fault("its Sundays would end on its own day") }
   Series { counting, until: ending_feast.rule() }
+}
+
+fn FeastRow.first_year_kept(self) -> time.Year? {
+  text = try @kept_on_sunday_from
+  if text.size == 4 and text.parse_digits(10) is some(year) and 1000 <= year <= 9999 { return year }
+  fail @fault("its `kept_on_sunday_from` must be a year of four digits")
 }
 
 fn FeastRow.fault(self, problem: Str) -> BadRow { BadRow { row: @name, problem } }
