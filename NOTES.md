@@ -1,8 +1,7 @@
 # Notes
 
 ## Open questions
-- **Should the glossary spell out the 29th to the 31st?** A plain date's number is written as numbers
-  were before, and the words stop at the 28th. So "trettionde Maj" is an unknown word.
+None.
 
 ## Rules that must always hold
 1. A date that I convert to the modern calendar and back is the same date, even 30 February 1712.

@@ -132,7 +132,8 @@ year asked, and is named like "3 May". If the month had no such day that year, i
 A year with no Easter in the table is refused, though a `swedish` request may still convert the date.
 
 The shipped glossary has the months' English and Swedish names, their Latin genitives, the first three
-letters of each, and "Febr.", "Mart." and "Sept.". **"Jul", "Mar.", "Mart." and "Sept." are feasts
+letters of each, and "Febr.", "Mart.", "Maii", "Sept.", "Septemb.", "Octob.", "Novemb." and "Decemb.".
+Its Latin and Swedish ordinals go up to the 31st. **"Jul", "Mar.", "Mart." and "Sept." are feasts
 too,** so "2 Jul" is 2 July as well as the 2nd day of Christmas and the 2nd Sunday after it. "Annandag
 Jul" is only the 2nd day of Christmas, and so is "Andra dag Jul", since "dag" and "dagen" are no part
 of a plain date. "Trettonde dag Jul" is Epiphany, "Tjugonde dag Jul" is its octave, and "Femte dag

@@ -171,9 +171,9 @@ test "the reverse lookup gives no plain date as a name" {
 test "an operator can add spellings, and can still have a feast that's named as a month is" {
   var sources = shipped.sources()
   sources.feasts.add("May,05-01,1,,,\n")
-  sources.glossary.add("may,Maii\n1 + may,Kal. Maji\nMay,Valborg\n")
+  sources.glossary.add("may,Majus\n1 + may,Kal. Maji\nMay,Valborg\n")
   loaded = tables.parse(sources)
-  expect ask_with(loaded, 1720, "d. 3 Maii") == ["1720-05-03 3 May"]
+  expect ask_with(loaded, 1720, "d. 3 Majus") == ["1720-05-03 3 May"]
   expect ask_with(loaded, 1720, "Kal. Maji") == ["1720-05-01 1 May"]
   expect ask_with(loaded, 1720, "Valborg") == ["1720-05-01 May"]
 }
@@ -203,6 +203,26 @@ test "each month is known by its names, and by their first three letters" {
         expect (spelling, ask_with(loaded, 1720, "Die 13 {spelling}")) == (spelling, [expected])
       }
     }
+  }
+}
+
+test "the ordinals in words reach the end of a month, which has some more spellings" {
+  for (first, second, line) in [
+    ("den trettionde Maj", "Die tricesima Maii", "1720-05-30\tMonday\t1720-06-10\t30 May"),
+    (
+      "trettioförsta Decemb.",
+      "tricesima prima Dec.",
+      "1720-12-31\tSaturday\t1721-01-11\t31 December",
+    ),
+    (
+      "vigesima nona Septemb.",
+      "tjugonionde September",
+      "1720-09-29\tThursday\t1720-10-10\t29 September",
+    ),
+    ("1 Octob.", "prima Octob.", "1720-10-01\tSaturday\t1720-10-12\t1 October"),
+    ("30 Novemb.", "trigesima Novemb.", "1720-11-30\tWednesday\t1720-12-11\t30 November"),
+  ] {
+    for phrase in [first, second] { expect reply("feast 1720 {phrase}") == "ok\ndate\t{line}\n" }
   }
 }
 

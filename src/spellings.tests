@@ -10,22 +10,24 @@ fn readings(known: Glossary, text: Str) -> Text {
 
 fn listed(words: Str) -> List<Text> { words.words().map(word => copy word) }
 
-test "the Latin and Swedish ordinals count up to the 28th" {
+test "the Latin and Swedish ordinals count up to the 31st" {
   known = shipped.loaded().glossary
   ones = listed("prima secunda tertia quarta quinta sexta septima octava nona")
   latin = ones
     + listed("decima undecima duodecima")
     + ones[2..].map(one => "decima {one}")
     + listed("vicesima")
-    + ones[..8].map(one => "vicesima {one}")
+    + ones.map(one => "vicesima {one}")
+    + ["tricesima", "tricesima prima"]
   first =
     listed("första andra tredje fjärde femte sjätte sjunde åttonde nionde tionde elfte tolfte")
   swedish = first
     + listed("trettonde fjortonde femtonde sextonde sjuttonde artonde nittonde tjugonde")
-    + first[..8].map(one => "tjugo{one}")
-  for number in 1..=28 {
+    + first[..9].map(one => "tjugo{one}")
+    + listed("trettionde trettioförsta")
+  for number in 1..=31 {
     ordinal = latin[number - 1]
-    for word in [ordinal, ordinal.replace("vices", "viges"), swedish[number - 1]] {
+    for word in [ordinal, ordinal.replace("icesima", "igesima"), swedish[number - 1]] {
       expect readings(known, "Dom. {word} Trin.") == readings(known, "Dom. {number} Trin.")
     }
   }

@@ -46,6 +46,9 @@ ending,a; e; sta; dra; dje; die; de; te; nde; ma; da; tia; ta; va; na; st; nd; r
 26,vicesima sexta; vigesima sexta; tjugosjätte
 27,vicesima septima; vigesima septima; tjugosjunde
 28,vicesima octava; vigesima octava; tjugoåttonde
+29,vicesima nona; vigesima nona; tjugonionde
+30,tricesima; trigesima; trettionde
+31,tricesima prima; trigesima prima; trettioförsta
 last,ultima; ult.; sista; last
 2 + day,annandag
 3 + day,tredjedag
@@ -54,14 +57,14 @@ january,January; Januari; Januarii; Jan.
 february,February; Februari; Februarii; Febr.; Feb.
 march,March; Mars; Martii; Mart.; Mar.
 april,April; Aprilis; Apr.
-may,May; Maj; Maji
+may,May; Maj; Maji; Maii
 june,June; Juni; Junii; Jun.
 july,July; Juli; Julii; Jul.
 august,August; Augusti; Aug.
-september,September; Septembris; Sept.; Sep.
-october,October; Oktober; Octobris; Oct.; Okt.
-november,November; Novembris; Nov.
-december,December; Decembris; Dec.
+september,September; Septembris; Septemb.; Sept.; Sep.
+october,October; Oktober; Octobris; Octob.; Oct.; Okt.
+november,November; Novembris; Novemb.; Nov.
+december,December; Decembris; Decemb.; Dec.
 New Year,New Year; Circumcisionis; Circumcis.; Circumc.; Circ.; Novi Anni; Nov. Anni; Nov. Ann.; Nyår; Nyårsdagen
 New Year,Circumcisionis Dom.; Circumcis. Dom.; Circumc. Dom.; Circ. Dom.; Novi Anni Dom.; Nov. Anni Dom.; Nov. Ann. Dom.
 eve + New Year,Nyårsafton
