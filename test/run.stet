@@ -46,11 +46,17 @@ fn check_largest_requests(port: net.Port) {
   check(port, "1 feast 1712 d. 30 {"s.".repeat(500)}Febr.", plain)
   check(port, "1 feast 1790 D. 1 Mar. {"s.".repeat(500)}", ask(port, "1 feast 1790 D. 1 Mar."))
 
+  // "D." keeps it open both as a Sunday and as any day.
+  last = "1 ok\ndate\t1753-02-17\tWednesday\t1753-02-28\t17 February\n"
+  check(port, "1 feast 1753 d. ult. {"s.".repeat(499)}Febr.", last)
+
   // Each "Octava" can be a number, a count or, after "in", an "after".
   check(port, "1 feast 1720 {"in Octava ".repeat(101)}", unreadable)
 
   // Every other word is an ending after a colon.
   check(port, "1 feast 1720 {"3:e".repeat(337)}", unreadable)
+  check(port, "1 feast 1720 {"i:e ".repeat(252)}", unreadable)
+  check(port, "1 feast 1720 {"13:de dag Jul ".repeat(72)}", unreadable)
 }
 
 // Each year's form looks up a Sunday, and then looks up its modern date in reverse.
