@@ -76,7 +76,8 @@ None.
   that have an Easter in the table. A reading that leads to no day of the year asked has one `absent`
   line. A moved feast's Sunday is a reading of its own, with such a line only in a year that moved it.
 - A plain date is a month and a number from 1 to 31 or "last", with at most one word for "day" and one
-  for "Sunday", in any order. It has nothing else but fillers, such as "den", and can't be a starting day.
+  for "Sunday", in any order. It has nothing else but fillers, such as "den", and can't be a starting
+  day.
 - "Sista söndagen Juli" is 31 July if that was a Sunday, and never the month's last Sunday.
 - If a calendar change dropped a whole month, "last" has an `absent` line like "Last day of February".
 - A plain date is the Swedish date in the year asked. If that month had no such day, it has an

@@ -133,11 +133,12 @@ A year with no Easter in the table is refused, though a `swedish` request may st
 
 The shipped glossary has the months' English and Swedish names, their Latin genitives, the first three
 letters of each, and "Febr.", "Mart.", "Maii", "Sept.", "Septemb.", "Octob.", "Novemb." and "Decemb.".
-Its Latin and Swedish ordinals go up to the 31st. **"Jul", "Mar.", "Mart." and "Sept." are feasts
-too,** so "2 Jul" is 2 July as well as the 2nd day of Christmas and the 2nd Sunday after it. "Annandag
-Jul" is only the 2nd day of Christmas, and so is "Andra dag Jul", since "dag" and "dagen" are no part
-of a plain date. "Trettonde dag Jul" is Epiphany, "Tjugonde dag Jul" is its octave, and "Femte dag
-Jul" is refused.
+Its Latin and Swedish ordinals go up to the 31st.
+
+**"Jul", "Mar.", "Mart." and "Sept." are feasts too,** so "2 Jul" is 2 July as well as the 2nd day of
+Christmas and the 2nd Sunday after it. "Annandag Jul" is only the 2nd day of Christmas, and so is
+"Andra dag Jul", since "dag" and "dagen" are no part of a plain date. "Trettonde dag Jul" is Epiphany,
+"Tjugonde dag Jul" is its octave, and "Femte dag Jul" is refused.
 
 A plain date may also have one "Sunday", as in "Söndagen den 1 Jul". It's then given only if that date
 was a Sunday, and otherwise has an `absent` line. It never means the month's nth Sunday. "Last" can take
@@ -153,7 +154,7 @@ d. 1 Sept." the last word is only Septuagesima. The reverse lookup doesn't give 
 The server reads four CSV files when it starts, and won't start if it finds a fault in one. **Those
 in tables/ are a starter that hasn't been checked against the sources,** and you may replace them.
 
-In any table, these are faults, and the message gives the table and the line:
+In any table, these are faults, and the message says which table and where:
 - a cell with a line break in it, which is also what a pair of ditto marks (`"`) makes
 - anything written in a column that has no heading. An empty one, as a spreadsheet saves it, is fine.
 - a heading that's repeated, or that's neither one of the table's own nor `note`. Case matters.
@@ -172,10 +173,10 @@ to be a Sunday, and from 22 March to 25 April by its Swedish or its modern date.
 - `days` is how many days it lasted. They all have to fall within the year.
 - `sundays` is `after` if Sundays are numbered after it, `of` if it's always a Sunday and the first
   of them itself, or blank. They stop before `until`, which is a later feast or `end of year`.
-- `kept_on_sunday_from` is a year of four digits or blank, and the column can be left out. From that year on, if the
-  feast's date wasn't a Sunday, it's also given the next one, as "Michaelmas, kept on Sunday". Only a
-  feast that lasts one day and falls on a date can have a year. The shipped table has 1772 for
-  Candlemas, the Visitation, Michaelmas and All Saints.
+- `kept_on_sunday_from` is a year of four digits or blank, and the column can be left out. From that
+  year on, if the feast's date wasn't a Sunday, it's also given the next one, as "Michaelmas, kept on
+  Sunday". Only a feast that lasts one day and falls on a date can have a year. The shipped table has
+  1772 for Candlemas, the Visitation, Michaelmas and All Saints.
 
 A feast isn't moved if its date was dropped, or if the next Sunday is in the next year. "Dom. p.
 Mich." still counts from the feast's own date, so when the feast was moved, it gives the Sunday on
@@ -187,7 +188,7 @@ several words, but no comma, and is ambiguous if it's in several rows. A meaning
 - a feast's name, a number, `last`, `sunday`, `day` or `after`, or several of those that one phrase
   could have, as in `2 + day`. Some uncounted phrase that has it must name a day, so `5 + day` is a
   fault unless a feast lasts that long.
-- `feast day`, which is read wherever `day` is, except in a plain date
+- `feast day`, which is read wherever `day` is, except in a plain date. It's the meaning of "dag".
 - a month, from `january` to `december`, alone or with a number, `last`, `sunday` or `day`, as in
   `1 + may`. A meaning that has `day` with a number or `last` is no part of a plain date.
 - a part of a count: `monday` to `saturday`, `before`, or `feria`, which is a weekday with a number
@@ -202,9 +203,10 @@ names such as "Wednesday after Oculi", and they can be sent back only once those
 One with no rows for months loads too, and reads no plain dates.
 
 Digits and Roman numerals need no entry. Case, spaces and the marks `. : , ;` don't matter, except
-that only a colon can come between digits and their ending, and a Roman numeral needs that colon. After that colon, an ending is only an
-ending. So the "e" of "3:e Advent" or "III:e Advent" isn't "efter", though that of "3e Advent" can be. Another spelling
-can take it in only if it has the number and the colon too, as "13:de dag Jul" does.
+that only a colon can come between digits and their ending, and a Roman numeral needs that colon.
+After that colon, an ending is only an ending. So the "e" of "3:e Advent" or "III:e Advent" isn't
+"efter", though that of "3e Advent" can be. Another spelling can take it in only if it has the number
+and the colon too, as "13:de dag Jul" does.
 
 ## What's proved, and what's tested
 
@@ -231,12 +233,13 @@ These are proved, for any tables that load. The list after them says where the p
   Easter in the table.
 - **A plain date** is found exactly when the year asked had that day and, if it says "Sunday", the day
   was one. "Last" is the latest day that its month had. Its date, weekday and modern date are those
-  that a `swedish` request for it gives, and it never has two lines in an `ok` reply.
+  that a `swedish` request for it gives.
 - **A phrase** has every reading that the glossary's meanings allow, and no other, by the rules in
   NOTES.md. Among those rules:
   - A counted phrase is one count, and then an uncounted phrase that names a feast.
-  - A plain date is one month, one number from 1 to 31 or "last", and at most one "day" and one "Sunday".
-  - An ending after a colon is only an ending.
+  - A plain date is one month, one number from 1 to 31 or "last", and at most one "day" and one
+    "Sunday".
+  - An ending after a colon is only an ending, except in a spelling that has it after a colon too.
   - A phrase that says "Sunday" is only ever given a Sunday, and "the Sunday after" a feast only the
     next one. In a counted phrase, that goes for the starting day.
   - A feast alone is always read, as is the Sunday after it, and each numbered day or Sunday that
@@ -259,14 +262,16 @@ The proofs start once the tables have been read and the phrase has been split in
 don't look inside the lines of a reply. So these are only tested:
 - reading the CSV files, which includes what a feast's row and a glossary's meaning stand for, as in
   `easter-63`, `monday` or `may`, and that each spelling in the glossary is loaded
-- refusing faults in the feasts and the glossary
+- refusing faults in the feasts and the glossary, and in any table's headings and cells
 - which datagrams are requests, and finding a request's command, year and date
 - splitting a phrase into words, which includes seeing that a colon joins one to its number
+- that an ordinal with a colon ending means the same in Roman numerals as in digits
 - which words make which count, and that "last" is read for every season
 - that the glossary's rows for counts cost no phrase a date, and those for months cost none a line
 - that a day's name, sent as a phrase, is read as that name, which depends on the glossary
 - numerals, on every number in digits and every word of up to eight of the letters i, j, v and x
-- the wording of a line, including its dates, its weekday and why it's absent, and the order of the lines
+- the wording of a line, including its dates, its weekday and why it's absent, the order of the lines,
+  and that none is repeated
 - all that a refusal says, which includes its code and its `absent` lines, such as that for "31 April"
 - the quota's counting, receiving datagrams, and starting and stopping
 
@@ -278,6 +283,7 @@ from every named day, in 13 years. That catches a slip, but not a mistake about 
 tests weren't taken from the sources either. If you correct a table, change src/history.tests,
 src/calendar.tests, src/spellings.tests or src/dates.tests to match.
 
-Your own tables get only the checks at startup. A slip that could be true, such as an Easter that's
-a week out or Michaelmas on `09-28`, will load. **A glossary that's cut short can load, and so can a comma that
-pushes spellings into a `note` column.** The spellings that were cut off or pushed out are then lost.
+Your own tables get only the checks at startup. A slip that could be true, such as an Easter that's a
+week out or Michaelmas on `09-28`, will load. **A glossary that's cut short can load, and so can a
+comma that pushes spellings into a `note` column.** The spellings that were cut off or pushed out are
+then lost.
