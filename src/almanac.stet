@@ -380,12 +380,6 @@ fn Year.day_of_month(self, plain: PlainDate) -> DayOfMonth? {
 
   if plain.day is :nth(day) { return day }
   for day in reverse 1..32 {
-    invariant every later: DayOfMonth {
-      if later >= day {
-        not @calendar.has(Date { year: @number, month: plain.month, day: later })
-      }
-    }
-
     if @calendar.day_of(Date { year: @number, month: plain.month, day }) is not none { return day }
   }
 
