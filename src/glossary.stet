@@ -118,6 +118,8 @@ spec fn Glossary.gives(self, entry: Entry, words: [Word], sense: Sense) -> Bool 
 
 // Whether the glossary lets the last of these words have this sense.
 pub spec fn Glossary.allows(self, words: [Word], sense: Sense) -> Bool {
+  opaque
+
   last = words.last() else return false
   is_numeral = read_number(last.text) is some(number)
     and sense == Sense { length: 1, terms: [:number(:nth(number))] }
