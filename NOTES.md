@@ -13,17 +13,17 @@ None.
    date's year, gives that date.
 6. My form never mistakes the answer to another question for mine, and no datagram stops the server.
 7. A feast is given as kept on Sunday exactly when its row and the year call for it, and that day is
-   the first Sunday after its own date.
-8. A moved feast's own date is never lost from an answer that had it.
-9. A counted day is in the year that I asked for, and is exactly its count away from a starting day
-   that occurred, in days that Sweden had. No such day is left out.
-10. Reading counts and last Sundays never costs a phrase a date that it has without them.
-11. A plain date has the same weekday and modern date as a `swedish` request for it gives.
-12. An ordinal with a colon ending means the same in Roman numerals as in digits, unless the glossary
+   the first Sunday after its own date. Its own date is never lost from an answer that had it.
+8. A counted day is in the year that I asked for, and is exactly its count away from a starting day
+   that occurred, in days that Sweden had. No such day is left out, except that a year with no Easter
+   in the table isn't counted from.
+9. Reading counts and last Sundays never costs a phrase a date that it has without them.
+10. A plain date has the same weekday and modern date as a `swedish` request for it gives.
+11. An ordinal with a colon ending means the same in Roman numerals as in digits, unless the glossary
     spells it out as part of a name.
-13. A plain date that says "Sunday" is only ever given a Sunday, and one that says "last" only the
+12. A plain date that says "Sunday" is only ever given a Sunday, and one that says "last" only the
     latest day that its month had.
-14. If a table loads, none of its rows has been swallowed by another, and nothing written in it
+13. If a table loads, none of its rows has been swallowed by another, and nothing written in it
     outside a `note` column is passed over.
 
 ## Other rules
