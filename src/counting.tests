@@ -1,80 +1,74 @@
 // Checks counted phrases, from the request to the reply.
-import ./protocol
+import ./asking { ask, look_up, look_up_with }
 import ./shipped
 import ./tables { Sources, Tables }
 
-fn ask_with(loaded: Tables, year: Int, phrase: Str) -> List<Text> {
-  shipped.brief(protocol.reply_to(loaded, "7 feast {year} {phrase}") else panic("no reply"))
-}
-
-fn ask(year: Int, phrase: Str) -> List<Text> { ask_with(shipped.loaded(), year, phrase) }
-
 test "a weekday is counted from a feast or a Sunday" {
-  expect protocol.reply_to(shipped.loaded(), "7 feast 1720 Die Mercurii p. Oculi")
-    == "7 ok\ndate\t1720-03-23\tWednesday\t1720-04-03\tWednesday after Oculi\n"
-  expect ask(1720, "Onsdagen efter 3 Trin.")
+  expect ask("feast 1720 Die Mercurii p. Oculi")
+    == "ok\ndate\t1720-03-23\tWednesday\t1720-04-03\tWednesday after Oculi\n"
+  expect look_up(1720, "Onsdagen efter 3 Trin.")
     == ["1720-07-06 Wednesday after 3rd Sunday after Trinity"]
-  expect ask(1720, "Torsdagen efter Ascens.") == ["1720-06-02 Thursday after Ascension"]
-  expect ask(1720, "Sabbato ante Palm.") == ["1720-04-09 Saturday before Palm Sunday"]
-  expect ask(1720, "Dom. ante Nativ.") == ["1720-12-18 Sunday before Christmas"]
+  expect look_up(1720, "Torsdagen efter Ascens.") == ["1720-06-02 Thursday after Ascension"]
+  expect look_up(1720, "Sabbato ante Palm.") == ["1720-04-09 Saturday before Palm Sunday"]
+  expect look_up(1720, "Dom. ante Nativ.") == ["1720-12-18 Sunday before Christmas"]
 }
 
 test "Feria with a number is a weekday" {
-  expect ask(1720, each("Fer. 4 p. Oculi", "quarta feria post Dom. Oculi"))
+  expect look_up(1720, each("Fer. 4 p. Oculi", "quarta feria post Dom. Oculi"))
     == ["1720-03-23 Wednesday after Oculi"]
-  expect ask(1720, "Fer. 6 p. Dom. ult. Trin.")
+  expect look_up(1720, "Fer. 6 p. Dom. ult. Trin.")
     == ["1720-11-25 Friday after 23rd Sunday after Trinity"]
 }
 
 test "a feria after a feast is also that day of it, and with no after is only that" {
-  expect ask(1719, "Fer. 2 p. Nativ.")
+  expect look_up(1719, "Fer. 2 p. Nativ.")
     == ["1719-12-26 2nd day of Christmas", "1719-12-28 Monday after Christmas"]
-  expect ask(1720, "Fer. 2 Pasch.") == ["1720-04-18 2nd day of Easter"]
+  expect look_up(1720, "Fer. 2 Pasch.") == ["1720-04-18 2nd day of Easter"]
 }
 
 test "the day before and the day after are counted, and an eve is the day before its feast" {
-  expect ask(1720, each("Julafton", "in Vigilia Nativ.")) == ["1720-12-24 Day before Christmas"]
-  expect ask(1720, "dagen efter Mich.") == ["1720-09-30 Day after Michaelmas"]
-  expect ask(1720, "Nyårsafton") == ["1720-12-31 Day before New Year"]
-  expect ask(1753, "Vigilia Matthiae") == ["did-not-occur", "absent Day before St Matthias"]
+  expect look_up(1720, each("Julafton", "in Vigilia Nativ.")) == ["1720-12-24 Day before Christmas"]
+  expect look_up(1720, "dagen efter Mich.") == ["1720-09-30 Day after Michaelmas"]
+  expect look_up(1720, "Nyårsafton") == ["1720-12-31 Day before New Year"]
+  expect look_up(1753, "Vigilia Matthiae") == ["did-not-occur", "absent Day before St Matthias"]
 }
 
 test "an octave is a week after a feast, and Octava is still the 8th" {
-  expect ask(1720, "in Octava Pent.")
+  expect look_up(1720, "in Octava Pent.")
     == ["1720-06-12 Octave of Pentecost", "1720-07-31 8th Sunday after Pentecost"]
-  expect ask(1720, "Dom. Octava Trin.") == ["1720-08-07 8th Sunday after Trinity"]
-  expect ask(1790, "Octava Mich.")
+  expect look_up(1720, "Dom. Octava Trin.") == ["1720-08-07 8th Sunday after Trinity"]
+  expect look_up(1790, "Octava Mich.")
     == ["1790-10-06 Octave of Michaelmas", "1790-10-10 Octave of Michaelmas, kept on Sunday"]
 }
 
 test "an eve is a whole phrase" {
-  expect ask(1720, each("Julafton 2", "2 Julafton", "Julafton Dom.", "Dom. p. Julafton"))
+  expect look_up(1720, each("Julafton 2", "2 Julafton", "Julafton Dom.", "Dom. p. Julafton"))
     == ["unreadable"]
 }
 
 test "a weekday is counted in the days that Sweden had" {
-  expect ask(1712, "Fredagen efter Sexag.") == ["1712-02-30 Friday after Sexagesima"]
-  expect ask(1753, "Torsdagen efter Sexag.") == ["1753-03-01 Thursday after Sexagesima"]
+  expect look_up(1712, "Fredagen efter Sexag.") == ["1712-02-30 Friday after Sexagesima"]
+  expect look_up(1753, "Torsdagen efter Sexag.") == ["1753-03-01 Thursday after Sexagesima"]
 }
 
 test "every reading of the starting day is counted from" {
-  expect ask(1720, "Måndagen efter Dom. 6 p. Tr.") == [
+  expect look_up(1720, "Måndagen efter Dom. 6 p. Tr.") == [
     "1720-07-25 Monday after 6th Sunday after Trinity",
     "absent Monday after 6th Sunday after Epiphany",
   ]
 }
 
 test "the year asked is that of the day that's given" {
-  expect ask(1722, "Måndagen efter Jul")
+  expect look_up(1722, "Måndagen efter Jul")
     == ["1722-01-01 Monday after Christmas", "1722-12-31 Monday after Christmas"]
-  expect ask(1721, "Måndagen efter Jul") == ["did-not-occur", "absent Monday after Christmas"]
-  expect ask(1720, "Lördagen efter Dom. p. Nativ.")
+  expect look_up(1721, "Måndagen efter Jul") == ["did-not-occur", "absent Monday after Christmas"]
+  expect look_up(1720, "Lördagen efter Dom. p. Nativ.")
     == ["1720-01-02 Saturday after 1st Sunday after Christmas"]
 }
 
 test "a day that would be counted from a year with no Easter is refused, with that reason" {
-  expect protocol.reply_to(shipped.loaded(), "7 feast 1900 Dom. ante Circumc.")?.lines() == [
-    "7 refused did-not-occur",
+  expect ask("feast 1900 Dom. ante Circumc.").lines() == [
+    "refused did-not-occur",
     "that didn't occur in 1900",
     "absent\tSunday before New Year\tthe Easter table doesn't have 1901",
   ]
@@ -82,10 +76,10 @@ test "a day that would be counted from a year with no Easter is refused, with th
 
 test "a moved feast's Sunday is counted from, just in the years that moved it" {
   kept = "1790-10-08 Friday after Michaelmas, kept on Sunday"
-  expect ask(1790, "Fredagen efter Mich.") == ["1790-10-01 Friday after Michaelmas", kept]
-  expect ask(1790, "Fredagen efter Dom. Mich.") == [kept]
-  expect ask(1771, "Fredagen efter Mich.") == ["1771-10-04 Friday after Michaelmas"]
-  expect ask(1776, "Fredagen efter Mich.") == ["1776-10-04 Friday after Michaelmas"]
+  expect look_up(1790, "Fredagen efter Mich.") == ["1790-10-01 Friday after Michaelmas", kept]
+  expect look_up(1790, "Fredagen efter Dom. Mich.") == [kept]
+  expect look_up(1771, "Fredagen efter Mich.") == ["1771-10-04 Friday after Michaelmas"]
+  expect look_up(1776, "Fredagen efter Mich.") == ["1776-10-04 Friday after Michaelmas"]
 }
 
 test "a count is one of the known ones, comes first, and comes once" {
@@ -101,18 +95,17 @@ test "a count is one of the known ones, comes first, and comes once" {
     "Dom. p. 3 Trin.",
     "Måndagen efter Dom. ante Nativ.",
   )
-  expect ask(1720, phrase) == ["unreadable"]
+  expect look_up(1720, phrase) == ["unreadable"]
 }
 
 test "Sunday with after isn't a count, and D. with a number isn't a weekday" {
-  expect ask(1720, "D. 3 p. Trin.") == ["1720-07-03 3rd Sunday after Trinity"]
-  expect ask(1720, "D. p. Mich.") == ["1720-10-02 Sunday after Michaelmas"]
-  expect ask(1720, "{each("Die", "dag")} 4 p. Oculi") == ["unreadable"]
+  expect look_up(1720, "D. 3 p. Trin.") == ["1720-07-03 3rd Sunday after Trinity"]
+  expect look_up(1720, "D. p. Mich.") == ["1720-10-02 Sunday after Michaelmas"]
+  expect look_up(1720, "{each("Die", "dag")} 4 p. Oculi") == ["unreadable"]
 }
 
 fn names(date: Str) -> List<Text> {
-  reply = protocol.reply_to(shipped.loaded(), "7 swedish {date}") else panic("there was no reply")
-  reply.lines().filter_map(line => copy try line.strip_prefix("name\t"))
+  ask("swedish {date}").lines().filter_map(line => copy try line.strip_prefix("name\t"))
 }
 
 test "a weekday is named after each name of the Sunday before it, following its own" {
@@ -146,11 +139,11 @@ fn without_counts() -> Tables {
 test "a glossary with no rows for counts loads, and reads none" {
   loaded = without_counts()
   for phrase in ["Fer. 2 p. Nativ.", "dagen efter Mich.", "in Oct. Pent."] {
-    expect ask_with(loaded, 1720, phrase) == ["unreadable"]
+    expect look_up_with(loaded, 1720, phrase) == ["unreadable"]
   }
 
-  expect ask_with(loaded, 1720, "in Octava Pent.") == ["1720-07-31 8th Sunday after Pentecost"]
-  expect ask_with(loaded, 1720, "Onsdagen efter Oculi") == ["unknown-word"]
+  expect look_up_with(loaded, 1720, "in Octava Pent.") == ["1720-07-31 8th Sunday after Pentecost"]
+  expect look_up_with(loaded, 1720, "Onsdagen efter Oculi") == ["unknown-word"]
 }
 
 // These are the words that counts share with uncounted phrases.
@@ -164,8 +157,8 @@ test "the rows for counts cost no phrase a line" {
   }
 
   for phrase in phrases {
-    lines = ask_with(now, 1790, phrase)
-    for line in ask_with(before, 1790, phrase) {
+    lines = look_up_with(now, 1790, phrase)
+    for line in look_up_with(before, 1790, phrase) {
       if line is not "unreadable" | "did-not-occur" {
         expect (phrase, lines.has(line)) == (phrase, true)
       }

@@ -1,25 +1,11 @@
 // Checks plain dates, from the request to the reply.
-import ./protocol
+import ./asking { ask, ask_with, look_up, look_up_with }
 import ./shipped
 import ./tables { Sources, Tables }
 
-// Returns the reply to a request, without its tag.
-fn reply_with(loaded: Tables, request: Str) -> Text {
-  reply = protocol.reply_to(loaded, "7 {request}") else panic("there was no reply")
-  reply.strip_prefix("7 ") else panic("the reply has another tag")
-}
-
-fn reply(request: Str) -> Text { reply_with(shipped.loaded(), request) }
-
-fn ask_with(loaded: Tables, year: Int, phrase: Str) -> List<Text> {
-  shipped.brief("7 {reply_with(loaded, "feast {year} {phrase}")}")
-}
-
-fn ask(year: Int, phrase: Str) -> List<Text> { ask_with(shipped.loaded(), year, phrase) }
-
 test "a plain date is given its weekday, its modern date and its name" {
   phrase = each("d. 3 Maj", "den 3:dje Maj", "Die III Maji", "tredje Maj", "Maj d. 3", "3 May")
-  expect reply("feast 1720 {phrase}") == "ok\ndate\t1720-05-03\tTuesday\t1720-05-14\t3 May\n"
+  expect ask("feast 1720 {phrase}") == "ok\ndate\t1720-05-03\tTuesday\t1720-05-14\t3 May\n"
 }
 
 test "a plain date is in the calendar that Sweden had at the time" {
@@ -31,17 +17,17 @@ test "a plain date is in the calendar that Sweden had at the time" {
     ("1720 1:a Okt.", "1720-10-01\tSaturday\t1720-10-12\t1 October"),
     ("1790 d. 29 Septembris", "1790-09-29\tWednesday\t1790-09-29\t29 September"),
   ] {
-    expect reply("feast {request}") == "ok\ndate\t{line}\n"
+    expect ask("feast {request}") == "ok\ndate\t{line}\n"
   }
 }
 
 test "a day that the month didn't have is refused, and so is a year with no Easter" {
-  expect reply("feast 1720 d. 31 April").lines() == [
+  expect ask("feast 1720 d. 31 April").lines() == [
     "refused did-not-occur",
     "that didn't occur in 1720",
     "absent\t31 April\t1720 had no such day",
   ]
-  expect ask(each(1599, 1901), "d. 3 Maj") == ["outside-tables"]
+  expect look_up(each(1599, 1901), "d. 3 Maj") == ["outside-tables"]
 }
 
 test "a plain date is one month and one number from 1 to 31, and isn't a starting day" {
@@ -65,26 +51,26 @@ test "a plain date is one month and one number from 1 to 31, and isn't a startin
     "Pridie 3 Maj",
     "Octava 3 Maj",
   )
-  expect ask(1720, phrase) == ["unreadable"]
+  expect look_up(1720, phrase) == ["unreadable"]
 }
 
 test "a month that's spelled as a feast is gives the readings of both" {
-  expect ask(1720, "d. 2 Jul")
+  expect look_up(1720, "d. 2 Jul")
     == ["1720-07-02 2 July", "1720-12-26 2nd day of Christmas", "absent 2nd Sunday after Christmas"]
-  expect ask(1720, "d. 1 Sept.") == ["1720-02-14 Septuagesima", "1720-09-01 1 September"]
-  expect ask(1720, "d. 1 Mart.") == ["1720-03-01 1 March", "1720-11-11 Martinmas"]
-  expect ask(1720, "d. 12 Mar.") == ["1720-03-12 12 March"]
-  expect ask(1720, "Dom. 2 Jul")
+  expect look_up(1720, "d. 1 Sept.") == ["1720-02-14 Septuagesima", "1720-09-01 1 September"]
+  expect look_up(1720, "d. 1 Mart.") == ["1720-03-01 1 March", "1720-11-11 Martinmas"]
+  expect look_up(1720, "d. 12 Mar.") == ["1720-03-12 12 March"]
+  expect look_up(1720, "Dom. 2 Jul")
     == ["did-not-occur", "absent 2 July", "absent 2nd Sunday after Christmas"]
-  expect ask(1720, "Måndagen efter d. 1 Sept.") == ["1720-02-15 Monday after Septuagesima"]
+  expect look_up(1720, "Måndagen efter d. 1 Sept.") == ["1720-02-15 Monday after Septuagesima"]
 }
 
 test "a plain date that says Sunday is given only if it was one" {
   first = "ok\ndate\t1722-07-01\tSunday\t1722-07-12\t1 July\n"
-  expect reply("feast 1722 Söndagen den 1 Jul")
+  expect ask("feast 1722 Söndagen den 1 Jul")
     == "{first}date\t1722-12-30\tSunday\t1723-01-10\t1st Sunday after Christmas\n"
-  expect reply("feast 1722 Söndagen d. 1 Juli") == first
-  expect reply("feast 1720 Dom. 3 Maj").lines() == [
+  expect ask("feast 1722 Söndagen d. 1 Juli") == first
+  expect ask("feast 1720 Dom. 3 Maj").lines() == [
     "refused did-not-occur",
     "that didn't occur in 1720",
     "absent\t3 May\t3 May wasn't on a Sunday in 1720",
@@ -92,19 +78,19 @@ test "a plain date that says Sunday is given only if it was one" {
 }
 
 test "a plain date that says last is the last day that its month had" {
-  expect reply("feast 1722 ult. Jul.").lines() == [
+  expect ask("feast 1722 ult. Jul.").lines() == [
     "ok",
     "date\t1722-07-31\tTuesday\t1722-08-11\t31 July",
     "date\t1722-12-30\tSunday\t1723-01-10\t1st Sunday after Christmas",
   ]
-  expect reply("feast 1712 ult. Febr.") == "ok\ndate\t1712-02-30\tFriday\t1712-03-11\t30 February\n"
-  expect reply("feast 1753 d. ult. Febr.")
+  expect ask("feast 1712 ult. Febr.") == "ok\ndate\t1712-02-30\tFriday\t1712-03-11\t30 February\n"
+  expect ask("feast 1753 d. ult. Febr.")
     == "ok\ndate\t1753-02-17\tWednesday\t1753-02-28\t17 February\n"
 }
 
 test "a plain date that says both is its month's last day, and never its last Sunday" {
-  expect ask(1720, "Dom. ult. Juli") == ["1720-07-31 31 July"]
-  expect ask(1722, "Sista söndagen Juli") == ["did-not-occur", "absent 31 July"]
+  expect look_up(1720, "Dom. ult. Juli") == ["1720-07-31 31 July"]
+  expect look_up(1722, "Sista söndagen Juli") == ["did-not-occur", "absent 31 July"]
 }
 
 test "a month that was dropped whole has no last day" {
@@ -116,7 +102,7 @@ test "a month that was dropped whole has no last day" {
       "1753-03-01,2099-12-31,gregorian,1753-02-12",
     )
   loaded = tables.parse(Sources { ..sources, calendar, easter: "easter\n1753-04-25" })
-  expect ask_with(loaded, 1753, each("ult. Febr.", "D. ult. Febr."))
+  expect look_up_with(loaded, 1753, each("ult. Febr.", "D. ult. Febr."))
     == ["did-not-occur", "absent Last day of February"]
 }
 
@@ -124,44 +110,44 @@ test "a date that's read both as the last and by its number has one line" {
   var sources = shipped.sources()
   sources.glossary.add("31 + sunday,ult.\n")
   loaded = tables.parse(sources)
-  expect ask_with(loaded, 1720, "ult. Maj") == ["1720-05-31 31 May"]
-  expect ask_with(loaded, 1720, "ult. Juli") == ["1720-07-31 31 July"]
-  expect ask_with(loaded, 1720, "ult. Juni") == ["1720-06-30 30 June", "absent 31 June"]
+  expect look_up_with(loaded, 1720, "ult. Maj") == ["1720-05-31 31 May"]
+  expect look_up_with(loaded, 1720, "ult. Juli") == ["1720-07-31 31 July"]
+  expect look_up_with(loaded, 1720, "ult. Juni") == ["1720-06-30 30 June", "absent 31 June"]
 }
 
 test "a word for a day of a feast is no part of a plain date" {
-  expect ask(1720, "Annandag Jul") == ["1720-12-26 2nd day of Christmas"]
-  expect ask(1720, "Tredjedag Maj") == ["unreadable"]
+  expect look_up(1720, "Annandag Jul") == ["1720-12-26 2nd day of Christmas"]
+  expect look_up(1720, "Tredjedag Maj") == ["unreadable"]
 }
 
 test "the 13th and 20th days of Christmas are Epiphany and its octave, and aren't in July" {
   for day in ["Trettonde dag", "Trettonde dagen", "Trettondedag", "13:de dag"] {
-    expect reply("feast 1720 {day} Jul")
-      == "ok\ndate\t1720-01-06\tWednesday\t1720-01-17\tEpiphany\n"
+    expect ask("feast 1720 {day} Jul") == "ok\ndate\t1720-01-06\tWednesday\t1720-01-17\tEpiphany\n"
   }
 
   for day in ["Tjugonde dag", "Tjugonde dagen", "Tjugondedag", "20:de dag"] {
-    expect reply("feast 1720 {day} Jul")
+    expect ask("feast 1720 {day} Jul")
       == "ok\ndate\t1720-01-13\tWednesday\t1720-01-24\tOctave of Epiphany\n"
   }
 
-  expect ask(1720, "1 Söndagen efter Trettonde dag Jul") == ["1720-01-10 1st Sunday after Epiphany"]
+  expect look_up(1720, "1 Söndagen efter Trettonde dag Jul")
+    == ["1720-01-10 1st Sunday after Epiphany"]
 }
 
 test "dag and dagen are no part of a plain date, though Die is" {
-  expect ask(1720, "Andra dag Jul") == ["1720-12-26 2nd day of Christmas"]
-  expect ask(1720, "Die 13 Jul.") == ["1720-07-13 13 July"]
-  expect ask(1720, each("Femte dag Jul", "Sista dag Jul", "3 dagen Maj", "den 3 dagen Maj"))
+  expect look_up(1720, "Andra dag Jul") == ["1720-12-26 2nd day of Christmas"]
+  expect look_up(1720, "Die 13 Jul.") == ["1720-07-13 13 July"]
+  expect look_up(1720, each("Femte dag Jul", "Sista dag Jul", "3 dagen Maj", "den 3 dagen Maj"))
     == ["unreadable"]
 }
 
 test "den is passed over in any phrase" {
-  expect ask(1720, "den 3 söndagen efter Trin.") == ["1720-07-03 3rd Sunday after Trinity"]
-  expect ask(1720, "den 3 Die Maj") == ["1720-05-03 3 May"]
+  expect look_up(1720, "den 3 söndagen efter Trin.") == ["1720-07-03 3rd Sunday after Trinity"]
+  expect look_up(1720, "den 3 Die Maj") == ["1720-05-03 3 May"]
 }
 
 test "the reverse lookup gives no plain date as a name" {
-  expect reply("swedish 1720-05-03").lines()[2..] == [
+  expect ask("swedish 1720-05-03").lines()[2..] == [
     "name\tTuesday after 2nd Sunday after Easter",
     "name\tTuesday after Misericordia",
     "name\tTuesday after St Philip and St James",
@@ -173,9 +159,9 @@ test "an operator can add spellings, and can still have a feast that's named as 
   sources.feasts.add("May,05-01,1,,,\n")
   sources.glossary.add("may,Majus\n1 + may,Kal. Maji\nMay,Valborg\n")
   loaded = tables.parse(sources)
-  expect ask_with(loaded, 1720, "d. 3 Majus") == ["1720-05-03 3 May"]
-  expect ask_with(loaded, 1720, "Kal. Maji") == ["1720-05-01 1 May"]
-  expect ask_with(loaded, 1720, "Valborg") == ["1720-05-01 May"]
+  expect look_up_with(loaded, 1720, "d. 3 Majus") == ["1720-05-03 3 May"]
+  expect look_up_with(loaded, 1720, "Kal. Maji") == ["1720-05-01 1 May"]
+  expect look_up_with(loaded, 1720, "Valborg") == ["1720-05-01 May"]
 }
 
 // Each month's English, Swedish and Latin name, and any abbreviation of four letters.
@@ -200,7 +186,7 @@ test "each month is known by its names, and by their first three letters" {
     expected = "1720-{(at + 1).zero_pad(2)}-13 13 {names.cut(' ').0}"
     for name in names.words() {
       for spelling in [name, name[..3]] {
-        expect (spelling, ask_with(loaded, 1720, "Die 13 {spelling}")) == (spelling, [expected])
+        expect (spelling, look_up_with(loaded, 1720, "Die 13 {spelling}")) == (spelling, [expected])
       }
     }
   }
@@ -222,7 +208,7 @@ test "the ordinals in words reach the end of a month, which has some more spelli
     ("1 Octob.", "prima Octob.", "1720-10-01\tSaturday\t1720-10-12\t1 October"),
     ("30 Novemb.", "trigesima Novemb.", "1720-11-30\tWednesday\t1720-12-11\t30 November"),
   ] {
-    for phrase in [first, second] { expect reply("feast 1720 {phrase}") == "ok\ndate\t{line}\n" }
+    for phrase in [first, second] { expect ask("feast 1720 {phrase}") == "ok\ndate\t{line}\n" }
   }
 }
 
@@ -232,14 +218,14 @@ test "in every year, a plain date is the day that a swedish request gives, or el
   name = month_names[month - 1].cut(' ').0
   for year in 1600..=1900 {
     for day in 1..=31 {
-      swedish = reply_with(loaded, "swedish {year}-{month.zero_pad(2)}-{day.zero_pad(2)}")
+      swedish = ask_with(loaded, "swedish {year}-{month.zero_pad(2)}-{day.zero_pad(2)}")
       expected = if swedish.starts_with("refused no-such-date\n") {
         "refused did-not-occur\nthat didn't occur in {year}\nabsent\t{day} {name}\t{year} had no such day\n"
       } else {
         "ok\n{swedish.lines()[1]}\t{day} {name}\n"
       }
 
-      expect reply_with(loaded, "feast {year} {day} {name}") == expected
+      expect ask_with(loaded, "feast {year} {day} {name}") == expected
     }
   }
 }
@@ -252,7 +238,7 @@ test "in every year, Sunday and last pick out the days that swedish requests say
     var latest = 0
     for day in 1..=31 {
       date = "{year}-{month.zero_pad(2)}-{day.zero_pad(2)}"
-      swedish = reply_with(loaded, "swedish {date}")
+      swedish = ask_with(loaded, "swedish {date}")
       if swedish.starts_with("ok\n") { latest = day }
       expected: List<Text> = if swedish.starts_with("ok\ndate\t{date}\tSunday\t") {
         ["{date} {day} {name}"]
@@ -260,16 +246,16 @@ test "in every year, Sunday and last pick out the days that swedish requests say
         ["did-not-occur", "absent {day} {name}"]
       }
 
-      expect ask_with(loaded, year, "Dom. {day} {name}") == expected
+      expect look_up_with(loaded, year, "Dom. {day} {name}") == expected
 
       // "D." is both "Sunday" and "day", and the date still has one line.
-      expect reply_with(loaded, "feast {year} d. {day} {name}")
-        == reply_with(loaded, "feast {year} {day} {name}")
+      expect ask_with(loaded, "feast {year} d. {day} {name}")
+        == ask_with(loaded, "feast {year} {day} {name}")
     }
 
     for unit in ["", "Dom.", "d."] {
-      expect reply_with(loaded, "feast {year} {unit} ult. {name}")
-        == reply_with(loaded, "feast {year} {unit} {latest} {name}")
+      expect ask_with(loaded, "feast {year} {unit} ult. {name}")
+        == ask_with(loaded, "feast {year} {unit} {latest} {name}")
     }
   }
 }
@@ -299,7 +285,7 @@ test "a phrase is a plain date just if it's a month, a number, and perhaps a day
       else => "unreadable"
     }
 
-    expect (phrase, ask_with(loaded, 1720, phrase).join("; ")) == (phrase, expected)
+    expect (phrase, look_up_with(loaded, 1720, phrase).join("; ")) == (phrase, expected)
   }
 }
 
@@ -314,8 +300,8 @@ fn without_months() -> Tables {
 
 test "a glossary with no rows for months loads, and reads no plain date" {
   loaded = without_months()
-  expect ask_with(loaded, 1720, "d. 3 Maj") == ["unknown-word"]
-  expect ask_with(loaded, 1720, "Die 2 Jul") == ["1720-12-26 2nd day of Christmas"]
+  expect look_up_with(loaded, 1720, "d. 3 Maj") == ["unknown-word"]
+  expect look_up_with(loaded, 1720, "Die 2 Jul") == ["1720-12-26 2nd day of Christmas"]
 }
 
 // These are the words that months share with other phrases.
@@ -330,7 +316,7 @@ test "the rows for months cost no phrase a line, and add none but plain dates" {
 
 // Returns the lines of a phrase's readings, apart from plain dates.
 fn feast_lines(loaded: Tables, phrase: Str) -> List<Text> {
-  ask_with(loaded, 1790, phrase).filter(line => {
+  look_up_with(loaded, 1790, phrase).filter(line => {
     line is not "unreadable" | "did-not-occur"
       and not month_names.any(names => line.ends_with(" {names.cut(' ').0}"))
   })
@@ -362,8 +348,8 @@ test "a phrase with dag or dagen has just the lines that it would have if there 
         "{month} dagen {number}",
         "Sönd. {number} dag {month}",
       ] {
-        expect (phrase, without_code(ask_with(now, 1720, phrase)))
-          == (phrase, without_code(ask_with(before, 1720, phrase)))
+        expect (phrase, without_code(look_up_with(now, 1720, phrase)))
+          == (phrase, without_code(look_up_with(before, 1720, phrase)))
       }
     }
   }
@@ -374,7 +360,7 @@ test "a month that's also a feast has every line that its full name has" {
   (shared, in_full) =
     each(("Jul", "July"), ("Mar.", "March"), ("Mart.", "March"), ("Sept.", "September"))
   for start in phrases_of(["Dom.", "d.", "Die", "den", "1", "2", "ult."], 3) {
-    lines = ask_with(loaded, 1722, "{start} {shared}").filter(line => line.ends_with(in_full))
-    expect (start, lines) == (start, without_code(ask_with(loaded, 1722, "{start} {in_full}")))
+    lines = look_up_with(loaded, 1722, "{start} {shared}").filter(line => line.ends_with(in_full))
+    expect (start, lines) == (start, without_code(look_up_with(loaded, 1722, "{start} {in_full}")))
   }
 }

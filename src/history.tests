@@ -1,9 +1,9 @@
 // Checks the tables in tables/ against the church's rules, which are worked out here without them.
 // If the sources show that a row is wrong, change it in both places.
 import time { DayNumber }
+import ./asking { ask_with, look_up_with }
 import ./calendar { Calendar }
 import ./feasts { Feast, Occasion, Part }
-import ./protocol
 import ./shipped { modern }
 
 // Meeus's formula. It counts from 22 March in the Julian calendar.
@@ -203,10 +203,10 @@ test "each day's reply has its dates, its weekday and just its names" {
   (names, names_before) = (church_year(sweden, year), church_year(sweden, year - 1))
   for day in days_of(sweden, year) {
     date = sweden.date_of(day) else panic("{year} is in the calendar")
-    reply = protocol.reply_to(loaded, "7 swedish {date}") else panic("there was no reply")
+    reply = ask_with(loaded, "swedish {date}")
     day_name = weekdays[(day - swedish_easter(year) - 1).floor_mod(7)]
     expect reply.lines()[..2]
-      == ["7 ok", "date\t{date}\t{day_name}\t{time.Date.from_day_number(day)}"]
+      == ["ok", "date\t{date}\t{day_name}\t{time.Date.from_day_number(day)}"]
 
     var expected = names_on(names, day)
     sunday = day - weekday(day)
@@ -274,8 +274,8 @@ test "each count from each day that has a name is given just the days that it le
       }
 
       if not dates.has(name) { expected.push("absent {name}") }
-      reply = protocol.reply_to(loaded, "7 feast {year} {name}") else panic("there was no reply")
-      expect shipped.brief(reply).filter(line => line != "did-not-occur") == expected.sorted()
+      lines = look_up_with(loaded, year, name)
+      expect lines.filter(line => line != "did-not-occur") == expected.sorted()
     }
   }
 }

@@ -1,11 +1,6 @@
+import ./asking { ask, ask_with }
 import ./shipped { leap_day_reply }
 import ./tables { Sources }
-
-// Returns the reply to a request, without its tag.
-fn ask(request: Str) -> Text {
-  reply = reply_to(shipped.loaded(), "7 {request}") else panic("there was no reply")
-  reply.strip_prefix("7 ") else panic("the reply has another tag")
-}
 
 test "a phrase is given its date, its weekday, its modern date and its name in full" {
   expect ask("feast 1720 Dom. 3 p. Trin.")
@@ -107,8 +102,8 @@ test "a season's last Sunday is given under its number" {
 test "a Sunday that's read both as the last and by its number has one line" {
   var sources = shipped.sources()
   sources.glossary.add("23,ult.\n")
-  expect reply_to(tables.parse(sources), "7 feast 1720 Dom. ult. Trin.")
-    == "7 {ask("feast 1720 Dom. 23 Trin.")}"
+  expect ask_with(tables.parse(sources), "feast 1720 Dom. ult. Trin.")
+    == ask("feast 1720 Dom. 23 Trin.")
 }
 
 test "a season that had no Sundays has no last one" {
@@ -159,8 +154,8 @@ test "of an abbreviation's feasts, only those that were moved are given a Sunday
 }
 
 test "no feast is moved if the table lacks the column" {
-  expect reply_to(tables.parse(shipped.sources_without_moves()), "7 feast 1790 Mich.")
-    == "7 ok\n{michaelmas}\n"
+  expect ask_with(tables.parse(shipped.sources_without_moves()), "feast 1790 Mich.")
+    == "ok\n{michaelmas}\n"
 }
 
 // The shipped tables, with one more feast, which is spelled as its name.
@@ -173,8 +168,8 @@ fn with_fair(falls_on: Str, kept_on_sunday_from: Str) -> Tables {
 
 // Walks from the feast's own date to a Sunday, and returns that day's line if it's a later one.
 fn kept_line(unmoved: Tables, year: Int, name: Str) -> Text? {
-  reply = reply_to(unmoved, "7 feast {year} {name}") else panic("there was no reply")
-  ["7 ok\ndate", _, weekday, own, _] = reply.split('\t').list()[..] else return none
+  reply = ask_with(unmoved, "feast {year} {name}")
+  ["ok\ndate", _, weekday, own, _] = reply.split('\t').list()[..] else return none
   if weekday == "Sunday" { return none }
   var day = shipped.modern(own)
   while day.weekday() != 7 { day = day.plus_days(1) else panic("it's long before 9999") }
@@ -190,15 +185,15 @@ test "in every year, moving a feast adds its Sunday and changes nothing else" {
   for year in 1600..=1900 {
     kept = if year >= 1700 { kept_line(unmoved, year, "Fair") } else { none }
     for text in ["Fair", "D. Fair", "Dom. Fair", "Dom. p. Fair"] {
-      request = "7 feast {year} {text}"
-      before = reply_to(unmoved, request) else panic("there was no reply")
+      request = "feast {year} {text}"
+      before = ask_with(unmoved, request)
       expected = match (text, kept) {
-        ("Fair" | "D. Fair", some(line)) => "7 ok\n{before.lines()[1]}\n{line}\n"
-        ("Dom. Fair", some(line)) => "7 ok\n{line}\n"
+        ("Fair" | "D. Fair", some(line)) => "ok\n{before.lines()[1]}\n{line}\n"
+        ("Dom. Fair", some(line)) => "ok\n{line}\n"
         else => before
       }
 
-      expect (request, reply_to(moved, request)) == (request, expected)
+      expect (request, ask_with(moved, request)) == (request, expected)
     }
   }
 }
@@ -250,30 +245,30 @@ test "an answer that's too long for a datagram is refused whole" {
     sources.glossary.add("{name},F.\n")
   }
 
-  expect reply_to(tables.parse(sources), "7 feast 1720 F.")
-    == "7 refused too-long\nthe answer doesn't fit in a datagram\n"
+  expect ask_with(tables.parse(sources), "feast 1720 F.")
+    == "refused too-long\nthe answer doesn't fit in a datagram\n"
 }
 
 test "each name that a day is given leads back to that day" {
   (loaded, unmoved) = (shipped.loaded(), tables.parse(shipped.sources_without_moves()))
   year = each(1700, 1712, 1742, 1753, 1776, 1790)
   for day in shipped.modern("{year}-01-12").through(shipped.modern("{year}-12-31")) {
-    reply = reply_to(loaded, "7 modern {day}") else panic("there was no reply")
+    reply = ask_with(loaded, "modern {day}")
     [_, day_line, ..] = reply.lines()[..] else panic("there's no date")
     for name in reply.lines().filter_map(line => line.strip_prefix("name\t")) {
       // A count can also lead to a day at the other end of the year, which is left out here.
       if weekdays[..6].any(weekday => name.starts_with("{weekday} after ")) {
         other_end = if day_line.starts_with("date\t{year}-01-") { "12" } else { "01" }
-        answer = reply_to(loaded, "7 feast {year} {name}") else panic("there was no reply")
+        answer = ask_with(loaded, "feast {year} {name}")
         expect answer.lines().filter(line => not line.starts_with("date\t{year}-{other_end}-"))
-          == ["7 ok", "{day_line}\t{name}"]
+          == ["ok", "{day_line}\t{name}"]
         continue
       }
 
       // A moved feast's own name leads to its Sunday as well.
       is_moved = year >= 1772 and name is "Candlemas" | "Visitation" | "Michaelmas" | "All Saints"
       more = if is_moved and kept_line(unmoved, year, name) is some(line) { "{line}\n" } else { "" }
-      expect reply_to(loaded, "7 feast {year} {name}") == "7 ok\n{day_line}\t{name}\n{more}"
+      expect ask_with(loaded, "feast {year} {name}") == "ok\n{day_line}\t{name}\n{more}"
     }
   }
 }

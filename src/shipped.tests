@@ -43,13 +43,3 @@ pub fn date(text: Str) -> Date { Date.read(text) else panic("{text} isn't a date
 pub fn modern(text: Str) -> time.Date {
   time.Date.read(text) else panic("{text} isn't a modern date")
 }
-
-// Returns a `feast` reply's code if it's refused, and then each line as its Swedish date or
-// "absent", and its name.
-pub fn brief(reply: Str) -> List<Text> {
-  reply.lines().filter_map(line => match line.split('\t').list() {
-    ["date", date, _, _, name] => "{date} {name}"
-    ["absent", name, _] => "absent {name}"
-    else => copy try line.strip_prefix("7 refused ")
-  })
-}

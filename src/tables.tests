@@ -1,4 +1,4 @@
-import ./protocol
+import ./asking { look_up_with }
 import ./shipped
 
 fn problem_with(sources: Sources) -> Text {
@@ -298,10 +298,6 @@ fn with_column(table: Str, heading: Str) -> Text {
   "{lines[0]},{heading}\n" + lines[1..].map(line => "{line},\n").join("")
 }
 
-fn ask(sources: Sources, argument: Str) -> List<Text> {
-  shipped.brief(protocol.reply_to(parse(sources), "7 feast {argument}") else panic("no reply"))
-}
-
 const matthew = "St Matthew,St Matthew; Matthaei; Matth.; Matt."
 
 // Returns the line that has this text, counting from 1.
@@ -311,7 +307,8 @@ test "a column with no heading loads only if there's nothing in it" {
   var sources = shipped.sources()
   line = line_of(sources.glossary, matthew)
   sources.glossary = with_column(sources.glossary, "")
-  expect ask(sources, "1712 Matth.") == ["1712-02-25 St Matthias", "1712-09-21 St Matthew"]
+  expect look_up_with(parse(sources), 1712, "Matth.")
+    == ["1712-02-25 St Matthias", "1712-09-21 St Matthew"]
 
   sources.glossary = sources.glossary.replace("{matthew},", matthew.replace("ei;", "ei,"))
   expect problem_with(sources)
@@ -430,9 +427,13 @@ test "a slip in the heading kept_on_sunday_from is refused, though a note column
     .starts_with("feasts.csv: line 1: `{heading}` isn't one of this table's headings")
 
   sources = shipped.sources()
-  expect ask(Sources { ..sources, feasts: with_column(sources.feasts, "note") }, "1790 Mich.")
-    == ["1790-09-29 Michaelmas", "1790-10-03 Michaelmas, kept on Sunday"]
-  expect ask(shipped.sources_without_moves(), "1790 Mich.") == ["1790-09-29 Michaelmas"]
+  expect look_up_with(
+    parse(Sources { ..sources, feasts: with_column(sources.feasts, "note") }),
+    1790,
+    "Mich.",
+  ) == ["1790-09-29 Michaelmas", "1790-10-03 Michaelmas, kept on Sunday"]
+  expect look_up_with(parse(shipped.sources_without_moves()), 1790, "Mich.")
+    == ["1790-09-29 Michaelmas"]
 }
 
 test "72 isn't taken for the year from which a feast is kept on Sunday" {

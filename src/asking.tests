@@ -1,0 +1,24 @@
+// The ways in which the tests ask something of the program.
+import ./protocol
+import ./shipped
+import ./tables { Tables }
+
+// Returns the reply to a request, without its tag.
+pub fn ask_with(loaded: Tables, request: Str) -> Text {
+  reply = protocol.reply_to(loaded, "7 {request}") else panic("there was no reply")
+  reply.strip_prefix("7 ") else panic("the reply has another tag")
+}
+
+pub fn ask(request: Str) -> Text { ask_with(shipped.loaded(), request) }
+
+// Returns a `feast` reply in brief: its code if it's refused, and then each line as its Swedish
+// date or "absent", and its name.
+pub fn look_up_with(loaded: Tables, year: Int, text: Str) -> List<Text> {
+  ask_with(loaded, "feast {year} {text}").lines().filter_map(line => match line.split('\t').list() {
+    ["date", date, _, _, name] => "{date} {name}"
+    ["absent", name, _] => "absent {name}"
+    else => copy try line.strip_prefix("refused ")
+  })
+}
+
+pub fn look_up(year: Int, text: Str) -> List<Text> { look_up_with(shipped.loaded(), year, text) }
