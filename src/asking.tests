@@ -1,4 +1,6 @@
 // The ways in which the tests ask something of the program.
+import ./glossary { Glossary }
+import ./phrase
 import ./protocol
 import ./shipped
 import ./tables { Tables }
@@ -22,3 +24,13 @@ pub fn look_up_with(loaded: Tables, year: Int, text: Str) -> List<Text> {
 }
 
 pub fn look_up(year: Int, text: Str) -> List<Text> { look_up_with(shipped.loaded(), year, text) }
+
+// Returns the names of a phrase's readings, sorted. Words that name no day have none, but an
+// unknown word still fails.
+pub fn readings(known: Glossary, text: Str) -> List<Text> {
+  found = phrase.read(known, text) catch :unreadable { [] }
+  found.map(reading => reading.name()).sorted()
+}
+
+// Returns the names that are in either list, as `readings` would give them.
+pub fn union(first: [Text], second: [Text]) -> List<Text> { Set.of(first + second).keys().sorted() }

@@ -1,7 +1,6 @@
 // Checks counted phrases, from the request to the reply.
 import ./asking { ask, look_up, look_up_with }
 import ./shipped
-import ./tables { Sources, Tables }
 
 test "a weekday is counted from a feast or a Sunday" {
   expect ask("feast 1720 Die Mercurii p. Oculi")
@@ -125,19 +124,13 @@ test "the reverse lookup doesn't count from a year with no Easter, or into one" 
   expect names("1901-01-01").is_empty()
 }
 
-// The shipped tables, without the glossary's rows for counts and last Sundays.
-fn without_counts() -> Tables {
-  left_out = "before feria monday tuesday wednesday thursday friday saturday octave eve last"
-  rows = shipped.sources().glossary.lines().filter(row => {
-    not row.starts_with("day after,")
-      and not row.cut(',').0.words().any(word => left_out.words().has(word))
-  })
-
-  tables.parse(Sources { ..shipped.sources(), glossary: rows.join("\n") }) catch e { panic("{e}") }
-}
+const count_meanings: List<Text> = [
+  "before", "feria", "monday", "tuesday", "wednesday", "thursday", "friday", "saturday",
+  "day before", "day after", "octave", "eve", "last",
+]
 
 test "a glossary with no rows for counts loads, and reads none" {
-  loaded = without_counts()
+  loaded = shipped.without_meanings(count_meanings)
   for phrase in ["Fer. 2 p. Nativ.", "dagen efter Mich.", "in Oct. Pent."] {
     expect look_up_with(loaded, 1720, phrase) == ["unreadable"]
   }
@@ -148,7 +141,7 @@ test "a glossary with no rows for counts loads, and reads none" {
 
 // These are the words that counts share with uncounted phrases.
 test "the rows for counts cost no phrase a line" {
-  (before, now) = (without_counts(), shipped.loaded())
+  (before, now) = (shipped.without_meanings(count_meanings), shipped.loaded())
   words = ["", "Fer.", "D.", "Dom.", "dagen", "2", "Octava", "in Oct.", "p.", "efter"]
   feast = each("Nativ.", "Påskdagen", "Mar.", "Tr. 3")
   var phrases: List<Text> = [copy feast]

@@ -1,6 +1,6 @@
 // Checks plain dates, from the request to the reply.
 import ./asking { ask, ask_with, look_up, look_up_with }
-import ./shipped
+import ./shipped { spellings_of }
 import ./tables { Sources, Tables }
 
 test "a plain date is given its weekday, its modern date and its name" {
@@ -289,24 +289,17 @@ test "a phrase is a plain date just if it's a month, a number, and perhaps a day
   }
 }
 
-// The shipped tables, without the glossary's rows for months.
-fn without_months() -> Tables {
-  rows = shipped.sources().glossary.lines().filter(row => {
-    not month_names.any(names => row.starts_with("{names.cut(' ').0.lower_ascii()},"))
-  })
-
-  tables.parse(Sources { ..shipped.sources(), glossary: rows.join("\n") }) catch e { panic("{e}") }
-}
+const month_meanings: List<Text> = month_names.map(names => names.cut(' ').0.lower_ascii())
 
 test "a glossary with no rows for months loads, and reads no plain date" {
-  loaded = without_months()
+  loaded = shipped.without_meanings(month_meanings)
   expect look_up_with(loaded, 1720, "d. 3 Maj") == ["unknown-word"]
   expect look_up_with(loaded, 1720, "Die 2 Jul") == ["1720-12-26 2nd day of Christmas"]
 }
 
 // These are the words that months share with other phrases.
 test "the rows for months cost no phrase a line, and add none but plain dates" {
-  (before, now) = (without_months(), shipped.loaded())
+  (before, now) = (shipped.without_meanings(month_meanings), shipped.loaded())
   shared = each("Jul", "Mar.", "Mart.", "Sept.", "Nov. Anni", "in Oct. Jul")
   for start in phrases_of(["D.", "Fer.", "1", "2", "Annandag", "Octava", "p.", "Vig."], 3) {
     phrase = "{start} {shared}"
@@ -322,26 +315,18 @@ fn feast_lines(loaded: Tables, phrase: Str) -> List<Text> {
   })
 }
 
-// Returns every spelling in the shipped glossary's rows that have this meaning.
-fn spellings_of(meaning: Str) -> List<Text> {
-  shipped.sources().glossary
-    .lines()
-    .filter_map(row => row.strip_prefix("{meaning},"))
-    .flat_map(cell => cell.split(';').map(spelling => copy spelling.trim()))
-}
-
 fn without_code(lines: [Text]) -> List<Text> {
   lines.filter(line => line is not "unknown-word" | "unreadable" | "did-not-occur")
 }
 
 test "a phrase with dag or dagen has just the lines that it would have if there were no months" {
-  (before, now) = (without_months(), shipped.loaded())
+  (before, now) = (shipped.without_meanings(month_meanings), shipped.loaded())
   var numbers = spellings_of("last")
   for number in 1..=31 {
     numbers += spellings_of("{number}") + ["{number}", "{number}:de"]
   }
 
-  for month in month_names.flat_map(names => spellings_of(names.cut(' ').0.lower_ascii())) {
+  for month in month_meanings.flat_map(meaning => spellings_of(meaning)) {
     for number in numbers {
       for phrase in [
         "{number} dag {month}",

@@ -1,4 +1,4 @@
-import ./phrase
+import ./asking { readings }
 import ./shipped
 import ./tables
 
@@ -119,27 +119,21 @@ test "a phrase is split at its marks, and where digits begin or end" (pieces: Li
   expect marked(phrase) == expected
 }
 
-// Returns the names of a phrase's readings, or else why it has none.
-fn names(known: Glossary, text: Str) -> List<Text> {
-  found = phrase.read(known, text) catch e { return ["{e}"] }
-  found.map(reading => reading.name()).sorted()
-}
-
 test "an ordinal with a colon ending means the same in Roman numerals as in digits" {
   // An operator may give a numeral's letters another meaning too.
   var sources = shipped.sources()
   sources.glossary.add(each("", "filler,i\nday before,V.\nChristmas,X.\nending,n de\n"))
   known = tables.parse(sources).glossary
-  row = sources.glossary.lines().first_where(line => line.starts_with("ending,")) else panic("none")
-  endings = row.trim_prefix("ending,").split(';').map(ending => copy ending.trim()) + ["n de"]
+  endings = shipped.spellings_of("ending") + ["n de"]
   form = each("_", "_ Påskdagen", "_ Advent", "Dom:_:Trin:", "Fer. _ p. Nativ.", "Maj d._")
   for number in 1..=39 {
     for numeral in Set.of(roman_forms(number)
         .flat_map(i => [i.upper_ascii(), i.replace("i", "j")])) {
       for ending in endings {
         text = form.replace("_", "{numeral}:{ending}")
-        expect (text, names(known, text))
-          == (text, names(known, form.replace("_", "{number}:{ending}")))
+        in_numerals = readings(known, text) catch e { ["{e}"] }
+        in_digits = readings(known, form.replace("_", "{number}:{ending}")) catch e { ["{e}"] }
+        expect (text, in_numerals) == (text, in_digits)
       }
     }
   }

@@ -1,11 +1,6 @@
+import ./asking { readings, union }
 import ./shipped
 import ./tables { Sources }
-
-fn names(known: Glossary, text: Str) -> List<Text> {
-  read(known, text).map(occasion => occasion.name()).sorted()
-}
-
-fn readings(text: Str) -> Text { names(shipped.loaded().glossary, text).join("; ") }
 
 test "the usual ways to write a numbered Sunday all mean that Sunday" {
   known = shipped.loaded().glossary
@@ -18,44 +13,53 @@ test "the usual ways to write a numbered Sunday all mean that Sunday" {
     "Dominica tertia Trinitatis",
     "3:dje sönd. e. Tref.",
   ] {
-    expect names(known, text) == ["3rd Sunday after Trinity"]
+    expect readings(known, text) == ["3rd Sunday after Trinity"]
   }
 }
 
 test "a number can be spelled out in more than one word" {
-  expect readings(each("Dom. vicesima tertia p. Trin.", "Tjugotredje sönd. e. Tref."))
-    == "23rd Sunday after Trinity"
+  known = shipped.loaded().glossary
+  expect readings(known, each("Dom. vicesima tertia p. Trin.", "Tjugotredje sönd. e. Tref."))
+    == ["23rd Sunday after Trinity"]
 }
 
 test "a feast is read alone, as a Sunday, or as one of its days" {
-  expect readings("Festo Mich.") == "Michaelmas"
-  expect readings("Dom. Palm.") == "Palm Sunday"
-  expect readings("Dom. Epiph.") == "Epiphany on a Sunday"
-  expect readings(each("Dom. p. Nativ. Chr.", "Sönd. e. Juldagen")) == "1st Sunday after Christmas"
-  expect readings(each("Fer. 2 Pent.", "Annandag Pingst", "2 Pingstdagen"))
-    == "2nd day of Pentecost"
+  known = shipped.loaded().glossary
+  expect readings(known, "Festo Mich.") == ["Michaelmas"]
+  expect readings(known, "Dom. Palm.") == ["Palm Sunday"]
+  expect readings(known, "Dom. Epiph.") == ["Epiphany on a Sunday"]
+  expect readings(known, each("Dom. p. Nativ. Chr.", "Sönd. e. Juldagen"))
+    == ["1st Sunday after Christmas"]
+  expect readings(known, each("Fer. 2 Pent.", "Annandag Pingst", "2 Pingstdagen"))
+    == ["2nd day of Pentecost"]
 }
 
 test "an ambiguous phrase has every reading" {
-  expect readings("Matth.") == "St Matthew; St Matthias"
-  expect readings("Dom. Qu.") == "Quadragesima; Quasimodogeniti; Quinquagesima"
-  expect readings("Dom. 2 p. P.") == "2nd Sunday after Easter; 2nd Sunday after Pentecost"
-  expect readings(each("2 Pasch.", "D. 2 Pasch.")) == "2nd Sunday after Easter; 2nd day of Easter"
-  expect readings("Dom. 2 p. Adv.") == "2nd Sunday of Advent; 3rd Sunday of Advent"
+  known = shipped.loaded().glossary
+  expect readings(known, "Matth.") == ["St Matthew", "St Matthias"]
+  expect readings(known, "Dom. Qu.") == ["Quadragesima", "Quasimodogeniti", "Quinquagesima"]
+  expect readings(known, "Dom. 2 p. P.")
+    == ["2nd Sunday after Easter", "2nd Sunday after Pentecost"]
+  expect readings(known, each("2 Pasch.", "D. 2 Pasch."))
+    == ["2nd Sunday after Easter", "2nd day of Easter"]
+  expect readings(known, "Dom. 2 p. Adv.") == ["2nd Sunday of Advent", "3rd Sunday of Advent"]
 }
 
 test "a longer spelling leaves no doubt" {
-  expect readings("Joh. Bapt.") == "St John the Baptist"
-  expect readings("Purif. Mar.") == "Candlemas"
+  known = shipped.loaded().glossary
+  expect readings(known, "Joh. Bapt.") == ["St John the Baptist"]
+  expect readings(known, "Purif. Mar.") == ["Candlemas"]
 }
 
 test "a word that the glossary lacks is named, and never skipped" {
-  expect readings("Dom. 3 a. Pasch.") fails :unknown_word("a")
-  expect readings("Dom. 2? Trin.") fails :unknown_word("?")
-  expect readings("Joh. Bapt. foo bar") fails :unknown_word("foo")
+  known = shipped.loaded().glossary
+  expect read(known, "Dom. 3 a. Pasch.") fails :unknown_word("a")
+  expect read(known, "Dom. 2? Trin.") fails :unknown_word("?")
+  expect read(known, "Joh. Bapt. foo bar") fails :unknown_word("foo")
 }
 
 test "known words that name no day are refused" {
+  known = shipped.loaded().glossary
   text = each(
     "",
     "Dom. 3",
@@ -67,7 +71,7 @@ test "known words that name no day are refused" {
     "Die 2 p. Nativ.",
     "Dom. 2 p. Mich.",
   )
-  expect readings(text) fails :unreadable
+  expect read(known, text) fails :unreadable
 }
 
 // With so few words, generated spellings often overlap.
@@ -118,17 +122,17 @@ test "a phrase's readings are those of all the ways to spell it out" (rows: Rows
   plain = glossary_of(Meaning.all.map(meaning => "{cell(meaning)},{meaning.name}"))
   var expected = Set<Text>()
   for text in spell_out(rows, tokens) {
-    expected.extend(names(plain, text) catch _ { [] })
+    expected.extend(readings(plain, text) catch _ { [] })
   }
 
   ambiguous = glossary_of(rows.map(row => "{cell(row.meaning)},{text_of(row.spelling)}"))
-  expect (names(ambiguous, text_of(tokens)) catch _ { [] }) == expected.keys().sorted()
+  expect (readings(ambiguous, text_of(tokens)) catch _ { [] }) == expected.keys().sorted()
 }
 
 // Returns the readings under a glossary that has these rows, and each meaning spelled as itself.
-fn names_with(rows: [Text], text: Str) -> Set<Text> {
+fn readings_with(rows: [Text], text: Str) -> List<Text> {
   plain = Meaning.all.map(meaning => "{cell(meaning)},{meaning.name}")
-  Set.of(names(glossary_of(plain + rows), text) catch _ { [] })
+  readings(glossary_of(plain + rows), text) catch _ { [] }
 }
 
 test "an ending after a colon is only an ending, whatever else the glossary spells with it" {
@@ -139,14 +143,15 @@ test "an ending after a colon is only an ending, whatever else the glossary spel
     as_other = "{cell(meaning)},{spelling}"
     for form in ["2_", "2_ easter", "2_ advent", "sunday 2_ easter", "advent 2_"] {
       joined = form.replace("_", ":{ending}")
-      expect names_with([as_ending, as_other], joined) == names_with([as_ending], joined)
+      expect readings_with([as_ending, as_other], joined) == readings_with([as_ending], joined)
 
       // It takes both the colon and the ending to rule the other spelling out.
-      expect names_with([as_other], joined) == names_with([as_other], joined.replace(":", " "))
+      expect readings_with([as_other], joined)
+        == readings_with([as_other], joined.replace(":", " "))
       for gap in ["", " ", ".", ": ", " :"] {
         text = form.replace("_", "{gap}{ending}")
-        expect names_with([as_ending, as_other], text)
-          == names_with([as_ending], text).union(names_with([as_other], text))
+        expect readings_with([as_ending, as_other], text)
+          == union(readings_with([as_ending], text), readings_with([as_other], text))
       }
     }
   }
@@ -157,14 +162,14 @@ test "any spelling that loads is read when it's sent as it's written" {
   for gap in ["", " ", ".", ":", ": "] {
     for rest in ["", " easter", ":e", " 2:e", ":e easter"] {
       spelling = "{first}{gap}{second}{rest}"
-      found = names_with(["ending,e; t e", "Michaelmas,{spelling}"], spelling)
+      found = readings_with(["ending,e; t e", "Michaelmas,{spelling}"], spelling)
       expect (spelling, found.has("Michaelmas")) == (spelling, true)
     }
   }
 }
 
 test "there's no 0th Sunday, and it never becomes the 1st" {
-  expect readings("Dom. 0 p. Adv.") == "0th Sunday of Advent"
+  expect readings(shipped.loaded().glossary, "Dom. 0 p. Adv.") == ["0th Sunday of Advent"]
 }
 
 // Gives each reading as d2 for the 2nd day, s2 for the 2nd Sunday, "next" for the Sunday after, or

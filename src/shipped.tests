@@ -1,4 +1,5 @@
 // The tables in tables/, and other helpers that several files of tests share.
+import csv
 import time
 import ./feasts { Feast }
 import ./tables { Sources, Tables }
@@ -32,6 +33,28 @@ pub fn sources_without_moves() -> Sources {
 
 pub fn loaded() -> Tables {
   tables.parse(sources()) catch e { panic("{e}") }
+}
+
+// The shipped tables, without the glossary's rows that have any of these meanings, even as a part.
+pub fn without_meanings(left_out: [Text]) -> Tables {
+  rows = glossary_csv.lines().filter(row => {
+    not row.cut(',').0.split('+').any(part => left_out.has(part.trim()))
+  })
+
+  tables.parse(Sources { ..sources(), glossary: rows.join("\n") }) catch e { panic("{e}") }
+}
+
+pub data GlossaryRow is csv.Csv { meaning: Text, spellings: Text }
+
+pub fn glossary_rows() -> List<GlossaryRow> {
+  csv.decode<GlossaryRow>(glossary_csv, ',') catch e { panic("{e}") }
+}
+
+// Returns every spelling in the glossary's rows that have this meaning.
+pub fn spellings_of(meaning: Str) -> List<Text> {
+  glossary_rows()
+    .filter(row => row.meaning == meaning)
+    .flat_map(row => row.spellings.split(';').map(spelling => copy spelling.trim()))
 }
 
 pub fn feast(loaded: Tables, name: Str) -> Feast {

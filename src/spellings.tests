@@ -1,12 +1,6 @@
 // Checks the glossary in tables/, by reading phrases with it.
-import csv
-import ./glossary { Glossary }
-import ./phrase
-import ./shipped
-
-fn readings(known: Glossary, text: Str) -> Text {
-  phrase.read(known, text).map(occasion => occasion.name()).sorted().join("; ")
-}
+import ./asking { readings, union }
+import ./shipped { spellings_of }
 
 fn listed(words: Str) -> List<Text> { words.words().map(word => copy word) }
 
@@ -26,9 +20,10 @@ test "the Latin and Swedish ordinals count up to the 31st" {
     + first[..9].map(one => "tjugo{one}")
     + listed("trettionde trettioförsta")
   for number in 1..=31 {
+    [in_digits] = readings(known, "Dom. {number} Trin.")[..] else panic("it has one reading")
     ordinal = latin[number - 1]
     for word in [ordinal, ordinal.replace("icesima", "igesima"), swedish[number - 1]] {
-      expect readings(known, "Dom. {word} Trin.") == readings(known, "Dom. {number} Trin.")
+      expect readings(known, "Dom. {word} Trin.") == [in_digits]
     }
   }
 }
@@ -81,7 +76,7 @@ test "each feast is known by its Latin and Swedish names" {
     ("1st Sunday after Pentecost", "Sönd. efter Pingstdagen"),
     ("1st Sunday after Christmas", "Sönd. efter Juldagen"),
   ] {
-    for spelling in spellings.split(';') { expect readings(known, spelling) == name }
+    for spelling in spellings.split(';') { expect readings(known, spelling) == [name] }
   }
 }
 
@@ -105,14 +100,12 @@ const ambiguous: Map<Text, Text> = Map.of_pairs([
 
 test "the ambiguous spellings have all of their feasts" {
   known = shipped.loaded().glossary
-  for spelling, names in ambiguous { expect readings(known, spelling) == names }
+  for spelling, names in ambiguous { expect readings(known, spelling).join("; ") == names }
 }
-
-data Row is csv.Csv { meaning: Text, spellings: Text }
 
 test "any other spelling means only the feast in its row, and abbreviates one of its names" {
   loaded = shipped.loaded()
-  for row in csv.decode<Row>(shipped.sources().glossary, ',') {
+  for row in shipped.glossary_rows() {
     if not loaded.feasts.any(feast => feast.name == row.meaning) { continue }
     spellings = row.spellings.split(';').map(spelling => spelling.trim())
     in_full = spellings.filter(spelling => not spelling.contains("."))
@@ -121,30 +114,17 @@ test "any other spelling means only the feast in its row, and abbreviates one of
 
       // "Coena" is no name by itself, so "Coena Dom." is checked as any abbreviation is.
       if spelling.strip_suffix(" Dom.") is some(latin) and latin != "Coena" {
-        expect readings(loaded.glossary, latin) == row.meaning
-        expect reading_set(loaded.glossary, spelling)
-          == Set.of([row.meaning]).union(reading_set(loaded.glossary, "{latin} Dominica"))
+        expect readings(loaded.glossary, latin) == [row.meaning]
+        expect readings(loaded.glossary, spelling)
+          == union([row.meaning], readings(loaded.glossary, "{latin} Dominica"))
         continue
       }
 
-      expect readings(loaded.glossary, spelling) == row.meaning
+      expect readings(loaded.glossary, spelling) == [row.meaning]
       (stem, _) = spelling.cut('.')
       expect (spelling, in_full.any(name => name.contains(stem))) == (spelling, true)
     }
   }
-}
-
-// Returns no readings for words that name no day.
-fn reading_set(known: Glossary, text: Str) -> Set<Text> {
-  found = phrase.read(known, text) catch :unreadable { [] }
-  Set.of(found.map(occasion => occasion.name()))
-}
-
-// Returns every spelling in the rows that have this meaning.
-fn spellings_of(meaning: Str) -> List<Text> {
-  csv.decode<Row>(shipped.sources().glossary, ',')
-    .filter(row => row.meaning == meaning)
-    .flat_map(row => row.spellings.split(';').map(spelling => copy spelling.trim()))
 }
 
 test "the octave of any feast is read as post is, and also as the 8th or a count where it can be" {
@@ -153,14 +133,17 @@ test "the octave of any feast is read as post is, and also as the 8th or a count
   octave = each("in Octava", "in Oct.", "infra Octavam", "infra Oct.")
   for feast in loaded.feasts.flat_map(feast => spellings_of(feast.name)) {
     for start in ["", "Dom.", "Fer.", "2", "Dom. 2"] {
-      var expected = reading_set(known, "{start} post {feast}")
-      if octave == "in Octava" { expected.add_all(reading_set(known, "{start} 8 {feast}")) }
+      var expected = readings(known, "{start} post {feast}")
+      if octave == "in Octava" {
+        expected = union(expected, readings(known, "{start} 8 {feast}"))
+      }
+
       if start == "" and octave.starts_with("in ") {
-        expected.add_all(reading_set(known, "Octave of {feast}"))
+        expected = union(expected, readings(known, "Octave of {feast}"))
       }
 
       text = "{start} {octave} {feast}"
-      expect (text, reading_set(known, text)) == (text, expected)
+      expect (text, readings(known, text)) == (text, expected)
     }
   }
 }
@@ -181,17 +164,17 @@ test "Dom. is also Domini straight after a Latin name of a feast of the Lord, an
     // These are Swedish, but can also be a numeral and a Latin name, which `start` tries.
     if feast.starts_with("i Adv") { continue }
     for start in ["", "Dom.", "Fer.", "2", "Dom. post", "Dom. 2 post"] {
-      var expected = reading_set(known, "{start} {feast} Dominica")
+      var expected = readings(known, "{start} {feast} Dominica")
       if before_domini.has(feast) {
-        expected.add_all(reading_set(known, "{start} {feast} Domini"))
+        expected = union(expected, readings(known, "{start} {feast} Domini"))
       }
 
       text = "{start} {feast} Dom."
-      expect (text, reading_set(known, text)) == (text, expected)
+      expect (text, readings(known, text)) == (text, expected)
     }
 
-    expect reading_set(known, "Dom. {feast}") == reading_set(known, "Dominica {feast}")
-    expect reading_set(known, "{feast} Chr. Dom.") == reading_set(known, "{feast} Chr. Dominica")
+    expect readings(known, "Dom. {feast}") == readings(known, "Dominica {feast}")
+    expect readings(known, "{feast} Chr. Dom.") == readings(known, "{feast} Chr. Dominica")
   }
 }
 
@@ -207,11 +190,11 @@ test "each weekday is known in English, Swedish and Latin, with any after or bef
   ] {
     for weekday in ["{name}", "{swedish}", "{swedish}en", "{latin}", "Die {latin}"] {
       for after in spellings_of("after") {
-        expect reading_set(known, "{weekday} {after} Oculi") == Set.of(["{name} after Oculi"])
+        expect readings(known, "{weekday} {after} Oculi") == ["{name} after Oculi"]
       }
 
       for before in ["ante", "före", "before"] {
-        expect readings(known, "{weekday} {before} Oculi") == "{name} before Oculi"
+        expect readings(known, "{weekday} {before} Oculi") == ["{name} before Oculi"]
       }
     }
   }
@@ -224,9 +207,9 @@ test "Feria with a number from 2 to 7, on either side, is Monday to Saturday" {
   for number in 0..=9 {
     for weekday in ["{feria} {number}", "{number}:a {feria}"] {
       for side in ["after", "before"] {
-        var expected = Set<Text>()
-        if names.get(number - 2) is some(name) { expected.add("{name} {side} Oculi") }
-        expect reading_set(known, "{weekday} {side} Oculi") == expected
+        var expected = List<Text>()
+        if names.get(number - 2) is some(name) { expected.push("{name} {side} Oculi") }
+        expect readings(known, "{weekday} {side} Oculi") == expected
       }
     }
   }
@@ -247,7 +230,7 @@ test "the day before, the day after, the octave and the eves are known by each s
     ("Day before Pentecost", "Pingstafton"),
     ("Day before St John the Baptist", "Midsommarafton"),
   ] {
-    expect readings(known, name) == name
-    for spelling in spellings.split(';') { expect readings(known, spelling) == name }
+    expect readings(known, name) == [name]
+    for spelling in spellings.split(';') { expect readings(known, spelling) == [name] }
   }
 }

@@ -1,4 +1,4 @@
-import ./asking { look_up_with }
+import ./asking { look_up_with, readings }
 import ./shipped
 
 fn problem_with(sources: Sources) -> Text {
@@ -200,7 +200,7 @@ test "a row gives its reading to each spelling that it lists, or says to use sem
 
   known = parse(sources).glossary
   for spelling in ["Mich.", "St Michael", "Mikaeli"] {
-    expect phrase.read(known, spelling).map(occasion => occasion.name()) == ["Michaelmas"]
+    expect readings(known, spelling) == ["Michaelmas"]
   }
 }
 
