@@ -23,12 +23,40 @@ pub fn sources() -> Sources {
   Sources { calendar: calendar_csv, easter: easter_csv, feasts: feasts_csv, glossary: glossary_csv }
 }
 
-// The same, but feasts.csv lacks its last column, `kept_on_sunday_from`.
-pub fn sources_without_moves() -> Sources {
-  Sources {
-    ..sources(),
-    feasts: feasts_csv.lines().map(line => "{line.cut_last(',').0}\n").join(""),
+pub table Table | contents: Str {
+  calendar      | calendar_csv
+  easter        | easter_csv
+  feasts        | feasts_csv
+  glossary      | glossary_csv
+}
+
+// The shipped tables, with this text in place of one of them.
+pub fn with_table(which: Table, text: Str) -> Sources {
+  match which {
+    :calendar => Sources { ..sources(), calendar: text }
+    :easter => Sources { ..sources(), easter: text }
+    :feasts => Sources { ..sources(), feasts: text }
+    :glossary => Sources { ..sources(), glossary: text }
   }
+}
+
+pub fn with_more_rows(which: Table, rows: Str) -> Sources {
+  with_table(which, "{which.contents}{rows}\n")
+}
+
+pub fn with_only_rows(which: Table, rows: Str) -> Sources {
+  with_table(which, "{which.contents.lines()[0]}\n{rows}\n")
+}
+
+pub fn with_edit(which: Table, before: Str, after: Str) -> Sources {
+  require which.contents.contains(before)
+
+  with_table(which, which.contents.replace(before, after))
+}
+
+// The shipped tables, but feasts.csv lacks its last column, `kept_on_sunday_from`.
+pub fn sources_without_moves() -> Sources {
+  with_table(:feasts, feasts_csv.lines().map(line => "{line.cut_last(',').0}\n").join(""))
 }
 
 pub fn loaded() -> Tables {
@@ -41,7 +69,7 @@ pub fn without_meanings(left_out: [Text]) -> Tables {
     not row.cut(',').0.split('+').any(part => left_out.has(part.trim()))
   })
 
-  tables.parse(Sources { ..sources(), glossary: rows.join("\n") }) catch e { panic("{e}") }
+  tables.parse(with_table(:glossary, rows.join("\n"))) catch e { panic("{e}") }
 }
 
 pub data GlossaryRow is csv.Csv { meaning: Text, spellings: Text }

@@ -1,23 +1,21 @@
 import ./asking { look_up_with, readings }
-import ./shipped
+import ./shipped { Table, with_edit, with_more_rows, with_only_rows, with_table }
 
 fn problem_with(sources: Sources) -> Text {
   _ = parse(sources) catch e { return "{e.file}: {e.problem}" }
   "none"
 }
 
-fn problem_with_feast(row: Str, kept_on_sunday_from: Str = "") -> Text {
-  sources = shipped.sources()
-  problem_with(Sources { ..sources, feasts: "{sources.feasts}{row},{kept_on_sunday_from}\n" })
-}
-
 test "a fault in a table is reported with its file and its row" {
-  expect problem_with(Sources { ..shipped.sources(), easter: "easter\n1705-04-08\n" })
+  expect problem_with(with_table(:easter, "easter\n1705-04-08\n"))
     == "easter.csv: 1705-04-08 wasn't a Sunday in Sweden"
-  expect problem_with_feast("Easter,easter,1,,") == "feasts.csv: Easter: it's listed twice"
-  expect problem_with_feast("Lucia,13 Dec,1,,") == "feasts.csv: Lucia: `13 Dec` isn't a rule"
-  expect problem_with_feast("Lucia,12-13,0,,") == "feasts.csv: Lucia: it must last at least a day"
-  expect problem_with_feast("lucia,12-13,1,,").contains("capital letter")
+  expect problem_with(with_more_rows(:feasts, "Easter,easter,1,,,"))
+    == "feasts.csv: Easter: it's listed twice"
+  expect problem_with(with_more_rows(:feasts, "Lucia,13 Dec,1,,,"))
+    == "feasts.csv: Lucia: `13 Dec` isn't a rule"
+  expect problem_with(with_more_rows(:feasts, "Lucia,12-13,0,,,"))
+    == "feasts.csv: Lucia: it must last at least a day"
+  expect problem_with(with_more_rows(:feasts, "lucia,12-13,1,,,")).contains("capital letter")
 }
 
 // A spreadsheet saves a blank row as just its commas.
@@ -41,35 +39,40 @@ test "blank rows change nothing, in any table" {
 }
 
 test "a series of Sundays must say where it ends" {
-  expect problem_with_feast("Lucia,12-13,1,after,")
+  expect problem_with(with_more_rows(:feasts, "Lucia,12-13,1,after,,"))
     == "feasts.csv: Lucia: it has `sundays`, but not `until`"
-  expect problem_with_feast("Lucia,12-13,1,,Christmas")
+  expect problem_with(with_more_rows(:feasts, "Lucia,12-13,1,,Christmas,"))
     == "feasts.csv: Lucia: it has `until`, but not `sundays`"
-  expect problem_with_feast("Lucia,12-13,1,after,Jul") == "feasts.csv: Lucia: `Jul` isn't a feast"
-  expect problem_with_feast("Lucia,12-13,1,after,Epiphany")
+  expect problem_with(with_more_rows(:feasts, "Lucia,12-13,1,after,Jul,"))
+    == "feasts.csv: Lucia: `Jul` isn't a feast"
+  expect problem_with(with_more_rows(:feasts, "Lucia,12-13,1,after,Epiphany,"))
     == "feasts.csv: Lucia: in 1600, its Sundays would end before it"
-  expect problem_with_feast("Lucia,03-23,1,after,Easter")
+  expect problem_with(with_more_rows(:feasts, "Lucia,03-23,1,after,Easter,"))
     == "feasts.csv: Lucia: in 1668, its Sundays would end before it"
 }
 
 test "a feast that would be said not to have occurred is refused" {
-  expect problem_with_feast("Lucia,06-31,1,,") == "feasts.csv: Lucia: `06-31` isn't a rule"
-  expect problem_with_feast("Lucia,{each("easter+390", "easter-630")},1,,")
+  expect problem_with(with_more_rows(:feasts, "Lucia,06-31,1,,,"))
+    == "feasts.csv: Lucia: `06-31` isn't a rule"
+  expect problem_with(with_more_rows(:feasts, "Lucia,{each("easter+390", "easter-630")},1,,,"))
     .ends_with("isn't a rule")
-  expect problem_with_feast("Lucia,{each("easter+300,1", "easter-140,1", "12-25,8")},,")
-    == "feasts.csv: Lucia: in 1600, it would have a day outside the year"
-  expect problem_with_feast("Lucia,easter+260,1,,")
+  expect problem_with(
+    with_more_rows(:feasts, "Lucia,{each("easter+300,1", "easter-140,1", "12-25,8")},,,")
+  ) == "feasts.csv: Lucia: in 1600, it would have a day outside the year"
+  expect problem_with(with_more_rows(:feasts, "Lucia,easter+260,1,,,"))
     == "feasts.csv: Lucia: in 1603, it would have a day outside the year"
 }
 
 test "a feast may be missing in some years, and may last until the year ends" {
-  expect problem_with_feast("Lucia,{each("02-29,1", "sunday from 12-26,1", "12-25,7")},,") == "none"
+  expect problem_with(
+    with_more_rows(:feasts, "Lucia,{each("02-29,1", "sunday from 12-26,1", "12-25,7")},,,")
+  ) == "none"
 }
 
 test "a series is refused if it could have no Sundays, or if they'd be numbered wrongly" {
-  expect problem_with_feast("Lucia,12-25,1,after,{each("Lucia", "Christmas")}")
+  expect problem_with(with_more_rows(:feasts, "Lucia,12-25,1,after,{each("Lucia", "Christmas")},"))
     == "feasts.csv: Lucia: its Sundays would end on its own day"
-  expect problem_with_feast("Lucia,{each("12-13", "easter-46")},1,of,Christmas")
+  expect problem_with(with_more_rows(:feasts, "Lucia,{each("12-13", "easter-46")},1,of,Christmas,"))
     == "feasts.csv: Lucia: it isn't always a Sunday, so it can't be the first of its Sundays"
 }
 
@@ -85,7 +88,7 @@ test "four feasts are kept on Sunday from 1772, and none if the table lacks the 
 
 test "only a feast of one day that falls on a date can be kept on Sunday" {
   allowed = each("12-13,1,,", "12-13 or 12-14 in leap years,1,,", "12-13,1,after,Christmas")
-  expect problem_with_feast("Lucia,{allowed}", "1772") == "none"
+  expect problem_with(with_more_rows(:feasts, "Lucia,{allowed},1772")) == "none"
 
   refused = each(
     "easter+39,1,after,Pentecost",
@@ -93,42 +96,42 @@ test "only a feast of one day that falls on a date can be kept on Sunday" {
     "12-25,4,after,end of year",
     "12-13,2,,",
   )
-  expect problem_with_feast("Lucia,{refused}", "1772")
+  expect problem_with(with_more_rows(:feasts, "Lucia,{refused},1772"))
     == "feasts.csv: Lucia: it can only be kept on Sunday if it lasts one day and falls on a date"
 }
 
 test "a feast is kept on Sunday from a year, and from nothing else" {
-  problem = problem_with_feast("Lucia,12-13,1,,", each("soon", "-1", "17720", "1772-09-29"))
+  year = each("soon", "-1", "17720", "1772-09-29")
+  problem = problem_with(with_more_rows(:feasts, "Lucia,12-13,1,,,{year}"))
   expect problem.starts_with("feasts.csv: ") and problem.contains("kept_on_sunday_from")
 }
 
-fn problem_with_entry(row: Str) -> Text {
-  problem_with(Sources { ..shipped.sources(), glossary: "meaning,spellings\n{row}\n" })
-}
-
 test "a glossary's row needs a known meaning, and no empty spelling" {
-  expect problem_with_entry("2 + day + Easter,Påskmåndag; Fer. II Pasch.") == "none"
-  expect problem_with_entry("Trinty,Trin.") == "glossary.csv: Trinty: `Trinty` isn't a feast"
-  expect problem_with_entry(",Trin.").contains("can't be blank")
-  expect problem_with_entry("1000,M") == "glossary.csv: 1000: that number is too large"
-  expect problem_with_entry("Trinity,Trin.; .")
+  expect problem_with(with_only_rows(:glossary, "2 + day + Easter,Påskmåndag; Fer. II Pasch."))
+    == "none"
+  expect problem_with(with_only_rows(:glossary, "Trinty,Trin."))
+    == "glossary.csv: Trinty: `Trinty` isn't a feast"
+  expect problem_with(with_only_rows(:glossary, ",Trin.")).contains("can't be blank")
+  expect problem_with(with_only_rows(:glossary, "1000,M"))
+    == "glossary.csv: 1000: that number is too large"
+  expect problem_with(with_only_rows(:glossary, "Trinity,Trin.; ."))
     == "glossary.csv: Trinity: one of its spellings is empty"
 }
 
 test "spellings with commas between them are refused, and aren't taken for one long one" {
-  expect problem_with_entry(`St Matthew,"St Matthew, Matthaei, Matth., Matt."`)
+  expect problem_with(with_only_rows(:glossary, `St Matthew,"St Matthew, Matthaei, Matth., Matt."`))
     == "glossary.csv: St Matthew: a spelling can't have a comma, so use semicolons between spellings"
 }
 
 test "a meaning that no phrase could have is refused, since its reading would never be shown" {
   meaning = each("Candlemas + Annunciation", "20 + 3", "Easter + after", "after + 2", "day + day")
-  expect problem_with_entry("{meaning},Mar.")
+  expect problem_with(with_only_rows(:glossary, "{meaning},Mar."))
     == "glossary.csv: {meaning}: no phrase can have that meaning"
 }
 
 test "a meaning is refused if it's a day or a Sunday that no feast has" {
   meaning = each("5 + day + Easter", "2 + sunday + Michaelmas", "day + after", "0 + day")
-  expect problem_with_entry("{meaning},Mar.")
+  expect problem_with(with_only_rows(:glossary, "{meaning},Mar."))
     == "glossary.csv: {meaning}: no phrase can have that meaning"
 }
 
@@ -204,32 +207,23 @@ test "a row gives its reading to each spelling that it lists, or says to use sem
   }
 }
 
-fn problem_with_easters(rows: Str) -> Text {
-  problem_with(Sources { ..shipped.sources(), easter: "easter\n{rows}\n" })
-}
-
 test "a fault in the Easter table says what's wrong with it" {
-  expect problem_with_easters("1720-07-17")
+  expect problem_with(with_table(:easter, "easter\n1720-07-17\n"))
     == "easter.csv: 1720-07-17 isn't from 22 March to 25 April, in either calendar"
-  expect problem_with_easters("1720-04-17\n1720-04-10")
+  expect problem_with(with_table(:easter, "easter\n1720-04-17\n1720-04-10\n"))
     == "easter.csv: 1720 has more than one Easter"
-  expect problem_with_easters("2100-03-28")
+  expect problem_with(with_table(:easter, "easter\n2100-03-28\n"))
     == "easter.csv: the calendar table doesn't cover all of 2100"
 }
 
-fn problem_with_calendar(before: Str, after: Str) -> Text {
-  sources = shipped.sources()
-  problem_with(Sources { ..sources, calendar: sources.calendar.replace(before, after) })
-}
-
 test "a slip in the calendar table is caught there, or by the Easters that it moves" {
-  expect problem_with_calendar("1712-02-30", "1712-02-29")
+  expect problem_with(with_edit(:calendar, "1712-02-30", "1712-02-29"))
     == "calendar.csv: by its modern date, 1712-03-01 isn't the day after the period before it"
-  expect problem_with_calendar("1712-02-30", "1712-02-31")
+  expect problem_with(with_edit(:calendar, "1712-02-30", "1712-02-31"))
     == "calendar.csv: the period from 1700-03-01 has an impossible first or last day"
-  expect problem_with_calendar("1712-03-01", "1712-02-01")
+  expect problem_with(with_edit(:calendar, "1712-03-01", "1712-02-01"))
     == "calendar.csv: the period from 1712-02-01 doesn't come after the one before it"
-  expect problem_with_calendar("gregorian", "julian")
+  expect problem_with(with_edit(:calendar, "gregorian", "julian"))
     == "easter.csv: 1800-04-13 wasn't a Sunday in Sweden"
 }
 
@@ -248,7 +242,7 @@ test "a meaning can have a count or a part of one, but only at its start, and on
     "octave",
     "eve + Easter",
   ] {
-    expect problem_with_entry("{meaning},Foo.") == "none"
+    expect problem_with(with_only_rows(:glossary, "{meaning},Foo.")) == "none"
   }
 
   for meaning in [
@@ -262,7 +256,7 @@ test "a meaning can have a count or a part of one, but only at its start, and on
     "eve + 2",
     "day after + octave",
   ] {
-    expect problem_with_entry("{meaning},Foo.")
+    expect problem_with(with_only_rows(:glossary, "{meaning},Foo."))
       == "glossary.csv: {meaning}: no phrase can have that meaning"
   }
 }
@@ -271,7 +265,7 @@ test "a meaning can have a month, but only with what a plain date can have" {
   for meaning in [
     "may", "31 + february", "may + day", "last + may", "sunday + may", "day + sunday",
   ] {
-    expect problem_with_entry("{meaning},Foo.") == "none"
+    expect problem_with(with_only_rows(:glossary, "{meaning},Foo.")) == "none"
   }
 
   for meaning in [
@@ -287,7 +281,7 @@ test "a meaning can have a month, but only with what a plain date can have" {
     "monday + may",
     "day before + may",
   ] {
-    expect problem_with_entry("{meaning},Foo.")
+    expect problem_with(with_only_rows(:glossary, "{meaning},Foo."))
       == "glossary.csv: {meaning}: no phrase can have that meaning"
   }
 }
@@ -316,10 +310,8 @@ test "a column with no heading loads only if there's nothing in it" {
 }
 
 test "spellings with line breaks between them are refused" {
-  var sources = shipped.sources()
-  line = line_of(sources.glossary, matthew)
-  sources.glossary =
-    sources.glossary.replace(matthew, "St Matthew,\"St Matthew\nMatthaei\nMatth.\nMatt.\"")
+  line = line_of(Table.glossary.contents, matthew)
+  sources = with_edit(:glossary, matthew, "St Matthew,\"St Matthew\nMatthaei\nMatth.\nMatt.\"")
   expect problem_with(sources)
     == "glossary.csv: line {line}: the cell in column 2 has a line break in it, or a stray quote"
 }
@@ -334,8 +326,6 @@ test "ditto marks are refused, and don't swallow the rows between them" {
   expect problem_with(sources)
     == "easter.csv: line 111: the cell in column 2 has a line break in it, or a stray quote"
 }
-
-type Table = calendar | easter | feasts | glossary
 
 // A few rows of each table, which load together. Each has a `note` column last.
 table sample(which: Table) -> Str {
@@ -416,28 +406,20 @@ test "whatever is written in one more column is refused, and isn't passed over" 
   }
 }
 
-fn problem_with_feasts(before: Str, after: Str) -> Text {
-  sources = shipped.sources()
-  problem_with(Sources { ..sources, feasts: sources.feasts.replace(before, after) })
-}
-
 test "a slip in the heading kept_on_sunday_from is refused, though a note column loads" {
   heading = each("Kept_on_sunday_from", "kept_on_sunday")
-  expect problem_with_feasts("kept_on_sunday_from", heading)
+  expect problem_with(with_edit(:feasts, "kept_on_sunday_from", heading))
     .starts_with("feasts.csv: line 1: `{heading}` isn't one of this table's headings")
 
-  sources = shipped.sources()
-  expect look_up_with(
-    parse(Sources { ..sources, feasts: with_column(sources.feasts, "note") }),
-    1790,
-    "Mich.",
-  ) == ["1790-09-29 Michaelmas", "1790-10-03 Michaelmas, kept on Sunday"]
+  with_note = with_table(:feasts, with_column(Table.feasts.contents, "note"))
+  expect look_up_with(parse(with_note), 1790, "Mich.")
+    == ["1790-09-29 Michaelmas", "1790-10-03 Michaelmas, kept on Sunday"]
   expect look_up_with(parse(shipped.sources_without_moves()), 1790, "Mich.")
     == ["1790-09-29 Michaelmas"]
 }
 
 test "72 isn't taken for the year from which a feast is kept on Sunday" {
-  expect problem_with_feasts("09-29,1,,,1772", "09-29,1,,,72")
+  expect problem_with(with_edit(:feasts, "09-29,1,,,1772", "09-29,1,,,72"))
     == "feasts.csv: Michaelmas: its `kept_on_sunday_from` must be a year of four digits"
 }
 
