@@ -1,6 +1,7 @@
 // Checks counted phrases, from the request to the reply.
-import ./asking { ask, look_up, look_up_with }
+import ./asking { ask, ask_with, look_up, look_up_with }
 import ./shipped
+import ./tables
 
 test "a weekday is counted from a feast or a Sunday" {
   expect ask("feast 1720 Die Mercurii p. Oculi")
@@ -57,6 +58,19 @@ test "every reading of the starting day is counted from" {
   ]
 }
 
+test "a count from a starting day that didn't occur is absent, for the starting day's reason" {
+  expect ask("feast 1720 Måndagen efter Dom. Epiph.").lines() == [
+    "refused did-not-occur",
+    "that didn't occur in 1720",
+    "absent\tMonday after Epiphany on a Sunday\tEpiphany wasn't on a Sunday in 1720",
+  ]
+  expect ask("feast 1753 Måndagen efter Matth.").lines() == [
+    "ok",
+    "date\t1753-09-24\tMonday\t1753-09-24\tMonday after St Matthew",
+    "absent\tMonday after St Matthias\t1753 had no such day",
+  ]
+}
+
 test "the year asked is that of the day that's given" {
   expect look_up(1722, "Måndagen efter Jul")
     == ["1722-01-01 Monday after Christmas", "1722-12-31 Monday after Christmas"]
@@ -70,6 +84,18 @@ test "a day that would be counted from a year with no Easter is refused, with th
     "refused did-not-occur",
     "that didn't occur in 1900",
     "absent\tSunday before New Year\tthe Easter table doesn't have 1901",
+  ]
+}
+
+test "a year that's missing from the middle of the Easter table isn't counted from" {
+  loaded = tables.parse(shipped.with_edit(:easter, "1721-04-09,\n", ""))
+  expect look_up_with(loaded, 1722, "Måndagen efter Jul") == ["1722-12-31 Monday after Christmas"]
+  expect ask_with(loaded, "swedish 1722-01-01").lines()
+    == ["ok", "date\t1722-01-01\tMonday\t1722-01-12", "name\tNew Year"]
+  expect ask_with(loaded, "feast 1720 Nyårsafton").lines() == [
+    "refused did-not-occur",
+    "that didn't occur in 1720",
+    "absent\tDay before New Year\tthe Easter table doesn't have 1721",
   ]
 }
 

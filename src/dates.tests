@@ -77,6 +77,19 @@ test "a plain date that says Sunday is given only if it was one" {
   ]
 }
 
+test "a plain date that says Sunday is absent for lack of the day, or else for its weekday" {
+  expect ask("feast 1720 Dom. 31 April").lines() == [
+    "refused did-not-occur",
+    "that didn't occur in 1720",
+    "absent\t31 April\t1720 had no such day",
+  ]
+  expect ask("feast 1712 Dom. ult. Febr.").lines() == [
+    "refused did-not-occur",
+    "that didn't occur in 1712",
+    "absent\t30 February\t30 February wasn't on a Sunday in 1712",
+  ]
+}
+
 test "a plain date that says last is the last day that its month had" {
   expect ask("feast 1722 ult. Jul.").lines() == [
     "ok",
@@ -134,11 +147,33 @@ test "the 13th and 20th days of Christmas are Epiphany and its octave, and aren'
     == ["1720-01-10 1st Sunday after Epiphany"]
 }
 
+test "a spelling with a colon ending matches without the colon, but not in other numerals" {
+  expect look_up(1720, "13de dag Jul") == ["1720-01-06 Epiphany"]
+  expect look_up(1720, "Måndagen efter 13:de dag Jul") == ["1720-01-11 Monday after Epiphany"]
+  expect look_up(1720, "XIII:de dag Jul") == ["unreadable"]
+
+  loaded = tables.parse(shipped.with_more_rows(:glossary, "Epiphany,XIII:de dag Jul"))
+  expect look_up_with(loaded, 1720, "XIII:de dag Jul") == ["1720-01-06 Epiphany"]
+}
+
+test "the 20th day of Christmas is an octave, so it has no Sunday after it" {
+  expect look_up(1720, "Söndagen efter Tjugonde dag Jul") == ["unreadable"]
+}
+
 test "dag and dagen are no part of a plain date, though Die is" {
   expect look_up(1720, "Andra dag Jul") == ["1720-12-26 2nd day of Christmas"]
   expect look_up(1720, "Die 13 Jul.") == ["1720-07-13 13 July"]
   expect look_up(1720, each("Femte dag Jul", "Sista dag Jul", "3 dagen Maj", "den 3 dagen Maj"))
     == ["unreadable"]
+}
+
+test "an older glossary that gives dag the meaning day reads it in plain dates, but not Annandag" {
+  loaded = tables.parse(shipped.with_edit(:glossary, "feast day,", "day,"))
+  expect look_up_with(loaded, 1720, "3 dagen Maj") == ["1720-05-03 3 May"]
+  expect look_up_with(loaded, 1720, "Andra dag Jul")
+    == ["1720-07-02 2 July", "1720-12-26 2nd day of Christmas"]
+  expect look_up_with(loaded, 1720, "Annandag Jul") == ["1720-12-26 2nd day of Christmas"]
+  expect look_up_with(loaded, 1720, "Tredjedag Maj") == ["unreadable"]
 }
 
 test "den is passed over in any phrase" {

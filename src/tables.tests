@@ -178,6 +178,25 @@ test "a fault in a feast is reported with its file and its row" {
   expect problem_with(with_more_rows(:feasts, "lucia,12-13,1,,,")).contains("capital letter")
 }
 
+test "the until column can't be left out" {
+  rows = Table.feasts.contents.lines().map(line => {
+    var cells = line.split(',').list()
+    _ = cells.remove(4)
+    cells.join(",")
+  })
+
+  expect problem_with(with_table(:feasts, rows.join("\n")))
+    == "feasts.csv: until: there's no column with this name, on line 1"
+}
+
+test "a feast's row with a cell too few or too many is refused at its line" {
+  james = "St James,07-25,1,,,"
+  expect problem_with(with_edit(:feasts, james, "St James,07-25,1,,"))
+    == "feasts.csv: a row has a different number of cells than the header, on line 34"
+  expect problem_with(with_edit(:feasts, james, "{james},x"))
+    == "feasts.csv: line 34: `x` is in column 7, which has no heading"
+}
+
 test "a feast that would be said not to have occurred is refused" {
   expect problem_with(with_more_rows(:feasts, "Lucia,06-31,1,,,"))
     == "feasts.csv: Lucia: `06-31` isn't a rule"
@@ -300,6 +319,12 @@ fn small_sources(more_rows: Str) -> Sources {
     feasts: few_feasts,
     glossary: "meaning,spellings\n{rows}{more_rows}",
   }
+}
+
+test "a glossary loads with a byte order mark, CRLF line ends and its columns in the other order" {
+  rows = Table.glossary.contents.lines().map(line => line.split(',').list().reversed().join(","))
+  loaded = parse(with_table(:glossary, "\u{feff}{rows.join("\r\n")}\r\n"))
+  expect look_up_with(loaded, 1712, "Matth.") == ["1712-02-25 St Matthias", "1712-09-21 St Matthew"]
 }
 
 test "a glossary's row needs a known meaning, and no empty spelling" {
