@@ -87,6 +87,14 @@ test "no two stray quotes make one row of any table swallow another" {
   expect place_of_fault(which, cells) == "{which.name}.csv: line {first + 1}"
 }
 
+test "outside the glossary, a fault in a cell is reported before broken CSV further down" {
+  which = each(Table.calendar, :easter, :feasts)
+  var cells = cells_of(which)
+  cells[1].push("x")
+  cells[2].push("\"")
+  expect place_of_fault(which, cells) == "{which.name}.csv: line 2"
+}
+
 test "whatever is written in one more column is refused, and isn't passed over" {
   which = each(Table.all)
   original = cells_of(which)
@@ -358,6 +366,19 @@ test "a row gives its reading to each spelling that it lists, or says to use sem
   for spelling in ["Mich.", "St Michael", "Mikaeli"] {
     expect readings(known, spelling) == ["Michaelmas"]
   }
+}
+
+test "a comma among spellings is reported before any fault but broken CSV, wherever it is" {
+  start = each(
+    "meaning,spellings\n",
+    "meaning,spelling\n",
+    "meaning,spellings\nafter,\"post\np.\"\n",
+    "meaning,spellings\n,,p.\n",
+  )
+  glossary = "{start}sunday,Dom., D.\n"
+  expect problem_with(with_table(:glossary, glossary)) == "glossary.csv: sunday: {use_semicolons}"
+  expect problem_with(with_table(:glossary, "{glossary}day,\"Die\n"))
+    .starts_with("glossary.csv: a quote isn't closed")
 }
 
 const matthew = "St Matthew,St Matthew; Matthaei; Matth.; Matt."
