@@ -16,6 +16,12 @@ pub data Tables { almanac: Almanac, feasts: List<Feast>, glossary: Glossary }
 // The text of each table's file.
 pub data Sources { calendar: Text, easter: Text, feasts: Text, glossary: Text }
 
+// What sets one table's file apart from the others.
+data Layout {
+  optional_columns: [Str] = [],
+  long_row_problem: Str? = none,  // the likely cause of a row with more cells than headings
+}
+
 data EasterRow is csv.Csv { easter: Date }
 
 data FeastRow is csv.Csv {
@@ -27,10 +33,17 @@ data FeastRow is csv.Csv {
   kept_on_sunday_from: Text?,
 }
 
+const feasts_layout = Layout { optional_columns: ["kept_on_sunday_from"] }
+
 // csv passes over a spreadsheet's blank row only if it isn't a valid record.
 type Meaning = Text where not it.is_empty(), "can't be blank"
 
 data GlossaryRow is csv.Csv { meaning: Meaning, spellings: Text }
+
+const use_semicolons = "a spelling can't have a comma, so use semicolons between spellings"
+
+// Outside quotes, a comma in a spelling gives its row an extra cell.
+const glossary_layout = Layout { long_row_problem: use_semicolons }
 
 pub data Error { file: Text, problem: Text }
 
@@ -63,49 +76,67 @@ pub fn parse(sources: Sources) -> Tables fails Error {
     fail Error { file: "easter.csv", problem: "{e}" }
   }
 
-  all_feasts = parse_feasts(rows<FeastRow>(sources.feasts), years) catch e {
+  all_feasts = parse_feasts(rows<FeastRow>(sources.feasts, feasts_layout), years) catch e {
     fail Error { file: "feasts.csv", problem: "{e}" }
   }
 
-  words = parse_glossary(glossary_rows(sources.glossary), all_feasts) catch e {
+  words = parse_glossary(rows<GlossaryRow>(sources.glossary, glossary_layout), all_feasts) catch e {
     fail Error { file: "glossary.csv", problem: "{e}" }
   }
 
   Tables { almanac: years, feasts: all_feasts, glossary: words }
 }
 
-fn rows<T: csv.Csv + Owned>(text: Str) -> List<T> {
-  check_cells(text, csv.column_names<T>())
-  options = csv.RecordOptions { trim_cells: true, allow_missing: ["kept_on_sunday_from"] }
+fn rows<T: csv.Csv + Owned>(text: Str, layout: Layout = Layout {}) -> List<T> {
+  check_cells(text, csv.column_names<T>(), layout)
+  options = csv.RecordOptions { trim_cells: true, allow_missing: layout.optional_columns }
   csv.decode<T>(text, ',', options)
 }
 
 // Refuses what's valid CSV, but would have `csv.decode` pass over something that was written.
-fn check_cells(text: Str, own_headings: [Text]) {
+fn check_cells(text: Str, own_headings: [Text], layout: Layout) {
   var reader = csv.reader(text, ',')
   if not reader.next() { return }
   headings = reader.row.map(cell => copy cell.trim())
-  check_row(reader, headings)
+  var fault = cell_fault(reader, headings) else heading_fault(reader, headings, own_headings)
+
+  // The first fault is reported, unless the layout can explain a long row. That goes ahead of the
+  // others wherever it is, so such a table is read to its end.
+  var long_row: BadRow? = none
+  while (fault is none or layout.long_row_problem is not none) and reader.next() {
+    if long_row is none { long_row = long_row_fault(reader.row, headings, layout) }
+    if fault is none { fault = cell_fault(reader, headings) }
+  }
+
+  if (long_row else fault) is some(found) { fail found }
+}
+
+fn heading_fault(reader: csv.Reader, headings: [Text], own_headings: [Text]) -> BadRow? {
   for at, heading in headings {
     if heading is "" | "note" { continue }
     if not own_headings.has(heading) {
       allowed = own_headings.join(", ")
-      fail line_fault(reader, "`{heading}` isn't one of this table's headings: {allowed} or note")
+      return line_fault(reader, "`{heading}` isn't one of this table's headings: {allowed} or note")
     }
 
     if headings[..at].has(heading) {
-      fail line_fault(reader, "two columns are headed `{heading}`")
+      return line_fault(reader, "two columns are headed `{heading}`")
     }
   }
 
-  while reader.next() { check_row(reader, headings) }
+  none
 }
 
-fn check_row(reader: csv.Reader, headings: [Text]) {
+fn long_row_fault(cells: [Text], headings: [Text], layout: Layout) -> BadRow? {
+  if cells.size <= headings.size or cells[0].is_blank() { return none }
+  BadRow { row: cells[0].trim(), problem: try layout.long_row_problem }
+}
+
+fn cell_fault(reader: csv.Reader, headings: [Text]) -> BadRow? {
   for at, cell in reader.row {
     // A stray quote, such as a ditto mark, takes the rows up to the next one into its cell.
     if cell.chars.any(c => is_line_break(c)) {
-      fail line_fault(
+      return line_fault(
         reader,
         "the cell in column {at + 1} has a line break in it, or a stray quote",
       )
@@ -113,9 +144,11 @@ fn check_row(reader: csv.Reader, headings: [Text]) {
 
     has_heading = headings.get(at) is some(heading) and not heading.is_empty()
     if not has_heading and not cell.is_blank() {
-      fail line_fault(reader, "`{cell.trim()}` is in column {at + 1}, which has no heading")
+      return line_fault(reader, "`{cell.trim()}` is in column {at + 1}, which has no heading")
     }
   }
+
+  none
 }
 
 fn is_line_break(c: Char) -> Bool { c is '\n'..='\r' | '\u{85}' | '\u{2028}' | '\u{2029}' }
@@ -173,20 +206,6 @@ fn FeastRow.first_year_kept(self) -> time.Year? {
 }
 
 fn FeastRow.fault(self, problem: Str) -> BadRow { BadRow { row: @name, problem } }
-
-const use_semicolons = "a spelling can't have a comma, so use semicolons between spellings"
-
-// Outside quotes, a comma in a spelling gives its row an extra cell.
-fn glossary_rows(text: Str) -> List<GlossaryRow> {
-  all = csv.rows(text, ',')
-  for cells in all {
-    if cells.size > all[0].size and not cells[0].is_blank() {
-      fail BadRow { row: cells[0].trim(), problem: use_semicolons }
-    }
-  }
-
-  rows<GlossaryRow>(text)
-}
 
 fn parse_glossary(all: [GlossaryRow], known: [Feast]) -> Glossary {
   var result = Glossary.new()
