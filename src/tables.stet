@@ -6,6 +6,7 @@ import system
 import time
 import ./almanac { Almanac }
 import ./calendar { Calendar, Period }
+import ./counts { weekdays }
 import ./feasts { Counting, Feast, Name, Number, Rule, Series }
 import ./glossary { Entry, Glossary, Term }
 import ./phrase
@@ -239,20 +240,22 @@ fn GlossaryRow.terms(self, known: [Feast]) -> List<Term> {
     "octave" => :count(:octave)
     "eve" => :eve
     "feria" => :feria
-    "monday" => :weekday(1)
-    "tuesday" => :weekday(2)
-    "wednesday" => :weekday(3)
-    "thursday" => :weekday(4)
-    "friday" => :weekday(5)
-    "saturday" => :weekday(6)
     "last" => :number(:last)
-    word if months.find_where(month => month.lower_ascii() == word) is some(at) => :month(at + 1)
+    word if number_in(weekdays[..6], word) is some(weekday) => :weekday(weekday)
+    word if number_in(months, word) is some(month) => :month(month)
     digits if digits.parse_digits(10) is some(number) =>
       :number(:nth(Number.of(number) else fail @fault("that number is too large")))
     name => :feast(
       known.first_where(feast => feast.name == name) else fail @fault("`{name}` isn't a feast")
     )
   })
+}
+
+// Returns which of the names the word is in lower case, counting from 1.
+fn number_in(names: [Str], word: Str) -> Int? {
+  claim if result is some(number) { 1 <= number <= names.size }
+
+  1 + try names.find_where(name => name.size == word.size and name.lower_ascii() == word)
 }
 
 fn GlossaryRow.fault(self, problem: Str) -> BadRow { BadRow { row: @meaning, problem } }
