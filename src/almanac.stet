@@ -255,8 +255,9 @@ fn Year.kept_sunday(self, feast: Feast) -> DayNumber? {
   if @number < first_year or is_sunday(feast_day) { none } else { @own_day(sunday_from(feast_day)) }
 }
 
-// Returns the days in which a series' Sundays are counted. The second is the first day after them.
-fn Year.season(self, feast_day: DayNumber, series: Series) -> (Int, Int) {
+// Returns the days in which a feast's Sundays are counted. The second is the first day after them.
+fn Year.season(self, feast: Feast, feast_day: DayNumber) -> (Int, Int) {
+  series = feast.sundays else panic("only a feast with a series has a season")
   start = if series.counting is :of { feast_day } else { feast_day + 1 }
   (start, if series.until is some(rule) { min(@position(rule), @end()) } else { @end() })
 }
@@ -349,13 +350,11 @@ pub fn Year.find(self, occasion: Occasion) -> Outcome {
     :on_sunday => if is_sunday(feast_day) { :on(feast_day) } else { :absent(:not_on_sunday) }
     :kept_on_sunday => :on(@kept_sunday(feast) else return :absent(:no_such_day))
     :sunday(number) => {
-      (start, end) =
-        @season(feast_day, feast.sundays else panic("an Occasion's Sunday is in a series"))
+      (start, end) = @season(feast, feast_day)
       find_sunday(start, end, number)
     }
     :last_sunday => {
-      (start, end) =
-        @season(feast_day, feast.sundays else panic("an Occasion's Sunday is in a series"))
+      (start, end) = @season(feast, feast_day)
       find_last_sunday(start, end)
     }
   }
@@ -440,8 +439,7 @@ pub fn Year.numbered(self, occasion: Occasion) -> Occasion {
 
   if occasion.part is not :last_sunday { return occasion }
   feast_day = @feast_day(occasion.feast.falls_on) else return occasion
-  (start, end) =
-    @season(feast_day, occasion.feast.sundays else panic("an Occasion's Sunday is in a series"))
+  (start, end) = @season(occasion.feast, feast_day)
   count = count_sundays(start, end)
   prove count <= 54 by {
     if @calendar.date_of(feast_day) is some(date) { a_year_is_short(@calendar, feast_day, date) }
@@ -533,8 +531,8 @@ fn Year.candidates(self, day: DayNumber, feast: Feast) -> List<Part> {
   feast_day = @feast_day(feast.falls_on) else return parts
   if Number.of(day - feast_day + 1) is some(number) { parts.push(:day(number)) }
   if @kept_sunday(feast) == day { parts.push(:kept_on_sunday) }
-  series = feast.sundays else return parts
-  (start, _) = @season(feast_day, series)
+  if feast.sundays is none { return parts }
+  (start, _) = @season(feast, feast_day)
   if Number.of(count_sundays(start, day + 1)) is some(number) { parts.push(:sunday(number)) }
   parts
 }
