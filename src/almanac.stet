@@ -299,13 +299,6 @@ fn find_last_sunday(start: Int, end: Int) -> Outcome {
 
 pub fn Year.find(self, occasion: Occasion) -> Outcome {
   claim if result is :on(day) { @calendar.date_of(day)?.year == @number }
-  claim if occasion.part is :day(number) and result is :on(day) {
-    @feast_day(occasion.feast.falls_on) == day - (number - 1)
-  }
-
-  claim if occasion.part == :day(1) and @feast_day(occasion.feast.falls_on) is some(day) {
-    result == :on(day)
-  }
 
   // `numbered_sundays_are_counted` and `the_last_sunday_is_the_last` say the rest about a series.
   claim if @feast_day(occasion.feast.falls_on) is some(first) {
