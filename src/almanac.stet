@@ -2,6 +2,7 @@
 import time { DayNumber }
 import ./calendar { Calendar, a_year_is_short }
 import ./feasts { Feast, MonthDay, Number, Occasion, Part, Rule, Series }
+import ./week { falls_on_sunday, is_sunday, sunday_from }
 import ./written { Date, DayOfMonth, PlainDate }
 
 // Easter is looked up and never computed, since Sweden kept it by rules of its own until 1844.
@@ -36,18 +37,6 @@ pub Error is Shown {
     }
   }
 }
-
-// Day 3, which is 4 January 1970, was a Sunday.
-fn sunday_from(day: Int) -> Int { day + (3 - day).floor_mod(7) }
-
-fn is_sunday(day: DayNumber) -> Bool {
-  claim result == (time.Date.from_day_number(day).weekday() == 7)
-  claim result == falls_on_sunday(day)
-
-  sunday_from(day) == day
-}
-
-spec fn falls_on_sunday(day: Int) -> Bool { day.floor_mod(7) == 3 }
 
 // Counts the Sundays one by one, from `start` up to the day before `end`.
 spec fn sundays_between(start: Int, end: Int) -> Int {

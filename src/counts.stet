@@ -1,28 +1,13 @@
 // Counts such as "Wednesday after", which lead from a starting day to one that's close by.
 import time { DayNumber }
 import ./feasts { Occasion }
+import ./week { Weekday, weekday_of, weekdays }
 import ./written { PlainDate }
-
-// 1 is Monday and 7 is Sunday, as for `time.Date.weekday`.
-pub type Weekday = Int where 1 <= it <= 7
-
-pub type Workday = Int where 1 <= it <= 6
-
-pub const weekdays: [Str; 7] = [
-  "Monday", "Tuesday", "Wednesday", "Thursday", "Friday", "Saturday", "Sunday",
-]
 
 pub type Count = after(Weekday) | before(Weekday) | day_before | day_after | octave
 
 // One meaning of a phrase: an occasion itself, the day that's counted from it, or a plain date.
 pub type Reading = named(Occasion) | counted(Count, Occasion) | plain(PlainDate)
-
-// Day 0, which is 1 January 1970, was a Thursday.
-pub fn weekday_of(day: DayNumber) -> Weekday {
-  claim result == time.Date.from_day_number(day).weekday()
-
-  (day + 3).floor_mod(7) + 1
-}
 
 // Whether `day` is this count away from `start`.
 pub spec fn Count.joins(self, start: DayNumber, day: DayNumber) -> Bool {

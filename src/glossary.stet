@@ -1,7 +1,8 @@
 // Splits a phrase into words, and says what the indexers' glossary allows each word to mean.
 import unicode
-import ./counts { Count, Workday }
+import ./counts { Count }
 import ./feasts { Feast, Number }
+import ./week { Workday }
 import ./written { Month }
 
 // A `feast_day` is a `day` that can't be part of a plain date, as the "dag" of "Femte dag Jul"

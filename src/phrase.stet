@@ -1,9 +1,10 @@
 // Reads a phrase such as "Dom. 3 p. Trin." in every way that the glossary allows.
 import time
 import ./almanac { Year }
-import ./counts { Count, Reading, Workday }
+import ./counts { Count, Reading }
 import ./feasts { Feast, Number, Occasion, Part }
 import ./glossary { Glossary, Ordinal, Sense, Term, Unit, Word }
+import ./week { Workday }
 import ./written { DayOfMonth, Month, PlainDate, PlainDay }
 
 // What an uncounted phrase has said so far. Scribes put the parts in any order, but each only once.

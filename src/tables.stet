@@ -6,10 +6,10 @@ import system
 import time
 import ./almanac { Almanac }
 import ./calendar { Calendar, Period }
-import ./counts { weekdays }
 import ./feasts { Counting, Feast, Name, Number, Rule, Series }
 import ./glossary { Entry, Glossary, Term }
 import ./phrase
+import ./week { weekdays }
 import ./written { Date, months }
 
 pub data Tables { almanac: Almanac, feasts: List<Feast>, glossary: Glossary }
