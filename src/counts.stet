@@ -1,13 +1,8 @@
 // Counts such as "Wednesday after", which lead from a starting day to one that's close by.
 import time { DayNumber }
-import ./feasts { Occasion }
 import ./week { Weekday, weekday_of, weekdays }
-import ./written { PlainDate }
 
 pub type Count = after(Weekday) | before(Weekday) | day_before | day_after | octave
-
-// One meaning of a phrase: an occasion itself, the day that's counted from it, or a plain date.
-pub type Reading = named(Occasion) | counted(Count, Occasion) | plain(PlainDate)
 
 // Whether `day` is this count away from `start`.
 pub spec fn Count.joins(self, start: DayNumber, day: DayNumber) -> Bool {
@@ -33,20 +28,12 @@ pub fn Count.from(self, start: DayNumber) -> Int {
   }
 }
 
-fn Count.name(self) -> Text {
+pub fn Count.name(self) -> Text {
   match self {
     :after(weekday) => "{weekdays[weekday - 1]} after"
     :before(weekday) => "{weekdays[weekday - 1]} before"
     :day_before => "Day before"
     :day_after => "Day after"
     :octave => "Octave of"
-  }
-}
-
-pub fn Reading.name(self) -> Text {
-  match self {
-    :named(occasion) => occasion.name()
-    :counted(count, start) => "{count.name()} {start.name()}"
-    :plain(date) => date.name()
   }
 }

@@ -1,8 +1,9 @@
 // Finds what a phrase's readings come to in the year that's asked about, and the readings of a day.
 import time { DayNumber }
 import ./almanac { Absence, Almanac, Outcome, Year }
-import ./counts { Count, Reading }
+import ./counts { Count }
 import ./feasts { Feast, Occasion }
+import ./readings { Reading }
 import ./week { weekday_of }
 
 // One line of an answer: a reading as it's named there, and one of its days or why it has none.

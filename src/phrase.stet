@@ -1,9 +1,10 @@
 // Reads a phrase such as "Dom. 3 p. Trin." in every way that the glossary allows.
 import time
 import ./almanac { Year }
-import ./counts { Count, Reading }
+import ./counts { Count }
 import ./feasts { Feast, Number, Occasion, Part }
 import ./glossary { Glossary, Ordinal, Sense, Term, Unit, Word }
+import ./readings { Reading }
 import ./week { Workday }
 import ./written { DayOfMonth, Month, PlainDate, PlainDay }
 

@@ -1,10 +1,10 @@
 // Turns a request's datagram into its reply. README.md describes both.
 import time
 import ./almanac { Absence, Year }
-import ./counts { Reading }
 import ./findings { Finding, gives, is_name_of }
 import ./glossary
 import ./phrase { is_reading }
+import ./readings { Reading }
 import ./tables { Tables }
 import ./week { weekdays }
 import ./written { Date, PlainDate }

@@ -1,0 +1,16 @@
+// What a phrase can mean, whatever the year. phrase.stet finds a phrase's readings, and
+// findings.stet finds their days in a year.
+import ./counts { Count }
+import ./feasts { Occasion }
+import ./written { PlainDate }
+
+// One meaning of a phrase: an occasion itself, the day that's counted from it, or a plain date.
+pub type Reading = named(Occasion) | counted(Count, Occasion) | plain(PlainDate)
+
+pub fn Reading.name(self) -> Text {
+  match self {
+    :named(occasion) => occasion.name()
+    :counted(count, start) => "{count.name()} {start.name()}"
+    :plain(date) => date.name()
+  }
+}
