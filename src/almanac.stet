@@ -367,10 +367,10 @@ fn Year.day_of_month(self, plain: PlainDate) -> DayOfMonth? {
   none
 }
 
-pub fn Year.find_date(self, plain: PlainDate) -> Outcome {
+pub fn Year.find_date(self, plain: PlainDate, says_sunday: Bool) -> Outcome {
   claim every date: Date {
     if @stands_for(plain, date) and @calendar.day_of(date) is some(day) {
-      is_allowed = not plain.says_sunday or time.Date.from_day_number(day).weekday() == 7
+      is_allowed = not says_sunday or time.Date.from_day_number(day).weekday() == 7
       result == if is_allowed { :on(day) } else { :absent(:not_on_sunday) }
     }
   }
@@ -379,9 +379,7 @@ pub fn Year.find_date(self, plain: PlainDate) -> Outcome {
     or any date: Date { @stands_for(plain, date) and @calendar.has(date) }
 
   // The harms: "Sunday" is given a weekday, or "last" a day that another of its month followed.
-  claim if result is :on(day) and plain.says_sunday {
-    time.Date.from_day_number(day).weekday() == 7
-  }
+  claim if result is :on(day) and says_sunday { time.Date.from_day_number(day).weekday() == 7 }
 
   claim if result is :on(day) and plain.day is :last {
     every other: DayNumber {
@@ -396,18 +394,18 @@ pub fn Year.find_date(self, plain: PlainDate) -> Outcome {
   number = @day_of_month(plain) else return :absent(:no_such_day)
   day = @calendar.day_of(Date { year: @number, month: plain.month, day: number })
     else return :absent(:no_such_day)
-  if plain.says_sunday and not is_sunday(day) { :absent(:not_on_sunday) } else { :on(day) }
+  if says_sunday and not is_sunday(day) { :absent(:not_on_sunday) } else { :on(day) }
 }
 
-// Returns a plain date as it's named this year: by its number, and without "Sunday".
+// Gives a month's last day the number that it had this year, if the month had any days.
 pub fn Year.numbered_date(self, plain: PlainDate) -> PlainDate {
-  claim result.month == plain.month and not result.says_sunday
+  claim result.month == plain.month
   claim every day: DayOfMonth {
     (result.day == :nth(day)) == @stands_for(plain, Date { year: @number, month: plain.month, day })
   }
 
-  day = @day_of_month(plain) else return PlainDate { month: plain.month, day: :last }
-  PlainDate { month: plain.month, day: :nth(day) }
+  day = @day_of_month(plain) else return plain
+  PlainDate { ..plain, day: :nth(day) }
 }
 
 // Gives a last Sunday the number that it had this year. Any other occasion stays as it is.

@@ -5,6 +5,7 @@ import ./counts { Count }
 import ./feasts { Feast, Occasion }
 import ./readings { Reading }
 import ./week { weekday_of }
+import ./written { PlainDate }
 
 // One line of an answer: a reading as it's named there, and one of its days or why it has none.
 pub data Finding { reading: Reading, outcome: Outcome }
@@ -68,8 +69,8 @@ pub spec fn gives(years: Almanac, asked: Year, reading: Reading, found: Finding)
     :counted(count, named) => is_dated(years, asked, count, named, found) or any start: Occasion {
       lacks_date(years, asked, count, named, start) and found == undated(years, asked, count, start)
     }
-    :plain(date) =>
-      found.reading == :plain(asked.numbered_date(date)) and found.outcome == asked.find_date(date)
+    :plain(date) | :plain_on_sunday(date) => found.reading == :plain(asked.numbered_date(date))
+      and found.outcome == asked.find_date(date, says_sunday: reading is :plain_on_sunday(_))
   }
 }
 
@@ -78,6 +79,13 @@ fn uncounted(asked: Year, meant: Occasion) -> Finding {
   claim result.reading is :named(occasion) and asked.find(occasion) == result.outcome
 
   Finding { reading: :named(asked.numbered(meant)), outcome: asked.find(meant) }
+}
+
+fn plain_finding(asked: Year, date: PlainDate, says_sunday: Bool) -> Finding {
+  Finding {
+    reading: :plain(asked.numbered_date(date)),
+    outcome: asked.find_date(date, says_sunday),
+  }
 }
 
 // Says why a count from `start` leads to no day of the year.
@@ -142,9 +150,8 @@ fn findings_of(years: Almanac, asked: Year, reading: Reading) -> List<Finding> {
   match reading {
     :named(named) => asked.as_kept(named).map(meant => uncounted(asked, meant))
     :counted(count, named) => counted_findings(years, asked, count, named)
-    :plain(date) => [
-      Finding { reading: :plain(asked.numbered_date(date)), outcome: asked.find_date(date) },
-    ]
+    :plain(date) => [plain_finding(asked, date, says_sunday: false)]
+    :plain_on_sunday(date) => [plain_finding(asked, date, says_sunday: true)]
   }
 }
 
@@ -251,7 +258,7 @@ pub spec fn is_name_of(
     :counted(count, start) => weekday != 7
       and count == :after(weekday)
       and names_sunday(years, year, all, day - weekday, start)
-    :plain(_) => false
+    :plain(_) | :plain_on_sunday(_) => false
   }
 }
 

@@ -1,6 +1,6 @@
 import ./shipped
 import ./tables { Tables }
-import ./written { DayOfMonth, Month, PlainDate }
+import ./written { DayOfMonth, Month }
 
 // Returns each finding as its name, and then its date or the reason that it has none.
 fn found_in(loaded: Tables, number: time.Year, reading: Reading) -> List<Text> {

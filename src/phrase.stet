@@ -307,6 +307,20 @@ fn DateDraft.with_terms(self, terms: [Term]) -> DateDraft? {
   draft
 }
 
+spec fn DateDraft.means(self, reading: Reading) -> Bool {
+  match reading {
+    :plain(date) => @month == date.month and @day == date.day and not @says_sunday
+    :plain_on_sunday(date) => @month == date.month and @day == date.day and @says_sunday
+    :named(_) | :counted(_, _) => false
+  }
+}
+
+fn DateDraft.readings(self) -> List<Reading> {
+  (some(month), some(day)) = (@month, @day) else return []
+  date = PlainDate { month, day }
+  [if @says_sunday { :plain_on_sunday(date) } else { :plain(date) }]
+}
+
 // One way to take the words so far. A phrase is counted, uncounted or a plain date from its first
 // word on, so there are three to begin.
 type Parse =
@@ -378,13 +392,7 @@ fn open_with(terms: [Term]) -> Parse? {
 
 // Whether the words have this reading, by the rules in NOTES.md.
 spec fn Parse.means(self, reading: Reading) -> Bool {
-  if self is :plain(said) {
-    return reading is :plain(date)
-      and said.month == date.month
-      and said.day == date.day
-      and said.says_sunday == date.says_sunday
-  }
-
+  if self is :plain(draft) { return draft.means(reading) }
   :whole(lead, draft) = self else return false
   is_bare_feast = draft.unit is none and draft.number is none and not draft.is_after
   match reading {
@@ -398,7 +406,7 @@ spec fn Parse.means(self, reading: Reading) -> Bool {
     :counted(count, start) => lead?.count == count
       and draft.names(start)
       and (is_bare_feast or lead?.needs_bare_feast != true)
-    :plain(_) => false
+    :plain(_) | :plain_on_sunday(_) => false
   }
 }
 
@@ -408,10 +416,8 @@ fn Parse.readings(self) -> List<Reading> {
   match self {
     :whole(none, draft) => draft.occasions().map(occasion => Reading.named(occasion))
     :whole(some(lead), draft) => lead.readings(draft)
-    :plain(DateDraft { day: some(day), month: some(month), says_sunday, .. }) => [
-      :plain(PlainDate { month, day, says_sunday }),
-    ]
-    :plain(_) | :opening(_) => []
+    :plain(draft) => draft.readings()
+    :opening(_) => []
   }
 }
 

@@ -180,7 +180,7 @@ fn parts(known: Glossary, text: Str) -> Text {
     .map(reading => match reading {
       :named(occasion) => code_of(occasion.part)
       :counted(_, start) => "*{code_of(start.part)}"
-      :plain(date) => date.name()
+      :plain(date) | :plain_on_sunday(date) => date.name()
     })
     .sorted()
     .join("+")

@@ -1,6 +1,7 @@
 // Turns a request's datagram into its reply. README.md describes both.
 import time
 import ./almanac { Absence, Year }
+import ./feasts { Feast }
 import ./findings { Finding, gives, is_name_of }
 import ./glossary
 import ./phrase { is_reading }
@@ -272,20 +273,25 @@ fn printable(word: Str) -> Text {
 }
 
 fn explain(absence: Absence, reading: Reading, year: time.Year) -> Text {
-  no_such_day = "{year} had no such day"
-  feast = match reading {
-    :named(occasion) | :counted(_, occasion) => occasion.feast
-    :plain(date) if absence is :not_on_sunday => return not_on_sunday(date.name(), year)
-    :plain(_) => return no_such_day
+  match reading {
+    :named(occasion) | :counted(_, occasion) => explain_feast(absence, occasion.feast, year)
+    :plain(date) | :plain_on_sunday(date) => explain_date(absence, date, year)
   }
+}
 
+fn explain_feast(absence: Absence, feast: Feast, year: time.Year) -> Text {
   match absence {
-    :no_such_day => no_such_day
+    :no_such_day => no_such_day(year)
     :no_such_sunday(count) =>
       "{year} had {count.with_noun("Sunday", "Sundays")} {feast.series_name()}"
     :not_on_sunday => not_on_sunday(feast.name, year)
     :no_easter(other) => no_easter(other)
   }
+}
+
+// A plain date has no season and isn't counted, so these are its only reasons.
+fn explain_date(absence: Absence, date: PlainDate, year: time.Year) -> Text {
+  if absence is :not_on_sunday { not_on_sunday(date.name(), year) } else { no_such_day(year) }
 }
 
 fn answer_swedish(tables: Tables, argument: Str) -> List<Text> fails Refusal {
@@ -309,19 +315,21 @@ pub proof fn a_plain_date_is_the_swedish_date(
   tables: Tables,
   number: time.Year,
   plain: PlainDate,
+  reading: Reading,
   found: Finding,
   date: Date,
   argument: Str,
 ) {
+  require reading == :plain(plain) or reading == :plain_on_sunday(plain)
   require tables.almanac.year(number) is some(year)
-    and gives(tables.almanac, year, :plain(plain), found)
+    and gives(tables.almanac, year, reading, found)
     and year.stands_for(plain, date)
   require Date.read(argument) == date
 
   spec named = PlainDate { month: date.month, day: :nth(date.day) }
 
   claim if answer_swedish(tables, argument) returns lines {
-    if plain.says_sunday and tables.almanac.calendar.to_modern(date)?.weekday() != 7 {
+    if reading is :plain_on_sunday(_) and tables.almanac.calendar.to_modern(date)?.weekday() != 7 {
       found == Finding { reading: :plain(named), outcome: :absent(:not_on_sunday) }
     } else {
       found.outcome is :on(_)
@@ -378,6 +386,8 @@ fn describe_day(tables: Tables, date: Date, modern: time.Date) -> List<Text> {
 }
 
 fn name_line(reading: Reading) -> Text { "name\t{reading.name()}" }
+
+fn no_such_day(year: Int) -> Text { "{year} had no such day" }
 
 fn not_on_sunday(name: Str, year: Int) -> Text { "{name} wasn't on a Sunday in {year}" }
 

@@ -31,8 +31,8 @@ pub Date is FromText {
 
 pub type PlainDay = nth(DayOfMonth) | last
 
-// A date as a page gives it, without its year. Any month can have any day, as in "31 April".
-pub data PlainDate { month: Month, day: PlainDay, says_sunday: Bool = false }
+// A day of a month, in no particular year. Any month can have any day, as in "31 April".
+pub data PlainDate { month: Month, day: PlainDay }
 
 pub const months: [Str; 12] = [
   "January", "February", "March", "April", "May", "June", "July", "August", "September", "October",
