@@ -1,15 +1,20 @@
-// Finds the day of a feast in a given year, and the feasts of a given day.
+// The Easter table, and the church year that follows from it: the day of each feast and numbered
+// Sunday, the feasts that were kept on a Sunday, and the occasions that fell on a given day.
 import time { DayNumber }
 import ./calendar { Calendar, a_year_is_short }
 import ./feasts { Feast, MonthDay, Number, Occasion, Part, Rule, Series }
 import ./week { falls_on_sunday, is_sunday, sunday_from }
-import ./written { Date, DayOfMonth, PlainDate }
+import ./written { Date }
 
 // Easter is looked up and never computed, since Sweden kept it by rules of its own until 1844.
 pub type Almanac { pub readonly calendar: Calendar, easters: Map<time.Year, DayNumber> }
   claim every _, easter in @easters { falls_on_sunday(easter) }
 
-pub type Year { calendar: read Calendar, pub readonly number: time.Year, easter: DayNumber }
+pub type Year {
+  pub readonly calendar: read Calendar,
+  pub readonly number: time.Year,
+  easter: DayNumber,
+}
   claim falls_on_sunday(@easter)
 
 // Why an occasion didn't occur in a year.
@@ -340,72 +345,6 @@ pub fn Year.find(self, occasion: Occasion) -> Outcome {
       find_last_sunday(start, end)
     }
   }
-}
-
-// Whether the plain date stands for this date, whatever its weekday. Sweden may not have had it,
-// unless it's a month's last.
-pub spec fn Year.stands_for(self, plain: PlainDate, date: Date) -> Bool {
-  date.year == @number and date.month == plain.month and match plain.day {
-    :nth(day) => date.day == day
-    :last => @calendar.has(date) and every later: DayOfMonth {
-      if later > date.day { not @calendar.has(Date { ..date, day: later }) }
-    }
-  }
-}
-
-// Returns none for the last day of a month that a calendar change dropped whole.
-fn Year.day_of_month(self, plain: PlainDate) -> DayOfMonth? {
-  claim every day: DayOfMonth {
-    (result == day) == @stands_for(plain, Date { year: @number, month: plain.month, day })
-  }
-
-  if plain.day is :nth(day) { return day }
-  for day in reverse 1..32 {
-    if @calendar.day_of(Date { year: @number, month: plain.month, day }) is not none { return day }
-  }
-
-  none
-}
-
-pub fn Year.find_date(self, plain: PlainDate, says_sunday: Bool) -> Outcome {
-  claim every date: Date {
-    if @stands_for(plain, date) and @calendar.day_of(date) is some(day) {
-      is_allowed = not says_sunday or time.Date.from_day_number(day).weekday() == 7
-      result == if is_allowed { :on(day) } else { :absent(:not_on_sunday) }
-    }
-  }
-
-  claim result == :absent(:no_such_day)
-    or any date: Date { @stands_for(plain, date) and @calendar.has(date) }
-
-  // The harms: "Sunday" is given a weekday, or "last" a day that another of its month followed.
-  claim if result is :on(day) and says_sunday { time.Date.from_day_number(day).weekday() == 7 }
-
-  claim if result is :on(day) and plain.day is :last {
-    every other: DayNumber {
-      if @calendar.date_of(other) is some(date)
-          and date.year == @number
-          and date.month == plain.month {
-        other <= day
-      }
-    }
-  }
-
-  number = @day_of_month(plain) else return :absent(:no_such_day)
-  day = @calendar.day_of(Date { year: @number, month: plain.month, day: number })
-    else return :absent(:no_such_day)
-  if says_sunday and not is_sunday(day) { :absent(:not_on_sunday) } else { :on(day) }
-}
-
-// Gives a month's last day the number that it had this year, if the month had any days.
-pub fn Year.numbered_date(self, plain: PlainDate) -> PlainDate {
-  claim result.month == plain.month
-  claim every day: DayOfMonth {
-    (result.day == :nth(day)) == @stands_for(plain, Date { year: @number, month: plain.month, day })
-  }
-
-  day = @day_of_month(plain) else return plain
-  PlainDate { ..plain, day: :nth(day) }
 }
 
 // Gives a last Sunday the number that it had this year. Any other occasion stays as it is.

@@ -3,9 +3,9 @@ import time { DayNumber }
 import ./almanac { Absence, Almanac, Outcome, Year }
 import ./counts { Count }
 import ./feasts { Feast, Occasion }
+import ./plain_dates { PlainDate }
 import ./readings { Reading }
 import ./week { weekday_of }
-import ./written { PlainDate }
 
 // One line of an answer: a reading as it's named there, and one of its days or why it has none.
 pub data Finding { reading: Reading, outcome: Outcome }
@@ -69,8 +69,8 @@ pub spec fn gives(years: Almanac, asked: Year, reading: Reading, found: Finding)
     :counted(count, named) => is_dated(years, asked, count, named, found) or any start: Occasion {
       lacks_date(years, asked, count, named, start) and found == undated(years, asked, count, start)
     }
-    :plain(date) | :plain_on_sunday(date) => found.reading == :plain(asked.numbered_date(date))
-      and found.outcome == asked.find_date(date, says_sunday: reading is :plain_on_sunday(_))
+    :plain(date) | :plain_on_sunday(date) => found.reading == :plain(date.numbered(asked))
+      and found.outcome == date.find(asked, says_sunday: reading is :plain_on_sunday(_))
   }
 }
 
@@ -82,10 +82,7 @@ fn uncounted(asked: Year, meant: Occasion) -> Finding {
 }
 
 fn plain_finding(asked: Year, date: PlainDate, says_sunday: Bool) -> Finding {
-  Finding {
-    reading: :plain(asked.numbered_date(date)),
-    outcome: asked.find_date(date, says_sunday),
-  }
+  Finding { reading: :plain(date.numbered(asked)), outcome: date.find(asked, says_sunday) }
 }
 
 // Says why a count from `start` leads to no day of the year.

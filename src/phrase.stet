@@ -4,9 +4,10 @@ import ./almanac { Year }
 import ./counts { Count }
 import ./feasts { Feast, Number, Occasion, Part }
 import ./glossary { Glossary, Ordinal, Sense, Term, Unit, Word }
+import ./plain_dates { PlainDate, PlainDay }
 import ./readings { Reading }
 import ./week { Workday }
-import ./written { DayOfMonth, Month, PlainDate, PlainDay }
+import ./written { DayOfMonth, Month }
 
 // What an uncounted phrase has said so far. Scribes put the parts in any order, but each only once.
 data Draft {

@@ -5,10 +5,11 @@ import ./feasts { Feast }
 import ./findings { Finding, gives, is_name_of }
 import ./glossary
 import ./phrase { is_reading }
+import ./plain_dates { PlainDate }
 import ./readings { Reading }
 import ./tables { Tables }
 import ./week { weekdays }
-import ./written { Date, PlainDate }
+import ./written { Date }
 
 pub const max_request_size = 1024
 const max_reply_size = 65_507  // the most that a datagram can hold
@@ -323,7 +324,7 @@ pub proof fn a_plain_date_is_the_swedish_date(
   require reading == :plain(plain) or reading == :plain_on_sunday(plain)
   require tables.almanac.year(number) is some(year)
     and gives(tables.almanac, year, reading, found)
-    and year.stands_for(plain, date)
+    and plain.stands_for(year, date)
   require Date.read(argument) == date
 
   spec named = PlainDate { month: date.month, day: :nth(date.day) }

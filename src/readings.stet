@@ -2,7 +2,7 @@
 // findings.stet finds their days in a year.
 import ./counts { Count }
 import ./feasts { Occasion }
-import ./written { PlainDate }
+import ./plain_dates { PlainDate }
 
 // One meaning of a phrase: an occasion itself, the day that's counted from it, or a plain date.
 pub type Reading =

@@ -29,22 +29,10 @@ pub Date is FromText {
   }
 }
 
-pub type PlainDay = nth(DayOfMonth) | last
-
-// A day of a month, in no particular year. Any month can have any day, as in "31 April".
-pub data PlainDate { month: Month, day: PlainDay }
-
 pub const months: [Str; 12] = [
   "January", "February", "March", "April", "May", "June", "July", "August", "September", "October",
   "November", "December",
 ]
-
-pub fn PlainDate.name(self) -> Text {
-  match @day {
-    :nth(day) => "{day} {months[@month - 1]}"
-    :last => "Last day of {months[@month - 1]}"
-  }
-}
 
 fn read_digits(text: Str, count: Int) -> Int? {
   if text.size == count { text.parse_digits(10) } else { none }
