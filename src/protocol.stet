@@ -1,14 +1,14 @@
 // Turns a request's datagram into its reply. README.md describes both.
 import time
-import ./almanac { Absence, Year }
-import ./feasts { Feast }
+import ./almanac { Year }
 import ./findings { Finding, gives, is_name_of }
 import ./glossary
 import ./phrase { is_reading }
 import ./plain_dates { PlainDate }
 import ./readings { Reading }
+import ./refusals { Refusal }
 import ./tables { Tables }
-import ./week { weekdays }
+import ./wording { date_line, finding_line, name_line, unknown_line }
 import ./written { Date }
 
 pub const max_request_size = 1024
@@ -19,18 +19,6 @@ type Command = feast | swedish | modern
 
 // The client chooses the tag, and uses it to tell which request a reply belongs to.
 type Request { tag: Str, command: Command, argument: [u8] }
-
-table Reason     | code: Str {
-  bad_request    | "bad-request"
-  no_such_date   | "no-such-date"
-  outside_tables | "outside-tables"
-  unknown_word   | "unknown-word"
-  unreadable     | "unreadable"
-  did_not_occur  | "did-not-occur"
-  too_long       | "too-long"
-}
-
-type Refusal { reason: Reason, message: Text }
 
 // Returns none for anything but a tag and a known command, which includes every reply. Two servers
 // that replied to each other's refusals would never stop.
@@ -51,13 +39,13 @@ pub fn reply_to(tables: Tables, datagram: [u8]) -> Text? {
 
   request = try parse_request(datagram)
   reply = ok_reply(request.tag, answer(tables, request)) catch refusal {
-    refusal.reply(request.tag)
+    refusal_reply(request.tag, refusal)
   }
 
   if reply.size <= max_reply_size { return reply }
 
   // A reply that was cut short would hide some of the readings.
-  Refusal { reason: :too_long, message: "the answer doesn't fit in a datagram" }.reply(request.tag)
+  refusal_reply(request.tag, refusals.too_long())
 }
 
 spec fn ok_bytes(tag: [u8], lines: [Text]) -> [u8] {
@@ -74,7 +62,9 @@ fn ok_reply(tag: Str, lines: [Text]) -> Text {
   reply
 }
 
-fn Refusal.reply(self, tag: Str) -> Text { "{tag} refused {@reason.code}\n{@message}\n" }
+fn refusal_reply(tag: Str, refusal: Refusal) -> Text {
+  "{tag} refused {refusal.reason.code}\n{refusal.message}\n"
+}
 
 fn parse_request(datagram: [u8]) -> Request? {
   // The tag is the whole of the first word, so no two tags get the same one back.
@@ -120,7 +110,7 @@ fn answer(tables: Tables, request: Request) -> List<Text> fails Refusal {
     }
   }
 
-  argument = request.argument.utf8() else fail bad_request("the request isn't UTF-8")
+  argument = request.argument.utf8() else fail refusals.not_utf8()
   match request.command {
     :feast => answer_feast(tables, argument)
     :swedish => answer_swedish(tables, argument)
@@ -167,10 +157,8 @@ fn answer_feast(tables: Tables, argument: Str) -> List<Text> fails Refusal {
     }
   }
 
-  (number, text) = read_year(argument)
-    else fail bad_request("expected a year and a phrase, such as 1720 Dom. 3 p. Trin.")
-  year = tables.almanac.year(number)
-    else fail Refusal { reason: :outside_tables, message: no_easter(number) }
+  (number, text) = read_year(argument) else fail refusals.bad_year()
+  year = tables.almanac.year(number) else fail refusals.outside_easters(number)
   list_findings(tables, number, find_phrase(tables, year, text))
 }
 
@@ -225,25 +213,8 @@ fn list_findings(tables: Tables, year: time.Year, all: [Finding]) -> List<Text> 
   }
 
   absent.sort()
-  if dated.is_empty() {
-    fail Refusal {
-      reason: :did_not_occur,
-      message: "that didn't occur in {year}\n{absent.join("\n")}",
-    }
-  }
-
+  if dated.is_empty() { fail refusals.did_not_occur(year, absent) }
   dated.sorted() + absent
-}
-
-fn finding_line(tables: Tables, year: time.Year, found: Finding) -> Text {
-  Finding { reading, outcome } = found
-  match outcome {
-    :on(day) => {
-      date = tables.almanac.calendar.date_of(day) else panic("a year's days are in the calendar")
-      "{date_line(date, time.Date.from_day_number(day))}\t{reading.name()}"
-    }
-    :absent(absence) => "absent\t{reading.name()}\t{explain(absence, reading, year)}"
-  }
 }
 
 // Returns the year, and the phrase that follows it.
@@ -253,46 +224,7 @@ fn read_year(argument: Str) -> (time.Year, Str)? {
 }
 
 fn read_phrase(tables: Tables, text: Str) -> List<Reading> fails Refusal {
-  phrase.read(tables.glossary, text) catch e {
-    fail match e {
-      :unknown_word(word) => Refusal {
-        reason: :unknown_word,
-        message: "the glossary doesn't have `{printable(word)}`",
-      }
-      :unreadable => Refusal { reason: :unreadable, message: "those words don't name a day" }
-    }
-  }
-}
-
-fn printable(word: Str) -> Text {
-  var shown = ""
-  for c in word.chars {
-    shown.push_char(if c.is_unsafe_to_print() { '\u{fffd}' } else { c })
-  }
-
-  shown
-}
-
-fn explain(absence: Absence, reading: Reading, year: time.Year) -> Text {
-  match reading {
-    :named(occasion) | :counted(_, occasion) => explain_feast(absence, occasion.feast, year)
-    :plain(date) | :plain_on_sunday(date) => explain_date(absence, date, year)
-  }
-}
-
-fn explain_feast(absence: Absence, feast: Feast, year: time.Year) -> Text {
-  match absence {
-    :no_such_day => no_such_day(year)
-    :no_such_sunday(count) =>
-      "{year} had {count.with_noun("Sunday", "Sundays")} {feast.series_name()}"
-    :not_on_sunday => not_on_sunday(feast.name, year)
-    :no_easter(other) => no_easter(other)
-  }
-}
-
-// A plain date has no season and isn't counted, so these are its only reasons.
-fn explain_date(absence: Absence, date: PlainDate, year: time.Year) -> Text {
-  if absence is :not_on_sunday { not_on_sunday(date.name(), year) } else { no_such_day(year) }
+  phrase.read(tables.glossary, text) catch e { fail refusals.bad_phrase(e) }
 }
 
 fn answer_swedish(tables: Tables, argument: Str) -> List<Text> fails Refusal {
@@ -304,9 +236,11 @@ fn answer_swedish(tables: Tables, argument: Str) -> List<Text> fails Refusal {
   }
 
   date = read_date(argument)
-  if not tables.almanac.calendar.covers(date) { fail outside_calendar(tables) }
-  modern = tables.almanac.calendar.to_modern(date)
-    else fail Refusal { reason: :no_such_date, message: "Sweden had no {date}" }
+  if not tables.almanac.calendar.covers(date) {
+    fail refusals.outside_calendar(tables.almanac.calendar)
+  }
+
+  modern = tables.almanac.calendar.to_modern(date) else fail refusals.no_swedish_date(date)
   describe_day(tables, date, modern)
 }
 
@@ -354,9 +288,9 @@ fn answer_modern(tables: Tables, argument: Str) -> List<Text> fails Refusal {
   }
 
   Date { year, month, day } = read_date(argument)
-  modern = time.Date.of(year, month, day)
-    else fail Refusal { reason: :no_such_date, message: "the modern calendar has no {argument}" }
-  date = tables.almanac.calendar.from_modern(modern) else fail outside_calendar(tables)
+  modern = time.Date.of(year, month, day) else fail refusals.no_modern_date(argument)
+  date = tables.almanac.calendar.from_modern(modern)
+    else fail refusals.outside_calendar(tables.almanac.calendar)
   describe_day(tables, date, modern)
 }
 
@@ -373,7 +307,7 @@ fn describe_day(tables: Tables, date: Date, modern: time.Date) -> List<Text> {
   }
 
   var lines: List<Text> = [date_line(date, modern)]
-  year = tables.almanac.year(date.year) else return lines + ["unknown\t{no_easter(date.year)}"]
+  year = tables.almanac.year(date.year) else return lines + [unknown_line(date.year)]
   names = findings.names_of(tables.almanac, year, tables.feasts, modern.day_number())
   for at, reading in names {
     invariant every line: Text {
@@ -386,28 +320,4 @@ fn describe_day(tables: Tables, date: Date, modern: time.Date) -> List<Text> {
   lines
 }
 
-fn name_line(reading: Reading) -> Text { "name\t{reading.name()}" }
-
-fn no_such_day(year: Int) -> Text { "{year} had no such day" }
-
-fn not_on_sunday(name: Str, year: Int) -> Text { "{name} wasn't on a Sunday in {year}" }
-
-fn no_easter(year: Int) -> Text { "the Easter table doesn't have {year}" }
-
-fn read_date(text: Str) -> Date fails Refusal {
-  Date.read(text) else fail bad_request("expected a date, such as 1712-02-30")
-}
-
-fn date_line(date: Date, modern: time.Date) -> Text {
-  "date\t{date}\t{weekdays[modern.weekday() - 1]}\t{modern}"
-}
-
-fn bad_request(message: Str) -> Refusal { Refusal { reason: :bad_request, message } }
-
-fn outside_calendar(tables: Tables) -> Refusal {
-  range = "{tables.almanac.calendar.first_date()} to {tables.almanac.calendar.last_date()}"
-  Refusal {
-    reason: :outside_tables,
-    message: "the calendar table covers Swedish dates from {range}",
-  }
-}
+fn read_date(text: Str) -> Date fails Refusal { Date.read(text) else fail refusals.bad_date() }

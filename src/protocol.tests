@@ -1,6 +1,7 @@
 import ./asking { ask, ask_with }
 import ./shipped { leap_day_reply }
 import ./tables { Sources }
+import ./week { weekdays }
 
 test "a phrase is given its date, its weekday, its modern date and its name in full" {
   expect ask("feast 1720 Dom. 3 p. Trin.")
