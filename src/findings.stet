@@ -200,28 +200,6 @@ pub fn find_all(years: Almanac, asked: Year, readings: [Reading]) -> List<Findin
   all.keys()
 }
 
-// Whether this is a plain date's day, and `other` says that the same date is absent. "D. 3 Maj"
-// can have both, since "D." is "Sunday" as well as "day".
-pub spec fn Finding.overrules(self, other: Finding) -> Bool {
-  @reading is :plain(_)
-    and @reading == other.reading
-    and @outcome is :on(_)
-    and other.outcome is :absent(_)
-}
-
-pub fn without_overruled(take all: List<Finding>) -> List<Finding> {
-  claim every found: Finding {
-    result.has(found)
-      == ((old all).has(found) and not any other in old all { other.overrules(found) })
-  }
-
-  dated = all.filter(found => found.reading is :plain(_) and found.outcome is :on(_))
-  all.retain(
-    found => found.outcome is :on(_) or not dated.any(other => other.reading == found.reading)
-  )
-  all
-}
-
 // Whether the reverse lookup names this day, of this year, after the occasion.
 spec fn is_named(year: Year, all: [Feast], day: Int, occasion: Occasion) -> Bool {
   all.has(occasion.feast)

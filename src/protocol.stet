@@ -2,11 +2,10 @@
 import time
 import ./almanac { Year }
 import ./findings { Finding, gives, is_name_of }
-import ./glossary
-import ./phrase { is_reading }
 import ./plain_dates { PlainDate }
 import ./readings { Reading }
 import ./refusals { Refusal }
+import ./shown { is_finding, is_shown }
 import ./tables { Tables }
 import ./wording { date_line, finding_line, name_line, unknown_line }
 import ./written { Date }
@@ -118,25 +117,6 @@ fn answer(tables: Tables, request: Request) -> List<Text> fails Refusal {
   }
 }
 
-// Whether some reading of the phrase gives this finding in the year.
-spec fn is_finding(tables: Tables, year: Year, text: Str, found: Finding) -> Bool {
-  opaque
-
-  any reading: Reading {
-    is_reading(tables.glossary, glossary.split(text), reading)
-      and gives(tables.almanac, year, reading, found)
-  }
-}
-
-// Whether the finding has a line of its own in the answer.
-spec fn is_shown(tables: Tables, year: Year, text: Str, found: Finding) -> Bool {
-  opaque
-
-  is_finding(tables, year, text, found) and not any other: Finding {
-    is_finding(tables, year, text, other) and other.overrules(found)
-  }
-}
-
 fn answer_feast(tables: Tables, argument: Str) -> List<Text> fails Refusal {
   claim if read_year(argument) is some((number, text))
       and tables.almanac.year(number) is some(year) {
@@ -159,36 +139,8 @@ fn answer_feast(tables: Tables, argument: Str) -> List<Text> fails Refusal {
 
   (number, text) = read_year(argument) else fail refusals.bad_year()
   year = tables.almanac.year(number) else fail refusals.outside_easters(number)
-  list_findings(tables, number, find_phrase(tables, year, text))
-}
-
-fn find_phrase(tables: Tables, year: Year, text: Str) -> List<Finding> fails Refusal {
-  claim every found: Finding {
-    is_shown(tables, year, text, found) == (succeeds and result.has(found))
-  }
-
-  claim if succeeds {
-    every found in result {
-      if found.outcome is :on(day) { year.includes(day) }
-    }
-  }
-
-  all = findings.find_all(tables.almanac, year, read_phrase(tables, text))
-  prove every found: Finding { is_finding(tables, year, text, found) == all.has(found) }
-  findings.without_overruled(all)
-}
-
-// The harm: one plain date has two lines.
-pub proof fn a_plain_date_has_one_line(
-  tables: Tables,
-  year: Year,
-  text: Str,
-  found: Finding,
-  other: Finding,
-) {
-  require is_shown(tables, year, text, found) and is_shown(tables, year, text, other)
-
-  claim if found.reading is :plain(_) and found.reading == other.reading { found == other }
+  all = shown.find_phrase(tables, year, text) catch e { fail refusals.bad_phrase(e) }
+  list_findings(tables, number, all)
 }
 
 // Gives each finding a line: first those that occurred, by date, and then those that didn't.
@@ -221,10 +173,6 @@ fn list_findings(tables: Tables, year: time.Year, all: [Finding]) -> List<Text> 
 fn read_year(argument: Str) -> (time.Year, Str)? {
   end = argument.bytes.find_where(byte => byte.is_space()) else argument.size
   (try time.Year.of(try argument[..end].parse_digits(10)), argument[end..])
-}
-
-fn read_phrase(tables: Tables, text: Str) -> List<Reading> fails Refusal {
-  phrase.read(tables.glossary, text) catch e { fail refusals.bad_phrase(e) }
 }
 
 fn answer_swedish(tables: Tables, argument: Str) -> List<Text> fails Refusal {
