@@ -1,7 +1,8 @@
-// Splits a phrase into words, and says what the indexers' glossary allows each word to mean.
-import unicode
+// Says what the indexers' glossary allows each word of a phrase to mean.
 import ./counts { Count }
 import ./feasts { Feast, Number }
+import ./numerals { read_number, read_roman }
+import ./splitting { Word }
 import ./week { Workday }
 import ./written { Month }
 
@@ -24,11 +25,6 @@ pub type Term =
   | count(Count)  // one that a single spelling gives
   | eve           // the day before a feast
 
-// How a word is written on the number before it, as the "dje" is in "3dje", "3:dje" and "III:dje".
-pub type Joint = direct | colon
-
-pub data Word { text: Text, on_number: Joint? }
-
 // One meaning of one spelling. A filler has no terms. Nor does an ordinal's ending, which only
 // counts on a number, so that the "a." (ante) in "3 a. Pasch." isn't passed over.
 pub data Entry { spelling: List<Word>, terms: List<Term>, is_ending: Bool } where spelling.size > 0
@@ -48,35 +44,6 @@ pub fn Glossary.add(edit self, take entry: Entry) {
 
   last_word = entry.spelling[entry.spelling.size - 1].text
   @by_last_word.get_or_insert(last_word, []).push(entry)
-}
-
-// Scribes end an abbreviation with a period or a colon, and often leave out the space. Any other
-// sign stays in its word, so that a doubtful "2?" or "2-3" isn't taken for a plain number.
-pub fn split(phrase: Str) -> List<Word> {
-  var words = List<Word>(), previous: Char = ' ', before_previous: Char = ' '
-  for c in unicode.name_key(phrase).chars {
-    if not is_separator(c) {
-      if is_separator(previous) or c.is_digit() != previous.is_digit() {
-        words.push(Word { text: "", on_number: joint_after(words, before_previous, previous) })
-      }
-
-      words[words.size - 1].text.push_char(c)
-    }
-
-    before_previous = previous
-    previous = c
-  }
-
-  words
-}
-
-fn is_separator(c: Char) -> Bool { c.is_space() or c is '.' | ':' | ',' | ';' }
-
-fn joint_after(words: [Word], before_previous: Char, previous: Char) -> Joint? {
-  if previous.is_digit() { return :direct }
-  if previous != ':' or is_separator(before_previous) { return none }
-  last = try words.last()
-  if before_previous.is_digit() or read_roman(last.text) is not none { :colon } else { none }
 }
 
 // Whether the last of these words spell the entry.
@@ -217,30 +184,4 @@ fn Entry.ends(self, words: [Word]) -> Bool {
   }
 
   true
-}
-
-fn read_number(word: Str) -> Number? {
-  Number.of(try (word.parse_digits(10) else read_roman(word)))
-}
-
-// Scribes write the last i as j, and a four as iiii. No Sunday needs an L.
-fn read_roman(word: Str) -> Int? {
-  tens = word.skip(0, "x")
-  if tens > 3 { return none }
-  ones = try roman_ones(word[tens..].replace("j", "i"))
-  10 * tens + ones
-}
-
-table roman_ones(numeral: Str) -> Int? {
-  ""              => 0
-  "i"             => 1
-  "ii"            => 2
-  "iii"           => 3
-  "iv" or "iiii"  => 4
-  "v"             => 5
-  "vi"            => 6
-  "vii"           => 7
-  "viii"          => 8
-  "ix" or "viiii" => 9
-  else            => none
 }

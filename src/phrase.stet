@@ -3,9 +3,10 @@ import time
 import ./almanac { Year }
 import ./counts { Count }
 import ./feasts { Feast, Number, Occasion, Part }
-import ./glossary { Glossary, Ordinal, Sense, Term, Unit, Word }
+import ./glossary { Glossary, Ordinal, Sense, Term, Unit }
 import ./plain_dates { PlainDate, PlainDay }
 import ./readings { Reading }
+import ./splitting { Word }
 import ./week { Workday }
 import ./written { DayOfMonth, Month }
 
@@ -579,10 +580,10 @@ fn find_unknown(known: Glossary, words: [Word]) -> Text? {
 
 // Returns each reading once.
 pub fn read(known: Glossary, text: Str) -> List<Reading> fails Error {
-  claim succeeds == any reading: Reading { is_reading(known, glossary.split(text), reading) }
+  claim succeeds == any reading: Reading { is_reading(known, splitting.split(text), reading) }
   claim if succeeds {
     every reading: Reading {
-      result.has(reading) == is_reading(known, glossary.split(text), reading)
+      result.has(reading) == is_reading(known, splitting.split(text), reading)
     }
   }
 
@@ -590,7 +591,7 @@ pub fn read(known: Glossary, text: Str) -> List<Reading> fails Error {
     every i in 0..result.size, j in 0..i { result[j] != result[i] }
   }
 
-  words = glossary.split(text)
+  words = splitting.split(text)
   readings = readings_of(known, words)
   if not readings.is_empty() { return readings.keys() }
   fail :unknown_word(find_unknown(known, words) else fail :unreadable)

@@ -94,3 +94,9 @@ pub fn date(text: Str) -> Date { Date.read(text) else panic("{text} isn't a date
 pub fn modern(text: Str) -> time.Date {
   time.Date.read(text) else panic("{text} isn't a modern date")
 }
+
+// Returns each way to write a number in Roman numerals, using i and not j.
+pub fn roman_forms(number: Int) -> List<Text> {
+  in_full = "x".repeat(number / 10) + "v".repeat(number % 10 / 5) + "i".repeat(number % 5)
+  [in_full, in_full.replace("viiii", "ix").replace("iiii", "iv")]
+}

@@ -2,9 +2,9 @@
 // isn't also said to be absent.
 import ./almanac { Year }
 import ./findings { Finding, gives }
-import ./glossary
 import ./phrase { is_reading }
 import ./readings { Reading }
+import ./splitting
 import ./tables { Tables }
 
 // Whether some reading of the phrase gives this finding in the year.
@@ -12,7 +12,7 @@ pub spec fn is_finding(tables: Tables, year: Year, text: Str, found: Finding) ->
   opaque
 
   any reading: Reading {
-    is_reading(tables.glossary, glossary.split(text), reading)
+    is_reading(tables.glossary, splitting.split(text), reading)
       and gives(tables.almanac, year, reading, found)
   }
 }

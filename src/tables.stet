@@ -9,6 +9,7 @@ import ./calendar { Calendar, Period }
 import ./feasts { Counting, Feast, Name, Number, Rule, Series }
 import ./glossary { Entry, Glossary, Term }
 import ./phrase
+import ./splitting
 import ./week { weekdays }
 import ./written { Date, months }
 
@@ -217,7 +218,7 @@ fn parse_glossary(all: [GlossaryRow], known: [Feast]) -> Glossary {
     // `split` would pass over the commas, and make one long spelling of several.
     if row.spellings.contains(",") { fail row.fault(use_semicolons) }
     for written_form in row.spellings.split(';') {
-      spelling = glossary.split(written_form)
+      spelling = splitting.split(written_form)
       if spelling.is_empty() { fail row.fault("one of its spellings is empty") }
       result.add(Entry { spelling, terms, is_ending: row.meaning == "ending" })
     }
