@@ -1,327 +1,13 @@
 // Reads a phrase such as "Dom. 3 p. Trin." in every way that the glossary allows.
-import time
-import ./almanac { Year }
-import ./counts { Count }
-import ./feasts { Feast, Number, Occasion, Part }
-import ./glossary { Glossary, Ordinal, Sense, Term, Unit }
-import ./plain_dates { PlainDate, PlainDay }
+import ./feasts { Feast }
+import ./glossary { Glossary, Sense, Term, Unit }
+import ./grammar/counted { Lead, lead_of, longest_count }
+import ./grammar/plain { DateDraft }
+import ./grammar/uncounted { Draft }
 import ./readings { Reading }
 import ./splitting { Word }
-import ./week { Workday }
-import ./written { DayOfMonth, Month }
-
-// What an uncounted phrase has said so far. Scribes put the parts in any order, but each only once.
-data Draft {
-  unit: Unit? = none,
-  number: Ordinal? = none,
-  is_after: Bool = false,
-  feast: Feast? = none,
-}
 
 pub type Error = unknown_word(Text) | unreadable
-
-spec fn Draft.says(self, term: Term) -> Bool {
-  match term {
-    :unit(unit) => @unit == unit
-    :number(number) => @number == number
-    :after => @is_after
-    :feast(feast) => @feast == feast
-    else => false
-  }
-}
-
-// Whether `earlier` rules `term` out: each kind comes once, and "after" can't follow the feast.
-spec fn rules_out(earlier: Term, term: Term) -> Bool {
-  match term {
-    :unit(_) => earlier is :unit(_)
-    :number(_) => earlier is :number(_)
-    :after => earlier is :after | :feast(_)
-    :feast(_) => earlier is :feast(_)
-    else => true
-  }
-}
-
-spec fn Draft.has_room_for(self, term: Term) -> Bool {
-  match term {
-    :unit(_) => @unit is none
-    :number(_) => @number is none
-    :after => not @is_after and @feast is none
-    :feast(_) => @feast is none
-    else => false
-  }
-}
-
-// Whether the last thing said before `terms[at]` is "after".
-spec fn Draft.awaits_feast(self, terms: [Term], at: Int) -> Bool {
-  if at == 0 { @is_after and @feast is none } else { terms.get(at - 1) == :after }
-}
-
-// Whether a phrase that has said this much, and then the terms before it, can have `terms[at]`.
-spec fn Draft.accepts(self, terms: [Term], at: Int) -> Bool {
-  term = terms.get(at) else return false
-  @has_room_for(term)
-    and (term is :feast(_) or not @awaits_feast(terms, at))
-    and every i in 0..at { not rules_out(terms[i], term) }
-}
-
-// Returns none if the term makes no sense here.
-fn Draft.with_term(self, term: Term) -> Draft? {
-  // The feast comes straight after "post", so "Dom. p. 3 Trin." isn't taken for "Dom. 3 p. Trin.".
-  if @is_after and @feast is none and term is not :feast(_) { return none }
-  match term {
-    :unit(unit) if @unit is none => Draft { ..self, unit }
-    :number(number) if @number is none => Draft { ..self, number }
-    :after if @feast is none => Draft { ..self, is_after: true }
-    :feast(feast) if @feast is none => Draft { ..self, feast }
-    else => none
-  }
-}
-
-fn Draft.with_terms(self, terms: [Term]) -> Draft? {
-  claim (result is not none) == every at in 0..terms.size { @accepts(terms, at) }
-
-  // No word is passed over, and nothing is added.
-  claim if result is some(longer) {
-    every term: Term { longer.says(term) == (@says(term) or terms.has(term)) }
-  }
-
-  var draft = self
-  for at, term in terms {
-    invariant (draft.is_after and draft.feast is none) == @awaits_feast(terms, at)
-    invariant every next: Term {
-      draft.has_room_for(next)
-        == (@has_room_for(next) and every i in 0..at { not rules_out(terms[i], next) })
-    }
-
-    draft = try draft.with_term(term)
-  }
-
-  draft
-}
-
-fn Draft.says_day(self) -> Bool { @unit is some(:day | :feast_day) }
-
-// Returns what the words could mean, though the feast may not have such a part.
-fn Draft.parts(self, feast: Feast) -> List<Part> {
-  if @number == :last {
-    return if @says_day() { [] } else { [:last_sunday] }
-  }
-
-  if @is_after { return @sundays_after(feast) }
-  some(:nth(number)) = @number else {
-    needs_sunday = @unit == :sunday and not feast.falls_on.is_always_sunday()
-    return [if needs_sunday { :on_sunday } else { :day(1) }]
-  }
-
-  match @unit {
-    some(:sunday) => [:sunday(number)]
-    some(:day | :feast_day) => [:day(number)]
-    // "2 Pasch." is Easter Monday, or the second Sunday after Easter.
-    none => if feast.days > 1 { [:day(number), :sunday(number)] } else { [:sunday(number)] }
-  }
-}
-
-fn Draft.sundays_after(self, feast: Feast) -> List<Part> {
-  if @says_day() or (@unit is none and @number is none) { return [] }
-  if @number is none and feast.sundays is none { return [:next_sunday] }
-  is_own_first_sunday = feast.sundays?.counting == :of
-  some(:nth(number)) = @number else return [:sunday(if is_own_first_sunday { 2 } else { 1 })]
-
-  // To the letter, "Dom. 2 p. Adv." is the third Sunday of Advent, but scribes often meant the
-  // second.
-  if is_own_first_sunday and number > 0 and Number.of(number + 1) is some(next) {
-    [:sunday(number), :sunday(next)]
-  } else {
-    [:sunday(number)]
-  }
-}
-
-// Whether the words name this occasion, by the rules in NOTES.md.
-spec fn Draft.names(self, occasion: Occasion) -> Bool {
-  Occasion { feast, part } = occasion
-  is_own_first_sunday = feast.sundays is some(series) and series.counting is :of
-  says_day = @unit == :day or @unit == :feast_day
-  @feast == feast and match (part, @number) {
-    (:last_sunday, some(:last)) => not says_day
-    (:last_sunday, _) | (_, some(:last)) => false
-    (:on_sunday, none) =>
-      @unit == :sunday and not @is_after and not feast.falls_on.is_always_sunday()
-    (:next_sunday, none) => @unit == :sunday and @is_after
-    (:on_sunday | :next_sunday, some(_)) => false
-    (:kept_on_sunday, _) => false  // It depends on the year, so `Year.as_kept` adds it.
-    (:day(day), none) =>
-      day == 1 and not @is_after and (@unit != :sunday or feast.falls_on.is_always_sunday())
-    (:day(day), some(:nth(written))) =>
-      day == written and not @is_after and (says_day or (@unit is none and feast.days > 1))
-    (:sunday(sunday), none) => @unit == :sunday
-      and @is_after
-      and sunday == if is_own_first_sunday { 2 } else { 1 }
-    (:sunday(sunday), some(:nth(written))) => not says_day
-      and (sunday == written
-        or (@is_after and is_own_first_sunday and written > 0 and sunday == written + 1))
-  }
-}
-
-fn Draft.occasions(self) -> List<Occasion> {
-  claim every occasion: Occasion { result.has(occasion) == @names(occasion) }
-
-  // The harm: one of an abbreviation's feasts is passed over, so that another looks certain. Only a
-  // number can rule a feast out, or an "after" with no "Sunday".
-  claim if @feast is some(feast) and @number is none and (@unit == :sunday or not @is_after) {
-    any occasion in result { occasion.feast == feast }
-  }
-
-  feast = @feast else return []
-  @parts(feast).filter(part => feast.has(part)).map(part => Occasion { feast, part })
-}
-
-// The claims about readings are about every Occasion, so they'd all stay true if `Feast.has` left
-// out a part. This says that a number is never passed over if the feast's row allows it.
-pub proof fn a_number_is_read(draft: Draft, feast: Feast, number: Number) {
-  require draft.feast == feast and draft.number == :nth(number)
-
-  claim if draft.unit is some(:day | :feast_day)
-      and not draft.is_after
-      and 1 <= number <= feast.days {
-    any occasion in draft.occasions() { occasion.part == :day(number) }
-  }
-
-  claim if draft.unit is none | some(:sunday) and feast.sundays is not none {
-    any occasion in draft.occasions() { occasion.part == :sunday(number) }
-  }
-}
-
-// The harms: a Sunday is given a weekday's date, or "the Sunday after" isn't the next one.
-pub proof fn a_sunday_is_the_right_one(year: Year, draft: Draft, occasion: Occasion) {
-  require draft.names(occasion) and draft.unit == :sunday
-
-  claim if year.find(occasion) is :on(day) { time.Date.from_day_number(day).weekday() == 7 }
-  claim if draft.is_after and draft.number is none and year.find(occasion) is :on(day) {
-    year.find(Occasion { ..occasion, part: :day(1) }) is :on(feast_day)
-      and feast_day < day <= feast_day + 7
-  }
-}
-
-// A count, as a phrase words it. `feria` is the 2 of "Fer. 2 post".
-data Lead { count: Count, feria: Number? = none, needs_bare_feast: Bool = false }
-  where feria is none or not needs_bare_feast
-
-// Returns the count that these terms spell.
-fn lead_of(terms: [Term]) -> Lead? {
-  match terms {
-    [:count(count)] => Lead { count, needs_bare_feast: count is :octave }
-    // Or else "Julafton 2" would be the day before the 2nd day of Christmas.
-    [:eve] => Lead { count: :day_before, needs_bare_feast: true }
-    [:weekday(weekday), :after] => Lead { count: :after(weekday) }
-    [:weekday(weekday), :before] => Lead { count: :before(weekday) }
-    [:unit(:sunday), :before] => Lead { count: :before(7) }
-    [:feria, :number(:nth(feria)), last] | [:number(:nth(feria)), :feria, last] => {
-      weekday = try Workday.of(feria - 1)  // The first feria is Sunday.
-      match last {
-        :after => Lead { count: :after(weekday), feria }
-        :before => Lead { count: :before(weekday) }
-        else => none
-      }
-    }
-    else => none
-  }
-}
-
-const longest_count = 3
-
-// What a plain date such as "d. 3 Maj" has said so far, in any order.
-data DateDraft {
-  says_day: Bool = false,
-  says_sunday: Bool = false,
-  day: PlainDay? = none,
-  month: Month? = none,
-}
-
-// Whether a plain date would have two of a kind. It can have both "day" and "Sunday".
-spec fn repeats(earlier: Term, term: Term) -> Bool {
-  match term {
-    :number(_) => earlier is :number(_)
-    :month(_) => earlier is :month(_)
-    else => earlier == term
-  }
-}
-
-spec fn DateDraft.says(self, term: Term) -> Bool {
-  match term {
-    :unit(:day) => @says_day
-    :unit(:sunday) => @says_sunday
-    :number(:nth(number)) => @day is some(:nth(day)) and day == number
-    :number(:last) => @day == :last
-    :month(month) => @month == month
-    else => false
-  }
-}
-
-spec fn DateDraft.has_room_for(self, term: Term) -> Bool {
-  match term {
-    :unit(:day) => not @says_day
-    :unit(:sunday) => not @says_sunday
-    :number(:nth(number)) => @day is none and 1 <= number <= 31
-    :number(:last) => @day is none
-    :month(_) => @month is none
-    else => false
-  }
-}
-
-// Returns none if the term makes no sense here.
-fn DateDraft.with_term(self, term: Term) -> DateDraft? {
-  match term {
-    :unit(:day) if not @says_day => DateDraft { ..self, says_day: true }
-    :unit(:sunday) if not @says_sunday => DateDraft { ..self, says_sunday: true }
-    :number(:nth(day)) if @day is none => DateDraft { ..self, day: :nth(try DayOfMonth.of(day)) }
-    :number(:last) if @day is none => DateDraft { ..self, day: :last }
-    :month(month) if @month is none => DateDraft { ..self, month }
-    else => none
-  }
-}
-
-// Adds the terms of one spelling.
-fn DateDraft.with_terms(self, terms: [Term]) -> DateDraft? {
-  claim (result is not none) == every at in 0..terms.size {
-    @has_room_for(terms[at])
-      and (every i in 0..at { not repeats(terms[i], terms[at]) })
-      and not (terms[at] is :number(_) and terms.has(:unit(:day)))
-  }
-
-  // No word is passed over, and nothing is added.
-  claim if result is some(longer) {
-    every term: Term { longer.says(term) == (@says(term) or terms.has(term)) }
-  }
-
-  // A word such as "Annandag" names a day of a feast, so "Annandag Jul" isn't 2 July.
-  if terms.has(:unit(:day)) and terms.any(term => term is :number(_)) { return none }
-
-  var draft = self
-  for at, term in terms {
-    invariant every next: Term {
-      draft.has_room_for(next)
-        == (@has_room_for(next) and every i in 0..at { not repeats(terms[i], next) })
-    }
-
-    draft = try draft.with_term(term)
-  }
-
-  draft
-}
-
-spec fn DateDraft.means(self, reading: Reading) -> Bool {
-  match reading {
-    :plain(date) => @month == date.month and @day == date.day and not @says_sunday
-    :plain_on_sunday(date) => @month == date.month and @day == date.day and @says_sunday
-    :named(_) | :counted(_, _) => false
-  }
-}
-
-fn DateDraft.readings(self) -> List<Reading> {
-  (some(month), some(day)) = (@month, @day) else return []
-  date = PlainDate { month, day }
-  [if @says_sunday { :plain_on_sunday(date) } else { :plain(date) }]
-}
 
 // One way to take the words so far. A phrase is counted, uncounted or a plain date from its first
 // word on, so there are three to begin.
@@ -421,23 +107,6 @@ fn Parse.readings(self) -> List<Reading> {
     :plain(draft) => draft.readings()
     :opening(_) => []
   }
-}
-
-fn Lead.readings(self, draft: Draft) -> List<Reading> {
-  says_more = draft.unit is not none or draft.number is not none or draft.is_after
-  if says_more and @needs_bare_feast { return [] }
-  counted = draft.occasions().map(start => Reading.counted(@count, start))
-  number = @feria else return counted
-  occasion = draft.day_of_feast(number) else return counted
-  counted + [Reading.named(occasion)]
-}
-
-// "Fer. 2 p. Nativ." is also the 2nd day of Christmas. Returns none unless the draft is just a
-// feast, and one that lasts that long.
-fn Draft.day_of_feast(self, number: Number) -> Occasion? {
-  feast = try @feast
-  if @number is not none or @unit == :sunday or @is_after { return none }
-  if feast.has(:day(number)) { Occasion { feast, part: :day(number) } } else { none }
 }
 
 // Returns whether a phrase that has these terms in a row could name a day. It has to be a plain

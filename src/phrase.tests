@@ -1,4 +1,5 @@
 import ./asking { readings, union }
+import ./feasts { Part }
 import ./shipped
 import ./tables { Sources }
 
