@@ -8,7 +8,7 @@ import ./almanac { Almanac }
 import ./calendar { Calendar, Period }
 import ./feasts { Counting, Feast, Name, Number, Rule, Series }
 import ./glossary { Entry, Glossary, Term }
-import ./phrase
+import ./grammar/meanings { can_name_a_day }
 import ./splitting
 import ./week { weekdays }
 import ./written { Date, months }
@@ -213,7 +213,7 @@ fn parse_glossary(all: [GlossaryRow], known: [Feast]) -> Glossary {
   var result = Glossary.new()
   for row in all {
     terms = row.terms(known)
-    if not phrase.can_name_a_day(terms, known) { fail row.fault("no phrase can have that meaning") }
+    if not can_name_a_day(terms, known) { fail row.fault("no phrase can have that meaning") }
 
     // `split` would pass over the commas, and make one long spelling of several.
     if row.spellings.contains(",") { fail row.fault(use_semicolons) }

@@ -1,5 +1,6 @@
 // Checks what the tables load and refuse: first what goes for all four, and then each in turn.
 import ./asking { look_up_with, readings }
+import ./phrase
 import ./shipped { Table, with_edit, with_more_rows, with_only_rows, with_table }
 
 fn problem_with(sources: Sources) -> Text {
@@ -314,13 +315,13 @@ const few_feasts = """
   Christmas,12-25,4,after,end of year
   """
 
-const meanings: List<Text> = [
+const few_meanings: List<Text> = [
   "sunday", "day", "after", "0", "1", "4", "5", "Michaelmas", "Advent", "Christmas",
 ]
 
-// Each of `meanings` is spelled as itself.
+// Each of `few_meanings` is spelled as itself.
 fn small_sources(more_rows: Str) -> Sources {
-  rows = meanings.map(meaning => "{meaning},{meaning}\n").join("")
+  rows = few_meanings.map(meaning => "{meaning},{meaning}\n").join("")
   Sources {
     calendar: "first_day,last_day,leap_years,modern_first_day\n1800-01-01,1800-01-01,gregorian,1800-01-01",
     easter: "easter",
@@ -500,7 +501,7 @@ test "a meaning loads exactly when some phrase that has it names a day" {
   known = parse(small_sources("may,may")).glossary
   var all: List<List<Text>> = [[]]
   for _ in 1..=3 {
-    all = all.flat_map(terms => meanings.map(next => terms + [next]))
+    all = all.flat_map(terms => few_meanings.map(next => terms + [next]))
     for terms in all {
       meaning = terms.join(" + ")
       loads = problem_with(small_sources("{meaning},Foo.")) == "none"
