@@ -11,8 +11,8 @@ import ./splitting { Word }
 import ./week { Workday }
 import ./written { Month }
 
-// A `feast_day` is a `day` that can't be part of a plain date, as the "dag" of "Femte dag Jul"
-// can't.
+// A `feast_day` is a day of a feast, and so is no part of a plain date. It's the "dag" of "Femte
+// dag Jul", and the day in "Annandag". A `day`, such as "Die", can be of a feast or of a month.
 pub type Unit = sunday | day | feast_day
 
 pub type Ordinal = nth(Number) | last
@@ -32,7 +32,20 @@ pub type Term =
 
 // One meaning of one spelling. A filler has no terms. Nor does an ordinal's ending, which only
 // counts on a number, so that the "a." (ante) in "3 a. Pasch." isn't passed over.
-pub data Entry { spelling: List<Word>, terms: List<Term>, is_ending: Bool } where spelling.size > 0
+pub data Entry { spelling: List<Word>, terms: List<Term>, is_ending: Bool }
+  where spelling.size > 0 and not (terms.has(:unit(:day)) and terms.any(term => term is :number(_)))
+
+// Returns the terms of one spelling as an Entry has them. One that has both a number and "day"
+// names a day of a feast, so that "Annandag Jul" isn't 2 July.
+pub fn mark_feast_day(terms: [Term]) -> List<Term> {
+  claim result.size == terms.size and every at in 0..terms.size {
+    is_numbered_day = terms[at] == :unit(:day) and any term in terms { term is :number(_) }
+    result[at] == if is_numbered_day { :unit(:feast_day) } else { terms[at] }
+  }
+
+  has_number = terms.any(term => term is :number(_))
+  terms.map(term => if has_number and term is :unit(:day) { :unit(:feast_day) } else { term })
+}
 
 // What a run of `length` words may mean.
 pub data Sense { length: Size, terms: List<Term> } where length > 0

@@ -212,7 +212,7 @@ fn FeastRow.fault(self, problem: Str) -> BadRow { BadRow { row: @name, problem }
 fn parse_glossary(all: [GlossaryRow], known: [Feast]) -> Glossary {
   var result = Glossary.new()
   for row in all {
-    terms = row.terms(known)
+    terms = glossary.mark_feast_day(row.terms(known))
     if not can_name_a_day(terms, known) { fail row.fault("no phrase can have that meaning") }
 
     // `split` would pass over the commas, and make one long spelling of several.

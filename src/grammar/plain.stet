@@ -43,7 +43,7 @@ spec fn DateDraft.has_room_for(self, term: Term) -> Bool {
   }
 }
 
-// Returns none if the term makes no sense here.
+// Returns none if the term makes no sense here, as a `feast_day` never does.
 fn DateDraft.with_term(self, term: Term) -> DateDraft? {
   match term {
     :unit(:day) if not @says_day => DateDraft { ..self, says_day: true }
@@ -55,21 +55,15 @@ fn DateDraft.with_term(self, term: Term) -> DateDraft? {
   }
 }
 
-// Adds the terms of one spelling.
 pub fn DateDraft.with_terms(self, terms: [Term]) -> DateDraft? {
   claim (result is not none) == every at in 0..terms.size {
-    @has_room_for(terms[at])
-      and (every i in 0..at { not repeats(terms[i], terms[at]) })
-      and not (terms[at] is :number(_) and terms.has(:unit(:day)))
+    @has_room_for(terms[at]) and every i in 0..at { not repeats(terms[i], terms[at]) }
   }
 
   // No word is passed over, and nothing is added.
   claim if result is some(longer) {
     every term: Term { longer.says(term) == (@says(term) or terms.has(term)) }
   }
-
-  // A word such as "Annandag" names a day of a feast, so "Annandag Jul" isn't 2 July.
-  if terms.has(:unit(:day)) and terms.any(term => term is :number(_)) { return none }
 
   var draft = self
   for at, term in terms {
@@ -82,6 +76,14 @@ pub fn DateDraft.with_terms(self, terms: [Term]) -> DateDraft? {
   }
 
   draft
+}
+
+// The harm: a word for a day of a feast, such as "dag" or "Annandag", is taken for a month's day.
+pub proof fn a_feast_day_is_no_plain_date(draft: DateDraft, terms: [Term]) {
+  require terms.has(:unit(:feast_day))
+    or (terms.has(:unit(:day)) and any term in terms { term is :number(_) })
+
+  claim draft.with_terms(glossary.mark_feast_day(terms)) is none
 }
 
 pub spec fn DateDraft.means(self, reading: Reading) -> Bool {

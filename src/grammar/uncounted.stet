@@ -92,12 +92,13 @@ pub fn Draft.with_terms(self, terms: [Term]) -> Draft? {
   draft
 }
 
-fn Draft.says_day(self) -> Bool { @unit is some(:day | :feast_day) }
+// Beside a feast, either kind of day is one of the feast's.
+fn Draft.says_any_day(self) -> Bool { @unit is some(:day | :feast_day) }
 
 // Returns what the words could mean, though the feast may not have such a part.
 fn Draft.parts(self, feast: Feast) -> List<Part> {
   if @number == :last {
-    return if @says_day() { [] } else { [:last_sunday] }
+    return if @says_any_day() { [] } else { [:last_sunday] }
   }
 
   if @is_after { return @sundays_after(feast) }
@@ -115,7 +116,7 @@ fn Draft.parts(self, feast: Feast) -> List<Part> {
 }
 
 fn Draft.sundays_after(self, feast: Feast) -> List<Part> {
-  if @says_day() or (@unit is none and @number is none) { return [] }
+  if @says_any_day() or (@unit is none and @number is none) { return [] }
   if @number is none and feast.sundays is none { return [:next_sunday] }
   is_own_first_sunday = feast.sundays?.counting == :of
   some(:nth(number)) = @number else return [:sunday(if is_own_first_sunday { 2 } else { 1 })]
@@ -133,9 +134,9 @@ fn Draft.sundays_after(self, feast: Feast) -> List<Part> {
 pub spec fn Draft.names(self, occasion: Occasion) -> Bool {
   Occasion { feast, part } = occasion
   is_own_first_sunday = feast.sundays is some(series) and series.counting is :of
-  says_day = @unit == :day or @unit == :feast_day
+  says_any_day = @unit == :day or @unit == :feast_day
   @feast == feast and match (part, @number) {
-    (:last_sunday, some(:last)) => not says_day
+    (:last_sunday, some(:last)) => not says_any_day
     (:last_sunday, _) | (_, some(:last)) => false
     (:on_sunday, none) =>
       @unit == :sunday and not @is_after and not feast.falls_on.is_always_sunday()
@@ -145,11 +146,11 @@ pub spec fn Draft.names(self, occasion: Occasion) -> Bool {
     (:day(day), none) =>
       day == 1 and not @is_after and (@unit != :sunday or feast.falls_on.is_always_sunday())
     (:day(day), some(:nth(written))) =>
-      day == written and not @is_after and (says_day or (@unit is none and feast.days > 1))
+      day == written and not @is_after and (says_any_day or (@unit is none and feast.days > 1))
     (:sunday(sunday), none) => @unit == :sunday
       and @is_after
       and sunday == if is_own_first_sunday { 2 } else { 1 }
-    (:sunday(sunday), some(:nth(written))) => not says_day
+    (:sunday(sunday), some(:nth(written))) => not says_any_day
       and (sunday == written
         or (@is_after and is_own_first_sunday and written > 0 and sunday == written + 1))
   }
