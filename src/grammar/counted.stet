@@ -11,7 +11,8 @@ import ./uncounted { Draft }
 pub data Lead { count: Count, feria: Number? = none, needs_bare_feast: Bool = false }
   where feria is none or not needs_bare_feast
 
-// Returns the count that these terms spell.
+// Returns the count that these terms spell. A new count may need a head or a tail in
+// `can_name_a_day`.
 pub fn lead_of(terms: [Term]) -> Lead? {
   match terms {
     [:count(count)] => Lead { count, needs_bare_feast: count is :octave }

@@ -13,7 +13,13 @@ pub fn can_name_a_day(terms: [Term], all: [Feast]) -> Bool {
     return can_be_finished(Parse.whole(none, Draft {}).with_terms(terms), all)
   }
 
-  // These supply whatever the count lacks.
+  // Otherwise they have to overlap a count, and these supply what it lacks at either end. They're
+  // enough because every count of several terms in `lead_of` can end in "before", and all of those
+  // counts take the same starting days. So any one way to finish the count will do:
+  // - A "before" that comes first needs a weekday, such as Monday.
+  // - A number that comes first may need "feria", and a "feria" may need a number, such as 2.
+  // - An "after" that comes first would end the count, leaving no place for a count's own term.
+  // - A count that stops short needs only "before", since a head can give "feria" its number.
   heads: List<List<Term>> = [[], [:weekday(1)], [:feria], [:number(:nth(2))]]
   tails: List<List<Term>> = [[], [:before]]
   heads.any(head => tails.any(tail => can_be_finished(open_with(copy head + terms + tail), all)))
