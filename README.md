@@ -1,17 +1,27 @@
 # Church Book Date Resolver
 
-A UDP server that turns the feast days in old Swedish parish books into calendar dates. Send it a
-year and a phrase such as "Dom. 3 p. Trin." or "d. 3 Maj", and it returns each date that the phrase
-can mean, with its weekday and its modern date. Send it a date, and it returns that day's names.
+Old Swedish parish books often date a baptism by its feast or its Sunday, such as the third after
+Trinity. This UDP server turns those into calendar dates for the people who index the books, allowing
+for Sweden's calendar changes. Send it a year and a phrase such as "Dom. 3 p. Trin." or "d. 3 Maj",
+and it returns each date that the phrase can mean, with its weekday and its modern date. Send it a
+date, and it returns that day's names.
 
-## Running it
+If you index books, read as far as [Limits](#limits). The sections after that are for whoever writes
+an entry form, runs the server or keeps its tables.
+
+## Trying it
+
+Build and start the server from the top of the project:
 
     stet build
     tmp/main --listen 127.0.0.1:7120 --tables tables
 
-To try it from bash, in another terminal:
+Then, in another terminal that runs bash, define a function that sends one request:
 
     ask() { { printf '%s' "$1" >&3; timeout 2 dd bs=65507 count=1 status=none <&3; } 3<>/dev/udp/127.0.0.1/7120; }
+
+Each request begins with a tag of your choosing, which its reply repeats. A `date` line has the Swedish
+date, the weekday, the modern date and the phrase's reading in full.
 
     $ ask '1 feast 1720 Dom. 3 p. Trin.'
     1 ok
@@ -53,15 +63,136 @@ To try it from bash, in another terminal:
     8 ok
     date	1720-05-03	Tuesday	1720-05-14	3 May
 
-Anyone who can reach the port may ask. So that a forged sender can't use it to flood someone, each
-IPv4 address or IPv6 /64 may send and be sent 256 KiB a second, which is about 2,500 lookups, or half as
-many in reverse. `--quota KIB` changes that. An address can save up two seconds' worth. The quota
-doesn't keep a flood from many addresses from crowding out other requests. SIGTERM stops the server.
+## Writing a phrase
+
+A phrase is an ordinary phrase, a counted phrase or a plain date. The year that you send with it is the
+calendar year, even if the book starts its own at Advent. The server looks each word up in the
+indexers' glossary, and the examples here use the one in tables/glossary.csv.
+
+A phrase is given every reading that the glossary allows, so "Matth." is both St Matthias and St
+Matthew. A reading that didn't occur that year has an `absent` line, which says why, and the phrase is
+refused if none of them occurred. Two readings of one day are two lines, as in "Dom. I Adv.", so
+compare the dates to tell whether a phrase is in doubt. [NOTES.md](NOTES.md) has the finer rules.
+
+### Spelling
+
+Case, spaces and the marks `. : , ;` don't matter, so "DOM:3:P:TRIN" is "Dom. 3 p. Trin.". Any other
+sign, such as `?` or `-`, makes an unknown word, so a doubtful phrase is never guessed at. Fillers such
+as "Festo", "Sancti" and "den" are passed over.
+
+A number can be in digits, in Roman numerals or in words, as in "3", "iij", "tertia" and "tredje". The
+Swedish "i" is also a Roman numeral, so "i Maj" is 1 May.
+
+An ordinal's ending follows its digits directly or after a colon, as in "3dje" and "3:dje". A Roman
+numeral needs the colon. After that colon, an ending is only an ending. So the "e" of "3:e Advent" or
+"III:e Advent" isn't "efter", though that of "3e Advent" can be. Another spelling can take the ending in
+only if it has the number and the colon too, as "13:de dag Jul" does.
+
+### Ordinary phrases
+
+An ordinary, or uncounted, phrase names one feast, with at most one number, one word for "Sunday" or
+"day", and one for "after". So "Dom. 3 p. Trin." is "Sunday", 3, "after" and Trinity. The words can come
+in any order, except that the feast comes straight after "after".
+
+| With the feast | Example | Gives |
+|-|-|-|
+| nothing, or "day" | Mich., Fer. Pasch. | the feast itself |
+| "Sunday" | Dom. Palm., Dom. Epiph. | the feast itself, if it fell on a Sunday that year, or else the Sunday to which it was moved |
+| "Sunday" and a number, with or without "after" | Dom. 3 p. Trin., Dom. 3 Trin. | that Sunday of the feast's season |
+| "day" and a number | Fer. 2 Pasch., Annandag Jul | that day of the feast |
+| a number and "after" | 3 p. Trin. | that Sunday |
+| just a number | 3 Trin., 2 Pasch. | that Sunday, and also that day if the feast lasted several |
+| "Sunday" and "after" | Dom. p. Nativ., Dom. p. Mich. | the next Sunday, unless that's in the next year or past the end of the feast's season |
+
+"After" needs a number or "Sunday" with it, so "post Trin." is refused. "ultima", "ult.", "sista" or
+"last" can take the place of a Sunday's number, and the season's last Sunday is then given under its
+numbered name. A feast whose date was dropped didn't occur that year, as with St Matthias in 1753.
+
+### Feasts that were kept on Sunday
+
+From 1772, the shipped tables have Candlemas, the Visitation, Michaelmas and All Saints kept on the next
+Sunday, unless their date was one. "Mich." then gives both its own date and "Michaelmas, kept on
+Sunday", and "Dom. Mich." gives just that Sunday. A feast isn't moved if its date was dropped, or if the
+next Sunday is in the next year. In a year that didn't move it, no line mentions a move.
+
+"Dom. p. Mich." still counts from the feast's own date. So when the feast was moved, it gives the Sunday
+on which it was kept, and not the one after that.
+
+### Counted phrases
+
+A counted phrase is one count, followed by a starting day, which is any ordinary phrase.
+
+| Count | Gives | Named like |
+|-|-|-|
+| Monday to Saturday, and any spelling of "after" | the nearest such weekday, 1 to 7 days later | Wednesday after Oculi |
+| any weekday or Sunday, and "ante", "före" or "before" | the nearest, 1 to 7 days earlier | Sunday before Christmas |
+| "Vigilia", "Vig.", "Pridie", "dagen före", "day before" | the day before | Day before Christmas |
+| "Postridie", "dagen efter", "day after" | the next day | Day after Michaelmas |
+| "Octava", "in Octava", "in Oct.", "Octave of", followed only by a feast's name | seven days later | Octave of Pentecost |
+
+Weekdays are in English, Swedish or Latin, and "Fer. 2" to "Fer. 7" are Monday to Saturday. "Fer. 2
+p. Nativ." is also the 2nd day of Christmas. "Julafton" and the other eves are the days before their
+feasts. An octave is never counted from, so "Fer. 2 p. Octava Pent." is only the Monday after the 8th
+Sunday after Pentecost.
+
+The year asked is that of the day that's given, and the starting day may be in the year before or
+after. So "Måndagen efter Jul" has two dates in 1722, and none in 1721.
+
+### Plain dates
+
+A plain date is a month and a number from 1 to 31, with or without one word for "day", in any order:
+"d. 3 Maj", "den 3:dje Maj", "Die III Maji", "tredje Maj" or "Maj d. 3". It's the Swedish date in the
+year asked, and is named like "3 May". If the month had no such day that year, it has an `absent` line,
+so "30 Febr." has a date in 1712 alone. "Fer." is a word for "day" too, so "Fer. 2 Maj" is 2 May.
+
+The shipped glossary has the months' English and Swedish names, their Latin genitives, the first three
+letters of each, and "Febr.", "Mart.", "Maii", "Sept.", "Septemb.", "Octob.", "Novemb." and "Decemb.".
+
+**"Jul", "Mar.", "Mart." and "Sept." are feasts too,** so "2 Jul" is 2 July as well as the 2nd day of
+Christmas and the 2nd Sunday after it. "Annandag Jul" is only the 2nd day of Christmas, and so is
+"Andra dag Jul", since "dag", "dagen", "Annandag", "Tredjedag" and "Fjärdedag" are no part of a plain
+date. "Trettonde dag Jul" is Epiphany, "Tjugonde dag Jul" is its octave, and "Femte dag Jul" is
+refused.
+
+A plain date may also have one "Sunday", as in "Söndagen den 1 Jul". It's then given only if that date
+was a Sunday, and otherwise has an `absent` line. It never means the month's nth Sunday. "Last" can take
+the place of its number, so "ult. Febr." is 30 February in 1712 and 17 February in 1753. Either way it's
+named like "31 July". With both, "Sista söndagen Juli" is 31 July if that was a Sunday, and never the
+month's last Sunday. No reply has two lines for one plain date, and a `date` line wins, so "d. 3 Maj"
+has one line though "d." can be "Sunday".
+
+A plain date takes no feast, other weekday or "after". **It isn't counted from,** so in "Måndagen efter
+d. 1 Sept." the last word is only Septuagesima.
+
+## Looking up a date
+
+Send a Swedish or a modern date, and you get both of its dates, its weekday and its names. Those are the
+feasts, days of feasts, numbered Sundays and feasts kept on Sunday that fell on it. A day from Monday
+to Saturday then has one more for each name of the Sunday before it, such as "Wednesday after Oculi".
+Other counted names and plain dates are left out, as are "Epiphany on a Sunday" and "Sunday after
+Michaelmas".
+
+## Limits
+
+- **The shipped tables are a starter that hasn't been checked against the sources.** The only moves that
+  they know are those to the next Sunday, so the Annunciation is never moved out of Holy Week.
+- The shipped calendar covers 1500 to 2099, and the shipped Easters cover 1600 to 1900. In a year with
+  no Easter in the table, every phrase is refused, even a fixed feast or a plain date. A date in such a
+  year is still converted, but its names aren't known.
+- **A year with no Easter in the table isn't counted from,** even for a fixed feast. So "Nyårsafton" is
+  refused in 1900, and its `absent` line says that the table doesn't have 1901. A day that would be
+  counted from 1599 or 1901 is left out of any other answer too, and so is its name in reverse.
+- Numbers go up to 999 in digits, and up to 39 in Roman numerals. The shipped glossary's Latin and
+  Swedish ordinals go up to the 31st.
+- A request can have at most 1,024 bytes, and its tag at most 64. An answer that doesn't fit in one
+  datagram is refused, but that would take hundreds of readings.
+- Each IPv4 address or IPv6 /64 has a quota: it may send and be sent 256 KiB a second, and can save up
+  two seconds' worth. That's about 2,500 lookups a second, or half as many in reverse.
 
 ## The protocol
 
-A request is one datagram of UTF-8, of at most 1,024 bytes. Its tag is 1 to 64 visible ASCII
-characters of the form's choosing. Give each request a new one, and ignore replies with any other.
+A request is one datagram of UTF-8. Its tag is made of visible ASCII characters of the form's choosing.
+Give each request a new one, and ignore replies with any other.
 
 | Request | Returns |
 |-|-|
@@ -89,70 +220,23 @@ After `refused` comes a line that explains it to a person.
 | `no-such-date` | There was no such day, as with 18 February 1753 in Sweden. |
 | `outside-tables` | The tables don't cover that year or date. |
 | `bad-request` | The year or date is malformed, or the request isn't UTF-8. |
-| `too-long` | The answer doesn't fit in a datagram, which would take hundreds of readings. |
+| `too-long` | The answer doesn't fit in a datagram. |
 
 A datagram gets no reply if it's too large, lacks a tag or a known command, or is over its sender's
 quota. Requests change nothing, so if no reply comes, send the request again.
 
-## Counted days and last Sundays
+## Running the server
 
-A counted phrase is one count, followed by a starting day, which is any phrase without a count,
-other than a plain date.
+    tmp/main --listen HOST:PORT --tables FOLDER [--quota KIB]
 
-| Count | Gives | Named like |
-|-|-|-|
-| Monday to Saturday, and any spelling of "after" | the nearest such weekday, 1 to 7 days later | Wednesday after Oculi |
-| any weekday or Sunday, and "ante", "före" or "before" | the nearest, 1 to 7 days earlier | Sunday before Christmas |
-| "Vigilia", "Vig.", "Pridie", "dagen före", "day before" | the day before | Day before Christmas |
-| "Postridie", "dagen efter", "day after" | the next day | Day after Michaelmas |
-| "Octava", "in Octava", "in Oct.", "Octave of", followed only by a feast's name | seven days later | Octave of Pentecost |
-
-Weekdays are in English, Swedish or Latin, and "Fer. 2" to "Fer. 7" are Monday to Saturday. "Fer. 2
-p. Nativ." is also the 2nd day of Christmas. "Julafton" and the other eves are the days before their
-feasts. An octave is never counted from, so "Fer. 2 p. Octava Pent." is only the Monday after the 8th
-Sunday after Pentecost.
-
-The year asked is that of the day that's given, and the starting day may be in the year before or
-after. So "Måndagen efter Jul" has two dates in 1722, and none in 1721. **A year with no Easter in
-the table isn't counted from,** even for a fixed feast. With the shipped table, "Nyårsafton" is
-refused in 1900, and its `absent` line says that the table doesn't have 1901. A day that would be
-counted from 1599 or 1901 is left out of any other answer too, and so is its name in reverse.
-
-"ultima", "ult.", "sista" or "last" can take the place of a Sunday's number. The season's last Sunday
-is then given under its numbered name.
-
-In reverse, a day from Monday to Saturday has its own names, and then one for each name of the Sunday
-before it. Other counted names are left out.
-
-## Plain dates
-
-A plain date is a month and a number from 1 to 31, with or without one word for "day", in any order:
-"d. 3 Maj", "den 3:dje Maj", "Die III Maji", "tredje Maj" or "Maj d. 3". It's the Swedish date in the
-year asked, and is named like "3 May". If the month had no such day that year, it has an `absent` line.
-A year with no Easter in the table is refused, though a `swedish` request may still convert the date.
-
-The shipped glossary has the months' English and Swedish names, their Latin genitives, the first three
-letters of each, and "Febr.", "Mart.", "Maii", "Sept.", "Septemb.", "Octob.", "Novemb." and "Decemb.".
-Its Latin and Swedish ordinals go up to the 31st.
-
-**"Jul", "Mar.", "Mart." and "Sept." are feasts too,** so "2 Jul" is 2 July as well as the 2nd day of
-Christmas and the 2nd Sunday after it. "Annandag Jul" is only the 2nd day of Christmas, and so is
-"Andra dag Jul", since "dag" and "dagen" are no part of a plain date. "Trettonde dag Jul" is Epiphany,
-"Tjugonde dag Jul" is its octave, and "Femte dag Jul" is refused.
-
-A plain date may also have one "Sunday", as in "Söndagen den 1 Jul". It's then given only if that date
-was a Sunday, and otherwise has an `absent` line. It never means the month's nth Sunday. "Last" can take
-the place of its number, so "ult. Febr." is 30 February in 1712 and 17 February in 1753. Either way it's
-named like "31 July". No reply has two lines for one plain date, and a `date` line wins, so "d. 3 Maj"
-has one line though "d." can be "Sunday".
-
-A plain date takes no feast, other weekday or "after". **It isn't counted from,** so in "Måndagen efter
-d. 1 Sept." the last word is only Septuagesima. The reverse lookup doesn't give it as a name.
+Anyone who can reach the port may ask. The quota is there so that a forged sender can't use the server
+to flood someone, and `--quota` changes it. It doesn't keep a flood from many addresses from crowding
+out other requests. SIGTERM stops the server.
 
 ## The tables
 
-The server reads four CSV files when it starts, and won't start if it finds a fault in one. **Those
-in tables/ are a starter that hasn't been checked against the sources,** and you may replace them.
+The server reads four CSV files when it starts, and won't start if it finds a fault in one. You may
+replace those in tables/ with your own. A blank row is passed over.
 
 In any table, these are faults, and the message says which table and where:
 - a cell with a line break in it, which is also what a pair of ditto marks (`"`) makes
@@ -162,10 +246,10 @@ In any table, these are faults, and the message says which table and where:
 
 **calendar.csv** has a row for each period between calendar changes: its `first_day` and `last_day`
 as they were written, whether its `leap_years` were `julian` or `gregorian`, and the
-`modern_first_day`. A last day can cut a month short, or be an added leap day. It covers 1500 to 2099.
+`modern_first_day`. A last day can cut a month short, or be an added leap day.
 
-**easter.csv** has the Swedish date of each year's `easter`. It covers 1600 to 1900. An Easter has
-to be a Sunday, and from 22 March to 25 April by its Swedish or its modern date.
+**easter.csv** has the Swedish date of each year's `easter`. An Easter has to be a Sunday, and
+from 22 March to 25 April by its Swedish or its modern date.
 
 **feasts.csv** has each feast's `name`, which begins with a capital, and these columns:
 - `falls_on` is like `06-24`, `02-24 or 02-25 in leap years`, `easter`, `easter-63` or
@@ -173,18 +257,13 @@ to be a Sunday, and from 22 March to 25 April by its Swedish or its modern date.
 - `days` is how many days it lasted. They all have to fall within the year.
 - `sundays` is `after` if Sundays are numbered after it, `of` if it's always a Sunday and the first
   of them itself, or blank. They stop before `until`, which is a later feast or `end of year`.
-- `kept_on_sunday_from` is a year of four digits or blank, and the column can be left out. From that
-  year on, if the feast's date wasn't a Sunday, it's also given the next one, as "Michaelmas, kept on
-  Sunday". Only a feast that lasts one day and falls on a date can have a year. The shipped table has
-  1772 for Candlemas, the Visitation, Michaelmas and All Saints.
-
-A feast isn't moved if its date was dropped, or if the next Sunday is in the next year. "Dom. p.
-Mich." still counts from the feast's own date, so when the feast was moved, it gives the Sunday on
-which it was kept, and not the one after that. Other moves, such as the Annunciation's out of Holy
-Week, aren't known.
+- `kept_on_sunday_from` is blank or a year of four digits, from 1000 on, and the column can be left out.
+  From that year on, the feast is [kept on Sunday](#feasts-that-were-kept-on-sunday). Only a feast that
+  lasts one day and falls on a date can have a year.
 
 **glossary.csv** gives a `meaning` its `spellings`, with semicolons between them. A spelling can have
-several words, but no comma, and is ambiguous if it's in several rows. A meaning is one of these:
+several words, but no comma, and is ambiguous if it's in several rows. Digits and Roman numerals need no
+entry. A meaning is one of these:
 - a feast's name, a number, `last`, `sunday`, `day` or `after`, or several of those that one phrase
   could have, as in `2 + day`. Some uncounted phrase that has it must name a day, so `5 + day` is a
   fault unless a feast lasts that long.
@@ -202,15 +281,10 @@ A glossary with no rows for counts loads, and reads no counted phrases. The reve
 names such as "Wednesday after Oculi", and they can be sent back only once those rows are copied in.
 One with no rows for months loads too, and reads no plain dates.
 
-Digits and Roman numerals need no entry. Case, spaces and the marks `. : , ;` don't matter, except
-that only a colon can come between digits and their ending, and a Roman numeral needs that colon.
-After that colon, an ending is only an ending. So the "e" of "3:e Advent" or "III:e Advent" isn't
-"efter", though that of "3e Advent" can be. Another spelling can take it in only if it has the number
-and the colon too, as "13:de dag Jul" does.
-
 ## What's proved, and what's tested
 
-These are proved, for any tables that load. The list after them says where the proofs stop.
+`stet prove` checks the proofs, and `stet test --scripts` runs the tests. These rules are proved, for
+any tables that load. The list after them says where the proofs stop.
 - **The calendar** has just the dates that its table describes, added leap days included. Each
   period starts on its row's modern date, and the next date is always the next day. Each date
   converts to a modern one and back to itself.
@@ -234,8 +308,8 @@ These are proved, for any tables that load. The list after them says where the p
 - **A plain date** is found exactly when the year asked had that day and, if it says "Sunday", the day
   was one. "Last" is the latest day that its month had. Its date, weekday and modern date are those
   that a `swedish` request for it gives.
-- **A phrase** has every reading that the glossary's meanings allow, and no other, by the rules in
-  NOTES.md. Among those rules:
+- **A phrase** has every reading that the glossary's meanings allow, and no other, by the rules above
+  and in NOTES.md. These are among them:
   - A counted phrase is one count, and then an uncounted phrase that names a feast.
   - A plain date is one month, one number from 1 to 31 or "last", and at most one "day" and one
     "Sunday".
@@ -259,21 +333,23 @@ These are proved, for any tables that load. The list after them says where the p
   time.
 
 The proofs start once the tables have been read and the phrase has been split into words, and they
-don't look inside the lines of a reply. So these are only tested:
-- reading the CSV files, which includes what a feast's row and a glossary's meaning stand for, as in
-  `easter-63`, `monday` or `may`, and that each spelling in the glossary is loaded
-- refusing faults in the feasts and the glossary, and in any table's headings and cells
-- which datagrams are requests, and finding a request's command, year and date
-- splitting a phrase into words, which includes seeing that a colon joins one to its number
-- that an ordinal with a colon ending means the same in Roman numerals as in digits
-- which words make which count, and that "last" is read for every season
-- that the glossary's rows for counts cost no phrase a date, and those for months cost none a line
-- that a day's name, sent as a phrase, is read as that name, which depends on the glossary
-- numerals, on every number in digits and every word of up to eight of the letters i, j, v and x
-- the wording of a line, including its dates, its weekday and why it's absent, the order of the lines,
-  and that none is repeated
-- all that a refusal says, which includes its code and its `absent` lines, such as that for "31 April"
-- the quota's counting, receiving datagrams, and starting and stopping
+don't look inside the lines of a reply. So the rest is only tested:
+- **Reading the tables** is tested, including what a feast's row and a glossary's meaning stand for, as
+  in `easter-63`, `monday` or `may`, and that each spelling in the glossary is loaded. So is refusing
+  faults in the feasts and the glossary, and in any table's headings and cells.
+- **Reading a request** is tested: which datagrams are requests, and what their command, year and date
+  are.
+- **Splitting a phrase into words** is tested, including seeing that a colon joins one to its number.
+  Numerals are tested on every number in digits, and on every word of up to eight of the letters i, j,
+  v and x. Tests show that an ordinal with a colon ending means the same in Roman numerals as in digits.
+- **Which words make which count** is tested, and so is that "last" is read for every season. Tests show
+  that the glossary's rows for counts cost no phrase a date, and that those for months cost none a line.
+- **A day's name, sent as a phrase,** is tested to be read as that name, which depends on the glossary.
+- **The wording of a line** is tested, including its dates, its weekday and why it's absent. So are the
+  order of the lines, and that none is repeated.
+- **All that a refusal says** is tested, including its code and its `absent` lines, such as that for
+  "31 April".
+- **The server itself** is tested: the quota's counting, receiving datagrams, and starting and stopping.
 
 The tables in tables/ are tested against rules that are written out separately: the modern date of
 every day from 1500 to 2099, and Easter and every feast, moved feast and numbered Sunday of 1600 to
