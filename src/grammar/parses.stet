@@ -76,7 +76,8 @@ pub fn open_with(terms: [Term]) -> Parse? {
   :opening(terms)
 }
 
-// Whether the words have this reading, by the rules in NOTES.md.
+// Whether the words have this reading, by the rules under "Ordinary phrases", "Counted phrases" and
+// "Plain dates" in README.md and NOTES.md.
 pub spec fn Parse.means(self, reading: Reading) -> Bool {
   if self is :plain(draft) { return draft.means(reading) }
   :whole(lead, draft) = self else return false

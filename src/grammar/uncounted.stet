@@ -130,7 +130,8 @@ fn Draft.sundays_after(self, feast: Feast) -> List<Part> {
   }
 }
 
-// Whether the words name this occasion, by the rules in NOTES.md.
+// Whether the words name this occasion, by the rules under "Ordinary phrases" in README.md and
+// NOTES.md.
 pub spec fn Draft.names(self, occasion: Occasion) -> Bool {
   Occasion { feast, part } = occasion
   is_own_first_sunday = feast.sundays is some(series) and series.counting is :of
